@@ -1,3 +1,4 @@
+import random
 import ./point { Point }
 import ./sides { Pass }
 import ./sprocket { Sprocket, Teeth }
@@ -11,3 +12,28 @@ pub fn idlers(teeth: Teeth, places: [(Int, Int)]) -> List<Sprocket> {
 pub fn cw(sprocket: Size) -> Pass { Pass { sprocket, spin: :clockwise } }
 
 pub fn ccw(sprocket: Size) -> Pass { Pass { sprocket, spin: :counterclockwise } }
+
+// Twelve sprockets of mixed sizes. For an even seed they're on an exact grid, which is full of
+// ties.
+pub fn random_wall(seed: u32) -> List<Sprocket> {
+  var rng = random.new(seed), wall = List<Sprocket>()
+  wobble = if seed % 2 == 0 { 1 } else { 40 }
+  sizes: List<Teeth> = [10, 10, 20, 30]
+  for i in 0..12 {
+    x = 150 + i % 4 * 230 + rng.below(wobble)
+    y = 120 + i / 4 * 230 + rng.below(wobble)
+    wall.push(Sprocket { x, y, teeth: sizes[rng.below(4)] })
+  }
+
+  wall
+}
+
+// Points in no order, so that it nearly always crosses itself. Some fall on axles or plumb lines.
+pub fn scribble(seed: u32) -> List<Point> {
+  var rng = random.stream(seed, 1), corners = List<Point>()
+  for _ in 0..3 + rng.below(16) {
+    corners.push(Point(F64(35 + 115 * rng.below(9)), F64(5 + 23 * rng.below(31))))
+  }
+
+  corners
+}
