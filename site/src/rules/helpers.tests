@@ -1,5 +1,6 @@
+import math { tau }
 import random
-import ./point { Point }
+import ./point { Point, polar }
 import ./sides { Pass }
 import ./sprocket { Sprocket, Teeth }
 
@@ -36,4 +37,16 @@ pub fn scribble(seed: u32) -> List<Point> {
   }
 
   corners
+}
+
+// A star-shaped loop, which never crosses itself.
+pub fn star(seed: u32) -> List<Point> {
+  var rng = random.stream(seed, 2), corners = List<Point>()
+  count = 5 + rng.below(14)
+  for i in 0..count {
+    angle = tau * (F64(i) + rng.float() * 0.9) / F64(count)
+    corners.push(Point(500, 350) + polar(angle, 60.0 + rng.float() * 520.0))
+  }
+
+  if rng.chance(0.5) { corners } else { corners.reversed() }
 }

@@ -1,0 +1,73 @@
+// A real chain: a tight track, made up in a whole number of links.
+import ./point { Point }
+import ./rollers { Ring, Roller }
+import ./sides { winding }
+import ./sprocket { Spin, Sprocket, pitch }
+import ./taut { pull_tight }
+import ./track { Leg, Track }
+
+// A length that's a whole number of links, but for rounding, counts as that number.
+const rounding = 1e-6
+
+pub type Chain { pub readonly track: Track, pub readonly ring: Ring }
+
+// `jumped` would mean that the tightening had a bug. No sketch is known to cause it.
+pub type Refusal = hooks_too_little | tangled(at: Point) | jumped
+
+// This is the only way to make a Chain.
+pub fn tighten(wall: [Sprocket], sketch: [Point]) -> Chain {
+  // What was drawn inside the loop is inside the chain, and what was drawn outside is outside.
+  claim if succeeds {
+    every sprocket in wall {
+      winding(result.points(), sprocket.center()) == winding(sketch, sprocket.center())
+    }
+  }
+
+  track = pull_tight(wall, sketch) else fail Refusal.hooks_too_little
+  ring = Ring(place_rollers(track)) catch clash { fail Refusal.tangled(clash.at) }
+  chain = Chain { track, ring }
+  points = chain.points()
+  for sprocket in wall {
+    axle = sprocket.center()
+    if winding(points, axle) != winding(sketch, axle) { fail Refusal.jumped }
+  }
+
+  chain
+}
+
+// The fewest whole links that reach around a loop of this length.
+pub fn links_for(length: F64) -> Size {
+  claim if 0.0 <= length <= 1e6 { length - 0.001 <= F64(result) * pitch < length + pitch }
+
+  (length / pitch - rounding).ceil().to_int_clamped(0, 1_000_000)
+}
+
+// The slack, which is less than one link, is shared out evenly.
+fn place_rollers(track: Track) -> List<Roller> {
+  length = track.length()
+  links = links_for(length)
+  List.filled_by(links, i => Roller.near(track.at(length * F64(i) / F64(links))))
+}
+
+pub fn Chain.links(self) -> Size { @ring.rollers.size }
+
+pub fn Chain.points(self) -> List<Point> { @ring.rollers.map(roller => roller.point()) }
+
+// How the chain holds one sprocket: which way it pulls it, and by how many teeth.
+pub data Grip { spin: Spin, teeth: Int }
+
+// A sprocket that the chain meets twice is held by the teeth of both arcs.
+pub fn Chain.grip(self, sprocket: Int) -> Grip? {
+  legs = @track.legs.filter(leg => leg.sprocket == sprocket)
+  first = try legs.first()
+  Grip { spin: first.spin, teeth: legs.sum(leg => Int(teeth_under(leg.arc_length()))) }
+}
+
+// Each whole link that lies on a sprocket has one tooth through it.
+pub fn teeth_under(arc_length: F64) -> Size {
+  claim if 0.0 <= arc_length <= 1e6 {
+    arc_length - pitch < F64(result) * pitch <= arc_length + 0.001
+  }
+
+  (arc_length / pitch + rounding).floor().to_int_clamped(0, 1_000_000)
+}
