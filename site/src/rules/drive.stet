@@ -1,0 +1,95 @@
+// What happens when the crank is turned, which is always clockwise.
+import ./chain { Chain, Grip }
+import ./sprocket { Spin, Sprocket }
+
+pub const teeth_needed = 6
+
+// The crank is the first sprocket on every wall.
+pub const crank = 0
+
+// A wall, and the number of links that are supplied for it.
+pub data Puzzle { wall: List<Sprocket>, links: Int }
+
+// All that the crank can feel of a chain. `grips` has an entry for each sprocket.
+pub data Drive { grips: List<Grip?>, links_needed: Int, links_supplied: Int }
+
+pub fn Drive.new(puzzle: Puzzle, chain: Chain) -> Drive {
+  claim result.links_needed == chain.links() and result.links_supplied == puzzle.links
+  claim result.grips.size == puzzle.wall.size
+  claim every i, grip in result.grips { grip == chain.grip(i) }
+
+  Drive {
+    grips: List.filled_by(puzzle.wall.size, i => chain.grip(i)),
+    links_needed: chain.links(),
+    links_supplied: puzzle.links,
+  }
+}
+
+pub fn Drive.grip(self, sprocket: Int) -> Grip? { try @grips.get(sprocket) }
+
+pub fn Drive.teeth(self, sprocket: Int) -> Int { @grip(sprocket)?.teeth else 0 }
+
+// Why the chain stays where it is.
+pub type Stall = too_short | misses_crank | crank_skips
+
+pub fn Drive.stall(self) -> Stall? {
+  if @links_needed > @links_supplied { return :too_short }
+  grip = @grip(crank) else return :misses_crank
+  if grip.teeth < teeth_needed { :crank_skips } else { none }
+}
+
+pub type Motion = turns(Spin) | skips | still
+
+pub fn Drive.motion(self, sprocket: Int) -> Motion {
+  claim (result is :turns(_))
+    == (@teeth(sprocket) >= 6 and @teeth(crank) >= 6 and @links_needed <= @links_supplied)
+
+  // It turns with the crank just when the chain passes them both on the same side.
+  claim if result is :turns(spin) {
+    (spin == :clockwise) == (@grip(sprocket)?.spin == @grip(crank)?.spin)
+  }
+
+  grip = @grip(sprocket) else return :still
+  if @stall() is some(stall) {
+    return if stall == :crank_skips and sprocket == crank { :skips } else { :still }
+  }
+
+  if grip.teeth < teeth_needed { return :skips }
+  :turns(if @grip(crank)?.spin == grip.spin { :clockwise } else { :counterclockwise })
+}
+
+pub type Outcome = right | backward | skipping | idle
+
+pub fn Drive.outcome(self, sprocket: Int, wants: Spin) -> Outcome {
+  match @motion(sprocket) {
+    :turns(spin) => if spin == wants { :right } else { :backward }
+    :skips => :skipping
+    :still => :idle
+  }
+}
+
+pub fn Puzzle.is_solved_by(self, chain: Chain) -> Bool {
+  // Nobody wins with links that they weren't given, or with a toy that the chain barely holds.
+  claim if result { chain.links() <= @links }
+  claim if result {
+    every i, sprocket in @wall {
+      if sprocket.role is :toy(_, _) { chain.grip(i) is some(grip) and grip.teeth >= 6 }
+    }
+  }
+
+  Drive(self, chain).works(@wall)
+}
+
+fn Drive.works(self, wall: [Sprocket]) -> Bool {
+  spec toys_are_right = every i, sprocket in wall {
+    if sprocket.role is :toy(_, wants) { @motion(i) == :turns(wants) }
+  }
+
+  claim result == (toys_are_right and @motion(crank) == :turns(:clockwise))
+
+  for i, sprocket in wall {
+    if sprocket.role is :toy(_, wants) and @outcome(i, wants) != :right { return false }
+  }
+
+  @stall() is none
+}
