@@ -1,7 +1,7 @@
 // A real chain: a tight track, made up in a whole number of links.
 import ./point { Point }
 import ./rollers { Ring, Roller }
-import ./sides { winding }
+import ./sides { encloses }
 import ./sprocket { Spin, Sprocket, pitch }
 import ./taut { pull_tight }
 import ./track { Leg, Track }
@@ -19,7 +19,7 @@ pub fn tighten(wall: [Sprocket], sketch: [Point]) -> Chain {
   // What was drawn inside the loop is inside the chain, and what was drawn outside is outside.
   claim if succeeds {
     every sprocket in wall {
-      winding(result.points(), sprocket.center()) == winding(sketch, sprocket.center())
+      encloses(result.points(), sprocket.center()) == encloses(sketch, sprocket.center())
     }
   }
 
@@ -29,7 +29,7 @@ pub fn tighten(wall: [Sprocket], sketch: [Point]) -> Chain {
   points = chain.points()
   for sprocket in wall {
     axle = sprocket.center()
-    if winding(points, axle) != winding(sketch, axle) { fail Refusal.jumped }
+    if encloses(points, axle) != encloses(sketch, axle) { fail Refusal.jumped }
   }
 
   chain

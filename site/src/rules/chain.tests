@@ -73,7 +73,7 @@ test "no sketch jumps a sprocket, and no chain's runs cross" (seed: u32, is_simp
   // Two sprockets turn the same way just when they were drawn on the same side of the loop.
   for a in legs {
     for b in legs {
-      expect (a.spin == b.spin) == (winding(sketch, a.center) == winding(sketch, b.center))
+      expect (a.spin == b.spin) == (encloses(sketch, a.center) == encloses(sketch, b.center))
     }
   }
 }

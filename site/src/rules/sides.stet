@@ -36,8 +36,10 @@ pub fn passes(wall: [Sprocket], sketch: [Point]) -> List<Pass> {
   found
 }
 
+pub fn encloses(corners: [Point], axle: Point) -> Bool { winding(corners, axle) != 0 }
+
 // How many times a loop goes clockwise around an axle. That's 0 for an axle outside it.
-pub fn winding(corners: [Point], axle: Point) -> Int {
+fn winding(corners: [Point], axle: Point) -> Int {
   spins = edges(corners).filter(edge => crosses(edge, axle)).map(edge => spin_from(edge, axle))
   (spins.count(spin => spin == :clockwise) - spins.count(spin => spin != :clockwise)) / 2
 }

@@ -6,7 +6,7 @@
 import math { pi }
 import ./point { Line, Point, angle_near }
 import ./sides { Pass, passes, spin_from }
-import ./sprocket { Sprocket }
+import ./sprocket { Spin, Sprocket }
 import ./track { Leg, Track, bend, tangent }
 
 // Axles are at whole coordinates, so one that's off a line between two others misses it by more
@@ -32,7 +32,24 @@ pub fn pull_tight(wall: [Sprocket], sketch: [Point]) -> Track? {
     settle(wall, edit holds, scale)
   }
 
+  standardize(edit holds)
+
+  // Measuring the sweeps again makes even their rounding the same in both directions.
+  settle(wall, edit holds, 1.0)
   Track { legs: List.filled_by(holds.size, i => leg(wall, holds, i)) }
+}
+
+// A track starts on its lowest-numbered sprocket and goes clockwise around it. So nothing that
+// comes later can depend on where the sketch began, or which way it went.
+fn standardize(edit holds: List<Hold>) {
+  if holds.min_by(hold => hold.pass.sprocket)?.pass.spin == Spin.counterclockwise {
+    holds.reverse()
+    for edit hold in holds { hold.pass.spin = hold.pass.spin.reversed() }
+  }
+
+  numbers = holds.map(hold => hold.pass.sprocket)
+  first = List.filled_by(holds.size, i => i).min_by(i => numbers[i..] + numbers[..i]) else return
+  holds = holds[first..] + holds[..first]
 }
 
 // Each further pass of the same axle takes the loop about half a turn further around it.
@@ -125,16 +142,6 @@ fn run_after(wall: [Sprocket], holds: [Hold], i: Int, scale: F64) -> Line {
 }
 
 fn leg(wall: [Sprocket], holds: [Hold], i: Int) -> Leg {
-  Hold { pass, sweep } = holds[i]
-  sprocket = wall[pass.sprocket]
   arriving = run_after(wall, holds, i + holds.size - 1, 1.0)
-  Leg {
-    sprocket: pass.sprocket,
-    spin: pass.spin,
-    center: sprocket.center(),
-    radius: sprocket.radius(),
-    entry: (arriving.to - sprocket.center()).angle(),
-    sweep,
-    run: run_after(wall, holds, i, 1.0),
-  }
+  Leg(wall, holds[i].pass, arriving, holds[i].sweep, run_after(wall, holds, i, 1.0))
 }

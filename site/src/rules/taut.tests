@@ -37,6 +37,11 @@ test "a small sprocket between two large ones isn't touched, though its axle sti
   expect route(wall, box) == [cw(0), cw(1)]
 }
 
+test "a track doesn't show where its sketch began, or which way it went" {
+  wall = idlers(10, [(100, 100), (800, 100), (450, 550)])
+  expect pull_tight(wall, (box[2..] + box[..2]).reversed()) == pull_tight(wall, box)
+}
+
 // A second way to tell how a loop is threaded, which shares nothing with sides.stet. It lists the
 // crossings of a slanted ray from just below each axle, and cancels opposite neighbors.
 fn threading(wall: [Sprocket], corners: [Point]) -> List<Int> {
@@ -80,10 +85,10 @@ test "any scribble tightens to the shortest loop that's threaded the same way" (
     return
   }
 
-  expect is_rotation(
-    threading(wall, List.filled_by(2000, i => track.at(track.length() * F64(i) / 2000.0))),
-    drawn,
-  )
+  // The track may go around in the other direction from the sketch.
+  tight = List.filled_by(2000, i => track.at(track.length() * F64(i) / 2000.0))
+  expect is_rotation(threading(wall, tight), drawn)
+    or is_rotation(threading(wall, tight.reversed()), drawn)
   for i, leg in track.legs {
     next = track.legs[(i + 1) % track.legs.size]
     expect leg.sweep >= 0.0

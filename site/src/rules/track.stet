@@ -16,6 +16,12 @@ pub data Leg {
   run: Line,
 }
 
+pub fn Leg.new(wall: [Sprocket], pass: Pass, arriving: Line, sweep: F64, run: Line) -> Leg {
+  (center, radius) = (wall[pass.sprocket].center(), wall[pass.sprocket].radius())
+  entry = (arriving.to - center).angle()
+  Leg { sprocket: pass.sprocket, spin: pass.spin, center, radius, entry, sweep, run }
+}
+
 pub fn Leg.arc_length(self) -> F64 { @radius * @sweep }
 
 pub fn Leg.length(self) -> F64 { @arc_length() + @run.length() }
