@@ -45,6 +45,11 @@ pub fn Line.distance(self, point: Point) -> F64 {
   @at(share.clamp(0.0, 1.0)).distance(point)
 }
 
+pub fn Line.crosses(self, other: Line) -> Bool {
+  @rightness(other.from) * @rightness(other.to) < 0.0
+    and other.rightness(@from) * other.rightness(@to) < 0.0
+}
+
 // The sides of the closed loop that goes through `corners`.
 pub fn edges(corners: [Point]) -> List<Line> {
   List.filled_by(corners.size, i => Line(corners[i], corners[(i + 1) % corners.size]))
