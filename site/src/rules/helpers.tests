@@ -2,7 +2,7 @@ import math { tau }
 import random
 import ./point { Point, polar }
 import ./sides { Pass }
-import ./sprocket { Sprocket, Teeth }
+import ./sprocket { Sprocket, Teeth, wall_height, wall_width }
 
 pub fn points(pairs: [(Int, Int)]) -> List<Point> { pairs.map(((x, y)) => Point(F64(x), F64(y))) }
 
@@ -49,4 +49,14 @@ pub fn star(seed: u32) -> List<Point> {
   }
 
   if rng.chance(0.5) { corners } else { corners.reversed() }
+}
+
+// Whether there's room to sketch all the way around each sprocket.
+pub fn is_roomy(wall: [Sprocket]) -> Bool {
+  wall.all(a => {
+    (center, reach) = (a.center(), a.radius() + 30.0)
+    reach <= center.x <= wall_width - reach
+      and reach <= center.y <= wall_height - reach
+      and wall.count(b => center.distance(b.center()) < a.radius() + b.radius() + 60.0) == 1
+  })
 }
