@@ -1,0 +1,5 @@
+#wall {
+  display: block;
+  width: 100%;
+  border-radius: 3px;
+}

@@ -1,0 +1,46 @@
+// The pegboard in the shop window, and all that's mounted on it.
+import ../rules/sprocket { Sprocket, wall_height, wall_width }
+import ../state/game
+import ./wheel { Band, Handle, Wheel }
+
+pub view Wall() {
+  <svg
+    id="wall"
+    viewBox="0 0 {wall_width} {wall_height}"
+    role="img"
+    aria-label="The wall of sprockets"
+  >
+    <Pegboard/>
+    for i, sprocket in game.wall key i { <Mount sprocket={sprocket}/> }
+  </svg>
+}
+
+view Pegboard() {
+  <defs>
+    <pattern id="holes" width="35" height="35" patternUnits="userSpaceOnUse">
+      <circle cx="17.5" cy="17.5" r="2.2" fill="#0004"/>
+    </pattern>
+    <radialGradient id="lamplight" cy="0.3" r="0.8">
+      <stop offset="0" stop-color="#54405a"/>
+      <stop offset="1" stop-color="#231c30"/>
+    </radialGradient>
+  </defs>
+  <rect width={wall_width} height={wall_height} fill="url(#lamplight)"/>
+  <rect width={wall_width} height={wall_height} fill="url(#holes)"/>
+}
+
+view Mount(sprocket: Sprocket) {
+  band = sprocket.radius() - 13.0
+
+  <g class="mount" transform="translate({sprocket.x} {sprocket.y})">
+    <Wheel sprocket={sprocket} degrees={0.0}/>
+    match sprocket.role {
+      :crank => {
+        <Band radius={band} spin={:clockwise}/>
+        <Handle degrees={0.0}/>
+      }
+      :toy(_, wants) => <Band radius={band} spin={wants}/>
+      :idler => {}
+    }
+  </g>
+}
