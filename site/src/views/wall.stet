@@ -1,6 +1,7 @@
 // The pegboard in the shop window, and all that's mounted on it.
 import ../rules/sprocket { Sprocket, wall_height, wall_width }
 import ../state/game
+import ./toys { Scene }
 import ./wheel { Band, Handle, Wheel }
 
 pub view Wall() {
@@ -24,6 +25,7 @@ view Pegboard() {
       <stop offset="0" stop-color="#54405a"/>
       <stop offset="1" stop-color="#231c30"/>
     </radialGradient>
+    <clipPath id="porthole"><circle r="50"/></clipPath>
   </defs>
   <rect width={wall_width} height={wall_height} fill="url(#lamplight)"/>
   <rect width={wall_width} height={wall_height} fill="url(#holes)"/>
@@ -39,7 +41,10 @@ view Mount(sprocket: Sprocket) {
         <Band radius={band} spin={:clockwise}/>
         <Handle degrees={0.0}/>
       }
-      :toy(_, wants) => <Band radius={band} spin={wants}/>
+      :toy(toy, wants) => {
+        <g transform="scale({(band - 5.0) / 50.0})"><Scene toy={toy} time={0.0}/></g>
+        <Band radius={band} spin={wants}/>
+      }
       :idler => {}
     }
   </g>

@@ -1,0 +1,1 @@
+.scene { stroke-linecap: round; stroke-linejoin: round }
