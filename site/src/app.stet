@@ -1,3 +1,5 @@
+import ./views/sill { Sill }
+import ./views/ticket { Ticket }
 import ./views/wall { Wall }
 
 view Page() {
@@ -5,7 +7,8 @@ view Page() {
     <header class="fascia"><h1>"One Chain for Everything"</h1></header>
     <div class="awning"></div>
     <main>
-      <div class="frame"><Wall/></div>
+      <div class="frame"><Wall/><Sill/></div>
+      <Ticket/>
     </main>
   </div>
 }

@@ -2,6 +2,7 @@
 import math { tau }
 import ../rules/point { Point, polar }
 import ../rules/sprocket { Sprocket }
+import ../rules/track { Track }
 
 pub fn pair(point: Point) -> Text { "{point.x.to_fixed(1)} {point.y.to_fixed(1)}" }
 
@@ -22,4 +23,16 @@ pub fn teeth(sprocket: Sprocket) -> Text {
   }
 
   polyline(corners) + "Z"
+}
+
+// Each arc is drawn in halves, so that neither can be more than half a turn.
+pub fn runs_and_arcs(track: Track) -> Text {
+  var path = "M{pair(track.at(0.0))}"
+  for leg in track.legs {
+    radius = leg.radius.to_fixed(1)
+    arc = "A{radius} {radius} 0 0 {if leg.spin == :clockwise { 1 } else { 0 }}"
+    path.add("{arc} {pair(leg.on_arc(0.5))}{arc} {pair(leg.run.from)}L{pair(leg.run.to)}")
+  }
+
+  path
 }

@@ -1,6 +1,9 @@
 // The pegboard in the shop window, and all that's mounted on it.
+import ../rules/point { Point }
 import ../rules/sprocket { Sprocket, wall_height, wall_width }
 import ../state/game
+import ../state/hand
+import ./links { Chalk, Links, Tangle, ToothCount }
 import ./toys { Scene }
 import ./wheel { Band, Handle, Wheel }
 
@@ -10,10 +13,28 @@ pub view Wall() {
     viewBox="0 0 {wall_width} {wall_height}"
     role="img"
     aria-label="The wall of sprockets"
+    on.pointerdown={if event.button == 0 { hand.press(event.id, place(event)) }}
+    on.pointermove={hand.move(event.id, place(event))}
+    on.pointerup={hand.release(event.id)}
+    on.pointercancel={hand.lose(event.id)}
   >
     <Pegboard/>
     for i, sprocket in game.wall key i { <Mount sprocket={sprocket}/> }
+    <Threading/>
   </svg>
+}
+
+fn place(event: PointerEvent) -> Point { Point(event.x, event.y) * (wall_width / event.width) }
+
+view Threading() {
+  if game.fitted is some(chain) {
+    <g class.faded={hand.gesture is :sketching(_) or game.rejected is not none}>
+      <Links chain={chain} supplied={game.display.puzzle.links} travel={0.0}/>
+      for i in 0..game.wall.size { <ToothCount chain={chain} sprocket={i}/> }
+    </g>
+  }
+  if game.rejected is some(rejected) { <Tangle rejected={rejected}/> }
+  if hand.gesture is :sketching(points) { <Chalk points={points}/> }
 }
 
 view Pegboard() {

@@ -1,5 +1,5 @@
 .shadow { fill: #0005 }
-.teeth { fill: #dcb45e; stroke: #7d5a1e; stroke-width: 1.5; stroke-linejoin: round }
+.teeth { fill: #d9d5cf; stroke: #5c5860; stroke-width: 1.5; stroke-linejoin: round }
 .idler .teeth { fill: #8e979f; stroke: #454c54 }
 .hole { fill: #2b2530 }
 .axle { fill: #f6e3ae; stroke: #5d4316; stroke-width: 1.5 }

@@ -1,0 +1,25 @@
+// What a player does, for the page tests.
+import test_tabs { BrowserTab, css, role, wait }
+
+pub const around_all: List<(Int, Int)> = [(20, 20), (1100, 20), (1100, 680), (20, 680)]
+
+// In the first window, this takes in the crank and the teapot, and leaves out the drummer.
+pub const around_two: List<(Int, Int)> = [(60, 340), (1080, 340), (1080, 660), (60, 660)]
+
+// Presses at the first place, and drags through the rest without letting go.
+pub fn drag_through(tab: BrowserTab, places: [(Int, Int)]) {
+  for i, (x, y) in places {
+    tab.point_at(css("#wall"), F64(x), F64(y))
+    if i == 0 { tab.pointer_down() }
+  }
+}
+
+pub fn sketch(tab: BrowserTab, places: [(Int, Int)]) {
+  drag_through(tab, places)
+  tab.pointer_up()
+  wait(1s)
+}
+
+pub fn status(tab: BrowserTab) -> Text { tab.texts(css(".sill p")).join("") }
+
+pub fn gauge(tab: BrowserTab) -> Text { tab.texts(css(".gauge b, .gauge span")).join(", ") }

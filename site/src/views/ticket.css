@@ -1,0 +1,43 @@
+.ticket {
+  display: grid;
+  gap: 0.7rem;
+  padding: 1rem 1.1rem;
+  border-radius: 6px;
+  outline: 1px solid #c9b27f;
+  outline-offset: -6px;
+  background: var(--paper);
+  color: var(--ink);
+  box-shadow: 0 12px 30px #0008;
+}
+
+hgroup { display: grid; gap: 0 }
+h2, p { margin: 0 }
+h2 { font-size: 1.55rem; line-height: 1.15 }
+.note { line-height: 1.4 }
+
+.eyebrow {
+  color: #9a3027;
+  font-size: 0.75rem;
+  font-weight: 700;
+  letter-spacing: 0.12em;
+  text-transform: uppercase;
+}
+
+.gauge {
+  display: grid;
+  grid-template-columns: 1fr auto;
+  gap: 0.25rem;
+  font-variant-numeric: tabular-nums;
+}
+
+.gauge.over { color: var(--bad) }
+
+.bar {
+  grid-column: 1 / -1;
+  height: 12px;
+  background: #ddd0b0;
+  mask: radial-gradient(circle, transparent 1.5px, #000 2px 5.5px, transparent 6px) 0 0 / 11px 12px;
+}
+
+.bar div { height: 100%; background: #a4761c; transition: width 0.3s }
+.over .bar div { background: var(--bad) }
