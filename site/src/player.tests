@@ -23,3 +23,11 @@ pub fn sketch(tab: BrowserTab, places: [(Int, Int)]) {
 pub fn status(tab: BrowserTab) -> Text { tab.texts(css(".sill p")).join("") }
 
 pub fn gauge(tab: BrowserTab) -> Text { tab.texts(css(".gauge b, .gauge span")).join(", ") }
+
+pub fn turn_crank(tab: BrowserTab) {
+  tab.set_frame_rate(10)
+  tab.click("Turn the crank")
+  wait(2500ms)
+}
+
+pub fn toys(tab: BrowserTab) -> List<Text> { tab.texts(css(".toys li")) }

@@ -71,3 +71,12 @@ pub fn teeth_under(arc_length: F64) -> Size {
 
   (arc_length / pitch + rounding).floor().to_int_clamped(0, 1_000_000)
 }
+
+// An angle at which a sprocket should have a tooth, so that its teeth fall between the rollers.
+pub fn Chain.tooth_angle(self, sprocket: Int) -> F64? {
+  i = try @track.legs.find_where(leg => leg.sprocket == sprocket)
+  leg = @track.legs[i]
+  middle = @track.legs[..i].sum(earlier => earlier.length()) + leg.arc_length() / 2.0
+  past_roller = (middle / @track.length() * F64(@links())).floor_mod(1.0)
+  leg.angle_at(0.5) + leg.spin.sign * (0.5 - past_roller) * pitch / leg.radius
+}

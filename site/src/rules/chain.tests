@@ -1,5 +1,5 @@
 import ./helpers { idlers, points, random_wall, scribble, star }
-import ./point { Line }
+import ./point { Line, polar }
 
 const box = points([(0, 0), (900, 0), (900, 600), (0, 600)])
 const pair = idlers(20, [(200, 300), (600, 300)])
@@ -81,4 +81,14 @@ test "no sketch jumps a sprocket, and no chain's runs cross" (seed: u32, is_simp
 test "a loop around the whole wall is never refused" (seed: u32) {
   around = points([(0, 0), (1100, 0), (1100, 800), (0, 800)])
   expect tighten(random_wall(seed), around).links() > 100
+}
+
+test "a sprocket's tooth falls halfway between two rollers" (seed: u32) {
+  chain = tighten(random_wall(seed), star(seed)) catch _ { return }
+  for leg in chain.track.legs[..2] {
+    if leg.arc_length() < 2.0 * pitch { continue }
+    tooth = leg.center + polar(chain.tooth_angle(leg.sprocket) else 0.0, leg.radius)
+    expect chain.points().map(roller => roller.distance(tooth)).min() is some(gap)
+      and 8.0 < gap < 9.1
+  }
 }

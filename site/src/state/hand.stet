@@ -1,6 +1,8 @@
 // What the player's hand is doing on the wall. Only one pointer at a time has a say.
-import ../rules/point { Point }
+import ../rules/drive
+import ../rules/point { Point, angle_near }
 import ../rules/sprocket { wall_height, wall_width }
+import ./crank
 import ./game
 
 // A sketch gets a new point each time that the hand has moved this far.
@@ -9,16 +11,29 @@ const chalk_step = 4.0
 // A press that never gets further than this from where it began is a stray tap.
 const tap_reach = 14.0
 
-pub type Gesture = resting | sketching(points: List<Point>)
+const handle_reach = 42.0
+
+pub type Gesture =
+  | resting
+  | sketching(points: List<Point>)
+  | touching_crank(at: Point)
+  | winding(last: Point)
 
 pub var gesture = Gesture.resting
 var pointer = 0
+
+live crank_axle = game.wall[drive.crank].center()
 
 pub fn press(id: Int, at: Point) {
   if @gesture != :resting { return }
   game.forget_rejected()
   @pointer = id
-  @gesture = :sketching([at])
+  @gesture = gesture_at(at)
+}
+
+fn gesture_at(at: Point) -> Gesture {
+  if game.fitted is none { return :sketching([at]) }
+  if at.distance(@crank_axle) <= handle_reach { :touching_crank(at) } else { :sketching([at]) }
 }
 
 pub fn move(id: Int, to: Point) {
@@ -26,16 +41,24 @@ pub fn move(id: Int, to: Point) {
   at = on_wall(to)
   match @gesture {
     :resting => {}
+    :touching_crank(first) => if first.distance(at) > tap_reach { wind(first, at) }
+    :winding(last) => wind(last, at)
     :sketching(points) => {
       if points[points.size - 1].distance(at) >= chalk_step { @gesture = :sketching(points + [at]) }
     }
   }
 }
 
+fn wind(from: Point, to: Point) {
+  crank.wind(angle_near((to - @crank_axle).angle() - (from - @crank_axle).angle(), 0.0))
+  @gesture = :winding(to)
+}
+
 pub fn release(id: Int) {
   if id != @pointer { return }
   match replace(edit @gesture, :resting) {
-    :resting => {}
+    :resting | :winding(_) => {}
+    :touching_crank(_) => crank.toggle()
     :sketching(points) => {
       if points.any(point => point.distance(points[0]) > tap_reach) { game.thread(points) }
     }

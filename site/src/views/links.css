@@ -10,13 +10,6 @@ path { fill: none; stroke-linecap: round; stroke-linejoin: round }
 
 .tooth-count circle { fill: var(--good); stroke: #fff; stroke-width: 1.5 }
 .tooth-count.few circle { fill: var(--bad) }
-.tooth-count text {
-  fill: #fff;
-  font-size: 16px;
-  font-weight: 700;
-  text-anchor: middle;
-  dominant-baseline: central;
-}
 
 .chalk { stroke: #fff8e8; stroke-width: 5 }
 .closing { stroke: #fff8e880; stroke-width: 3; stroke-dasharray: 2 10 }

@@ -15,3 +15,16 @@ p {
   font-size: 1rem;
   line-height: 1.3;
 }
+
+.controls { display: flex; gap: 0.35rem; margin-left: auto }
+
+button {
+  height: 2.6rem;
+  border: none;
+  background: #4c2d18;
+  color: var(--paper);
+}
+
+button:hover:enabled { filter: brightness(1.15) }
+button:focus-visible { outline-color: var(--paper) }
+.go { min-width: 10rem; background: var(--gold); color: var(--ink); font-weight: 700 }

@@ -1,26 +1,36 @@
 // The sill under the window: a line on how things stand, and the controls.
-import ../rules/chain { Refusal }
+import icons { Icon }
+import ../state/crank
 import ../state/game
 import ../state/hand
+import ./words
 
 pub view Sill() {
-  <div class="sill"><p role="status">{status()}</p></div>
+  <div class="sill">
+    <p role="status">{status()}</p>
+    <div class="controls">
+      <button class="go" disabled={game.fitted is none} on.click={crank.toggle()}>
+        <Icon name={if crank.is_running { icons.pause } else { icons.rotate_cw }}/>
+        if crank.is_running { "Stop the crank" } else { "Turn the crank" }
+      </button>
+    </div>
+  </div>
 }
 
 fn status() -> Text {
   if hand.gesture is :sketching(_) { return "Let go to close the loop and pull it tight." }
-  if game.rejected is some(rejected) { return explain(rejected.refusal) }
+  if game.rejected is some(rejected) { return words.refused(rejected.refusal) }
   drive = game.transmission else return "Press on the wall, and drag to sketch a loop."
-  missing = drive.links_needed - drive.links_supplied
-  if missing > 0 {
-    return "The ends don't meet. Find a way that's {missing.with_noun("link", "links")} shorter."
+  if drive.stall() is some(stall) { return words.stalled(stall, drive) }
+  if game.is_won { return "Everything turns the right way!" }
+  if not crank.has_turned_once {
+    return "The chain is on. Turn the crank, and watch the toys."
   }
 
-  "The chain is on."
-}
+  var wrong = 0
+  for i in 0..game.wall.size {
+    if game.outcome(i) is some(outcome) and outcome != :right { wrong += 1 }
+  }
 
-table explain(refusal: Refusal) -> Str {
-  :hooks_too_little => "That loop fell off. It has to go around two sprockets or more."
-  :tangled(_)       => "Pulled tight, that loop would run into itself at the red ring."
-  :jumped           => "That loop wouldn't stay on. Try sketching it again."
+  "{wrong.with_noun("toy has", "toys have")} gone wrong. Try another loop."
 }

@@ -41,3 +41,29 @@ h2 { font-size: 1.55rem; line-height: 1.15 }
 
 .bar div { height: 100%; background: #a4761c; transition: width 0.3s }
 .over .bar div { background: var(--bad) }
+
+.toys {
+  display: grid;
+  grid-template-columns: repeat(auto-fill, minmax(15rem, 1fr));
+  gap: 0.35rem;
+  margin: 0;
+  padding: 0;
+  font-size: 0.875rem;
+}
+
+li { display: flex; align-items: center; gap: 0.45rem }
+
+li i {
+  display: grid;
+  flex: none;
+  place-items: center;
+  width: 1.45rem;
+  height: 1.45rem;
+  border-radius: 50%;
+  color: #fff;
+}
+
+i.clockwise { background: var(--clockwise); color: var(--ink) }
+i.counterclockwise { background: var(--counterclockwise) }
+i.good { background: var(--good) }
+i.bad { background: var(--bad) }

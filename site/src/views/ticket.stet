@@ -1,5 +1,8 @@
 // The shopkeeper's ticket, which sets the job and says how it's going.
+import icons { Icon }
+import ../rules/sprocket { Spin, Toy }
 import ../state/game
+import ./words
 
 pub view Ticket() {
   <aside class="ticket">
@@ -9,7 +12,30 @@ pub view Ticket() {
     </hgroup>
     <p class="note">{game.display.note}</p>
     <Gauge needed={game.fitted?.links()} supplied={game.display.puzzle.links}/>
+    <ul class="toys">
+      for i, sprocket in game.wall key i {
+        if sprocket.role is :toy(toy, wants) { <ToyLine index={i} toy={toy} wants={wants}/> }
+      }
+    </ul>
   </aside>
+}
+
+view ToyLine(index: Int, toy: Toy, wants: Spin) {
+  <li>
+    if game.outcome(index) is some(outcome) {
+      <i class={if outcome == :right { "good" } else { "bad" }}>
+        <Icon name={if outcome == :right { icons.check } else { icons.x }}/>
+      </i>
+      <span>
+        <b>{words.title(toy)}</b>" {words.doing(toy, outcome, game.transmission?.grip(index))}"
+      </span>
+    } else {
+      <i class={wants.name}>
+        <Icon name={if wants == :clockwise { icons.rotate_cw } else { icons.rotate_ccw }}/>
+      </i>
+      <span><b>{words.title(toy)}</b>" needs {wants.name}"</span>
+    }
+  </li>
 }
 
 view Gauge(needed: Size?, supplied: Int) {

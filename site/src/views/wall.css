@@ -8,3 +8,11 @@
 }
 
 .faded { opacity: 0.25 }
+
+#wall :global(text) {
+  fill: #fff;
+  font-size: 16px;
+  font-weight: 700;
+  text-anchor: middle;
+  dominant-baseline: central;
+}

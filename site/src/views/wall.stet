@@ -1,11 +1,11 @@
 // The pegboard in the shop window, and all that's mounted on it.
 import ../rules/point { Point }
-import ../rules/sprocket { Sprocket, wall_height, wall_width }
+import ../rules/sprocket { wall_height, wall_width }
+import ../state/crank
 import ../state/game
 import ../state/hand
 import ./links { Chalk, Links, Tangle, ToothCount }
-import ./toys { Scene }
-import ./wheel { Band, Handle, Wheel }
+import ./mount { Fault, Mount }
 
 pub view Wall() {
   <svg
@@ -19,7 +19,7 @@ pub view Wall() {
     on.pointercancel={hand.lose(event.id)}
   >
     <Pegboard/>
-    for i, sprocket in game.wall key i { <Mount sprocket={sprocket}/> }
+    for i, sprocket in game.wall key i { <Mount index={i} sprocket={sprocket}/> }
     <Threading/>
   </svg>
 }
@@ -27,10 +27,19 @@ pub view Wall() {
 fn place(event: PointerEvent) -> Point { Point(event.x, event.y) * (wall_width / event.width) }
 
 view Threading() {
+  live is_driven = game.transmission is some(drive) and drive.stall() is none
+
   if game.fitted is some(chain) {
     <g class.faded={hand.gesture is :sketching(_) or game.rejected is not none}>
-      <Links chain={chain} supplied={game.display.puzzle.links} travel={0.0}/>
-      for i in 0..game.wall.size { <ToothCount chain={chain} sprocket={i}/> }
+      <Links
+        chain={chain}
+        supplied={game.display.puzzle.links}
+        travel={if @is_driven { crank.travel } else { 0.0 }}
+      />
+      for i, sprocket in game.wall key i {
+        <ToothCount chain={chain} sprocket={i}/>
+        <Fault index={i} sprocket={sprocket}/>
+      }
     </g>
   }
   if game.rejected is some(rejected) { <Tangle rejected={rejected}/> }
@@ -50,23 +59,4 @@ view Pegboard() {
   </defs>
   <rect width={wall_width} height={wall_height} fill="url(#lamplight)"/>
   <rect width={wall_width} height={wall_height} fill="url(#holes)"/>
-}
-
-view Mount(sprocket: Sprocket) {
-  band = sprocket.radius() - 13.0
-
-  <g class="mount" transform="translate({sprocket.x} {sprocket.y})">
-    <Wheel sprocket={sprocket} degrees={0.0}/>
-    match sprocket.role {
-      :crank => {
-        <Band radius={band} spin={:clockwise}/>
-        <Handle degrees={0.0}/>
-      }
-      :toy(toy, wants) => {
-        <g transform="scale({(band - 5.0) / 50.0})"><Scene toy={toy} time={0.0}/></g>
-        <Band radius={band} spin={wants}/>
-      }
-      :idler => {}
-    }
-  </g>
 }

@@ -1,0 +1,67 @@
+import test_tabs { BrowserTab, css, open_tab, wait }
+import ../player { around_all, around_two, drag_through, sketch, status, toys, turn_crank }
+
+with test_tabs
+
+fn degrees_of(tab: BrowserTab, selector: Str) -> F64 {
+  transform = tab.attribute(css(selector), "transform") else ""
+  transform.replace("rotate(", "").replace(")", "").to_float() else panic("not a rotation")
+}
+
+fn wheels(tab: BrowserTab, count: Size) -> List<F64> {
+  var angles = List<F64>()
+  for i in 0..count { angles.push(degrees_of(tab, "[data-sprocket='{i}'] .wheel")) }
+  angles
+}
+
+test "turning the crank shows that every toy goes the right way" {
+  tab = open_tab("/")
+  expect tab.is_disabled("Turn the crank")
+  sketch(tab, around_all)
+  expect toys(tab) == ["Drummer needs clockwise", "Teapot needs clockwise"]
+  turn_crank(tab)
+  expect toys(tab) == ["Drummer marches on", "Teapot pours the tea"]
+  expect status(tab) == "Everything turns the right way!" and tab.count(css(".fault")) == 0
+}
+
+test "a toy that's left out is labeled, until the chain is changed" {
+  tab = open_tab("/")
+  sketch(tab, around_two)
+  turn_crank(tab)
+  expect toys(tab) == ["Drummer isn't on the chain", "Teapot pours the tea"]
+  expect tab.texts(css(".fault")) == ["idle"] and status(tab).starts_with("1 toy has gone wrong.")
+  sketch(tab, around_all)
+  expect tab.count(css(".fault")) == 0 and tab.is_visible("Turn the crank")
+}
+
+test "a chain that misses the crank moves nothing" {
+  tab = open_tab("/")
+  sketch(tab, [(400, 20), (1100, 20), (1100, 680), (400, 680)])
+  before = wheels(tab, 3)
+  turn_crank(tab)
+  expect status(tab) == "The chain doesn't touch the crank, so nothing can move."
+  expect wheels(tab, 3) == before and toys(tab) == ["Drummer stands still", "Teapot stands still"]
+  expect tab.attribute(css(".chain"), "stroke-dashoffset")?.to_float() == 0.0
+}
+
+test "a quarter turn by hand moves a 30-tooth sprocket by 60 degrees, and the ratchet holds it" {
+  tab = open_tab("/")
+  sketch(tab, around_all)
+  before = wheels(tab, 3)
+  drag_through(tab, [(250, 490), (320, 490), (220, 590), (320, 490)])
+  tab.pointer_up()
+  after = wheels(tab, 3)
+  expect (after[0] - before[0]).is_near(90.0, 3.0)
+  expect (after[1] - before[1]).is_near((after[0] - before[0]) * 2.0 / 3.0, 1e-6)
+}
+
+test "a tap on the crank starts it, and Stop stops it" {
+  tab = open_tab("/")
+  sketch(tab, around_all)
+  before = wheels(tab, 3)
+  sketch(tab, [(225, 490)])
+  tab.click("Stop the crank")
+  stopped = wheels(tab, 3)
+  wait(1s)
+  expect stopped[2] > before[2] and wheels(tab, 3) == stopped
+}

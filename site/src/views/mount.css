@@ -1,0 +1,1 @@
+.fault rect { fill: var(--bad); stroke: #fff; stroke-width: 1.5 }
