@@ -14,6 +14,10 @@
   --bad: #c8322a;
 }
 
+h2, h3 { font-family: var(--font-heading) }
+dialog { background: var(--paper); color: var(--ink) }
+dialog h2 { margin: 0; font-size: 1.5rem }
+
 body {
   background: repeating-linear-gradient(90deg, #0003 0 2px, transparent 2px 84px), var(--paint);
 }

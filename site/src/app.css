@@ -15,6 +15,9 @@
   border-bottom: 2px solid #a8843a;
 }
 
+.fascia button { color: var(--gold) }
+.fascia button:hover { background: #fff2 }
+
 h1 {
   margin: 0 auto 0 0;
   color: var(--gold);

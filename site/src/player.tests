@@ -31,3 +31,8 @@ pub fn turn_crank(tab: BrowserTab) {
 }
 
 pub fn toys(tab: BrowserTab) -> List<Text> { tab.texts(css(".toys li")) }
+
+pub fn go_to(tab: BrowserTab, name: Str) {
+  tab.click("Windows")
+  tab.click(css(".tile b", text: name))
+}

@@ -1,5 +1,5 @@
 import test_tabs { BrowserTab, css, open_tab, wait }
-import ../player { around_all, around_two, drag_through, sketch, status, toys, turn_crank }
+import ../player { around_all, around_two, drag_through, go_to, sketch, status, toys, turn_crank }
 
 with test_tabs
 
@@ -64,4 +64,18 @@ test "a tap on the crank starts it, and Stop stops it" {
   stopped = wheels(tab, 3)
   wait(1s)
   expect stopped[2] > before[2] and wheels(tab, 3) == stopped
+}
+
+test "the owl's hands go forward only if its sprocket turns as its band says" {
+  tab = open_tab("/")
+  go_to(tab, "10. The Chandelier")
+  sketch(tab, [(430, 200), (560, 40), (900, 340), (770, 460)])
+  (wheel, hand) = (wheels(tab, 2)[1], degrees_of(tab, ".minute-hand"))
+  turn_crank(tab)
+  expect wheels(tab, 2)[1] > wheel and degrees_of(tab, ".minute-hand") < hand
+
+  go_to(tab, "4. Short Measure")
+  sketch(tab, around_all)
+  turn_crank(tab)
+  expect degrees_of(tab, ".minute-hand") > hand
 }

@@ -1,13 +1,19 @@
 // The window that's being played, and the chain that's on its wall.
+import storage
 import ../rules/chain { Chain, Refusal, tighten }
 import ../rules/displays { high_street }
 import ../rules/drive { Drive, Outcome }
 import ../rules/point { Point }
+import ../rules/progress { Number, Progress, Score }
+import ../rules/solver { solve }
 import ./crank
+import ./hand
 
 pub data Rejected { sketch: List<Point>, refusal: Refusal }
 
-pub var number = 1
+live saved = storage.slot("progress", Progress {})
+
+pub var number: Number = @saved.value.window
 pub var fitted: Chain? = none
 
 // The last sketch, if it couldn't be made into a chain.
@@ -16,6 +22,8 @@ pub var rejected: Rejected? = none
 pub live display = high_street[@number - 1]
 pub live wall = @display.puzzle.wall
 pub live transmission = @fitted.map(it => Drive(@display.puzzle, it))
+pub live scores = @saved.value.scores
+pub live shopkeepers_chain = solve(@display.puzzle) else panic("every window can be solved")
 live is_solved = @fitted is some(it) and @display.puzzle.is_solved_by(it)
 pub live is_won = @is_solved and crank.has_turned_once
 
@@ -26,6 +34,26 @@ pub fn outcome(sprocket: Int) -> Outcome? {
   @transmission?.outcome(sprocket, wants)
 }
 
+pub fn open(window: Number) {
+  @number = window
+  @saved.change(it => it.window = window)
+  show(saved_chain())
+}
+
+fn saved_chain() -> Chain? {
+  tighten(@wall, try @saved.value.sketches.get(@number)) catch _ { return none }
+}
+
+task restore { show(saved_chain()) }
+
+task record_win {
+  run while @is_won
+
+  (window, links) = (@number, @fitted?.links() else return)
+  score = Score { links, has_star: links <= @shopkeepers_chain.links() }
+  @saved.change(it => it.record(window, score))
+}
+
 // A sketch that's refused leaves the old chain where it was.
 pub fn thread(sketch: [Point]) {
   tight = tighten(@wall, sketch) catch refusal {
@@ -33,9 +61,20 @@ pub fn thread(sketch: [Point]) {
     return
   }
 
+  fit(tight)
+}
+
+fn fit(take replacement: Chain?) {
+  (window, sketch) = (@number, replacement?.track.outline() else [])
+  @saved.change(it => it.sketches[window] = copy sketch)
+  show(replacement)
+}
+
+fn show(take replacement: Chain?) {
+  @fitted = replacement
   @rejected = none
-  @fitted = tight
   crank.reset()
+  hand.cancel()
 }
 
 pub fn forget_rejected() { @rejected = none }

@@ -67,3 +67,7 @@ i.clockwise { background: var(--clockwise); color: var(--ink) }
 i.counterclockwise { background: var(--counterclockwise) }
 i.good { background: var(--good) }
 i.bad { background: var(--bad) }
+
+.verdict { display: grid; gap: 0.5rem; padding-top: 0.7rem; border-top: 2px dashed #c9b27f }
+.verdict h3 { margin: 0; color: var(--good); font-size: 1.4rem }
+.verdict button { height: 2.6rem }

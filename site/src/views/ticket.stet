@@ -1,5 +1,6 @@
 // The shopkeeper's ticket, which sets the job and says how it's going.
 import icons { Icon }
+import ../rules/progress { Number }
 import ../rules/sprocket { Spin, Toy }
 import ../state/game
 import ./words
@@ -17,6 +18,7 @@ pub view Ticket() {
         if sprocket.role is :toy(toy, wants) { <ToyLine index={i} toy={toy} wants={wants}/> }
       }
     </ul>
+    if game.is_won and game.fitted is some(chain) { <Verdict links={chain.links()}/> }
   </aside>
 }
 
@@ -47,5 +49,29 @@ view Gauge(needed: Size?, supplied: Int) {
       if used > supplied { "{used - supplied} short" } else { "{supplied - used} spare" }
     </span>
     <div class="bar"><div style.width="{min(100, used * 100 / supplied)}%"></div></div>
+  </div>
+}
+
+view Verdict(links: Int) {
+  par = game.shopkeepers_chain.links()
+
+  <div class="verdict">
+    <h3>
+      if links <= par { "★ " } "It works!"
+    </h3>
+    <p>
+      if links > par {
+        "The shopkeeper can do it in {par} links. Match that for a star."
+      } else if links == par {
+        "That's as short as the shopkeeper's own chain."
+      } else {
+        "That beats the shopkeeper, who needed {par} links."
+      }
+    </p>
+    if Number.of(game.number + 1) is some(next) {
+      <button class="primary" on.click={game.open(next)}>
+        "Next window"<Icon name={icons.arrow_right}/>
+      </button>
+    }
   </div>
 }

@@ -37,7 +37,7 @@ view Threading() {
         travel={if @is_driven { crank.travel } else { 0.0 }}
       />
       for i, sprocket in game.wall key i {
-        <ToothCount chain={chain} sprocket={i}/>
+        if sprocket.role != :idler { <ToothCount chain={chain} sprocket={i}/> }
         <Fault index={i} sprocket={sprocket}/>
       }
     </g>

@@ -1,0 +1,100 @@
+import test_tabs { css, open_tab }
+import ../player { around_all, around_two, gauge, go_to, sketch, status, toys, turn_crank }
+
+with test_tabs
+
+// These both solve the second window. The first dips in from the top, and the other from the right.
+const short_dip: List<(Int, Int)> = [
+  (20, 20), (420, 20), (430, 430), (690, 430), (700, 20), (1100, 20), (1100, 680), (20, 680),
+]
+
+const long_dip: List<(Int, Int)> = [
+  (20, 20), (1100, 20), (1100, 330), (760, 300), (560, 150), (400, 300), (560, 430), (1100, 450),
+  (1100, 680), (20, 680),
+]
+
+test "a win leads to the next window, and both are remembered after a reload" {
+  tab = open_tab("/")
+  sketch(tab, around_all)
+  expect not tab.is_visible("Next window")
+  turn_crank(tab)
+  tab.click("Next window")
+  tab.reload()
+  expect tab.is_visible("Contrary Teapot") and gauge(tab) == "0 of 170 links, 170 spare"
+  tab.click("Windows")
+  expect tab.texts(css(".tile small"))[..2] == ["★ Done in 115 links", "Not done yet"]
+  tab.click(css(".tile b", text: "1. Opening Night"))
+  expect gauge(tab) == "115 of 120 links, 5 spare"
+}
+
+test "only a chain as short as the shopkeeper's earns a star, and a worse one doesn't lose it" {
+  tab = open_tab("/")
+  go_to(tab, "2. Contrary Teapot")
+  sketch(tab, long_dip)
+  turn_crank(tab)
+  expect tab.texts(css(".verdict p"))
+    == ["The shopkeeper can do it in 139 links. Match that for a star."]
+  sketch(tab, short_dip)
+  turn_crank(tab)
+  expect tab.texts(css(".verdict p")) == ["That's as short as the shopkeeper's own chain."]
+  sketch(tab, long_dip)
+  turn_crank(tab)
+  tab.click("Windows")
+  expect tab.texts(css(".tile small"))[..2] == ["Not done yet", "★ Done in 139 links"]
+}
+
+test "a teapot inside the loop unpours, and wins nothing" {
+  tab = open_tab("/")
+  go_to(tab, "2. Contrary Teapot")
+  sketch(tab, [(20, 20), (720, 20), (720, 430), (20, 430)])
+  turn_crank(tab)
+  expect toys(tab)
+    == ["Train isn't on the chain", "Drummer isn't on the chain", "Teapot unpours the tea"]
+  expect tab.texts(css(".fault")) == ["idle", "idle", "backward"]
+    and not tab.is_visible("Next window")
+}
+
+// The runs to the hen differ by about 74 degrees, which is 5.3 of her 26 teeth.
+test "a hen with too little wrap skips" {
+  tab = open_tab("/")
+  go_to(tab, "3. Get a Grip")
+  sketch(tab, around_all)
+  turn_crank(tab)
+  expect toys(tab) == ["Hen skips, on 5 of 6 teeth", "Whale spouts"]
+  expect tab.texts(css(".tooth-count.few")) == ["5"] and tab.texts(css(".fault")) == ["skipping"]
+}
+
+test "a loop that needs too many links is left with a gap, and drives nothing" {
+  tab = open_tab("/")
+  go_to(tab, "4. Short Measure")
+  sketch(tab, [
+    (20, 20), (1100, 20), (1100, 270), (440, 270), (440, 440), (1100, 440), (1100, 680), (20, 680),
+  ])
+  turn_crank(tab)
+  expect gauge(tab) == "192 of 166 links, 26 short"
+  expect status(tab) == "The ends don't meet. Find a way that's 26 links shorter."
+  expect tab.attribute(css(".pins"), "pathLength") == "166" and tab.count(css(".missing")) == 1
+  expect toys(tab).all(line => line.ends_with("stands still"))
+}
+
+test "two tabs keep each other's chains" {
+  (first, second) = (open_tab("/"), open_tab("/"))
+  go_to(second, "2. Contrary Teapot")
+  sketch(first, around_two)
+  sketch(second, short_dip)
+  expect gauge(first) == "101 of 120 links, 19 spare"
+  go_to(first, "2. Contrary Teapot")
+  go_to(second, "1. Opening Night")
+  expect gauge(first).starts_with("139 of") and gauge(second).starts_with("101 of")
+}
+
+test "damaged storage gives an empty first window" {
+  tab = open_tab("/")
+  tab.store(
+    :local,
+    "progress",
+    each("nonsense", `{"window":0}`, `{"sketches":{"1":[{"x":1e308,"y":-1e308},{"x":0,"y":0}]}}`),
+  )
+  tab.reload()
+  expect gauge(tab) == "0 of 120 links, 120 spare"
+}

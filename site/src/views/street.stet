@@ -1,0 +1,57 @@
+// The dialog in which to choose a window.
+import icons { Icon }
+import widgets/dialog
+import ../rules/displays { Display, high_street }
+import ../rules/progress { Number }
+import ../rules/sprocket { Role, wall_height, wall_width }
+import ../state/game
+
+pub view Street(on.close) {
+  fn choose(number: Int) {
+    game.open(Number.of(number) else return)
+    on.close()
+  }
+
+  <dialog.Dialog class="street" aria-label="Choose a window" on.close={on.close()}>
+    <header class="row">
+      <h2>"Choose a window"</h2>
+      <button class="ghost icon end" aria-label="Close" on.click={on.close()}>
+        <Icon name={icons.x}/>
+      </button>
+    </header>
+    <div class="tiles">
+      for i, display in high_street key i {
+        <Tile number={i + 1} display={display} on.choose={choose(i + 1)}/>
+      }
+    </div>
+  </dialog.Dialog>
+}
+
+view Tile(number: Int, display: Display, on.choose) {
+  <button
+    class="plain tile"
+    aria-current={if number == game.number { "true" }}
+    on.click={on.choose()}
+  >
+    <svg class="plan" viewBox="0 0 {wall_width} {wall_height}" aria-hidden="true">
+      for i, sprocket in display.puzzle.wall key i {
+        <circle class={paint(sprocket.role)} cx={sprocket.x} cy={sprocket.y} r={sprocket.radius()}/>
+      }
+    </svg>
+    <b>"{number}. {display.name}"</b>
+    if game.scores.get(number) is some(score) {
+      <small class="done">
+        if score.has_star { "★ " } "Done in {score.links} links"
+      </small>
+    } else {
+      <small>"Not done yet"</small>
+    }
+  </button>
+}
+
+table paint(role: Role) -> Literal {
+  :crank                     => "crank"
+  :idler                     => "idler"
+  :toy(_, :clockwise)        => "clockwise"
+  :toy(_, :counterclockwise) => "counterclockwise"
+}
