@@ -1,5 +1,6 @@
 // The window that's being played, and the chain that's on its wall.
 import storage
+import extra/undo
 import ../rules/chain { Chain, Refusal, tighten }
 import ../rules/displays { high_street }
 import ../rules/drive { Drive, Outcome }
@@ -18,10 +19,12 @@ pub var fitted: Chain? = none
 
 // The last sketch, if it couldn't be made into a chain.
 pub var rejected: Rejected? = none
+var history = undo.History<Chain?>.new()
 
 pub live display = high_street[@number - 1]
 pub live wall = @display.puzzle.wall
 pub live transmission = @fitted.map(it => Drive(@display.puzzle, it))
+pub live can_undo = @history.can_undo()
 pub live scores = @saved.value.scores
 pub live shopkeepers_chain = solve(@display.puzzle) else panic("every window can be solved")
 live is_solved = @fitted is some(it) and @display.puzzle.is_solved_by(it)
@@ -36,12 +39,15 @@ pub fn outcome(sprocket: Int) -> Outcome? {
 
 pub fn open(window: Number) {
   @number = window
+  @history.clear()
   @saved.change(it => it.window = window)
   show(saved_chain())
 }
 
-fn saved_chain() -> Chain? {
-  tighten(@wall, try @saved.value.sketches.get(@number)) catch _ { return none }
+fn saved_chain() -> Chain? { try_on(try @saved.value.sketches.get(@number)) }
+
+pub fn try_on(sketch: [Point]) -> Chain? {
+  tighten(@wall, sketch) catch _ { return none }
 }
 
 task restore { show(saved_chain()) }
@@ -61,7 +67,18 @@ pub fn thread(sketch: [Point]) {
     return
   }
 
+  if @fitted != tight { @history.record(@fitted) }
   fit(tight)
+}
+
+pub fn clear() {
+  if @fitted is not none { @history.record(@fitted) }
+  fit(none)
+}
+
+pub fn take_back() {
+  var earlier = @fitted
+  if @history.undo(edit earlier) { fit(earlier) }
 }
 
 fn fit(take replacement: Chain?) {

@@ -1,6 +1,7 @@
 // What the player's hand is doing on the wall. Only one pointer at a time has a say.
 import ../rules/drive
 import ../rules/point { Point, angle_near }
+import ../rules/pull { Opening, grab }
 import ../rules/sprocket { wall_height, wall_width }
 import ./crank
 import ./game
@@ -12,10 +13,12 @@ const chalk_step = 4.0
 const tap_reach = 14.0
 
 const handle_reach = 42.0
+const chain_reach = 18.0
 
 pub type Gesture =
   | resting
   | sketching(points: List<Point>)
+  | pulling(opening: Opening, from: Point, to: Point)
   | touching_crank(at: Point)
   | winding(last: Point)
 
@@ -23,6 +26,14 @@ pub var gesture = Gesture.resting
 var pointer = 0
 
 live crank_axle = game.wall[drive.crank].center()
+pub live is_threading = @gesture is :sketching(_) | :pulling(_, _, _)
+
+// The chain that letting go of a pull would leave.
+pub live preview = if @gesture is :pulling(opening, _, to) {
+  game.try_on(opening.through(to))
+} else {
+  none
+}
 
 pub fn press(id: Int, at: Point) {
   if @gesture != :resting { return }
@@ -32,8 +43,10 @@ pub fn press(id: Int, at: Point) {
 }
 
 fn gesture_at(at: Point) -> Gesture {
-  if game.fitted is none { return :sketching([at]) }
-  if at.distance(@crank_axle) <= handle_reach { :touching_crank(at) } else { :sketching([at]) }
+  fitted = game.fitted else return :sketching([at])
+  if at.distance(@crank_axle) <= handle_reach { return :touching_crank(at) }
+  opening = grab(fitted.track, at, chain_reach) else return :sketching([at])
+  :pulling(opening, at, at)
 }
 
 pub fn move(id: Int, to: Point) {
@@ -42,6 +55,7 @@ pub fn move(id: Int, to: Point) {
   match @gesture {
     :resting => {}
     :touching_crank(first) => if first.distance(at) > tap_reach { wind(first, at) }
+    :pulling(opening, from, _) => @gesture = :pulling(opening, from, at)
     :winding(last) => wind(last, at)
     :sketching(points) => {
       if points[points.size - 1].distance(at) >= chalk_step { @gesture = :sketching(points + [at]) }
@@ -58,6 +72,9 @@ pub fn release(id: Int) {
   if id != @pointer { return }
   match replace(edit @gesture, :resting) {
     :resting | :winding(_) => {}
+    :pulling(opening, from, to) => if from.distance(to) > tap_reach {
+      game.thread(opening.through(to))
+    }
     :touching_crank(_) => crank.toggle()
     :sketching(points) => {
       if points.any(point => point.distance(points[0]) > tap_reach) { game.thread(points) }

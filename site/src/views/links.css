@@ -1,5 +1,7 @@
 path { fill: none; stroke-linecap: round; stroke-linejoin: round }
 
+.within-reach { stroke: transparent; stroke-width: 36 }
+.chain { cursor: grab }
 .edge { stroke: #33220a; stroke-width: 10 }
 .rims { stroke: #33220a; stroke-width: 15 }
 .plates { stroke: #c2953a; stroke-width: 7 }
@@ -16,3 +18,4 @@ path { fill: none; stroke-linecap: round; stroke-linejoin: round }
 .start { fill: #fff8e8 }
 .rejected { stroke: #ff9488; stroke-width: 4; stroke-dasharray: 10 10 }
 .clash { fill: #ff4b3a55; stroke: #ff7b6e; stroke-width: 5 }
+.preview { stroke: var(--gold); stroke-width: 5 }

@@ -18,6 +18,7 @@ pub view Links(chain: Chain, supplied: Int, travel: F64) {
 
   if @links < chain.links() { <path class="missing" d={@path}/> }
   <g class="chain" stroke-dashoffset={-travel.floor_mod(1.0)}>
+    <path class="within-reach" d={@path}/>
     <path class="edge" d={@reach}/>
     <path class="rims" d={@reach} pathLength={@links}/>
     <path class="plates" d={@reach}/>
@@ -51,4 +52,13 @@ pub view Chalk(points: [Point]) {
 pub view Tangle(rejected: Rejected) {
   <path class="rejected" d="{shapes.polyline(rejected.sketch)}Z"/>
   if rejected.refusal is :tangled(at) { <circle class="clash" cx={at.x} cy={at.y} r="32"/> }
+}
+
+// A piece of the chain in the hand, and where the chain would settle.
+pub view Stretch(strands: [Point], preview: Chain?) {
+  if preview is some(chain) {
+    <path class="preview" d={shapes.runs_and_arcs(chain.track)}/>
+  }
+  <path class={if preview is none { "rejected" } else { "chalk" }} d={shapes.polyline(strands)}/>
+  <circle class="start" cx={strands[1].x} cy={strands[1].y} r="9"/>
 }

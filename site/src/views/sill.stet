@@ -9,6 +9,12 @@ pub view Sill() {
   <div class="sill">
     <p role="status">{status()}</p>
     <div class="controls">
+      <button disabled={not game.can_undo} on.click={game.take_back()}>
+        <Icon name={icons.undo_2}/>"Undo"
+      </button>
+      <button disabled={game.fitted is none} on.click={game.clear()}>
+        <Icon name={icons.eraser}/>"Clear"
+      </button>
       <button class="go" disabled={game.fitted is none} on.click={crank.toggle()}>
         <Icon name={if crank.is_running { icons.pause } else { icons.rotate_cw }}/>
         if crank.is_running { "Stop the crank" } else { "Turn the crank" }
@@ -19,6 +25,14 @@ pub view Sill() {
 
 fn status() -> Text {
   if hand.gesture is :sketching(_) { return "Let go to close the loop and pull it tight." }
+  if hand.is_threading {
+    return if hand.preview is none {
+      "The chain can't go there."
+    } else {
+      "Pull the chain over a sprocket, and let go."
+    }
+  }
+
   if game.rejected is some(rejected) { return words.refused(rejected.refusal) }
   drive = game.transmission else return "Press on the wall, and drag to sketch a loop."
   if drive.stall() is some(stall) { return words.stalled(stall, drive) }
@@ -32,5 +46,5 @@ fn status() -> Text {
     if game.outcome(i) is some(outcome) and outcome != :right { wrong += 1 }
   }
 
-  "{wrong.with_noun("toy has", "toys have")} gone wrong. Try another loop."
+  "{wrong.with_noun("toy has", "toys have")} gone wrong. Drag the chain to change it, or sketch anew."
 }

@@ -3,6 +3,7 @@ import icons { Icon }
 import ../rules/progress { Number }
 import ../rules/sprocket { Spin, Toy }
 import ../state/game
+import ../state/hand
 import ./words
 
 pub view Ticket() {
@@ -12,7 +13,10 @@ pub view Ticket() {
       <h2>{game.display.name}</h2>
     </hgroup>
     <p class="note">{game.display.note}</p>
-    <Gauge needed={game.fitted?.links()} supplied={game.display.puzzle.links}/>
+    <Gauge
+      used={hand.preview?.links() else game.fitted?.links() else 0}
+      supplied={game.display.puzzle.links}
+    />
     <ul class="toys">
       for i, sprocket in game.wall key i {
         if sprocket.role is :toy(toy, wants) { <ToyLine index={i} toy={toy} wants={wants}/> }
@@ -40,9 +44,7 @@ view ToyLine(index: Int, toy: Toy, wants: Spin) {
   </li>
 }
 
-view Gauge(needed: Size?, supplied: Int) {
-  used = needed else 0
-
+view Gauge(used: Int, supplied: Int) {
   <div class="gauge" class.over={used > supplied}>
     <b>"{used} of {supplied} links"</b>
     <span>

@@ -4,7 +4,7 @@ import ../rules/sprocket { wall_height, wall_width }
 import ../state/crank
 import ../state/game
 import ../state/hand
-import ./links { Chalk, Links, Tangle, ToothCount }
+import ./links { Chalk, Links, Stretch, Tangle, ToothCount }
 import ./mount { Fault, Mount }
 
 pub view Wall() {
@@ -30,7 +30,7 @@ view Threading() {
   live is_driven = game.transmission is some(drive) and drive.stall() is none
 
   if game.fitted is some(chain) {
-    <g class.faded={hand.gesture is :sketching(_) or game.rejected is not none}>
+    <g class.faded={hand.is_threading or game.rejected is not none}>
       <Links
         chain={chain}
         supplied={game.display.puzzle.links}
@@ -41,6 +41,9 @@ view Threading() {
         <Fault index={i} sprocket={sprocket}/>
       }
     </g>
+  }
+  if hand.gesture is :pulling(opening, _, to) {
+    <Stretch strands={opening.strands(to)} preview={hand.preview}/>
   }
   if game.rejected is some(rejected) { <Tangle rejected={rejected}/> }
   if hand.gesture is :sketching(points) { <Chalk points={points}/> }

@@ -1,0 +1,55 @@
+import test_tabs { css, open_tab }
+import ../player { around_all, around_two, drag_through, gauge, go_to, sketch, status }
+
+with test_tabs
+
+test "a run can be pulled over a sprocket, and the gauge shows the cost before it's let go" {
+  tab = open_tab("/")
+  sketch(tab, around_two)
+  drag_through(tab, [(560, 410), (560, 300)])
+  expect gauge(tab).starts_with("101 of")
+  tab.point_at(css("#wall"), 560, 60)
+  expect gauge(tab).starts_with("115 of")
+  tab.pointer_up()
+  expect gauge(tab).starts_with("115 of")
+}
+
+test "an arc can be pulled off its sprocket" {
+  tab = open_tab("/")
+  sketch(tab, around_all)
+  sketch(tab, [(560, 95), (560, 330)])
+  expect gauge(tab).starts_with("101 of")
+}
+
+test "a pull that would tangle the chain says so, and springs back" {
+  tab = open_tab("/")
+  go_to(tab, "2. Contrary Teapot")
+  sketch(tab, [(20, 20), (720, 20), (720, 430), (20, 430)])
+  before = gauge(tab)
+  drag_through(tab, [(390, 165), (620, 690)])
+  expect status(tab) == "The chain can't go there."
+  tab.pointer_up()
+  expect gauge(tab) == before and tab.count(css(".clash")) == 1
+}
+
+test "Undo takes back each change, including Clear, but not a pull that changed nothing" {
+  tab = open_tab("/")
+  sketch(tab, around_two)
+  sketch(tab, around_all)
+  sketch(tab, [(560, 552), (560, 650)])
+  tab.click("Clear")
+  expect gauge(tab).starts_with("0 of") and tab.is_disabled("Clear")
+  tab.click("Undo")
+  expect gauge(tab).starts_with("115 of")
+  tab.click("Undo")
+  tab.reload()
+  expect gauge(tab).starts_with("101 of")
+}
+
+test "Undo can't bring a chain from another window" {
+  tab = open_tab("/")
+  sketch(tab, around_two)
+  sketch(tab, around_all)
+  go_to(tab, "3. Get a Grip")
+  expect tab.is_disabled("Undo")
+}
