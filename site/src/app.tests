@@ -1,5 +1,5 @@
 import test_tabs { css, open_tab, wait }
-import ./player { around_all, around_two, gauge, sketch, status }
+import ./player { around_all, around_two, drag_through, gauge, sketch, status }
 
 with test_tabs
 
@@ -68,4 +68,15 @@ test "a second finger is ignored, and an interrupted touch fits nothing" {
   wait(1s)
   expect tab.count(css(".chalk")) == 0
   expect gauge(tab).starts_with(if is_interrupted { "0 of" } else { "115 of" })
+}
+
+test "a sketch is seen to tighten, and Clear can interrupt that" {
+  tab = open_tab("/")
+  drag_through(tab, around_all)
+  tab.pointer_up()
+  expect tab.count(css(".slack")) == 1 and tab.count(css(".chain")) == 0
+  tab.click("Clear")
+  expect tab.count(css(".slack")) == 0
+  wait(1s)
+  expect tab.count(css(".slack, .chain")) == 0
 }

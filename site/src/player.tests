@@ -8,6 +8,8 @@ pub const around_two: List<(Int, Int)> = [(60, 340), (1080, 340), (1080, 660), (
 
 // Presses at the first place, and drags through the rest without letting go.
 pub fn drag_through(tab: BrowserTab, places: [(Int, Int)]) {
+  // Few frames make for quick tests.
+  tab.set_frame_rate(10)
   for i, (x, y) in places {
     tab.point_at(css("#wall"), F64(x), F64(y))
     if i == 0 { tab.pointer_down() }
@@ -25,7 +27,6 @@ pub fn status(tab: BrowserTab) -> Text { tab.texts(css(".sill p")).join("") }
 pub fn gauge(tab: BrowserTab) -> Text { tab.texts(css(".gauge b, .gauge span")).join(", ") }
 
 pub fn turn_crank(tab: BrowserTab) {
-  tab.set_frame_rate(10)
   tab.click("Turn the crank")
   wait(2500ms)
 }

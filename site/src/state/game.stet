@@ -9,6 +9,7 @@ import ../rules/progress { Number, Progress, Score }
 import ../rules/solver { solve }
 import ./crank
 import ./hand
+import ./snap
 
 pub data Rejected { sketch: List<Point>, refusal: Refusal }
 
@@ -69,6 +70,7 @@ pub fn thread(sketch: [Point]) {
 
   if @fitted != tight { @history.record(@fitted) }
   fit(tight)
+  snap.play(@wall, sketch)
 }
 
 pub fn clear() {
@@ -92,6 +94,7 @@ fn show(take replacement: Chain?) {
   @rejected = none
   crank.reset()
   hand.cancel()
+  snap.finish()
 }
 
 pub fn forget_rejected() { @rejected = none }

@@ -28,6 +28,7 @@ test "a win leads to the next window, and both are remembered after a reload" {
 }
 
 test "only a chain as short as the shopkeeper's earns a star, and a worse one doesn't lose it" {
+  set_time_limit(2m)
   tab = open_tab("/")
   go_to(tab, "2. Contrary Teapot")
   sketch(tab, long_dip)

@@ -19,3 +19,4 @@ path { fill: none; stroke-linecap: round; stroke-linejoin: round }
 .rejected { stroke: #ff9488; stroke-width: 4; stroke-dasharray: 10 10 }
 .clash { fill: #ff4b3a55; stroke: #ff7b6e; stroke-width: 5 }
 .preview { stroke: var(--gold); stroke-width: 5 }
+.slack { stroke: #f5d67f; stroke-width: 8 }

@@ -62,3 +62,5 @@ pub view Stretch(strands: [Point], preview: Chain?) {
   <path class={if preview is none { "rejected" } else { "chalk" }} d={shapes.polyline(strands)}/>
   <circle class="start" cx={strands[1].x} cy={strands[1].y} r="9"/>
 }
+
+pub view Slack(string: [Point]) { <path class="slack" d="{shapes.polyline(string)}Z"/> }

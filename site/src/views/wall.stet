@@ -4,7 +4,8 @@ import ../rules/sprocket { wall_height, wall_width }
 import ../state/crank
 import ../state/game
 import ../state/hand
-import ./links { Chalk, Links, Stretch, Tangle, ToothCount }
+import ../state/snap
+import ./links { Chalk, Links, Slack, Stretch, Tangle, ToothCount }
 import ./mount { Fault, Mount }
 
 pub view Wall() {
@@ -29,7 +30,9 @@ fn place(event: PointerEvent) -> Point { Point(event.x, event.y) * (wall_width /
 view Threading() {
   live is_driven = game.transmission is some(drive) and drive.stall() is none
 
-  if game.fitted is some(chain) {
+  if not snap.string.is_empty() {
+    <Slack string={snap.string}/>
+  } else if game.fitted is some(chain) {
     <g class.faded={hand.is_threading or game.rejected is not none}>
       <Links
         chain={chain}
