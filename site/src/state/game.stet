@@ -20,6 +20,9 @@ pub var fitted: Chain? = none
 
 // The last sketch, if it couldn't be made into a chain.
 pub var rejected: Rejected? = none
+
+// How many runs of the shopkeeper's chain have been given away.
+pub var hints = 0
 var history = undo.History<Chain?>.new()
 
 pub live display = high_street[@number - 1]
@@ -28,6 +31,7 @@ pub live transmission = @fitted.map(it => Drive(@display.puzzle, it))
 pub live can_undo = @history.can_undo()
 pub live scores = @saved.value.scores
 pub live shopkeepers_chain = solve(@display.puzzle) else panic("every window can be solved")
+pub live has_more_hints = @hints < @shopkeepers_chain.track.legs.size
 live is_solved = @fitted is some(it) and @display.puzzle.is_solved_by(it)
 pub live is_won = @is_solved and crank.has_turned_once
 
@@ -41,6 +45,7 @@ pub fn outcome(sprocket: Int) -> Outcome? {
 pub fn open(window: Number) {
   @number = window
   @history.clear()
+  @hints = 0
   @saved.change(it => it.window = window)
   show(saved_chain())
 }
@@ -98,3 +103,7 @@ fn show(take replacement: Chain?) {
 }
 
 pub fn forget_rejected() { @rejected = none }
+
+pub fn ask_for_hint() {
+  if @has_more_hints { @hints += 1 }
+}

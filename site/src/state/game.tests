@@ -99,3 +99,16 @@ test "damaged storage gives an empty first window" {
   tab.reload()
   expect gauge(tab) == "0 of 120 links, 120 spare"
 }
+
+test "each hint chalks one more run, and another window starts with none" {
+  tab = open_tab("/")
+  tab.click("Hint")
+
+  // This is the outer tangent from the crank to the drummer.
+  expect tab.attribute(css(".hint"), "d") == "M178.8 450.1L498.3 120.2"
+  tab.click("Hint")
+  tab.click("Hint")
+  expect tab.count(css(".hint")) == 3 and tab.is_disabled("Hint")
+  go_to(tab, "12. Everything")
+  expect tab.count(css(".hint")) == 0 and tab.is_enabled("Hint")
+}

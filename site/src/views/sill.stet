@@ -15,6 +15,9 @@ pub view Sill() {
       <button disabled={game.fitted is none} on.click={game.clear()}>
         <Icon name={icons.eraser}/>"Clear"
       </button>
+      <button disabled={not game.has_more_hints} on.click={game.ask_for_hint()}>
+        <Icon name={icons.lightbulb}/>"Hint"
+      </button>
       <button class="go" disabled={game.fitted is none} on.click={crank.toggle()}>
         <Icon name={if crank.is_running { icons.pause } else { icons.rotate_cw }}/>
         if crank.is_running { "Stop the crank" } else { "Turn the crank" }

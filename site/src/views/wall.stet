@@ -5,6 +5,7 @@ import ../state/crank
 import ../state/game
 import ../state/hand
 import ../state/snap
+import ./hints { Demonstration, Hints }
 import ./links { Chalk, Links, Slack, Stretch, Tangle, ToothCount }
 import ./mount { Fault, Mount }
 
@@ -21,7 +22,9 @@ pub view Wall() {
   >
     <Pegboard/>
     for i, sprocket in game.wall key i { <Mount index={i} sprocket={sprocket}/> }
+    if game.number == 1 and game.fitted is none and not hand.is_threading { <Demonstration/> }
     <Threading/>
+    <Hints track={game.shopkeepers_chain.track} count={game.hints}/>
   </svg>
 }
 
