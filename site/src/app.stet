@@ -1,4 +1,7 @@
 import icons { Icon }
+import widgets/shortcuts
+import ./state/keys
+import ./views/help { Help }
 import ./views/sill { Sill }
 import ./views/street { Street }
 import ./views/ticket { Ticket }
@@ -6,13 +9,22 @@ import ./views/wall { Wall }
 
 view Page() {
   var is_choosing = false
+  var shows_help = false
+  var listener = shortcuts.Listener()
 
-  <div class="shop light">
+  <div
+    class="shop light"
+    on.keydown={if @listener.press(event, keys.commands) is some(shortcut) { keys.run(shortcut) }}
+  >
     <header class="fascia">
       <h1>"One Chain for Everything"</h1>
       <button class="ghost" aria-label="Windows" on.click={@is_choosing = true}>
         <Icon name={icons.layout_grid}/>
         <span class="wide-only">"Windows"</span>
+      </button>
+      <button class="ghost" aria-label="Help" on.click={@shows_help = true}>
+        <Icon name={icons.info}/>
+        <span class="wide-only">"Help"</span>
       </button>
     </header>
     <div class="awning"></div>
@@ -20,6 +32,7 @@ view Page() {
       <div class="frame"><Wall/><Sill/></div>
       <Ticket/>
     </main>
+    if @shows_help { <Help on.close={@shows_help = false}/> }
     if @is_choosing { <Street on.close={@is_choosing = false}/> }
   </div>
 }

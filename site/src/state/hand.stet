@@ -15,6 +15,9 @@ const tap_reach = 14.0
 const handle_reach = 42.0
 const chain_reach = 18.0
 
+// The keyboard's cursor counts as a pointer. No real one has this id.
+pub const keyboard = -2
+
 pub type Gesture =
   | resting
   | sketching(points: List<Point>)
@@ -36,7 +39,7 @@ pub live preview = if @gesture is :pulling(opening, _, to) {
 }
 
 pub fn press(id: Int, at: Point) {
-  if @gesture != :resting { return }
+  if @gesture != :resting and @pointer != keyboard and @pointer != id { return }
   game.forget_rejected()
   @pointer = id
   @gesture = gesture_at(at)
@@ -97,6 +100,6 @@ task cancel_on_leaving {
 }
 
 // A hand that strays off the wall runs along its edge.
-fn on_wall(point: Point) -> Point {
+pub fn on_wall(point: Point) -> Point {
   Point(point.x.clamp(5.0, wall_width - 5.0), point.y.clamp(5.0, wall_height - 5.0))
 }

@@ -16,3 +16,8 @@
   text-anchor: middle;
   dominant-baseline: central;
 }
+
+.cursor { display: none; fill: #fff3; stroke: #fff; stroke-width: 3 }
+#wall:focus { outline: none }
+#wall:focus-visible { outline: 2px solid var(--gold) }
+#wall:focus-visible .cursor { display: inline }

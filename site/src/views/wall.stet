@@ -4,6 +4,7 @@ import ../rules/sprocket { wall_height, wall_width }
 import ../state/crank
 import ../state/game
 import ../state/hand
+import ../state/keys
 import ../state/snap
 import ./hints { Demonstration, Hints }
 import ./links { Chalk, Links, Slack, Stretch, Tangle, ToothCount }
@@ -13,8 +14,11 @@ pub view Wall() {
   <svg
     id="wall"
     viewBox="0 0 {wall_width} {wall_height}"
-    role="img"
-    aria-label="The wall of sprockets"
+    role="application"
+    tabindex="0"
+    aria-label="The wall of sprockets. The arrow keys move, and Space starts or ends a sketch."
+    on.keydown={keys.press_on_wall(event)}
+    on.blur={hand.lose(hand.keyboard)}
     on.pointerdown={if event.button == 0 { hand.press(event.id, place(event)) }}
     on.pointermove={hand.move(event.id, place(event))}
     on.pointerup={hand.release(event.id)}
@@ -25,6 +29,7 @@ pub view Wall() {
     if game.number == 1 and game.fitted is none and not hand.is_threading { <Demonstration/> }
     <Threading/>
     <Hints track={game.shopkeepers_chain.track} count={game.hints}/>
+    <circle class="cursor" cx={keys.cursor.x} cy={keys.cursor.y} r="14"/>
   </svg>
 }
 

@@ -1,0 +1,52 @@
+import test_tabs { BrowserTab, css, open_tab, wait }
+import ../player { around_all, drag_through, gauge, sketch, status }
+
+with test_tabs
+
+fn trace_the_edge(tab: BrowserTab) {
+  tab.focus(css("#wall"))
+  tab.press("space")
+  for (arrow, times) in [("right", 50), ("down", 30), ("left", 50)] {
+    for _ in 0..times { tab.press(arrow) }
+  }
+}
+
+test "a window can be won, and the chain undone, with the keyboard alone" {
+  tab = open_tab("/")
+  tab.press("c")
+  expect tab.is_visible("Turn the crank")
+  trace_the_edge(tab)
+  tab.press("space")
+  tab.press("c")
+  wait(2s)
+  expect status(tab) == "Everything turns the right way!"
+  tab.press("ctrl+z")
+  expect gauge(tab).starts_with("0 of") and tab.is_disabled("Turn the crank")
+  tab.press("h")
+  expect tab.count(css(".hint")) == 1
+}
+
+test "Escape gives up a sketch" {
+  tab = open_tab("/")
+  drag_through(tab, around_all)
+  tab.press("escape")
+  tab.pointer_up()
+  expect gauge(tab).starts_with("0 of") and tab.count(css(".chalk")) == 0
+}
+
+test "the mouse takes over from a sketch that was begun with the keyboard" {
+  tab = open_tab("/")
+  tab.press_in(css("#wall"), "space")
+  sketch(tab, around_all)
+  expect gauge(tab).starts_with("115 of")
+}
+
+test "the help opens and closes, and leaving the wall for it ends a sketch" {
+  tab = open_tab("/")
+  trace_the_edge(tab)
+  expect tab.count(css(".chalk")) == 1
+  tab.click("Help")
+  expect tab.is_visible("With a keyboard")
+  tab.click("Got it")
+  expect not tab.is_visible("With a keyboard") and tab.count(css(".chalk")) == 0
+}
