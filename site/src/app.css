@@ -59,3 +59,10 @@ main {
     padding: 0.5rem;
   }
 }
+
+@media (max-width: 36rem) and (orientation: portrait) {
+  .fascia { gap: 0; height: 2.75rem; padding: 0 0.25rem 0 0.75rem }
+  .fascia button { padding: 0 0.7rem }
+  .frame { border-width: 6px }
+  main { gap: 0.4rem }
+}

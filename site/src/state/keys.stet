@@ -4,6 +4,7 @@ import ../rules/point { Point }
 import ./crank
 import ./game
 import ./hand { keyboard }
+import ./screen
 
 const stride = 20.0
 
@@ -45,7 +46,7 @@ pub fn press_on_wall(event: KeyEvent) {
 }
 
 fn step(direction: Point) {
-  @cursor = hand.on_wall(@cursor + direction * stride)
+  @cursor = hand.on_wall(@cursor + screen.direction(direction) * stride)
   hand.move(keyboard, @cursor)
 }
 

@@ -22,5 +22,7 @@ pub view Demonstration() {
     pathLength="1"
     d="M110 500C110 380 400 40 560 45S1050 330 1045 480 760 620 560 620 110 640 110 500"
   />
-  <text class="invitation" x="545" y="410">"Drag a loop around us"</text>
+  <g transform="translate(545 450)">
+    <text class="invitation upright">"Drag a loop around us"</text>
+  </g>
 }

@@ -35,8 +35,7 @@ pub view ToothCount(chain: Chain, sprocket: Int) {
   at = leg.center + polar(leg.angle_at(0.5), leg.radius + 19.0)
 
   <g class="tooth-count" class.few={grip.teeth < teeth_needed} transform="translate({at.x} {at.y})">
-    <circle r="13"/>
-    <text>"{grip.teeth}"</text>
+    <g class="upright"><circle r="13"/><text>"{grip.teeth}"</text></g>
   </g>
 }
 

@@ -47,7 +47,7 @@ pub view Fault(index: Int, sprocket: Sprocket) {
 
   if outcome == :right { return }
   <g class="fault" transform="translate({sprocket.x} {sprocket.y})">
-    <g transform="translate(0 {sprocket.radius() - 17.0})">
+    <g class="upright" transform="translate(0 {sprocket.radius() - 17.0})">
       <rect x="-49" y="-13" width="98" height="26" rx="13"/>
       <text>{outcome.name}</text>
     </g>

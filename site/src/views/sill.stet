@@ -9,21 +9,25 @@ pub view Sill() {
   <div class="sill">
     <p role="status">{status()}</p>
     <div class="controls">
-      <button disabled={not game.can_undo} on.click={game.take_back()}>
-        <Icon name={icons.undo_2}/>"Undo"
-      </button>
-      <button disabled={game.fitted is none} on.click={game.clear()}>
-        <Icon name={icons.eraser}/>"Clear"
-      </button>
-      <button disabled={not game.has_more_hints} on.click={game.ask_for_hint()}>
-        <Icon name={icons.lightbulb}/>"Hint"
-      </button>
+      <Tool label="Undo" disabled={not game.can_undo} on.click={game.take_back()}>
+        <Icon name={icons.undo_2}/>
+      </Tool>
+      <Tool label="Clear" disabled={game.fitted is none} on.click={game.clear()}>
+        <Icon name={icons.eraser}/>
+      </Tool>
+      <Tool label="Hint" disabled={not game.has_more_hints} on.click={game.ask_for_hint()}>
+        <Icon name={icons.lightbulb}/>
+      </Tool>
       <button class="go" disabled={game.fitted is none} on.click={crank.toggle()}>
         <Icon name={if crank.is_running { icons.pause } else { icons.rotate_cw }}/>
         if crank.is_running { "Stop the crank" } else { "Turn the crank" }
       </button>
     </div>
   </div>
+}
+
+view Tool(label: Str, children: view(), ...button) {
+  <button aria-label={label} ...>children()<span class="wide-only">{label}</span></button>
 }
 
 fn status() -> Text {

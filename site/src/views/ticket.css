@@ -10,6 +10,7 @@
   box-shadow: 0 12px 30px #0008;
 }
 
+.job { display: grid; gap: 0.7rem }
 hgroup { display: grid; gap: 0 }
 h2, p { margin: 0 }
 h2 { font-size: 1.55rem; line-height: 1.15 }
@@ -71,3 +72,13 @@ i.bad { background: var(--bad) }
 .verdict { display: grid; gap: 0.5rem; padding-top: 0.7rem; border-top: 2px dashed #c9b27f }
 .verdict h3 { margin: 0; color: var(--good); font-size: 1.4rem }
 .verdict button { height: 2.6rem }
+
+/* On a phone, the job and the gauge go above the window, and the rest goes below it. */
+@media (max-width: 36rem) and (orientation: portrait) {
+  .ticket { display: contents }
+  .job, .toys, .verdict { padding: 0.5rem 0.75rem; border: none; border-radius: 6px; background: var(--paper) }
+  .job { order: -1; gap: 0.2rem; font-size: 0.8rem }
+  .job hgroup { grid-template-columns: 1fr auto; align-items: baseline }
+  .job h2 { order: -1; font-size: 1.15rem }
+  .verdict { position: sticky; bottom: 0.5rem; box-shadow: 0 0 20px #000 }
+}

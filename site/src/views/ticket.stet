@@ -8,15 +8,17 @@ import ./words
 
 pub view Ticket() {
   <aside class="ticket">
-    <hgroup>
-      <p class="eyebrow">"Window {game.number}"</p>
-      <h2>{game.display.name}</h2>
-    </hgroup>
-    <p class="note">{game.display.note}</p>
-    <Gauge
-      used={hand.preview?.links() else game.fitted?.links() else 0}
-      supplied={game.display.puzzle.links}
-    />
+    <div class="job">
+      <hgroup>
+        <p class="eyebrow">"Window {game.number}"</p>
+        <h2>{game.display.name}</h2>
+      </hgroup>
+      <p class="note">{game.display.note}</p>
+      <Gauge
+        used={hand.preview?.links() else game.fitted?.links() else 0}
+        supplied={game.display.puzzle.links}
+      />
+    </div>
     <ul class="toys">
       for i, sprocket in game.wall key i {
         if sprocket.role is :toy(toy, wants) { <ToyLine index={i} toy={toy} wants={wants}/> }

@@ -4,7 +4,7 @@ import math { tau }
 import ../rules/sprocket { Toy }
 
 pub view Scene(toy: Toy, time: F64) {
-  <g class="scene" data-toy={toy.name} clip-path="url(#porthole)">
+  <g class="scene upright" data-toy={toy.name} clip-path="url(#porthole)">
     match toy {
       :drummer => <Drummer time={time}/>
       :teapot => <Teapot time={time}/>

@@ -21,3 +21,8 @@
 #wall:focus { outline: none }
 #wall:focus-visible { outline: 2px solid var(--gold) }
 #wall:focus-visible .cursor { display: inline }
+
+/* Toys and labels stay the right way up when the wall stands on end. */
+.on-end :global(.upright) { rotate: -90deg }
+.on-end :global(.tooth-count .upright) { scale: 1.4 }
+#wall.on-end :global(.fault text) { font-size: 18px }

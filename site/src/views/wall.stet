@@ -1,10 +1,10 @@
 // The pegboard in the shop window, and all that's mounted on it.
-import ../rules/point { Point }
 import ../rules/sprocket { wall_height, wall_width }
 import ../state/crank
 import ../state/game
 import ../state/hand
 import ../state/keys
+import ../state/screen
 import ../state/snap
 import ./hints { Demonstration, Hints }
 import ./links { Chalk, Links, Slack, Stretch, Tangle, ToothCount }
@@ -13,27 +13,32 @@ import ./mount { Fault, Mount }
 pub view Wall() {
   <svg
     id="wall"
-    viewBox="0 0 {wall_width} {wall_height}"
+    class.on-end={screen.is_on_end}
+    viewBox="0 0 {screen.size.x} {screen.size.y}"
     role="application"
     tabindex="0"
     aria-label="The wall of sprockets. The arrow keys move, and Space starts or ends a sketch."
     on.keydown={keys.press_on_wall(event)}
     on.blur={hand.lose(hand.keyboard)}
-    on.pointerdown={if event.button == 0 { hand.press(event.id, place(event)) }}
-    on.pointermove={hand.move(event.id, place(event))}
+    on.pointerdown={if event.button == 0 { hand.press(event.id, screen.place(event)) }}
+    on.pointermove={hand.move(event.id, screen.place(event))}
     on.pointerup={hand.release(event.id)}
     on.pointercancel={hand.lose(event.id)}
   >
-    <Pegboard/>
-    for i, sprocket in game.wall key i { <Mount index={i} sprocket={sprocket}/> }
-    if game.number == 1 and game.fitted is none and not hand.is_threading { <Demonstration/> }
-    <Threading/>
-    <Hints track={game.shopkeepers_chain.track} count={game.hints}/>
-    <circle class="cursor" cx={keys.cursor.x} cy={keys.cursor.y} r="14"/>
+    <g transform={if screen.is_on_end { "translate({wall_height} 0) rotate(90)" }}>
+      <Contents/>
+    </g>
   </svg>
 }
 
-fn place(event: PointerEvent) -> Point { Point(event.x, event.y) * (wall_width / event.width) }
+view Contents() {
+  <Pegboard/>
+  for i, sprocket in game.wall key i { <Mount index={i} sprocket={sprocket}/> }
+  if game.number == 1 and game.fitted is none and not hand.is_threading { <Demonstration/> }
+  <Threading/>
+  <Hints track={game.shopkeepers_chain.track} count={game.hints}/>
+  <circle class="cursor" cx={keys.cursor.x} cy={keys.cursor.y} r="14"/>
+}
 
 view Threading() {
   live is_driven = game.transmission is some(drive) and drive.stall() is none
