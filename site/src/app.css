@@ -64,5 +64,6 @@ main {
   .fascia { gap: 0; height: 2.75rem; padding: 0 0.25rem 0 0.75rem }
   .fascia button { padding: 0 0.7rem }
   .frame { border-width: 6px }
-  main { gap: 0.4rem }
+  .awning { zoom: 0.5 }
+  main { gap: 0.4rem; padding-top: 0.25rem }
 }

@@ -80,5 +80,7 @@ i.bad { background: var(--bad) }
   .job { order: -1; gap: 0.2rem; font-size: 0.8rem }
   .job hgroup { grid-template-columns: 1fr auto; align-items: baseline }
   .job h2 { order: -1; font-size: 1.15rem }
-  .verdict { position: sticky; bottom: 0.5rem; box-shadow: 0 0 20px #000 }
+  .verdict { position: sticky; bottom: 0.25rem; grid-template-columns: 1fr auto; gap: 0 0.5rem }
+  .verdict p { font-size: 0.8rem }
+  .verdict button { grid-area: 1 / 2 / 3; align-self: center }
 }

@@ -26,3 +26,6 @@
 .on-end :global(.upright) { rotate: -90deg }
 .on-end :global(.tooth-count .upright) { scale: 1.4 }
 #wall.on-end :global(.fault text) { font-size: 18px }
+
+/* A finger on the wall can't scroll, so leave room on the screen for the controls. */
+#wall.on-end { width: min(100%, max(16rem, (100dvh - 18rem) * 0.625)); margin: auto }

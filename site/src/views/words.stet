@@ -9,7 +9,7 @@ pub table title(toy: Toy) -> Str {
   :train   => "Train"
   :hen     => "Hen"
   :rocket  => "Rocket"
-  :snowman => "Snow"
+  :snowman => "Snowman"
   :whale   => "Whale"
   :clock   => "Owl"
 }
@@ -30,7 +30,7 @@ table acts(toy: Toy) -> (Str, Str) {
   :train   => ("steams ahead", "swallows its smoke")
   :hen     => ("lays her eggs", "takes her eggs back")
   :rocket  => ("lifts off", "falls tail first")
-  :snowman => ("falls softly", "falls upward")
+  :snowman => ("sees the snow fall", "sees it snow upward")
   :whale   => ("spouts", "inhales its spout")
   :clock   => ("keeps time", "heads for yesterday")
 }
