@@ -1,6 +1,8 @@
 import icons { Icon }
 import widgets/shortcuts
+import ./state/game
 import ./state/keys
+import ./views/festive { Crowd, Lights }
 import ./views/help { Help }
 import ./views/sill { Sill }
 import ./views/street { Street }
@@ -29,9 +31,11 @@ view Page() {
     </header>
     <div class="awning"></div>
     <main>
-      <div class="frame"><Wall/><Sill/></div>
+      <div class="frame"><Lights are_on={game.is_won}/><Wall/><Sill/></div>
       <Ticket/>
     </main>
+    // Word gets around, so each window that's done brings one more onlooker.
+    <Crowd size={if game.is_won { min(game.scores.size + 3, 15) } else { 0 }}/>
     if @shows_help { <Help on.close={@shows_help = false}/> }
     if @is_choosing { <Street on.close={@is_choosing = false}/> }
   </div>

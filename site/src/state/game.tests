@@ -16,8 +16,9 @@ const long_dip: List<(Int, Int)> = [
 test "a win leads to the next window, and both are remembered after a reload" {
   tab = open_tab("/")
   sketch(tab, around_all)
-  expect not tab.is_visible("Next window")
+  expect not tab.is_visible("Next window") and tab.count(css(".lights.on, .crowd svg")) == 0
   turn_crank(tab)
+  expect tab.count(css(".lights.on")) == 1 and tab.count(css(".crowd svg")) == 4
   tab.click("Next window")
   tab.reload()
   expect tab.is_visible("Contrary Teapot") and gauge(tab) == "0 of 170 links, 170 spare"

@@ -7,6 +7,7 @@
   user-select: none;
 }
 
+stop { transition: stop-color 1s }
 .faded { opacity: 0.25 }
 
 #wall :global(text) {

@@ -71,7 +71,7 @@ view Pegboard() {
       <circle cx="17.5" cy="17.5" r="2.2" fill="#0004"/>
     </pattern>
     <radialGradient id="lamplight" cy="0.3" r="0.8">
-      <stop offset="0" stop-color="#54405a"/>
+      <stop offset="0" stop-color={if game.is_won { "#a8664e" } else { "#54405a" }}/>
       <stop offset="1" stop-color="#231c30"/>
     </radialGradient>
     <clipPath id="porthole"><circle r="50"/></clipPath>
