@@ -2,6 +2,7 @@ import icons { Icon }
 import widgets/shortcuts
 import ./state/game
 import ./state/keys
+import ./state/music
 import ./views/festive { Crowd, Lights }
 import ./views/help { Help }
 import ./views/sill { Sill }
@@ -27,6 +28,13 @@ view Page() {
       <button class="ghost" aria-label="Help" on.click={@shows_help = true}>
         <Icon name={icons.info}/>
         <span class="wide-only">"Help"</span>
+      </button>
+      <button
+        class="ghost"
+        aria-label={if music.is_on { "Mute" } else { "Unmute" }}
+        on.click={music.toggle()}
+      >
+        <Icon name={if music.is_on { icons.volume_2 } else { icons.volume_x }}/>
       </button>
     </header>
     <div class="awning"></div>

@@ -80,3 +80,11 @@ test "a sketch is seen to tighten, and Clear can interrupt that" {
   wait(1s)
   expect tab.count(css(".slack, .chain")) == 0
 }
+
+test "muting lasts after a reload" {
+  tab = open_tab("/")
+  tab.click("Mute")
+  tab.reload()
+  tab.click("Unmute")
+  expect tab.is_visible("Mute")
+}

@@ -68,6 +68,15 @@ pub fn Drive.outcome(self, sprocket: Int, wants: Spin) -> Outcome {
   }
 }
 
+pub fn Drive.outcomes(self, wall: [Sprocket]) -> List<Outcome> {
+  var all = List<Outcome>()
+  for i, sprocket in wall {
+    if sprocket.role is :toy(_, wants) { all.push(@outcome(i, wants)) }
+  }
+
+  all
+}
+
 pub fn Puzzle.is_solved_by(self, chain: Chain) -> Bool {
   // Nobody wins with links that they weren't given, or with a toy that the chain barely holds.
   claim if result { chain.links() <= @links }

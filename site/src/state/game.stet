@@ -28,6 +28,8 @@ var history = undo.History<Chain?>.new()
 pub live display = high_street[@number - 1]
 pub live wall = @display.puzzle.wall
 pub live transmission = @fitted.map(it => Drive(@display.puzzle, it))
+pub live is_driven = @transmission is some(it) and it.stall() is none
+pub live outcomes = @transmission?.outcomes(@wall) else []
 pub live can_undo = @history.can_undo()
 pub live scores = @saved.value.scores
 pub live shopkeepers_chain = solve(@display.puzzle) else panic("every window can be solved")

@@ -48,10 +48,6 @@ fn status() -> Text {
     return "The chain is on. Turn the crank, and watch the toys."
   }
 
-  var wrong = 0
-  for i in 0..game.wall.size {
-    if game.outcome(i) is some(outcome) and outcome != :right { wrong += 1 }
-  }
-
+  wrong = game.outcomes.count(outcome => outcome != :right)
   "{wrong.with_noun("toy has", "toys have")} gone wrong. Drag the chain to change it, or sketch anew."
 }

@@ -41,8 +41,6 @@ view Contents() {
 }
 
 view Threading() {
-  live is_driven = game.transmission is some(drive) and drive.stall() is none
-
   if not snap.string.is_empty() {
     <Slack string={snap.string}/>
   } else if game.fitted is some(chain) {
@@ -50,7 +48,7 @@ view Threading() {
       <Links
         chain={chain}
         supplied={game.display.puzzle.links}
-        travel={if @is_driven { crank.travel } else { 0.0 }}
+        travel={if game.is_driven { crank.travel } else { 0.0 }}
       />
       for i, sprocket in game.wall key i {
         if sprocket.role != :idler { <ToothCount chain={chain} sprocket={i}/> }
