@@ -88,3 +88,10 @@ test "muting lasts after a reload" {
   tab.click("Unmute")
   expect tab.is_visible("Mute")
 }
+
+test "random clicks and keys never break the page" {
+  set_time_limit(2m)
+  tab = open_tab("/")
+  sketch(tab, around_all)
+  tab.run_random_steps(40)
+}

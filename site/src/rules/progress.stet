@@ -2,7 +2,7 @@
 import json { Json }
 import ./point { Point }
 
-pub type Number = Int where 1 <= it <= 12
+pub type Number = Int where 1 <= it <= 999, "Windows are numbered from 1 to 999."
 
 // A star is for using no more links than the shopkeeper does.
 pub data Score { links: Int, has_star: Bool }

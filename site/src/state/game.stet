@@ -2,7 +2,7 @@
 import storage
 import extra/undo
 import ../rules/chain { Chain, Refusal, tighten }
-import ../rules/displays { high_street }
+import ../rules/back_streets { display_for }
 import ../rules/drive { Drive, Outcome }
 import ../rules/point { Point }
 import ../rules/progress { Number, Progress, Score }
@@ -25,7 +25,7 @@ pub var rejected: Rejected? = none
 pub var hints = 0
 var history = undo.History<Chain?>.new()
 
-pub live display = high_street[@number - 1]
+pub live display = display_for(@number)
 pub live wall = @display.puzzle.wall
 pub live transmission = @fitted.map(it => Drive(@display.puzzle, it))
 pub live is_driven = @transmission is some(it) and it.stall() is none

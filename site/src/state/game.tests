@@ -113,3 +113,19 @@ test "each hint chalks one more run, and another window starts with none" {
   go_to(tab, "12. Everything")
   expect tab.count(css(".hint")) == 0 and tab.is_enabled("Hint")
 }
+
+test "a back street is reached by its number, which has to be a real one" {
+  set_time_limit(2m)
+  tab = open_tab("/")
+  tab.click("Windows")
+  expect tab.value(css("input")) == "13"
+  for wrong in ["", "0", "1000"] {
+    tab.type(css("input"), wrong)
+    expect tab.is_disabled("Go")
+  }
+
+  tab.type(css("input"), "70")
+  tab.click("Go")
+  tab.reload()
+  expect tab.is_visible("Tinker's Lane") and toys(tab).size == 4
+}

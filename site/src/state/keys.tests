@@ -12,7 +12,9 @@ fn trace_the_edge(tab: BrowserTab) {
 }
 
 test "a window can be won, and the chain undone, with the keyboard alone" {
+  set_time_limit(2m)
   tab = open_tab("/")
+  tab.set_frame_rate(10)
   tab.press("c")
   expect tab.is_visible("Turn the crank")
   trace_the_edge(tab)

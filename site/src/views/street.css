@@ -16,3 +16,6 @@
 .idler { fill: #8e979f }
 .clockwise { fill: var(--clockwise) }
 .counterclockwise { fill: var(--counterclockwise) }
+
+input { width: 4.5rem }
+label { flex: 0 1 auto }

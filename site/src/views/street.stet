@@ -7,6 +7,8 @@ import ../rules/sprocket { Role, wall_height, wall_width }
 import ../state/game
 
 pub view Street(on.close) {
+  var wanted: Number? = Number.of(max(game.number, high_street.size) + 1)
+
   fn choose(number: Int) {
     game.open(Number.of(number) else return)
     on.close()
@@ -24,6 +26,13 @@ pub view Street(on.close) {
         <Tile number={i + 1} display={display} on.choose={choose(i + 1)}/>
       }
     </div>
+    <form class="row" on.submit={choose(@wanted else return)}>
+      <label class="row">
+        "There are more in the back streets. Number"
+        <input inputmode="numeric" size="4" value={edit @wanted}/>
+      </label>
+      <button disabled={@wanted is none}>"Go"</button>
+    </form>
   </dialog.Dialog>
 }
 
