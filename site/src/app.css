@@ -60,6 +60,10 @@ main {
   }
 }
 
+@media (max-width: 52rem) and (orientation: landscape) {
+  main { grid-template-columns: minmax(0, 135dvh) }
+}
+
 @media (max-width: 36rem) and (orientation: portrait) {
   .fascia { gap: 0; height: 2.75rem; padding: 0 0.25rem 0 0.75rem }
   .fascia button { padding: 0 0.7rem }

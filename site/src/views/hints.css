@@ -2,7 +2,7 @@ path { fill: none; stroke: #8fe9c4; stroke-width: 4; stroke-linecap: round; stro
 .hint { stroke-dasharray: 3 9 }
 
 .demonstration { stroke: #fff8e866; stroke-width: 5; stroke-dasharray: 1 }
-#wall .invitation { fill: #fff8e8b0; font: italic 34px var(--font-heading) }
+text.invitation { fill: #fff8e8b0; font: italic 34px var(--font-heading) }
 
 @media (prefers-reduced-motion: no-preference) {
   .demonstration { animation: chalk 4.5s ease-in-out infinite }

@@ -2,21 +2,18 @@
   display: block;
   width: 100%;
   border-radius: 3px;
+  fill: #fff;
+  font-size: 16px;
+  font-weight: 700;
+  text-anchor: middle;
   cursor: crosshair;
   touch-action: none;
   user-select: none;
 }
 
+#wall :global(text) { dominant-baseline: central }
 stop { transition: stop-color 1s }
 .faded { opacity: 0.25 }
-
-#wall :global(text) {
-  fill: #fff;
-  font-size: 16px;
-  font-weight: 700;
-  text-anchor: middle;
-  dominant-baseline: central;
-}
 
 .cursor { display: none; fill: #fff3; stroke: #fff; stroke-width: 3 }
 #wall:focus { outline: none }
@@ -29,4 +26,4 @@ stop { transition: stop-color 1s }
 #wall.on-end :global(.fault text) { font-size: 18px }
 
 /* A finger on the wall can't scroll, so leave room on the screen for the controls. */
-#wall.on-end { width: min(100%, max(16rem, (100dvh - 18rem) * 0.625)); margin: auto }
+#wall.on-end { width: min(100%, max(16rem, (100dvh - 19.25rem) * 0.625)); margin: auto }

@@ -11,5 +11,6 @@
 .band.counterclockwise path { fill: #fff }
 
 .boss { fill: #3b2a1c; stroke: #7d5a1e; stroke-width: 2 }
+.boss, .handle { cursor: pointer }
 .handle path { stroke: #d5dae0; stroke-width: 15; stroke-linecap: round }
 .knob { fill: #d63c2f; stroke: #6e1710; stroke-width: 2 }
