@@ -79,3 +79,13 @@ test "the owl's hands go forward only if its sprocket turns as its band says" {
   turn_crank(tab)
   expect degrees_of(tab, ".minute-hand") > hand
 }
+
+test "turning the crank wipes away a refused sketch, and runs the chain that's still on" {
+  tab = open_tab("/")
+  sketch(tab, around_all)
+  sketch(tab, [(50, 50), (200, 50), (200, 200)])
+  expect tab.count(css(".rejected")) == 1
+  turn_crank(tab)
+  expect tab.count(css(".rejected, .faded")) == 0
+  expect status(tab) == "Everything turns the right way!"
+}

@@ -1,8 +1,8 @@
 // The window that's being played, and the chain that's on its wall.
 import storage
 import extra/undo
-import ../rules/chain { Chain, Refusal, tighten }
 import ../rules/back_streets { display_for }
+import ../rules/chain { Chain, Refusal, tighten }
 import ../rules/drive { Drive, Outcome }
 import ../rules/point { Point }
 import ../rules/progress { Number, Progress, Score }
@@ -102,6 +102,12 @@ fn show(take replacement: Chain?) {
   crank.reset()
   hand.cancel()
   snap.finish()
+}
+
+pub fn toggle_crank() {
+  if @fitted is none { return }
+  forget_rejected()
+  crank.toggle()
 }
 
 pub fn forget_rejected() { @rejected = none }

@@ -78,7 +78,7 @@ pub fn release(id: Int) {
     :pulling(opening, from, to) => if from.distance(to) > tap_reach {
       game.thread(opening.through(to))
     }
-    :touching_crank(_) => crank.toggle()
+    :touching_crank(_) => game.toggle_crank()
     :sketching(points) => {
       if points.any(point => point.distance(points[0]) > tap_reach) { game.thread(points) }
     }

@@ -1,7 +1,6 @@
 // Playing from the keyboard, where a cursor on the wall stands in for the pointer.
 import widgets/shortcuts { Command }
 import ../rules/point { Point }
-import ./crank
 import ./game
 import ./hand { keyboard }
 import ./screen
@@ -21,7 +20,7 @@ pub var cursor = Point(60, 60)
 
 pub fn run(shortcut: Shortcut) {
   match shortcut {
-    :turn_crank => if game.fitted is not none { crank.toggle() }
+    :turn_crank => game.toggle_crank()
     :take_back => game.take_back()
     :hint => game.ask_for_hint()
     :cancel => {

@@ -18,7 +18,7 @@ pub view Sill() {
       <Tool label="Hint" disabled={not game.has_more_hints} on.click={game.ask_for_hint()}>
         <Icon name={icons.lightbulb}/>
       </Tool>
-      <button class="go" disabled={game.fitted is none} on.click={crank.toggle()}>
+      <button class="go" disabled={game.fitted is none} on.click={game.toggle_crank()}>
         <Icon name={if crank.is_running { icons.pause } else { icons.rotate_cw }}/>
         if crank.is_running { "Stop the crank" } else { "Turn the crank" }
       </button>
