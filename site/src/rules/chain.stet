@@ -23,6 +23,8 @@ pub fn tighten(wall: [Sprocket], sketch: [Point]) -> Chain {
     }
   }
 
+  claim if succeeds { result.links() == links_for(result.track.length()) }
+
   track = pull_tight(wall, sketch) else fail Refusal.hooks_too_little
   ring = Ring(place_rollers(track)) catch clash { fail Refusal.tangled(clash.at) }
   chain = Chain { track, ring }

@@ -89,3 +89,14 @@ test "turning the crank wipes away a refused sketch, and runs the chain that's s
   expect tab.count(css(".rejected, .faded")) == 0
   expect status(tab) == "Everything turns the right way!"
 }
+
+// 22.5 degrees of the crank's 20 teeth is a link and a quarter.
+test "the rollers move forward along the chain, in step with the crank" {
+  tab = open_tab("/")
+  sketch(tab, around_all)
+  drag_through(tab, [(255, 490), (620, 490), (590, 643)])
+  links = degrees_of(tab, ".handle") / 18.0
+  expect links.is_near(1.25, 0.15)
+  offset = tab.attribute(css(".chain"), "stroke-dashoffset")?.to_float() else panic("no offset")
+  expect offset.is_near(1.0 - links, 1e-6)
+}

@@ -129,3 +129,19 @@ test "a back street is reached by its number, which has to be a real one" {
   tab.reload()
   expect tab.is_visible("Tinker's Lane") and toys(tab).size == 4
 }
+
+test "the twelfth window can be won with one freehand loop" {
+  set_time_limit(2m)
+  tab = open_tab("/")
+  go_to(tab, "12. Everything")
+  sketch(tab, [
+    (40, 280), (40, 140), (200, 140), (230, 380), (340, 400), (380, 300), (220, 200), (230, 30),
+    (770, 60), (760, 260), (470, 260), (460, 400), (700, 420), (900, 100), (1080, 200), (1100, 590),
+    (920, 580), (860, 310), (740, 310), (750, 430), (890, 500), (890, 680), (260, 680), (280, 560),
+    (480, 630), (570, 520), (440, 430), (220, 590), (80, 530),
+  ])
+  expect tab.count(css(".band.counterclockwise")) == 2
+    and toys(tab)[0] == "Owl needs counterclockwise"
+  turn_crank(tab)
+  expect status(tab) == "Everything turns the right way!"
+}
