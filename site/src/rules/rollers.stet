@@ -37,10 +37,6 @@ pub fn Ring.new(take rollers: List<Roller>) -> Ring {
   claim if succeeds { result.rollers == old rollers }
 
   for later in 0..rollers.size {
-    invariant every j in 0..later {
-      every i in 0..j { keep_apart(rollers, i, j) }
-    }
-
     if not is_linked(rollers, later) { fail Clash { at: rollers[later].point() } }
     for earlier in 0..later {
       if not keep_apart(rollers, earlier, later) { fail Clash { at: rollers[later].point() } }
@@ -80,23 +76,7 @@ pub proof fn links_never_meet(ring: Ring, i: Int, j: Int, s: Int, t: Int, whole:
   claim spread(all[i], after(all, i), all[j], after(all, j), s, t, whole)
     >= 900 * 900 * whole * whole
 
-  next = if j + 1 == all.size { 0 } else { j + 1 }
-  rollers_apart(ring, i, j)
-  rollers_apart(ring, i, next)
-  rollers_apart(ring, i + 1, j)
-  rollers_apart(ring, i + 1, next)
   short_links_stay_apart(all[i], after(all, i), all[j], after(all, j), s, t, whole)
-}
-
-proof fn rollers_apart(ring: Ring, i: Size, j: Size) {
-  spec all = ring.rollers
-
-  require i < all.size, j < all.size, i != j
-
-  claim gap_squared(all[i], all[j]) >= least_gap * least_gap
-
-  prove keep_apart(all, min(i, j), max(i, j))
-  prove gap_squared(all[i], all[j]) == gap_squared(all[j], all[i])
 }
 
 proof fn short_links_stay_apart(
@@ -118,12 +98,13 @@ proof fn short_links_stay_apart(
 
   claim spread(a, b, c, d, s, t, whole) >= 900 * 900 * whole * whole
 
-  // The spread is a weighted mean of the four gaps between the ends, less a part of each link.
   (u, v) = (whole - s, whole - t)
   between = u * v * gap_squared(a, c)
     + u * t * gap_squared(a, d)
     + s * v * gap_squared(b, c)
     + s * t * gap_squared(b, d)
+
+  // The spread is a weighted mean of the four gaps between the ends, less a part of each link.
   prove spread(a, b, c, d, s, t, whole)
     == between - u * s * gap_squared(a, b) - v * t * gap_squared(c, d)
   weigh(u, v, least, gap_squared(a, c))
