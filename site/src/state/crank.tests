@@ -1,5 +1,7 @@
 import test_tabs { BrowserTab, css, open_tab, wait }
-import ../player { around_all, around_two, drag_through, go_to, sketch, status, toys, turn_crank }
+import ../player {
+  around_all, around_two, drag_through, go_to, short_dip, sketch, status, toys, turn_crank,
+}
 
 with test_tabs
 
@@ -99,4 +101,29 @@ test "the rollers move forward along the chain, in step with the crank" {
   expect links.is_near(1.25, 0.15)
   offset = tab.attribute(css(".chain"), "stroke-dashoffset")?.to_float() else panic("no offset")
   expect offset.is_near(1.0 - links, 1e-6)
+}
+
+test "a toy outside the loop is wrapped and turned counterclockwise, as its arrows point" {
+  tab = open_tab("/")
+  go_to(tab, "2. Contrary Teapot")
+  sketch(tab, short_dip)
+  path = tab.attribute(css(".plates"), "d") else ""
+  expect path.contains("A85.9 85.9 0 0 0") and not path.contains("A85.9 85.9 0 0 1")
+
+  before = wheels(tab, 4)
+  turn_crank(tab)
+  after = wheels(tab, 4)
+  expect after[1] > before[1] and after[3] < before[3]
+
+  // An arrow is drawn pointing right at the top of its band, and is mirrored for counterclockwise.
+  expect tab.count(css("[data-sprocket='1'] .band path[transform$='scale(1 1)']")) == 8
+  expect tab.count(css("[data-sprocket='3'] .band path[transform$='scale(-1 1)']")) == 8
+}
+
+// The chain bends by about 37 degrees under the crank, which is 2 of its 20 teeth.
+test "a crank with too little wrap says how many teeth it has" {
+  tab = open_tab("/")
+  go_to(tab, "5. Inside Out")
+  sketch(tab, [(20, 20), (1100, 20), (1100, 420), (20, 420)])
+  expect status(tab) == "The crank skips. It has 2 of the 6 teeth that it needs."
 }

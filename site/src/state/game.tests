@@ -1,17 +1,9 @@
 import test_tabs { css, open_tab }
-import ../player { around_all, around_two, gauge, go_to, sketch, status, toys, turn_crank }
+import ../player {
+  around_all, around_two, gauge, go_to, long_dip, short_dip, sketch, status, toys, turn_crank,
+}
 
 with test_tabs
-
-// These both solve the second window. The first dips in from the top, and the other from the right.
-const short_dip: List<(Int, Int)> = [
-  (20, 20), (420, 20), (430, 430), (690, 430), (700, 20), (1100, 20), (1100, 680), (20, 680),
-]
-
-const long_dip: List<(Int, Int)> = [
-  (20, 20), (1100, 20), (1100, 330), (760, 300), (560, 150), (400, 300), (560, 430), (1100, 450),
-  (1100, 680), (20, 680),
-]
 
 test "a win leads to the next window, and both are remembered after a reload" {
   tab = open_tab("/")
