@@ -53,6 +53,12 @@ test "nothing turns unless the crank has hold of the chain" {
 }
 
 test "it makes no difference where a sketch starts, or which way it goes" (seed: u32) {
+  expect_same_both_ways(seed)
+}
+
+test "nor does it when a run exactly grazes a sprocket" { expect_same_both_ways(2120387376) }
+
+fn expect_same_both_ways(seed: u32) {
   (sprockets, sketch) = (random_wall(seed), star(seed))
   roomy = Puzzle { wall: sprockets, links: 999 }
   first = Drive(roomy, tighten(sprockets, sketch) catch _ { return })

@@ -17,6 +17,9 @@ const growth = 1.2
 // Rounding could otherwise make a run that just grazes a sprocket catch and release it forever.
 const graze = 1e-4
 
+// A sprocket that the loop only grazes is always released, however the rounding falls.
+const least_sweep = 1e-8
+
 // The loop bends around a sprocket by `sweep` radians, which may be more than a turn.
 data Hold { pass: Pass, sweep: F64 }
 
@@ -116,7 +119,7 @@ fn settle(wall: [Sprocket], edit holds: List<Hold>, scale: F64) {
 
     if first_snag(wall, runs, scale) is some((run, pass)) {
       holds.insert(run + 1, Hold { pass, sweep: 0.0 })
-    } else if holds.find_where(hold => hold.sweep < 0.0) is some(lifted) {
+    } else if holds.find_where(hold => hold.sweep < least_sweep * scale) is some(lifted) {
       _ = holds.remove(lifted)
     } else {
       return
