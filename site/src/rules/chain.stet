@@ -60,6 +60,17 @@ pub data Grip { spin: Spin, teeth: Int }
 
 // A sprocket that the chain meets twice is held by the teeth of both arcs.
 pub fn Chain.grip(self, sprocket: Int) -> Grip? {
+  spec arcs = @track.legs.filter(leg => leg.sprocket == sprocket)
+
+  claim (result is none) == every leg in @track.legs { leg.sprocket != sprocket }
+  claim if result is some(grip) {
+    any leg in @track.legs { leg.sprocket == sprocket and leg.spin == grip.spin }
+  }
+
+  claim if result is some(grip) {
+    grip.teeth == arcs.sum(leg => Int(teeth_under(leg.arc_length())))
+  }
+
   legs = @track.legs.filter(leg => leg.sprocket == sprocket)
   first = try legs.first()
   Grip { spin: first.spin, teeth: legs.sum(leg => Int(teeth_under(leg.arc_length()))) }

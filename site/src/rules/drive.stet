@@ -61,6 +61,11 @@ pub fn Drive.motion(self, sprocket: Int) -> Motion {
 pub type Outcome = right | backward | skipping | idle
 
 pub fn Drive.outcome(self, sprocket: Int, wants: Spin) -> Outcome {
+  // What the page reports of a toy is what its sprocket does.
+  claim (result == :right) == (@motion(sprocket) == :turns(wants))
+  claim (result == :backward) == (@motion(sprocket) is :turns(spin) and spin != wants)
+  claim (result == :skipping) == (@motion(sprocket) == :skips)
+
   match @motion(sprocket) {
     :turns(spin) => if spin == wants { :right } else { :backward }
     :skips => :skipping
@@ -86,7 +91,22 @@ pub fn Puzzle.is_solved_by(self, chain: Chain) -> Bool {
     }
   }
 
+  // A chain wins just when it fits, the crank holds it, and it turns every toy the right way.
+  spec crank_holds = not @wall.is_empty() and chain.grip(crank) is some(grip) and grip.teeth >= 6
+  spec toys_are_right = every i, sprocket in @wall {
+    if sprocket.role is :toy(_, wants) { is_pulled(chain, i, wants) }
+  }
+
+  claim result == (chain.links() <= @links and crank_holds and toys_are_right)
+
   Drive(self, chain).works(@wall)
+}
+
+// The chain holds a sprocket by six teeth, on the side that gives it this spin from the crank's.
+spec fn is_pulled(chain: Chain, sprocket: Size, spin: Spin) -> Bool {
+  chain.grip(sprocket) is some(grip)
+    and grip.teeth >= 6
+    and (chain.grip(crank)?.spin == grip.spin) == (spin == :clockwise)
 }
 
 fn Drive.works(self, wall: [Sprocket]) -> Bool {

@@ -1,5 +1,6 @@
 import ./chain { tighten }
-import ./helpers { points, random_wall, star }
+import ./helpers { idlers, points, random_wall, star }
+import ./sprocket { Teeth }
 
 const wall: List<Sprocket> = [
   Sprocket { x: 150, y: 150, teeth: 20, role: :crank },
@@ -31,6 +32,23 @@ test "a chain may use every link, and not one more" {
   chain = tighten(wall, dipping)
   expect Puzzle { wall, links: chain.links() }.is_solved_by(chain)
   expect Drive(Puzzle { wall, links: chain.links() - 1 }, chain).stall() == :too_short
+}
+
+test "any one toy that wants the other direction spoils the window" {
+  i = each(1..4)
+  :toy(toy, wants) = wall[i].role else panic("not a toy")
+  var contrary = puzzle
+  contrary.wall[i].role = :toy(toy, wants.reversed())
+  expect not contrary.is_solved_by(tighten(wall, dipping))
+}
+
+// A corner of a square is held by a quarter of its teeth.
+test "a crank on five teeth wins nothing, though every toy is held" {
+  teeth: Teeth = each(23, 24)
+  var square = idlers(24, [(200, 100), (600, 100), (600, 500), (200, 500)])
+  for edit corner in square { corner.role = :toy(:hen, :clockwise) }
+  square[crank] = Sprocket { ..square[crank], teeth, role: :crank }
+  expect Puzzle { wall: square, links: 200 }.is_solved_by(tighten(square, box)) == (teeth == 24)
 }
 
 fn drive_of(take grips: List<Grip?>) -> Drive {
