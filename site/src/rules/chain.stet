@@ -23,6 +23,7 @@ pub fn tighten(wall: [Sprocket], sketch: [Point]) -> Chain {
     }
   }
 
+  claim if succeeds { wraps_as_drawn(wall, sketch, result.track) }
   claim if succeeds { result.links() == links_for(result.track.length()) }
 
   track = pull_tight(wall, sketch) else fail Refusal.hooks_too_little
@@ -34,7 +35,31 @@ pub fn tighten(wall: [Sprocket], sketch: [Point]) -> Chain {
     if encloses(points, axle) != encloses(sketch, axle) { fail Refusal.jumped }
   }
 
+  if not wraps_as_drawn(wall, sketch, track) { fail Refusal.jumped }
   chain
+}
+
+// Two arcs curl the same way just when their sprockets were drawn on the same side of the loop.
+fn wraps_as_drawn(wall: [Sprocket], sketch: [Point], track: Track) -> Bool {
+  spec is_inside = wall.map(sprocket => encloses(sketch, sprocket.center()))
+
+  claim if result {
+    every leg in track.legs { leg.sprocket < wall.size }
+  }
+
+  claim if result {
+    every a in track.legs {
+      every b in track.legs {
+        (a.spin == b.spin) == (is_inside[a.sprocket] == is_inside[b.sprocket])
+      }
+    }
+  }
+
+  inner_spins = track.legs.map(leg => {
+    if encloses(sketch, wall[leg.sprocket].center()) { leg.spin } else { leg.spin.reversed() }
+  })
+
+  inner_spins.all(spin => spin == inner_spins[0])
 }
 
 // The fewest whole links that reach around a loop of this length.

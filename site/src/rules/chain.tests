@@ -78,6 +78,17 @@ test "no sketch jumps a sprocket, and no chain's runs cross" (seed: u32, is_simp
   }
 }
 
+test "an arc that curls against its sketch is caught" {
+  wall = idlers(10, [(100, 100), (800, 100), (450, 550), (450, 250)])
+  dipping = points([(0, 0), (300, 0), (450, 350), (600, 0), (900, 0), (900, 600), (0, 600)])
+  var track = copy tighten(wall, dipping).track
+  expect wraps_as_drawn(wall, dipping, track) and not wraps_as_drawn(wall, box, track)
+
+  i = each(0..4)
+  track.legs[i].spin = track.legs[i].spin.reversed()
+  expect not wraps_as_drawn(wall, dipping, track)
+}
+
 test "a loop around the whole wall is never refused" (seed: u32) {
   around = points([(0, 0), (1100, 0), (1100, 800), (0, 800)])
   expect tighten(random_wall(seed), around).links() > 100

@@ -1,5 +1,7 @@
 // What happens when the crank is turned, which is always clockwise.
-import ./chain { Chain, Grip }
+import ./chain { Chain, Grip, tighten }
+import ./point { Point }
+import ./sides { encloses }
 import ./sprocket { Spin, Sprocket }
 
 pub const teeth_needed = 6
@@ -121,4 +123,30 @@ fn Drive.works(self, wall: [Sprocket]) -> Bool {
   }
 
   @stall() is none
+}
+
+spec fn is_drawn_with_crank(wall: [Sprocket], sketch: [Point], sprocket: Sprocket) -> Bool {
+  wall.get(crank) is some(first)
+    and encloses(sketch, sprocket.center()) == encloses(sketch, first.center())
+}
+
+// This follows the player's sketch all the way to the toys.
+pub proof fn turns_as_drawn(puzzle: Puzzle, sketch: [Point]) {
+  // Whatever turns goes clockwise just when it was drawn on the crank's side of the loop.
+  claim if tighten(puzzle.wall, sketch) returns chain {
+    every i, sprocket in puzzle.wall {
+      if Drive(puzzle, chain).motion(i) is :turns(spin) {
+        (spin == :clockwise) == is_drawn_with_crank(puzzle.wall, sketch, sprocket)
+      }
+    }
+  }
+
+  // Nobody wins with a toy drawn on the wrong side.
+  claim if tighten(puzzle.wall, sketch) returns chain and puzzle.is_solved_by(chain) {
+    every sprocket in puzzle.wall {
+      if sprocket.role is :toy(_, wants) {
+        (wants == :clockwise) == is_drawn_with_crank(puzzle.wall, sketch, sprocket)
+      }
+    }
+  }
 }

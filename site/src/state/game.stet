@@ -13,7 +13,7 @@ import ./snap
 
 pub data Rejected { sketch: List<Point>, refusal: Refusal }
 
-live saved = storage.slot("progress", Progress {})
+live saved = storage.slot("progress", Progress())
 
 pub var number: Number = @saved.value.window
 pub var fitted: Chain? = none
@@ -48,7 +48,7 @@ pub fn open(window: Number) {
   @number = window
   @history.clear()
   @hints = 0
-  @saved.change(it => it.window = window)
+  @saved.change(it => it.visit(window))
   show(saved_chain())
 }
 
@@ -64,7 +64,7 @@ task record_win {
   run while @is_won
 
   (window, links) = (@number, @fitted?.links() else return)
-  score = Score { links, has_star: links <= @shopkeepers_chain.links() }
+  score = Score(links, @shopkeepers_chain.links())
   @saved.change(it => it.record(window, score))
 }
 
@@ -92,7 +92,7 @@ pub fn take_back() {
 
 fn fit(take replacement: Chain?) {
   (window, sketch) = (@number, replacement?.track.outline() else [])
-  @saved.change(it => it.sketches[window] = copy sketch)
+  @saved.change(it => it.keep_sketch(window, sketch))
   show(replacement)
 }
 

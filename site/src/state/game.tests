@@ -28,6 +28,9 @@ test "only a chain as short as the shopkeeper's earns a star, and a worse one do
   turn_crank(tab)
   expect tab.texts(css(".verdict p"))
     == ["The shopkeeper can do it in 139 links. Match that for a star."]
+  tab.click("Windows")
+  expect tab.texts(css(".tile small"))[1] == "Done in {gauge(tab).cut(' ').0} links"
+  tab.click("Close")
   sketch(tab, short_dip)
   turn_crank(tab)
   expect tab.texts(css(".verdict p")) == ["That's as short as the shopkeeper's own chain."]
@@ -35,6 +38,25 @@ test "only a chain as short as the shopkeeper's earns a star, and a worse one do
   turn_crank(tab)
   tab.click("Windows")
   expect tab.texts(css(".tile small"))[..2] == ["Not done yet", "★ Done in 139 links"]
+}
+
+// The first score could have been saved when the shopkeeper's chain was shorter.
+test "matching a saved score can earn its star, and leaves other windows' scores and chains alone" {
+  set_time_limit(2m)
+  tab = open_tab("/")
+  earlier = `{"scores":[[1,{"links":115,"has_star":false}],[2,{"links":150,"has_star":false}]]}`
+  tab.store(:local, "progress", earlier)
+  go_to(tab, "2. Contrary Teapot")
+  sketch(tab, short_dip)
+  go_to(tab, "1. Opening Night")
+  sketch(tab, around_all)
+  turn_crank(tab)
+  tab.reload()
+  go_to(tab, "2. Contrary Teapot")
+  expect gauge(tab) == "139 of 170 links, 31 spare"
+  tab.click("Windows")
+  expect tab.texts(css(".tile small"))[..3]
+    == ["★ Done in 115 links", "Done in 150 links", "Not done yet"]
 }
 
 test "a teapot inside the loop unpours, and wins nothing" {
@@ -46,6 +68,8 @@ test "a teapot inside the loop unpours, and wins nothing" {
     == ["Train isn't on the chain", "Drummer isn't on the chain", "Teapot unpours the tea"]
   expect tab.texts(css(".fault")) == ["idle", "idle", "backward"]
     and not tab.is_visible("Next window")
+  tab.click("Windows")
+  expect tab.texts(css(".tile small"))[1] == "Not done yet"
 }
 
 // The runs to the hen differ by about 74 degrees, which is 5.3 of her 26 teeth.
