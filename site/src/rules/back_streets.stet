@@ -2,7 +2,7 @@
 // solved, so we weave a chain first, and then set the toys to suit it.
 import random { Rng }
 import ./displays { Display, high_street }
-import ./chain { Chain, tighten }
+import ./chain { Draft, grip_on }
 import ./drive { Drive, Puzzle, teeth_needed }
 import ./point { Point }
 import ./pull { grab }
@@ -61,34 +61,40 @@ fn scatter(edit rng: Rng) -> List<Sprocket> {
   wall
 }
 
-// Pulls a chain about at random, and keeps each pull that leaves it no duller.
-fn weave(edit rng: Rng, wall: [Sprocket]) -> Chain? {
+// Pulls a chain about at random, and keeps each pull that leaves it no duller. Drafts will do,
+// since the shopkeeper still has to find a real chain.
+fn weave(edit rng: Rng, wall: [Sprocket]) -> Draft? {
   border = [
     Point(0, 0),
     Point(wall_width, 0),
     Point(wall_width, wall_height),
     Point(0, wall_height),
   ]
-  var chain = tighten(wall, border) catch _ { return none }
+  var chain = Draft(wall, border) catch _ { return none }
   for _ in 0..pulls {
     opening = try grab(chain.track, chain.track.at(rng.float() * chain.track.length()), 1.0)
     hand = Point(rng.float() * wall_width, rng.float() * wall_height)
-    pulled = tighten(wall, opening.through(hand)) catch _ { continue }
+    pulled = Draft(wall, opening.through(hand)) catch _ { continue }
     if interest(wall, pulled) >= interest(wall, chain) { chain = pulled }
   }
 
   chain
 }
 
+fn dry_run(wall: [Sprocket], chain: Draft) -> Drive {
+  grips = List.filled_by(wall.size, i => grip_on(chain.track, i))
+  Drive { grips, links_needed: chain.links(), links_supplied: chain.links() }
+}
+
 // Toys that turn against the crank are harder to come by, so they count for more.
-fn interest(wall: [Sprocket], chain: Chain) -> Int {
-  outcomes = Drive(Puzzle { wall, links: chain.links() }, chain).outcomes(wall)
+fn interest(wall: [Sprocket], chain: Draft) -> Int {
+  outcomes = dry_run(wall, chain).outcomes(wall)
   2 * outcomes.count(it => it == :right) + 3 * outcomes.count(it => it == :backward)
 }
 
 // Has each toy want what this chain gives it, and takes away the toys that it doesn't turn.
-fn paint(wall: [Sprocket], chain: Chain) -> List<Sprocket> {
-  transmission = Drive(Puzzle { wall, links: chain.links() }, chain)
+fn paint(wall: [Sprocket], chain: Draft) -> List<Sprocket> {
+  transmission = dry_run(wall, chain)
   var painted = List<Sprocket>()
   for i, sprocket in wall {
     match (sprocket.role, transmission.motion(i)) {

@@ -1,5 +1,6 @@
 // A real chain: a tight track, made up in a whole number of links.
 import ./point { Point }
+import ./rail { Rail }
 import ./rollers { Ring, Roller }
 import ./sides { encloses }
 import ./sprocket { Spin, Sprocket, pitch }
@@ -10,6 +11,9 @@ import ./track { Leg, Track }
 const rounding = 1e-6
 
 pub type Chain { pub readonly track: Track, pub readonly ring: Ring }
+  // The runs and arcs that are drawn keep clear of each other, and the rollers lie along those.
+  claim Rail(@track).is_clear()
+  claim @ring.rollers == place_rollers(@track)
 
 // `jumped` would mean that the tightening had a bug. No sketch is known to cause it.
 pub type Refusal = hooks_too_little | tangled(at: Point) | jumped
@@ -26,18 +30,28 @@ pub fn tighten(wall: [Sprocket], sketch: [Point]) -> Chain {
   claim if succeeds { wraps_as_drawn(wall, sketch, result.track) }
   claim if succeeds { result.links() == links_for(result.track.length()) }
 
+  Draft { track, ring } = Draft(wall, sketch)
+  if Rail(track).find_rub() is some(at) { fail Refusal.tangled(at) }
+  if not wraps_as_drawn(wall, sketch, track) { fail Refusal.jumped }
+  Chain { track, ring }
+}
+
+// A loop that lies well while it's at rest. It's quick to make, but may rub once it moves.
+pub type Draft { pub readonly track: Track, ring: Ring }
+
+pub fn Draft.new(wall: [Sprocket], sketch: [Point]) -> Draft {
   track = pull_tight(wall, sketch) else fail Refusal.hooks_too_little
   ring = Ring(place_rollers(track)) catch clash { fail Refusal.tangled(clash.at) }
-  chain = Chain { track, ring }
-  points = chain.points()
+  points = ring.points()
   for sprocket in wall {
     axle = sprocket.center()
     if encloses(points, axle) != encloses(sketch, axle) { fail Refusal.jumped }
   }
 
-  if not wraps_as_drawn(wall, sketch, track) { fail Refusal.jumped }
-  chain
+  Draft { track, ring }
 }
+
+pub fn Draft.links(self) -> Size { @ring.rollers.size }
 
 // Two arcs curl the same way just when their sprockets were drawn on the same side of the loop.
 fn wraps_as_drawn(wall: [Sprocket], sketch: [Point], track: Track) -> Bool {
@@ -78,25 +92,31 @@ fn place_rollers(track: Track) -> List<Roller> {
 
 pub fn Chain.links(self) -> Size { @ring.rollers.size }
 
-pub fn Chain.points(self) -> List<Point> { @ring.rollers.map(roller => roller.point()) }
+pub fn Chain.points(self) -> List<Point> { @ring.points() }
 
 // How the chain holds one sprocket: which way it pulls it, and by how many teeth.
 pub data Grip { spin: Spin, teeth: Int }
 
-// A sprocket that the chain meets twice is held by the teeth of both arcs.
 pub fn Chain.grip(self, sprocket: Int) -> Grip? {
-  spec arcs = @track.legs.filter(leg => leg.sprocket == sprocket)
+  claim result == grip_on(@track, sprocket)
 
-  claim (result is none) == every leg in @track.legs { leg.sprocket != sprocket }
+  grip_on(@track, sprocket)
+}
+
+// A sprocket that the chain meets twice is held by the teeth of both arcs.
+pub fn grip_on(track: Track, sprocket: Int) -> Grip? {
+  spec arcs = track.legs.filter(leg => leg.sprocket == sprocket)
+
+  claim (result is none) == every leg in track.legs { leg.sprocket != sprocket }
   claim if result is some(grip) {
-    any leg in @track.legs { leg.sprocket == sprocket and leg.spin == grip.spin }
+    any leg in track.legs { leg.sprocket == sprocket and leg.spin == grip.spin }
   }
 
   claim if result is some(grip) {
     grip.teeth == arcs.sum(leg => Int(teeth_under(leg.arc_length())))
   }
 
-  legs = @track.legs.filter(leg => leg.sprocket == sprocket)
+  legs = track.legs.filter(leg => leg.sprocket == sprocket)
   first = try legs.first()
   Grip { spin: first.spin, teeth: legs.sum(leg => Int(teeth_under(leg.arc_length()))) }
 }

@@ -1,6 +1,9 @@
 import math { tau }
 import random
+import ./chain { Draft }
+import ./displays { high_street }
 import ./point { Point, polar }
+import ./pull { grab }
 import ./sides { Pass }
 import ./sprocket { Sprocket, Teeth, wall_height, wall_width }
 
@@ -49,6 +52,27 @@ pub fn star(seed: u32) -> List<Point> {
   }
 
   if rng.chance(0.5) { corners } else { corners.reversed() }
+}
+
+// One of the shop's own walls, or a random one.
+pub fn any_wall(seed: u32) -> List<Sprocket> {
+  if seed % 3 == 0 { random_wall(seed) } else { high_street[seed / 3 % 12].puzzle.wall }
+}
+
+// The sketches that come of pulling a loop about at random, including those that are refused. They
+// weave more than a star does, and have more near misses.
+pub fn pulled_about(wall: [Sprocket], seed: u32, pulls: Size) -> List<List<Point>> {
+  var rng = random.stream(seed, 3), sketches = List<List<Point>>()
+  var draft = Draft(wall, points([(0, 0), (1120, 0), (1120, 800), (0, 800)]))
+  for _ in 0..pulls {
+    place = draft.track.at(rng.float() * draft.track.length())
+    opening = grab(draft.track, place, 1.0) else panic("the track is within reach")
+    sketch = opening.through(Point(rng.float() * wall_width, rng.float() * wall_height))
+    sketches.push(sketch)
+    draft = Draft(wall, sketch) catch _ { continue }
+  }
+
+  sketches
 }
 
 // Whether there's room to sketch all the way around each sprocket.

@@ -38,11 +38,24 @@ pub fn Line.rightness(self, point: Point) -> F64 {
   along.x * out.y - along.y * out.x
 }
 
-pub fn Line.distance(self, point: Point) -> F64 {
+pub fn Line.nearest(self, point: Point) -> Point {
   along = @to - @from
-  if along.dot(along) == 0.0 { return @from.distance(point) }
+  if along.dot(along) == 0.0 { return @from }
   share = (point - @from).dot(along) / along.dot(along)
-  @at(share.clamp(0.0, 1.0)).distance(point)
+  @at(share.clamp(0.0, 1.0))
+}
+
+pub fn Line.distance(self, point: Point) -> F64 { @nearest(point).distance(point) }
+
+// The shortest way from this line to another that doesn't cross it.
+pub fn Line.shortest_to(self, other: Line) -> Line {
+  ways = [
+    Line(@from, other.nearest(@from)),
+    Line(@to, other.nearest(@to)),
+    Line(@nearest(other.from), other.from),
+    Line(@nearest(other.to), other.to),
+  ]
+  ways.min_by(way => way.length()) else panic("there are four ways")
 }
 
 pub fn Line.crosses(self, other: Line) -> Bool {

@@ -15,3 +15,9 @@ test "an angle moves by whole turns only" {
   expect angle_near(tau - 0.25, 0.0).is_near(-0.25, 1e-9)
   expect angle_near(0.25, tau).is_near(tau + 0.25, 1e-9)
 }
+
+test "the shortest way between two lines may start or end partway along either" {
+  upright = Line(Point(4, 9), Point(4, 3))
+  expect eastward.shortest_to(upright) == Line(Point(4, 0), Point(4, 3))
+  expect upright.shortest_to(eastward) == Line(Point(4, 3), Point(4, 0))
+}

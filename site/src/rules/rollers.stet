@@ -3,7 +3,7 @@
 import ./point { Point }
 
 // Rollers are placed in whole hundredths of the wall's unit, so that this rule is exact.
-const precision = 100.0
+pub const precision = 100.0
 const longest_link = 1810
 const least_gap = 1600
 
@@ -46,6 +46,8 @@ pub fn Ring.new(take rollers: List<Roller>) -> Ring {
   Ring { rollers }
 }
 
+pub fn Ring.points(self) -> List<Point> { @rollers.map(roller => roller.point()) }
+
 fn after(rollers: [Roller], i: Int) -> Roller {
   if i + 1 == rollers.size { rollers[0] } else { rollers[i + 1] }
 }
@@ -60,7 +62,7 @@ fn keep_apart(rollers: [Roller], earlier: Int, later: Int) -> Bool {
 
 // The square of the distance between a place on the link ab and one on the link cd, all magnified
 // `whole` times. The places are `s / whole` and `t / whole` of the way along their links.
-spec fn spread(a: Roller, b: Roller, c: Roller, d: Roller, s: Int, t: Int, whole: Int) -> Int {
+pub spec fn spread(a: Roller, b: Roller, c: Roller, d: Roller, s: Int, t: Int, whole: Int) -> Int {
   x = (whole - s) * a.x + s * b.x - (whole - t) * c.x - t * d.x
   y = (whole - s) * a.y + s * b.y - (whole - t) * c.y - t * d.y
   x * x + y * y
