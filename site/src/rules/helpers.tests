@@ -1,6 +1,6 @@
 import math { tau }
 import random
-import ./chain { Draft }
+import ./chain { Chain, Draft, tighten }
 import ./displays { high_street }
 import ./point { Point, polar }
 import ./pull { grab }
@@ -73,6 +73,15 @@ pub fn pulled_about(wall: [Sprocket], seed: u32, pulls: Size) -> List<List<Point
   }
 
   sketches
+}
+
+// The chain that's on the wall after a dozen such pulls.
+pub fn woven_chain(wall: [Sprocket], seed: u32) -> Chain? {
+  for sketch in reverse pulled_about(wall, seed, 12) {
+    return tighten(wall, sketch) catch _ { continue }
+  }
+
+  none
 }
 
 // Whether there's room to sketch all the way around each sprocket.

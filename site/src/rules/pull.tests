@@ -1,5 +1,6 @@
+import random
 import ./chain { tighten }
-import ./helpers { random_wall, star }
+import ./helpers { any_wall, random_wall, star, woven_chain }
 
 test "a run that's put back, or a chain that's saved and read, is the same chain" (seed: u32) {
   wall = random_wall(seed)
@@ -15,4 +16,16 @@ test "a run that's put back, or a chain that's saved and read, is the same chain
   }
 
   expect grab(chain.track, Point(-100, -100), 20.0) is none
+}
+
+test "any run can be lifted and put back, anywhere along it, and nothing changes" (seed: u32) {
+  set_time_limit(2m)
+  wall = any_wall(seed)
+  chain = woven_chain(wall, seed) else return
+  var rng = random.new(seed)
+  for leg in chain.track.legs {
+    place = leg.run.at(0.01 + 0.98 * rng.float())
+    opening = grab(chain.track, place, 1.0) else panic("the run is within reach")
+    expect tighten(wall, opening.through(place)) == chain
+  }
 }

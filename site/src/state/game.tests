@@ -117,6 +117,22 @@ test "damaged storage gives an empty first window" {
   expect gauge(tab) == "0 of 120 links, 120 spare"
 }
 
+// Each comes with a score, which shows that the page could read what was stored.
+test "a stored sketch has to pass the rules again" {
+  (corners, links) = each(
+    (`{"x":60,"y":340},{"x":1080,"y":340},{"x":1080,"y":660},{"x":60,"y":660}`, 101),
+    (`{"x":60,"y":340},{"x":1080,"y":660},{"x":1080,"y":340},{"x":60,"y":660}`, 0),
+    (`{"x":1e308,"y":-1e308},{"x":0,"y":0}`, 0),
+  )
+  tab = open_tab("/")
+  score = `"scores":[[1,{"links":119,"has_star":false}]]`
+  tab.store(:local, "progress", `{"sketches":[[1,[` + corners + "]]]," + score + `}`)
+  tab.reload()
+  expect gauge(tab) == "{links} of 120 links, {120 - links} spare"
+  tab.click("Windows")
+  expect tab.texts(css(".tile small"))[0] == "Done in 119 links"
+}
+
 test "each hint chalks one more run, and another window starts with none" {
   tab = open_tab("/")
   tab.click("Hint")
@@ -146,7 +162,7 @@ test "a back street is reached by its number, which has to be a real one" {
   expect tab.is_visible("Tinker's Lane") and toys(tab).size == 4
 }
 
-test "the twelfth window can be won with one freehand loop" {
+test "the twelfth window can be won with one freehand loop, which a reload brings back" {
   set_time_limit(2m)
   tab = open_tab("/")
   go_to(tab, "12. Everything")
@@ -160,4 +176,8 @@ test "the twelfth window can be won with one freehand loop" {
     and toys(tab)[0] == "Owl needs counterclockwise"
   turn_crank(tab)
   expect status(tab) == "Everything turns the right way!"
+
+  path = tab.attribute(css(".plates"), "d") else panic("no chain is drawn")
+  tab.reload()
+  expect tab.attribute(css(".plates"), "d") == path
 }
