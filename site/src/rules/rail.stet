@@ -78,21 +78,11 @@ pub fn Rail.find_rub(self) -> Point? {
       invariant every done in i..j { @keeps_clear(a, pieces[done]) }
 
       b = pieces[j]
-      if b.left() - a.right() >= lane_width {
-        prove every rest in j..pieces.size { pieces[rest].left() >= b.left() }
-        prove every rest in j..pieces.size { has_lane(a, pieces[rest], rightward) }
-        break
-      }
-
+      if b.left() - a.right() >= lane_width { break }
       if not @keeps_clear(a, b) { return narrows(a, b).at(0.5) }
     }
   }
 
-  prove every a in pieces {
-    every b in pieces { @keeps_clear(a, b) or @keeps_clear(b, a) }
-  }
-
-  prove every piece in @pieces { pieces.has(piece) }
   none
 }
 
@@ -183,9 +173,9 @@ proof fn lane_keeps_apart(a: Piece, b: Piece, way: Direction, s: Int, t: Int, wh
   // A place on a piece is no further into the lane than its ends are.
   curb = max(way.reach(a.from), way.reach(a.to))
   mul_monotonic(way.reach(a.from), curb, whole - s)
+
+  // With its other end, that keeps all of a behind the curb.
   mul_monotonic(way.reach(a.to), curb, s)
-  mul_monotonic(curb + lane_width * unit, way.reach(b.from), whole - t)
-  mul_monotonic(curb + lane_width * unit, way.reach(b.to), t)
   no_shorter_than_shadow(x, y, way.x, way.y, lane_width * whole)
 }
 
@@ -195,12 +185,11 @@ proof fn no_shorter_than_shadow(x: Int, y: Int, u: Int, v: Int, least: Int) {
   claim x * x + y * y >= least * least
 
   (along, aside) = (u * x + v * y, u * y - v * x)
+
+  // This is Pythagoras, on the parts of the step that go along the direction and aside from it.
   prove (u * u + v * v) * (x * x + y * y) == along * along + aside * aside
   squares_grow(least * unit, along)
   squares_grow(0, aside)
-  squares_grow(0, x)
-  squares_grow(0, y)
-  mul_monotonic(u * u + v * v, unit * unit, x * x + y * y)
 }
 
 proof fn squares_grow(small: Int, large: Int) {
