@@ -66,6 +66,15 @@ test "a gap of 15 is refused and one of 17 passes, wherever the rollers come to 
   }
 }
 
+// This run is tilted by 1 in 4000, which takes 0.05 from a gap of 16, or adds 0.1 to it.
+test "the limit lies between a gap of 15.95 and one of 16.1" {
+  teeth: Teeth = each(10, 30)
+  narrow = idlers(teeth, [(100, 400), (300, 384), (4100, 399)])
+  wide = idlers(teeth, [(100, 400), (500, 384), (4100, 401)])
+  expect tighten(narrow, sketch_along(narrow, [cw(0), ccw(1), cw(2)])) fails Refusal.tangled(_)
+  expect tighten(wide, sketch_along(wide, [cw(0), ccw(1), cw(2)])) succeeds
+}
+
 // A plain model, with no pieces or lanes. Sprockets stand well apart, and runs end on arcs, so
 // unless a loop crosses itself, it's narrowest between an arc and some run that doesn't join that
 // arc.
