@@ -21,40 +21,60 @@ It's written in Stet, whose pages are experimental. This one has only been tried
 
 **The chain keeps to the side of each sprocket on which it was drawn.** A sketch that goes over a
 sprocket counts by the side of its axle. It's checked on every call that the chain encloses just the
-axles that the sketch did, and it's proved that no chain is returned otherwise. The test for
-enclosure, and the tightening itself, are only tested. Random scribbles, on walls full of ties, must
-tighten to a smooth loop that a separate model finds to be threaded the same way.
+axles that the sketch did, and that each arc curls the way that its side demands. From those checks,
+it's proved that whatever turns goes clockwise just when it was drawn on the crank's side, and that
+nobody wins with a toy drawn on the wrong one. The test for enclosure and the tightening itself are
+only tested, each against a separate model, with random scribbles on walls full of ties.
 
 **It never crosses itself.** A loop that would cross or rub itself is refused, and the old chain
-stays on. A stray curl that pulls out is forgiven. Every chain is checked as it's made, to see that
-its links are short and its rollers keep apart. It's proved that two links of such a chain stay half
-a link apart along their whole length, unless they share a roller. Placing the rollers on the runs
-and arcs, and drawing them, are only tested, as is the fact that good loops aren't refused.
+stays on. A stray curl that pulls out is forgiven. Rubbing means coming within 16 units, where a
+link is 18 and a roller is drawn 15 wide. Every chain is checked in two ways as it's made.
+
+- At rest, its links must be short and its rollers 16 apart. It's proved that two links then stay
+  half a link apart along their whole length, unless they share a roller.
+- The crank moves the rollers along the runs and arcs, so those are checked too, as straight pieces.
+  It's proved that two pieces with a link or more of chain between them, both ways around, then stay
+  16.05 apart along their whole length.
+
+It's only tested that the pieces follow the runs and arcs to 0.03, that the rollers are placed on
+those, and that the page draws them. So is the fact that a loop that keeps 16.1 from itself isn't
+refused for rubbing.
 
 **A sprocket turns only when six teeth are engaged.** It's proved that a sprocket turns exactly when
 it and the crank each have six and the links suffice, and that it turns with the crank exactly when
 the chain passes both on the same side. It's also proved that an arc counts one tooth for each whole
-link of its length. Finding the arcs and their sides, and adding up two arcs on one sprocket, are
-only tested. An idler may skip or be left out.
+link of its length, and that a sprocket has the teeth of all its arcs. Finding and measuring the
+arcs are only tested. An idler may skip or be left out.
 
 **The loop must fit the supplied links.** Here that means that its length, rounded up to whole links,
 is no more than the supply. Spare links stay in the box. A longer loop is shown with a gap, and
-drives nothing. The rounding is proved, to a thousandth of a unit where a link is 18. Measuring the
-length is only tested.
+drives nothing. The rounding is proved, to a thousandth of a unit. Measuring the length is only
+tested.
 
-It's proved too that a chain counts as a solution only if it fits and turns every toy the right way,
-and that recording a score never loses one or raises its link count.
+**A chain solves a window just when it turns every toy the right way.** It's proved that it counts
+exactly when it fits, the crank has six teeth, and each toy has six on the side that it wants.
+
+**Playing on never costs a score.** It's proved that a score has a star just when its links are no
+more than the shopkeeper's, and that a window keeps its fewest links and any star that it has earned.
+It's proved too that recording a score, saving a chain or opening a window changes nothing else in
+the saved progress. That the page records just the wins, with the right counts, is only tested.
+
+**A chain comes back as it was left.** This is only tested. Randomly woven chains, on the shop's
+walls and others, must be exactly the same after they're saved and read, or after any run is lifted
+and put back. An arc comes away with both its runs, so putting one back may give another chain, which
+the preview shows. What's read from storage has to pass the rules again.
 
 All that the page shows and saves is only tested, by page tests that sketch, pull and crank, and
-read back the counts, paths and angles. Tests solve the first twelve windows and thirty of the rest,
-and a made-up window is only offered once it has been solved. The shopkeeper's search meets each
+read back the counts, paths and angles. Tests solve the first twelve windows and about forty of the
+rest, and a made-up window is only offered once it has been solved. So a change to the rules can give
+a number another wall, which a test watches for in seven of them. The shopkeeper's search meets each
 sprocket at most once and isn't proved to find the shortest chain, so it may be possible to beat it.
 The tune's notes are tested, but the sound isn't.
 
 ## The code
 
 - site/src/rules has the rules, with no vars or views. To follow a sketch, read sides, taut, chain,
-  rollers and drive, in that order.
+  rollers, rail and drive, in that order.
 - site/src/state has the game, the gestures and the crank.
 - site/src/views has the drawings and the controls.
 
