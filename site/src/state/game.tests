@@ -106,6 +106,17 @@ test "two tabs keep each other's chains" {
   expect gauge(first).starts_with("139 of") and gauge(second).starts_with("101 of")
 }
 
+test "Undo in a tab that was left open doesn't erase the chain that another tab has fitted since" {
+  set_time_limit(2m)
+  first = open_tab("/")
+  sketch(first, around_two)
+  second = open_tab("/")
+  sketch(second, around_all)
+  first.press("ctrl+z")
+  second.reload()
+  expect gauge(second) == "115 of 120 links, 5 spare"
+}
+
 test "damaged storage gives an empty first window" {
   tab = open_tab("/")
   tab.store(
