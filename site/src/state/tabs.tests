@@ -1,0 +1,74 @@
+// Two tabs share one store of chains. A plain model says what each should show after any steps.
+import random
+import test_tabs { BrowserTab, css, open_tab }
+import ../player { around_all, around_two, gauge, go_to, sketch }
+
+table Place | tile: Str          | small_loop: Int | large_loop: Int {
+  first     | "1. Opening Night" | 101             | 115
+  third     | "3. Get a Grip"    | 113             | 125
+}
+
+type Step = sketch_small | sketch_large | clear | undo | switch_window
+
+// A chain is known by its links, and 0 is a bare wall.
+data Seat { place: Place = :first, earlier: List<Int> = [] }
+
+data Model { chains: Map<Place, Int> = Map(), seats: List<Seat> = [Seat {}, Seat {}] }
+
+fn Model.links(self, seat: Int) -> Int { @chains.get(@seats[seat].place) else 0 }
+
+// A tab can only undo its own changes, and only until another tab changes that window.
+fn Model.put(edit self, seat: Int, links: Int) {
+  place = @seats[seat].place
+  @chains[place] = links
+  if @seats[1 - seat].place == place { @seats[1 - seat].earlier.clear() }
+}
+
+fn Model.change(edit self, seat: Int, links: Int) {
+  before = @links(seat)
+  if links == before { return }
+  @seats[seat].earlier.push(before)
+  @put(seat, links)
+}
+
+fn play(edit model: Model, seat: Int, tab: BrowserTab, step: Step) {
+  place = model.seats[seat].place
+  match step {
+    :sketch_small => {
+      sketch(tab, around_two)
+      model.change(seat, place.small_loop)
+    }
+    :sketch_large => {
+      sketch(tab, around_all)
+      model.change(seat, place.large_loop)
+    }
+    :clear => if model.links(seat) != 0 {
+      tab.click("Clear")
+      model.change(seat, 0)
+    }
+    :undo => {
+      tab.press("ctrl+z")
+      if model.seats[seat].earlier.pop() is some(links) { model.put(seat, links) }
+    }
+    :switch_window => {
+      other: Place = if place == :first { :third } else { :first }
+      go_to(tab, other.tile)
+      model.seats[seat] = Seat { place: other }
+    }
+  }
+}
+
+test "each tab shows its window's saved chain, and Undo takes back only its own changes"
+    with test_tabs {
+  set_time_limit(2m)
+  var rng = random.new(each(0..4)), model = Model {}
+  tabs = [open_tab("/"), open_tab("/")]
+  for _ in 0..16 {
+    seat = rng.below(2)
+    play(edit model, seat, tabs[seat], Step.all[rng.below(Step.all.size)])
+    for i, tab in tabs {
+      expect gauge(tab).starts_with("{model.links(i)} of")
+      expect tab.is_disabled("Undo") == model.seats[i].earlier.is_empty()
+    }
+  }
+}
