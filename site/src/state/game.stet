@@ -13,7 +13,7 @@ import ./snap
 
 pub data Rejected { sketch: List<Point>, refusal: Refusal }
 
-live saved = storage.slot("progress", Progress())
+live saved = storage.slot("progress", Progress(), on.outside_change: follow_other_tab())
 
 pub var number: Number = @saved.value.window
 pub var fitted: Chain? = none
@@ -50,6 +50,14 @@ pub fn open(window: Number) {
   @hints = 0
   @saved.change(it => it.visit(window))
   show(saved_chain())
+}
+
+// Undo is forgotten too, or it would erase the other tab's chain.
+fn follow_other_tab() {
+  latest = saved_chain()
+  if latest == @fitted { return }
+  @history.clear()
+  show(latest)
 }
 
 fn saved_chain() -> Chain? { try_on(try @saved.value.sketches.get(@number)) }

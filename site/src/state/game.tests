@@ -117,6 +117,16 @@ test "Undo in a tab that was left open doesn't erase the chain that another tab 
   expect gauge(second) == "115 of 120 links, 5 spare"
 }
 
+test "another tab's move to another window doesn't stop this tab's crank" {
+  tab = open_tab("/")
+  sketch(tab, around_two)
+  tab.click("Turn the crank")
+  text = tab.stored(:local, "progress") else panic("nothing is saved")
+  tab.store(:local, "progress", text.replace(`"window":1`, `"window":2`))
+  expect tab.stored(:local, "progress") != text
+  expect tab.is_visible("Stop the crank") and tab.is_visible("Opening Night")
+}
+
 test "damaged storage gives an empty first window" {
   tab = open_tab("/")
   tab.store(
