@@ -53,3 +53,13 @@ test "Undo can't bring a chain from another window" {
   go_to(tab, "3. Get a Grip")
   expect tab.is_disabled("Undo")
 }
+
+test "choosing the window that's already open keeps its Undo and its hints" {
+  tab = open_tab("/")
+  sketch(tab, around_all)
+  tab.click("Hint")
+  tab.click("Clear")
+  go_to(tab, "1. Opening Night")
+  tab.press("ctrl+z")
+  expect gauge(tab).starts_with("115 of") and tab.count(css(".hint")) == 1
+}
