@@ -8,7 +8,7 @@ table Place | tile: Str          | small_loop: Int | large_loop: Int {
   third     | "3. Get a Grip"    | 113             | 125
 }
 
-type Step = sketch_small | sketch_large | clear | undo | switch_window
+type Step = sketch_small | sketch_large | clear | undo | switch_window | keep_window
 
 // A chain is known by its links, and 0 is a bare wall.
 data Seat { place: Place = :first, earlier: List<Int> = [] }
@@ -55,6 +55,7 @@ fn play(edit model: Model, seat: Int, tab: BrowserTab, step: Step) {
       go_to(tab, other.tile)
       model.seats[seat] = Seat { place: other }
     }
+    :keep_window => go_to(tab, place.tile)
   }
 }
 
