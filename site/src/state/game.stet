@@ -45,10 +45,11 @@ pub fn outcome(sprocket: Int) -> Outcome? {
 }
 
 pub fn open(window: Number) {
+  @saved.change(it => it.visit(window))
+  if window == @number { return }
   @number = window
   @history.clear()
   @hints = 0
-  @saved.change(it => it.visit(window))
   show(saved_chain())
 }
 
