@@ -21,6 +21,13 @@ test "an arc can be pulled off its sprocket" {
   expect gauge(tab).starts_with("101 of")
 }
 
+test "an arc that's tugged away from its sprocket springs back onto it" {
+  tab = open_tab("/")
+  sketch(tab, around_all)
+  sketch(tab, [(175, 455), (150, 435)])
+  expect gauge(tab) == "115 of 120 links, 5 spare"
+}
+
 test "a pull that would tangle the chain says so, and springs back" {
   tab = open_tab("/")
   go_to(tab, "2. Contrary Teapot")
