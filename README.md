@@ -60,9 +60,9 @@ It's proved too that recording a score, saving a chain or opening a window chang
 the saved progress. That the page records just the wins, with the right counts, is only tested.
 
 **A chain comes back as it was left.** This is only tested. Randomly woven chains, on the shop's
-walls and others, must be exactly the same after they're saved and read, or after any run is lifted
-and put back. An arc comes away with both its runs, so putting one back may give another chain, which
-the preview shows. What's read from storage has to pass the rules again.
+walls and others, must be exactly the same after they're saved and read, or after any run or arc is
+lifted and put back. An arc keeps its side when it's pulled away from its axle, and changes it when
+it's pulled across. What's read from storage has to pass the rules again.
 
 All that the page shows and saves is only tested, by page tests that sketch, pull and crank, and
 read back the counts, paths and angles. Tests solve the first twelve windows and about forty of the

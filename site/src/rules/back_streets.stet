@@ -5,7 +5,7 @@ import ./displays { Display, high_street }
 import ./chain { Draft, grip_on }
 import ./drive { Drive, Puzzle, teeth_needed }
 import ./point { Point }
-import ./pull { grab }
+import ./pull { cut_out }
 import ./progress { Number }
 import ./solver { solve }
 import ./sprocket { Role, Sprocket, Teeth, Toy, wall_height, wall_width }
@@ -72,7 +72,7 @@ fn weave(edit rng: Rng, wall: [Sprocket]) -> Draft? {
   ]
   var chain = Draft(wall, border) catch _ { return none }
   for _ in 0..pulls {
-    opening = try grab(chain.track, chain.track.at(rng.float() * chain.track.length()), 1.0)
+    opening = cut_out(chain.track, chain.track.at(rng.float() * chain.track.length()))
     hand = Point(rng.float() * wall_width, rng.float() * wall_height)
     pulled = Draft(wall, opening.through(hand)) catch _ { continue }
     if interest(wall, pulled) >= interest(wall, chain) { chain = pulled }

@@ -3,7 +3,7 @@ import random
 import ./chain { Chain, Draft, tighten }
 import ./displays { high_street }
 import ./point { Point, polar }
-import ./pull { grab }
+import ./pull { cut_out }
 import ./sides { Pass }
 import ./sprocket { Sprocket, Teeth, wall_height, wall_width }
 
@@ -66,7 +66,7 @@ pub fn pulled_about(wall: [Sprocket], seed: u32, pulls: Size) -> List<List<Point
   var draft = Draft(wall, points([(0, 0), (1120, 0), (1120, 800), (0, 800)]))
   for _ in 0..pulls {
     place = draft.track.at(rng.float() * draft.track.length())
-    opening = grab(draft.track, place, 1.0) else panic("the track is within reach")
+    opening = cut_out(draft.track, place)
     sketch = opening.through(Point(rng.float() * wall_width, rng.float() * wall_height))
     sketches.push(sketch)
     draft = Draft(wall, sketch) catch _ { continue }

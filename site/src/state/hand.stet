@@ -48,7 +48,7 @@ pub fn press(id: Int, at: Point) {
 fn gesture_at(at: Point) -> Gesture {
   fitted = game.fitted else return :sketching([at])
   if at.distance(@crank_axle) <= handle_reach { return :touching_crank(at) }
-  opening = grab(fitted.track, at, chain_reach) else return :sketching([at])
+  opening = grab(game.wall, fitted.track, at, chain_reach) else return :sketching([at])
   :pulling(opening, at, at)
 }
 
