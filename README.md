@@ -7,7 +7,9 @@ sprockets and let go, and it snaps tight. Then turn the crank, and see who march
 - To change a chain, drag a piece of it over a sprocket, or sketch a new one from a bare spot.
 - Hint chalks one run of the shopkeeper's chain. Use no more links than that chain for a star.
 - There are twelve chosen windows. Those from 13 to 999 are made up from their numbers, and can take
-  a second or so to open. Chains and scores are kept in the browser.
+  a few seconds to open. Chains and scores are kept in the browser.
+- Tabs that are on the same window show the same chain. Undo takes back a tab's own changes, until it
+  leaves the window, is reloaded, or another tab changes that chain.
 - It plays by mouse, touch or keyboard, and Help lists the keys. The music box can be muted.
 
 It's written in Stet, whose pages are experimental. This one has only been tried in Chromium.
@@ -17,7 +19,23 @@ It's written in Stet, whose pages are experimental. This one has only been tried
     stet prove          # proves the claims
     stet release        # writes the site to site/dist
 
+## Questions for the owner
+
+- Does "fit the supplied whole number of links" allow spare links? Here it does. If the count had to
+  be exact, each window would need a new supply, and a star would mean nothing.
+- Should a window keep its best winning chain? It keeps only the last one fitted, so a winner that's
+  replaced is gone once Undo is forgotten. Its score stays.
+- Should scores for windows 13 to 999 be shown? They're saved, but only the first twelve have a tile.
+- Should a player be told when something saved can't be used? A chain that no longer passes the rules
+  just doesn't appear. Progress that can't be read starts afresh, and the old text is set aside under
+  "progress.unread".
+- Should the made-up windows be fixed for good? A change to the rules can give a number another wall,
+  which then inherits the old wall's score.
+
 ## The rules, and how far they're proved
+
+The proofs are about a sketch that has been accepted. That a fair sketch is accepted is only tested,
+and so is making a sketch from a drag or a pull.
 
 **The chain keeps to the side of each sprocket on which it was drawn.** A sketch that goes over a
 sprocket counts by the side of its axle. It's checked on every call that the chain encloses just the
@@ -66,10 +84,10 @@ it's pulled across. What's read from storage has to pass the rules again.
 
 All that the page shows and saves is only tested, by page tests that sketch, pull and crank, and
 read back the counts, paths and angles. Tests solve the first twelve windows and about forty of the
-rest, and a made-up window is only offered once it has been solved. So a change to the rules can give
-a number another wall, which a test watches for in seven of them. The shopkeeper's search meets each
-sprocket at most once and isn't proved to find the shortest chain, so it may be possible to beat it.
-The tune's notes are tested, but the sound isn't.
+rest, and a made-up window is only offered once it has been solved. A test watches seven of them for
+a change of wall. Two tabs are tested against a model, with random steps. The shopkeeper's search
+meets each sprocket at most once and isn't proved to find the shortest chain, so it may be possible
+to beat it. The tune's notes are tested, but the sound isn't.
 
 ## The code
 
