@@ -121,5 +121,7 @@ def expect_like_window_12(tab, measure, numbers):
 if __name__ == "__main__":
     with open_tab(os.environ["SITE"]) as tab:
         tab.load(1)
-        expect_like_window_12(tab, time_to_open, [646])
-        expect_like_window_12(tab, time_to_reload, [646])
+        expect_like_window_12(tab, time_to_open, range(1, 1000))
+
+        # A reload does the same work after loading the page, so a sample will do.
+        expect_like_window_12(tab, time_to_reload, [646, *range(9, 1000, 90)])
