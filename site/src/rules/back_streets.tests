@@ -26,6 +26,8 @@ test summary {
   49  => (139, 168, 9, 197)
   341 => (544, 243, 8, 172)
   500 => (857, 196, 8, 168)
+  646 => (716, 538, 8, 144)
+  772 => (930, 196, 9, 191)
   956 => (776, 226, 10, 240)
   999 => (738, 371, 9, 175)
 }
