@@ -1,3 +1,5 @@
+import codec
+import sha256 { sha256 }
 import ./helpers { is_roomy }
 
 test "a made-up window has room to sketch in, and a chain that works" {
@@ -30,6 +32,46 @@ test summary {
   772 => (930, 196, 9, 191)
   956 => (776, 226, 10, 240)
   999 => (738, 371, 9, 175)
+}
+
+fn describe(sprocket: Sprocket) -> Text {
+  role: Text = match sprocket.role {
+    :crank => "crank"
+    :idler => "idler"
+    :toy(toy, wants) => "{toy.name}:{wants.name}"
+  }
+
+  "{sprocket.x},{sprocket.y},{sprocket.teeth},{role}"
+}
+
+fn fingerprint(first: Number, last: Number) -> Text {
+  var text = ""
+  for number in first..=last {
+    Display { name, puzzle, .. } = display_for(number)
+    chain = solve(puzzle) else panic("no chain works")
+    wall = puzzle.wall.map(describe).join(" ")
+    text.add("{number}|{name}|{puzzle.links}|{chain.links()}|{wall}\n")
+  }
+
+  codec.hex(sha256(text)[..16])
+}
+
+// These are the windows that players have scores for. If this fails, undo the edit, and don't take
+// new fingerprints. `stet eval --since` with `display_for` shows which windows have changed.
+test "all 999 windows keep their names, sprockets, toys, supplies and shopkeeper's counts" {
+  set_time_limit(30m)
+  (first, expected) = each(
+    (1, "76abb62cfa0ea80a19db1f5733f12112"),
+    (112, "6dd20c431c03b6b98213d0436f8ff4fd"),
+    (223, "f5bc689392555948261f4f851685a91a"),
+    (334, "aa762ef85ea0fe18e7b24c8bd751238d"),
+    (445, "b1c5b396488e23b456799ae42fef16bc"),
+    (556, "376cffc9bba9d76a130503fe748e990a"),
+    (667, "7a351c4f53f8c1d97567f186e125658e"),
+    (778, "e0edd1f6e7d56aefb3c0a4631dfb4556"),
+    (889, "1f4cd0114db749ae1e57e2f7710dd991"),
+  )
+  expect fingerprint(first, first + 110) == expected
 }
 
 // The shopkeeper's chain once came too close to itself in each of these.
