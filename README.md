@@ -6,8 +6,8 @@ sprockets and let go, and it snaps tight. Then turn the crank, and see who march
 - The crank turns clockwise. Orange toys belong on its side of the chain, and blue toys on the other.
 - To change a chain, drag a piece of it over a sprocket, or sketch a new one from a bare spot.
 - Hint chalks one run of the shopkeeper's chain. Use no more links than that chain for a star.
-- There are twelve chosen windows. Those from 13 to 999 are made up from their numbers, and can take
-  a few seconds to open. Chains and scores are kept in the browser.
+- There are twelve windows on the high street, and those from 13 to 999 are in the back streets.
+  Chains and scores are kept in the browser.
 - Tabs that are on the same window show the same chain. Undo takes back a tab's own changes, until it
   leaves the window, is reloaded, or another tab changes that chain.
 - It plays by mouse, touch or keyboard, and Help lists the keys. The music box can be muted.
@@ -16,6 +16,7 @@ It's written in Stet, whose pages are experimental. This one has only been tried
 
     stet run --watch    # serves the page
     stet test           # runs the tests, many of which need Chromium
+    stet test --scripts # also times the built site, which needs Python
     stet prove          # proves the claims
     stet release        # writes the site to site/dist
 
@@ -29,8 +30,6 @@ It's written in Stet, whose pages are experimental. This one has only been tried
 - Should a player be told when something saved can't be used? A chain that no longer passes the rules
   just doesn't appear. Progress that can't be read starts afresh, and the old text is set aside under
   "progress.unread".
-- Should the made-up windows be fixed for good? A change to the rules can give a number another wall,
-  which then inherits the old wall's score.
 
 ## The rules, and how far they're proved
 
@@ -82,17 +81,24 @@ walls and others, must be exactly the same after they're saved and read, or afte
 lifted and put back. An arc keeps its side when it's pulled away from its axle, and changes it when
 it's pulled across. What's read from storage has to pass the rules again.
 
+**A number always gives the same window, and it opens at once.** All 999 are written down, each with
+the shopkeeper's route. This is only tested, but for every window: its name, sprockets, toys, supply
+and shopkeeper's count have to match a fingerprint, and the shopkeeper's chain has to win it.
+test/timing.py opens each one in the built site, and reloads thirteen. None may take more than half a
+second longer than window 12.
+
 All that the page shows and saves is only tested, by page tests that sketch, pull and crank, and
-read back the counts, paths and angles. Tests solve the first twelve windows and about forty of the
-rest, and a made-up window is only offered once it has been solved. A test watches seven of them for
-a change of wall. Two tabs are tested against a model, with random steps. The shopkeeper's search
-meets each sprocket at most once and isn't proved to find the shortest chain, so it may be possible
-to beat it. The tune's notes are tested, but the sound isn't.
+read back the counts, paths and angles. Two tabs are tested against a model, with random steps. The
+search that found the shopkeeper's routes meets each sprocket at most once and isn't proved to find
+the shortest chain, so it may be possible to beat it. Tests run it again on the first twelve windows
+and thirty of the rest. The tune's notes are tested, but the sound isn't.
 
 ## The code
 
 - site/src/rules has the rules, with no vars or views. To follow a sketch, read sides, taut, chain,
   rollers, rail and drive, in that order.
+- The windows are in displays.stet and back_streets.txt, in that folder. Nothing generates them, and
+  they mustn't change.
 - site/src/state has the game, the gestures and the crank.
 - site/src/views has the drawings and the controls.
 

@@ -1,12 +1,22 @@
 import codec
 import sha256 { sha256 }
 import ./helpers { is_roomy }
+import ./solver { solve }
 
-test "a made-up window has room to sketch in, and a chain that works" {
+test "every window has room to sketch in, and the shopkeeper's chain wins it" {
   set_time_limit(2m)
-  puzzle = display_for(13 + 34 * each(0..30)).puzzle
-  expect is_roomy(puzzle.wall)
-  expect solve(puzzle) is some(chain) and puzzle.is_solved_by(chain)
+  first = 1 + 111 * each(0..9)
+  for number in first..first + 111 {
+    display = display_for(number)
+    expect is_roomy(display.puzzle.wall)
+    expect display.puzzle.is_solved_by(display.shopkeepers_chain())
+  }
+}
+
+test "the shopkeeper's chain is the one that the search finds" {
+  set_time_limit(2m)
+  display = display_for(13 + 34 * each(0..30))
+  expect solve(display.puzzle) == display.shopkeepers_chain()
 }
 
 test "a number always gives the same window, and the next gives another" {
@@ -21,7 +31,6 @@ fn summary(number: Number) -> (Int, Int, Int, Int) {
   (wall[0].x, wall[0].y, wall.size, links)
 }
 
-// Chains and scores are saved by number, and a small change to the rules can redraw a window.
 test summary {
   13  => (727, 421, 8, 189)
   43  => (577, 319, 8, 178)
@@ -32,6 +41,12 @@ test summary {
   772 => (930, 196, 9, 191)
   956 => (776, 226, 10, 240)
   999 => (738, 371, 9, 175)
+}
+
+test "windows 646 and 772 have their names and their shopkeeper's counts" {
+  (number, name, count) = each((646, "Chandler's Yard", 132), (772, "Chandler's Row", 179))
+  display = display_for(number)
+  expect display.name == name and display.shopkeepers_chain().links() == count
 }
 
 fn describe(sprocket: Sprocket) -> Text {
@@ -47,10 +62,10 @@ fn describe(sprocket: Sprocket) -> Text {
 fn fingerprint(first: Number, last: Number) -> Text {
   var text = ""
   for number in first..=last {
-    Display { name, puzzle, .. } = display_for(number)
-    chain = solve(puzzle) else panic("no chain works")
-    wall = puzzle.wall.map(describe).join(" ")
-    text.add("{number}|{name}|{puzzle.links}|{chain.links()}|{wall}\n")
+    display = display_for(number)
+    (supply, count) = (display.puzzle.links, display.shopkeepers_chain().links())
+    wall = display.puzzle.wall.map(describe).join(" ")
+    text.add("{number}|{display.name}|{supply}|{count}|{wall}\n")
   }
 
   codec.hex(sha256(text)[..16])
@@ -59,7 +74,7 @@ fn fingerprint(first: Number, last: Number) -> Text {
 // These are the windows that players have scores for. If this fails, undo the edit, and don't take
 // new fingerprints. `stet eval --since` with `display_for` shows which windows have changed.
 test "all 999 windows keep their names, sprockets, toys, supplies and shopkeeper's counts" {
-  set_time_limit(30m)
+  set_time_limit(2m)
   (first, expected) = each(
     (1, "76abb62cfa0ea80a19db1f5733f12112"),
     (112, "6dd20c431c03b6b98213d0436f8ff4fd"),
@@ -77,8 +92,7 @@ test "all 999 windows keep their names, sprockets, toys, supplies and shopkeeper
 // The shopkeeper's chain once came too close to itself in each of these.
 test "no two rollers of the shopkeeper's chain come within 16 as the crank turns" {
   set_time_limit(2m)
-  puzzle = display_for(each(177, 409, 646, 729, 901, 963, 994)).puzzle
-  chain = solve(puzzle) else panic("no chain works")
+  chain = display_for(each(177, 409, 646, 729, 901, 963, 994)).shopkeepers_chain()
   link = chain.track.length() / F64(chain.links())
   for moment in 0..20 {
     rollers =

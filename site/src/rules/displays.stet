@@ -1,8 +1,18 @@
 // The shop's windows, in the order that they're played.
+import ./chain { Chain, tighten }
 import ./drive { Puzzle }
+import ./sides { Pass }
 import ./sprocket { Spin, Sprocket, Teeth, Toy }
+import ./track { sketch_along }
 
-pub data Display { name: Text, note: Text, puzzle: Puzzle }
+// `route` is the way that the shopkeeper's chain goes.
+pub data Display { name: Text, note: Text, puzzle: Puzzle, route: List<Pass> }
+
+pub fn Display.shopkeepers_chain(self) -> Chain {
+  tighten(@puzzle.wall, sketch_along(@puzzle.wall, @route)) catch _ {
+    panic("every window's route makes a chain")
+  }
+}
 
 pub const high_street: List<Display> = [
   Display {
@@ -13,6 +23,7 @@ pub const high_street: List<Display> = [
       toy(:drummer, 560, 180, 30, :clockwise),
       toy(:teapot, 900, 470, 30, :clockwise),
     ]),
+    route: route([0, 1, 2]),
   },
   Display {
     name: "Contrary Teapot",
@@ -23,6 +34,7 @@ pub const high_street: List<Display> = [
       toy(:drummer, 560, 565, 28, :clockwise),
       toy(:teapot, 560, 290, 30, :counterclockwise),
     ]),
+    route: route([0, -3, 1, 2]),
   },
   Display {
     name: "Get a Grip",
@@ -34,6 +46,7 @@ pub const high_street: List<Display> = [
       idler(400, 400, 10),
       idler(730, 390, 10),
     ]),
+    route: route([0, -3, 1, 2]),
   },
   Display {
     name: "Short Measure",
@@ -45,6 +58,7 @@ pub const high_street: List<Display> = [
       toy(:snowman, 580, 350, 28, :counterclockwise),
       idler(420, 170, 12),
     ]),
+    route: route([0, 4, -3, 1, 2]),
   },
   Display {
     name: "Inside Out",
@@ -55,6 +69,7 @@ pub const high_street: List<Display> = [
       toy(:hen, 890, 170, 30, :counterclockwise),
       toy(:train, 560, 565, 28, :counterclockwise),
     ]),
+    route: route([0, -3, -2, -1]),
   },
   Display {
     name: "Four Corners",
@@ -68,6 +83,7 @@ pub const high_street: List<Display> = [
       idler(560, 100, 10),
       idler(560, 610, 10),
     ]),
+    route: route([0, -4, 1, -5, 2, 3, -6]),
   },
   Display {
     name: "The Long Way Home",
@@ -81,6 +97,7 @@ pub const high_street: List<Display> = [
       idler(220, 100, 12),
       idler(900, 100, 12),
     ]),
+    route: route([0, -1, 3, 5, 4, -2]),
   },
   Display {
     name: "The Parade",
@@ -95,6 +112,7 @@ pub const high_street: List<Display> = [
       idler(870, 600, 12),
       idler(560, 100, 10),
     ]),
+    route: route([0, -1, 7, -3, 4, 6, -2, 5]),
   },
   Display {
     name: "Shooting Star",
@@ -109,6 +127,7 @@ pub const high_street: List<Display> = [
       idler(100, 610, 12),
       idler(1020, 90, 12),
     ]),
+    route: route([0, 7, 1, 5, -3, 2, -4]),
   },
   Display {
     name: "The Chandelier",
@@ -125,6 +144,7 @@ pub const high_street: List<Display> = [
       idler(190, 630, 10),
       idler(930, 630, 10),
     ]),
+    route: route([0, -3, -1, 4, -2, -8, 5, -7, 6, -9]),
   },
   Display {
     name: "Rush Hour",
@@ -143,6 +163,7 @@ pub const high_street: List<Display> = [
       idler(130, 600, 10),
       idler(990, 600, 10),
     ]),
+    route: route([0, -3, 5, 10, -1, 6, 7, 2, -4]),
   },
   Display {
     name: "Everything",
@@ -162,15 +183,24 @@ pub const high_street: List<Display> = [
       idler(320, 340, 10),
       idler(800, 360, 10),
     ]),
+    route: route([0, -11, 2, 7, -1, 5, 8, -12, 3, 9, -6, 4]),
   },
 ]
 
+// Each stop is a sprocket's index on the wall, and is negative if it turns counterclockwise.
+pub fn route(stops: [Int]) -> List<Pass> {
+  stops.map(stop => Pass {
+    sprocket: stop.abs(),
+    spin: if stop < 0 { :counterclockwise } else { :clockwise },
+  })
+}
+
 fn supplied(links: Int, take wall: List<Sprocket>) -> Puzzle { Puzzle { wall, links } }
 
-fn crank(x: Int, y: Int) -> Sprocket { Sprocket { x, y, teeth: 20, role: :crank } }
+pub fn crank(x: Int, y: Int) -> Sprocket { Sprocket { x, y, teeth: 20, role: :crank } }
 
-fn idler(x: Int, y: Int, teeth: Teeth) -> Sprocket { Sprocket { x, y, teeth } }
+pub fn idler(x: Int, y: Int, teeth: Teeth) -> Sprocket { Sprocket { x, y, teeth } }
 
-fn toy(kind: Toy, x: Int, y: Int, teeth: Teeth, wants: Spin) -> Sprocket {
+pub fn toy(kind: Toy, x: Int, y: Int, teeth: Teeth, wants: Spin) -> Sprocket {
   Sprocket { x, y, teeth, role: :toy(kind, wants) }
 }

@@ -6,10 +6,13 @@ import ./solver { solve }
 const around_all = points([(0, 0), (1120, 0), (1120, 700), (0, 700)])
 
 test "every window has room to sketch in, and can be solved with its links" {
-  puzzle = high_street[each(0..12)].puzzle
+  display = high_street[each(0..12)]
+  puzzle = display.puzzle
   expect is_roomy(puzzle.wall)
   expect puzzle.wall.find_last_where(sprocket => sprocket.role == :crank) == 0
-  expect solve(puzzle) is some(chain) and puzzle.is_solved_by(chain)
+  expect solve(puzzle) is some(chain)
+    and puzzle.is_solved_by(chain)
+    and chain == display.shopkeepers_chain()
 }
 
 test "only the first window gives in to a plain loop" {

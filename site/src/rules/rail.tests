@@ -4,22 +4,10 @@ import ./helpers { any_wall, ccw, cw, idlers, pulled_about, star }
 import ./sides { Pass }
 import ./sprocket { Sprocket, Teeth }
 import ./taut { pull_tight }
-import ./track { bend, tangent }
+import ./track { sketch_along }
 
 fn wall_of(sprockets: [(Int, Int, Teeth)]) -> List<Sprocket> {
   sprockets.map(((x, y, teeth)) => Sprocket { x, y, teeth })
-}
-
-fn sketch_along(wall: [Sprocket], route: [Pass]) -> List<Point> {
-  var sketch = List<Point>()
-  for i, pass in route {
-    arriving = tangent(wall, route[(i + route.size - 1) % route.size], pass)
-    leaving = tangent(wall, pass, route[(i + 1) % route.size])
-    sweep = bend(arriving, leaving, pass.spin).floor_mod(tau)
-    sketch.append(Leg(wall, pass, arriving, sweep, leaving).corners())
-  }
-
-  sketch
 }
 
 // This was window 963, and its shopkeeper's chain.

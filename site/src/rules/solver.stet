@@ -1,12 +1,13 @@
-// The shopkeeper, who searches for a short chain that works. The search only proposes routes, and
-// meets each sprocket at most once. Whether one works is decided just as it is for a player.
+// The search that found the shopkeeper's routes. It's too slow for the page, so only tests run it,
+// to check them. It only proposes routes, and meets each sprocket at most once. Whether one works
+// is decided just as it is for a player.
 import math { tau }
 import ./chain { Chain, teeth_under, tighten }
 import ./drive { Puzzle, crank, teeth_needed }
-import ./point { Line, Point }
+import ./point { Line }
 import ./sides { Pass }
 import ./sprocket { Spin, Sprocket, pitch }
-import ./track { Leg, bend, tangent }
+import ./track { Leg, bend, sketch_along, tangent }
 
 const start = Pass { sprocket: crank, spin: :clockwise }
 
@@ -115,11 +116,7 @@ fn Search.leg(self, arriving: Step, leaving: Step) -> Leg {
 }
 
 fn Search.consider_route(edit self) {
-  var sketch = List<Point>()
-  for i, step in @route {
-    sketch.append(@leg(step, @route[(i + 1) % @route.size]).corners())
-  }
-
+  sketch = sketch_along(@puzzle.wall, @route.map(step => step.to))
   chain = tighten(@puzzle.wall, sketch) catch _ { return }
   if F64(chain.links()) * pitch <= @longest and @puzzle.is_solved_by(chain) {
     @longest = F64(chain.links() - 1) * pitch

@@ -1,5 +1,5 @@
 // The line that a tight chain follows: an arc on a sprocket, a straight run, an arc, and so on.
-import math { pi }
+import math { pi, tau }
 import ./point { Line, Point, polar }
 import ./sides { Pass }
 import ./sprocket { Spin, Sprocket }
@@ -68,4 +68,17 @@ pub fn tangent(wall: [Sprocket], from: Pass, to: Pass, scale: F64 = 1.0) -> Line
 // How far the chain bends between two runs, in the direction of `spin`, give or take whole turns.
 pub fn bend(arriving: Line, leaving: Line, spin: Spin) -> F64 {
   (leaving.heading() - arriving.heading()) * spin.sign
+}
+
+// A sketch that goes by these sprockets in turn, and less than once around each.
+pub fn sketch_along(wall: [Sprocket], route: [Pass]) -> List<Point> {
+  var sketch = List<Point>()
+  for i, pass in route {
+    arriving = tangent(wall, route[(i + route.size - 1) % route.size], pass)
+    leaving = tangent(wall, pass, route[(i + 1) % route.size])
+    sweep = bend(arriving, leaving, pass.spin).floor_mod(tau)
+    sketch.append(Leg(wall, pass, arriving, sweep, leaving).corners())
+  }
+
+  sketch
 }

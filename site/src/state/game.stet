@@ -6,7 +6,6 @@ import ../rules/chain { Chain, Refusal, tighten }
 import ../rules/drive { Drive, Outcome }
 import ../rules/point { Point }
 import ../rules/progress { Number, Progress, Score }
-import ../rules/solver { solve }
 import ./crank
 import ./hand
 import ./snap
@@ -32,7 +31,7 @@ pub live is_driven = @transmission is some(it) and it.stall() is none
 pub live outcomes = @transmission?.outcomes(@wall) else []
 pub live can_undo = @history.can_undo()
 pub live scores = @saved.value.scores
-pub live shopkeepers_chain = solve(@display.puzzle) else panic("every window can be solved")
+pub live shopkeepers_chain = @display.shopkeepers_chain()
 pub live has_more_hints = @hints < @shopkeepers_chain.track.legs.size
 live is_solved = @fitted is some(it) and @display.puzzle.is_solved_by(it)
 pub live is_won = @is_solved and crank.has_turned_once
