@@ -7,7 +7,15 @@ sprockets and let go, and it snaps tight. Then turn the crank, and see who march
 - To change a chain, drag a piece of it over a sprocket, or sketch a new one from a bare spot.
 - Hint chalks one run of the shopkeeper's chain. Use no more links than that chain for a star.
 - There are twelve windows on the high street, and those from 13 to 999 are in the back streets.
-  Chains and scores are kept in the browser.
+  The chooser lists the back streets that are done. Chains and scores are kept in the browser.
+- Each window keeps the chain that earned its score, and Best puts it back. Only a win with fewer
+  links replaces it. A score that has no such chain, or one that no longer wins with those links,
+  gets one at the next win that matches or beats it.
+- If a saved chain no longer passes the rules, or progress can't be read, the status line says so
+  until the player starts a sketch, fits a chain or opens another window. Text that can't be read is
+  set aside under "progress.unread".
+- After a turn of the crank, a toy that has gone wrong is labeled "backward", "skipping", "no chain"
+  or "still", and a crank that skips is labeled "skipping".
 - Tabs that are on the same window show the same chain. Undo takes back a tab's own changes, until it
   leaves the window, is reloaded, or another tab changes that chain.
 - It plays by mouse, touch or keyboard, and Help lists the keys. The music box can be muted.
@@ -19,17 +27,6 @@ It's written in Stet, whose pages are experimental. This one has only been tried
     stet test --scripts # also times the built site, which needs Python
     stet prove          # proves the claims
     stet release        # writes the site to site/dist
-
-## Questions for the owner
-
-- Does "fit the supplied whole number of links" allow spare links? Here it does. If the count had to
-  be exact, each window would need a new supply, and a star would mean nothing.
-- Should a window keep its best winning chain? It keeps only the last one fitted, so a winner that's
-  replaced is gone once Undo is forgotten. Its score stays.
-- Should scores for windows 13 to 999 be shown? They're saved, but only the first twelve have a tile.
-- Should a player be told when something saved can't be used? A chain that no longer passes the rules
-  just doesn't appear. Progress that can't be read starts afresh, and the old text is set aside under
-  "progress.unread".
 
 ## The rules, and how far they're proved
 
