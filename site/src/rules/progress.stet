@@ -1,5 +1,7 @@
 // What's remembered between visits.
 import json { Json }
+import ./chain { Chain, tighten }
+import ./drive { Puzzle }
 import ./point { Point }
 
 pub type Number = Int where 1 <= it <= 999, "Windows are numbered from 1 to 999."
@@ -19,6 +21,8 @@ pub type Progress {
   // A chain is kept as a sketch, so whatever is read back has to pass the rules again.
   pub readonly sketches: Map<Int, List<Point>> = Map(),
   pub readonly scores: Map<Int, Score> = Map(),
+  // The chains that earned the scores. An old score may have none.
+  best_sketches: Map<Int, List<Point>> = Map(),
 }
   // Whatever a player does, no score is lost or made worse, and no star is taken away.
   claim every method { keeps_scores(old self, self) }
@@ -52,7 +56,21 @@ pub fn Progress.keep_sketch(edit self, window: Int, sketch: List<Point>) {
   @sketches[window] = sketch
 }
 
-pub fn Progress.record(edit self, window: Int, score: Score) {
+// The chain that earned a window's score, if it would still earn it.
+pub fn Progress.best_chain(self, window: Int, puzzle: Puzzle) -> Chain? {
+  // Nobody is handed a chain that loses, or that has other links than their score shows.
+  claim if result is some(chain) {
+    puzzle.is_solved_by(chain) and @scores.get(window)?.links == chain.links()
+  }
+
+  chain = tighten(puzzle.wall, try @best_sketches.get(window)) catch _ { return none }
+  has_scores_links = @scores.get(window)?.links == chain.links()
+  if has_scores_links and puzzle.is_solved_by(chain) { chain } else { none }
+}
+
+pub fn Progress.record(edit self, window: Int, puzzle: Puzzle, winner: Chain, score: Score) {
+  require puzzle.is_solved_by(winner), score.links == winner.links()
+
   claim @scores.get(window) is some(best) and best.links <= score.links
 
   // Playing on never loses a score, or makes one worse.
@@ -66,14 +84,36 @@ pub fn Progress.record(edit self, window: Int, score: Score) {
     and best.links == min(earlier.links, score.links)
     and best.has_star == (earlier.has_star or score.has_star)
 
-  // Other windows' scores, the saved chains and the open window are left alone.
+  // A best chain gives way just to fewer links. Where there's none, matching the score is enough.
+  spec takes_over = if (old self).best_chain(window, puzzle) is some(best) {
+    winner.links() < best.links()
+  } else {
+    winner.links() <= earlier.links
+  }
+
+  claim if takes_over {
+    @best_sketches.get(window) is some(kept) and identical(kept, winner.track.outline())
+  } else {
+    identical(@best_sketches, old @best_sketches)
+  }
+
+  // Other windows' scores and best chains, the saved chains and the open window are left alone.
   claim every other: Int {
     other == window or @scores.get(other) == (old @scores).get(other)
   }
 
-  claim identical(self, Progress { ..old self, scores: @scores })
+  claim every other: Int {
+    other == window or identical(@best_sketches.get(other), (old @best_sketches).get(other))
+  }
 
+  claim identical(self, Progress { ..old self, scores: @scores, best_sketches: @best_sketches })
+
+  has_best = @best_chain(window, puzzle) is not none
   edit kept = @scores.get_or_insert(window, score)
+  if score.links < kept.links or (score.links == kept.links and not has_best) {
+    @best_sketches[window] = winner.track.outline()
+  }
+
   kept.links = min(kept.links, score.links)
   kept.has_star = kept.has_star or score.has_star
 }

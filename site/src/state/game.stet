@@ -71,9 +71,9 @@ task restore { show(saved_chain()) }
 task record_win {
   run while @is_won
 
-  (window, links) = (@number, @fitted?.links() else return)
-  score = Score(links, @shopkeepers_chain.links())
-  @saved.change(it => it.record(window, score))
+  (window, puzzle, winner) = (@number, @display.puzzle, @fitted else return)
+  score = Score(winner.links(), @shopkeepers_chain.links())
+  @saved.change(it => it.record(window, puzzle, winner, score))
 }
 
 // A sketch that's refused leaves the old chain where it was.
