@@ -31,6 +31,8 @@ pub live is_driven = @transmission is some(it) and it.stall() is none
 pub live outcomes = @transmission?.outcomes(@wall) else []
 pub live can_undo = @history.can_undo()
 pub live scores = @saved.value.scores
+live best_chain = @saved.value.best_chain(@number, @display.puzzle)
+pub live can_fit_best = @best_chain is not none and @best_chain != @fitted
 pub live shopkeepers_chain = @display.shopkeepers_chain()
 pub live has_more_hints = @hints < @shopkeepers_chain.track.legs.size
 live is_solved = @fitted is some(it) and @display.puzzle.is_solved_by(it)
@@ -91,6 +93,12 @@ pub fn thread(sketch: [Point]) {
 pub fn clear() {
   if @fitted is not none { @history.record(@fitted) }
   fit(none)
+}
+
+pub fn fit_best() {
+  if not @can_fit_best { return }
+  @history.record(@fitted)
+  fit(@best_chain)
 }
 
 pub fn take_back() {

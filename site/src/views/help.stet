@@ -29,6 +29,11 @@ pub view Help(on.close) {
         " with the button or by winding its red handle. To mend a mistake, drag a piece of the"
         " chain over a sprocket."
       </li>
+      <li>
+        <b>"Try for fewer links."</b>
+        " Each window keeps the shortest chain that you've won it with. Best, the button with the"
+        " trophy, puts that chain back, and Undo takes it off again."
+      </li>
     </ol>
     <h3>"With a keyboard"</h3>
     <p>

@@ -8,7 +8,7 @@
 
 p {
   display: flex;
-  flex: 1 1 15rem;
+  flex: 1 1 13.5rem;
   align-items: center;
   min-height: 2.7em;
   margin: 0;
@@ -16,10 +16,13 @@ p {
   line-height: 1.3;
 }
 
-.controls { display: flex; gap: 0.35rem; margin-left: auto }
+.controls { display: flex; flex-wrap: wrap; justify-content: end; gap: 0.25rem; margin-left: auto }
 
 button {
+  gap: 0.3rem;
+  min-width: 2.375rem;
   height: 2.6rem;
+  padding: 0 0.45rem;
   border: none;
   background: #4c2d18;
   color: var(--paper);
@@ -27,4 +30,10 @@ button {
 
 button:hover:enabled { filter: brightness(1.15) }
 button:focus-visible { outline-color: var(--paper) }
-.go { min-width: 10rem; background: var(--gold); color: var(--ink); font-weight: 700 }
+.go { min-width: 9rem; background: var(--gold); color: var(--ink); font-weight: 700 }
+
+/* On the narrowest phones, the five buttons only fit on a line without the crank's icon. */
+@media (max-width: 22rem) {
+  .go { min-width: 7rem }
+  .go :global(svg) { display: none }
+}

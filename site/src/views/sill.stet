@@ -12,6 +12,9 @@ pub view Sill() {
       <Tool label="Undo" disabled={not game.can_undo} on.click={game.take_back()}>
         <Icon name={icons.undo_2}/>
       </Tool>
+      <Tool label="Best" disabled={not game.can_fit_best} on.click={game.fit_best()}>
+        <Icon name={icons.trophy}/>
+      </Tool>
       <Tool label="Clear" disabled={game.fitted is none} on.click={game.clear()}>
         <Icon name={icons.eraser}/>
       </Tool>

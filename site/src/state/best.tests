@@ -1,0 +1,93 @@
+import test_tabs { BrowserTab, css, open_tab }
+import ../player { around_all, gauge, go_to, long_dip, short_dip, sketch, status, turn_crank }
+
+with test_tabs
+
+fn win(tab: BrowserTab, places: [(Int, Int)]) {
+  sketch(tab, places)
+  turn_crank(tab)
+  expect status(tab) == "Everything turns the right way!"
+}
+
+fn links_after(tab: BrowserTab, button: Str) -> Int? {
+  tab.click(button)
+  gauge(tab).cut(' ').0.to_int()
+}
+
+fn second_tile(tab: BrowserTab) -> Text {
+  tab.click("Windows")
+  text = tab.texts(css(".tile small"))[1]
+  tab.click("Close")
+  text
+}
+
+test "Best puts back the shortest chain that has won, and Undo takes it off" {
+  set_time_limit(2m)
+  tab = open_tab("/")
+  go_to(tab, "2. Contrary Teapot")
+  expect tab.is_disabled("Best")
+  win(tab, long_dip)
+  expect gauge(tab).starts_with("152 of") and tab.is_disabled("Best")
+  sketch(tab, short_dip)
+  expect links_after(tab, "Best") == 152
+  expect links_after(tab, "Undo") == 139
+  turn_crank(tab)
+  expect tab.is_visible("★ It works!")
+
+  win(tab, long_dip)
+  sketch(tab, around_all)
+  tab.reload()
+  tab.click("Turn the crank")
+  expect links_after(tab, "Best") == 139
+  expect tab.is_visible("Turn the crank") and tab.is_disabled("Best")
+  expect links_after(tab, "Undo") == 129
+  expect second_tile(tab) == "★ Done in 139 links"
+
+  go_to(tab, "1. Opening Night")
+  expect tab.is_disabled("Best")
+}
+
+test "a score with no best chain, or one that no longer wins, gets one when it's matched" {
+  set_time_limit(2m)
+  border = `[{"x":20,"y":20},{"x":1100,"y":20},{"x":1100,"y":680},{"x":20,"y":680}]`
+  score = `{"window":2,"sketches":[],"scores":[[2,{"links":139,"has_star":true}]]`
+  tab = open_tab("/")
+  tab.store(:local, "progress", score + each("", `,"best_sketches":[[2,` + border + "]]") + "}")
+  tab.reload()
+  expect tab.is_disabled("Best") and second_tile(tab) == "★ Done in 139 links"
+  win(tab, long_dip)
+  tab.click("Clear")
+  expect tab.is_disabled("Best")
+  win(tab, short_dip)
+  tab.click("Clear")
+  expect links_after(tab, "Best") == 139
+}
+
+test "a longer win in another tab doesn't replace the best chain, and Best there shows in both" {
+  set_time_limit(2m)
+  (first, second) = (open_tab("/"), open_tab("/"))
+  go_to(first, "2. Contrary Teapot")
+  go_to(second, "2. Contrary Teapot")
+  win(first, short_dip)
+  win(second, long_dip)
+  expect first.is_enabled("Best") and links_after(second, "Best") == 139
+  expect gauge(first).starts_with("139 of") and first.is_disabled("Best")
+}
+
+test "Best is beside Undo, and the buttons fit on one line of the sill, even on a phone" {
+  (width, height) = each((320, 568), (360, 780), (667, 375), (844, 390), (1366, 768))
+  tab = open_tab("/")
+  tab.resize(width, height)
+  (sill, buttons) = (tab.bounding_box(css(".sill")), tab.bounding_boxes(css(".sill button")))
+  expect buttons[..2] == [tab.bounding_box("Undo"), tab.bounding_box("Best")]
+  for button in buttons {
+    expect button.y == buttons[0].y and button.width >= 38.0
+    expect sill.x <= button.x and button.x + button.width <= sill.x + sill.width
+  }
+}
+
+test "Help explains Best" {
+  tab = open_tab("/")
+  tab.click("Help")
+  expect tab.has_text(css("dialog"), "Best, the button with the trophy, puts that chain back")
+}
