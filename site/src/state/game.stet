@@ -12,6 +12,9 @@ import ./snap
 
 pub data Rejected { sketch: List<Point>, refusal: Refusal }
 
+// Something that was saved, and can't be used.
+pub type Loss = chain | progress
+
 live saved = storage.slot("progress", Progress(), on.outside_change: follow_other_tab())
 
 pub var number: Number = @saved.value.window
@@ -19,6 +22,9 @@ pub var fitted: Chain? = none
 
 // The last sketch, if it couldn't be made into a chain.
 pub var rejected: Rejected? = none
+
+// What the player is being told was lost. That can end before its cause does, or outlast it.
+pub var loss: Loss? = none
 
 // How many runs of the shopkeeper's chain have been given away.
 pub var hints = 0
@@ -35,6 +41,13 @@ live best_chain = @saved.value.best_chain(@number, @display.puzzle)
 pub live can_fit_best = @best_chain is not none and @best_chain != @fitted
 pub live shopkeepers_chain = @display.shopkeepers_chain()
 pub live has_more_hints = @hints < @shopkeepers_chain.track.legs.size
+
+// A chain that was cleared is saved as an empty sketch.
+live is_left_off = @fitted is none
+  and @saved.value.sketches.get(@number) is some(sketch)
+  and not sketch.is_empty()
+  and saved_chain() is none
+
 live is_solved = @fitted is some(it) and @display.puzzle.is_solved_by(it)
 pub live is_won = @is_solved and crank.has_turned_once
 
@@ -68,7 +81,18 @@ pub fn try_on(sketch: [Point]) -> Chain? {
   tighten(@wall, sketch) catch _ { return none }
 }
 
-task restore { show(saved_chain()) }
+// If the saved text goes bad later, the slot keeps its last value, so nothing is lost then.
+task restore {
+  @fitted = saved_chain()
+  if @saved.is_unreadable { @loss = :progress }
+}
+
+task report_lost_chain {
+  run while @is_left_off
+  restart on @number
+
+  @loss = :chain
+}
 
 task record_win {
   run while @is_won
@@ -115,6 +139,7 @@ fn fit(take replacement: Chain?) {
 fn show(take replacement: Chain?) {
   @fitted = replacement
   @rejected = none
+  @loss = none
   crank.reset()
   hand.cancel()
   snap.finish()
@@ -127,6 +152,8 @@ pub fn toggle_crank() {
 }
 
 pub fn forget_rejected() { @rejected = none }
+
+pub fn forget_loss() { @loss = none }
 
 pub fn ask_for_hint() {
   if @has_more_hints { @hints += 1 }

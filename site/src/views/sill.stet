@@ -44,6 +44,7 @@ fn status() -> Text {
   }
 
   if game.rejected is some(rejected) { return words.refused(rejected.refusal) }
+  if game.loss is some(loss) { return words.lost(loss) }
   drive = game.transmission else return "Press on the wall, and drag to sketch a loop."
   if drive.stall() is some(stall) { return words.stalled(stall, drive) }
   if game.is_won { return "Everything turns the right way!" }

@@ -2,6 +2,7 @@
 import ../rules/chain { Grip, Refusal }
 import ../rules/drive { Drive, Outcome, Stall, crank, teeth_needed }
 import ../rules/sprocket { Toy }
+import ../state/game { Loss }
 
 pub table title(toy: Toy) -> Str {
   :drummer => "Drummer"
@@ -39,6 +40,11 @@ pub table refused(refusal: Refusal) -> Str {
   :hooks_too_little => "That loop fell off. It has to go around two sprockets or more."
   :tangled(_)       => "Pulled tight, that loop would run into itself at the red ring."
   :jumped           => "That loop wouldn't stay on. Try sketching it again."
+}
+
+pub table lost(loss: Loss) -> Str {
+  :chain    => "The chain saved here no longer fits, so it was left off."
+  :progress => "Your saved progress couldn't be read, so the shop starts afresh."
 }
 
 pub fn stalled(stall: Stall, transmission: Drive) -> Text {
