@@ -103,6 +103,14 @@ def time_to_reload(tab, number):
     return tab.load(number)
 
 
+def time_to_list_every_window(tab):
+    scores = [[number, {"links": 200, "has_star": True}] for number in range(1, 1000)]
+    tab.run(f"localStorage.progress = '{json.dumps({'scores': scores})}'")
+    tab.load(1)
+    start = tab.run("const start = performance.now(); find('[aria-label=Windows]').click(); start")
+    return tab.run("shown(() => find('.back-streets')?.children.length == 987)") - start
+
+
 def expect_within(limit, what, measure):
     """A busy machine can hold up any one try, but slow code is slow every time."""
     for _ in range(3):
@@ -125,3 +133,4 @@ if __name__ == "__main__":
 
         # A reload does the same work after loading the page, so a sample will do.
         expect_like_window_12(tab, time_to_reload, [646, *range(9, 1000, 90)])
+        expect_within(ALLOWANCE_MS, "the full chooser", lambda: time_to_list_every_window(tab))

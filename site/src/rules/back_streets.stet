@@ -26,11 +26,15 @@ pub fn display_for(number: Number) -> Display {
     else panic("every number has a line")
   [_, links, wall, stops] = line.split('|').list() else panic("a line has four parts")
   Display {
-    name: "{trades[number % trades.size]} {streets[number % streets.size]}",
+    name: back_street_name(number),
     note: "The back streets go on to number 999, and every window in them can be made to work.",
     puzzle: Puzzle { wall: read_wall(wall), links: read_int(links) },
     route: route(stops.words().list().map(read_int)),
   }
+}
+
+pub fn back_street_name(number: Number) -> Text {
+  "{trades[number % trades.size]} {streets[number % streets.size]}"
 }
 
 fn read_wall(text: Str) -> List<Sprocket> {

@@ -1,6 +1,6 @@
 .street { width: min(52rem, 100vw - 1rem); max-width: none }
 
-.tiles {
+.tiles, .back-streets {
   display: grid;
   grid-template-columns: repeat(auto-fill, minmax(min(10.5rem, 45%), 1fr));
   align-items: start;
@@ -12,10 +12,34 @@
 .tile:hover .plan, .tile[aria-current] .plan { border-color: var(--bad) }
 .done { color: var(--good); font-weight: 600 }
 
+.back-streets { align-items: stretch; row-gap: 0; margin: 0; padding: 0 0 1.5rem; list-style: none }
+.back-streets li { display: grid; margin: 0; border-top: 1px solid #c9b27f }
+
+.back-streets button {
+  display: grid;
+  place-content: start;
+  padding: 0.4rem 0;
+  font-size: 0.85rem;
+  text-align: left;
+}
+
+.back-streets button:hover, .back-streets [aria-current] { color: var(--bad) }
+
+/* However long the list is, Close and Go stay in sight, and don't hide what has the focus. */
+.street:has(.back-streets) {
+  padding-block: 0;
+
+  header, form { position: sticky; margin-block: 0; background: var(--paper) }
+  header { top: 0; height: 4rem }
+  form { top: 4rem; bottom: 0; padding-block: 0.6rem }
+  form, label { flex-wrap: nowrap; align-items: center }
+  .plain { scroll-margin-block: 9rem 5rem }
+}
+
 .crank { fill: #d63c2f }
 .idler { fill: #8e979f }
 .clockwise { fill: var(--clockwise) }
 .counterclockwise { fill: var(--counterclockwise) }
 
-input { width: 4.5rem }
+input { flex: none; width: 4.5rem }
 label { flex: 0 1 auto }

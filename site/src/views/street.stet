@@ -1,6 +1,7 @@
 // The dialog in which to choose a window.
 import icons { Icon }
 import widgets/dialog
+import ../rules/back_streets { back_street_name }
 import ../rules/displays { Display, high_street }
 import ../rules/progress { Number }
 import ../rules/sprocket { Role, wall_height, wall_width }
@@ -8,6 +9,7 @@ import ../state/game
 
 pub view Street(on.close) {
   var wanted: Number? = Number.of(max(game.number, high_street.size) + 1)
+  live done = done_back_streets()
 
   fn choose(number: Int) {
     game.open(Number.of(number) else return)
@@ -33,6 +35,13 @@ pub view Street(on.close) {
       </label>
       <button disabled={@wanted is none}>"Go"</button>
     </form>
+    if not @done.is_empty() {
+      <ul class="back-streets" aria-label="Back streets that are done">
+        for number in @done {
+          <li><BackStreet number={number} on.choose={choose(number)}/></li>
+        }
+      </ul>
+    }
   </dialog.Dialog>
 }
 
@@ -48,14 +57,29 @@ view Tile(number: Int, display: Display, on.choose) {
       }
     </svg>
     <b>"{number}. {display.name}"</b>
-    if game.scores.get(number) is some(score) {
-      <small class="done">
-        if score.has_star { "★ " } "Done in {score.links} links"
-      </small>
-    } else {
-      <small>"Not done yet"</small>
-    }
+    <Standing number={number}/>
   </button>
+}
+
+fn done_back_streets() -> List<Number> {
+  game.scores.keys().filter_map(Number.of).filter(number => number > high_street.size).sorted()
+}
+
+view BackStreet(number: Number, on.choose) {
+  <button class="plain" aria-current={if number == game.number { "true" }} on.click={on.choose()}>
+    <b>"{number}. {back_street_name(number)}"</b>
+    <Standing number={number}/>
+  </button>
+}
+
+view Standing(number: Int) {
+  if game.scores.get(number) is some(score) {
+    <small class="done">
+      if score.has_star { "★ " } "Done in {score.links} links"
+    </small>
+  } else {
+    <small>"Not done yet"</small>
+  }
 }
 
 table paint(role: Role) -> Literal {

@@ -1,0 +1,74 @@
+import test_tabs { BrowserTab, css, open_tab }
+import ../player { gauge, sketch, turn_crank }
+
+with test_tabs
+
+const win_13: List<(Int, Int)> = [
+  (779, 446), (731, 478), (679, 452), (481, 149), (419, 113), (352, 142), (142, 394), (124, 444),
+  (141, 494), (250, 635), (275, 646), (298, 632), (437, 397), (487, 362), (547, 376), (875, 630),
+  (957, 638), (999, 568), (994, 127), (971, 99), (939, 115),
+]
+
+const win_14: List<(Int, Int)> = [
+  (958, 353), (1004, 425), (928, 463), (556, 317), (501, 317), (461, 355), (340, 618), (311, 634),
+  (286, 612), (191, 173), (204, 114), (258, 86), (944, 62), (1024, 147), (928, 214), (772, 174),
+  (680, 231), (742, 320),
+]
+
+fn win(tab: BrowserTab, number: Str, places: [(Int, Int)]) {
+  tab.type(css("input"), number)
+  tab.click("Go")
+  sketch(tab, places)
+  turn_crank(tab)
+  tab.click("Windows")
+}
+
+fn store_scores(tab: BrowserTab, numbers: [Int]) {
+  scores = numbers.map(number => "[{number}," + `{"links":200,"has_star":false}]`)
+  tab.store(:local, "progress", `{"scores":[` + scores.join(",") + "]}")
+}
+
+test "back streets are listed in number order as they're won, and choosing one opens it" {
+  set_time_limit(2m)
+  tab = open_tab("/")
+  tab.click("Windows")
+  expect tab.count(css(".back-streets")) == 0
+  win(tab, "14", win_14)
+  win(tab, "13", win_13)
+  expect tab.texts(css(".back-streets b")) == ["13. Baker's Alley", "14. Tinker's Passage"]
+  expect tab.texts(css(".back-streets small")) == ["★ Done in 177 links", "Done in 179 links"]
+
+  tab.click(css(".back-streets b", text: "14. Tinker's Passage"))
+  expect gauge(tab) == "179 of 179 links, 0 spare"
+  tab.click("Windows")
+  tab.click(css(".back-streets b", text: "13. Baker's Alley"))
+  expect tab.is_visible("Baker's Alley") and gauge(tab) == "177 of 189 links, 12 spare"
+}
+
+test "only the numbers of back streets are listed" {
+  tab = open_tab("/")
+  tab.click("Windows")
+  store_scores(tab, [1, 12, 1000])
+  expect tab.count(css(".back-streets")) == 0
+  store_scores(tab, [999, 12, 100, 0, 20])
+  expect tab.texts(css(".back-streets b")).map(name => name.cut('.').0) == ["20", "100", "999"]
+}
+
+test "with all 987 done, Close and Go are in sight at both ends of the list" {
+  set_time_limit(2m)
+  (width, height) = each((320, 568), (667, 375), (1366, 768))
+  tab = open_tab("/")
+  tab.resize(width, height)
+  store_scores(tab, List.filled_by(987, i => 13 + i))
+  tab.click("Windows")
+  expect tab.count(css(".back-streets li")) == 987
+  for end in [css(".tile:first-child"), css(".back-streets li:last-child button")] {
+    tab.focus(end)
+    for control in [tab.bounding_box("Close"), tab.bounding_box("Go")] {
+      expect control.y >= 0.0 and control.y + control.height <= F64(height)
+      expect not control.overlaps(tab.bounding_box(end))
+    }
+  }
+
+  expect not tab.overflows_horizontally(css("dialog"))
+}
