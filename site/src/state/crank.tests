@@ -31,7 +31,8 @@ test "a toy that's left out is labeled, until the chain is changed" {
   sketch(tab, around_two)
   turn_crank(tab)
   expect toys(tab) == ["Drummer isn't on the chain", "Teapot pours the tea"]
-  expect tab.texts(css(".fault")) == ["idle"] and status(tab).starts_with("1 toy has gone wrong.")
+  expect tab.texts(css(".fault")) == ["no chain"]
+    and status(tab).starts_with("1 toy has gone wrong.")
   sketch(tab, around_all)
   expect tab.count(css(".fault")) == 0 and tab.is_visible("Turn the crank")
 }
@@ -43,6 +44,7 @@ test "a chain that misses the crank moves nothing" {
   turn_crank(tab)
   expect status(tab) == "The chain doesn't touch the crank, so nothing can move."
   expect wheels(tab, 3) == before and toys(tab) == ["Drummer stands still", "Teapot stands still"]
+  expect tab.texts(css(".fault")) == ["still", "still"]
   expect tab.attribute(css(".chain"), "stroke-dashoffset")?.to_float() == 0.0
 }
 
@@ -126,4 +128,17 @@ test "a crank with too little wrap says how many teeth it has" {
   go_to(tab, "5. Inside Out")
   sketch(tab, [(20, 20), (1100, 20), (1100, 420), (20, 420)])
   expect status(tab) == "The crank skips. It has 2 of the 6 teeth that it needs."
+}
+
+test "a crank that skips is labeled after a turn, and so is each toy, but no idler" {
+  tab = open_tab("/")
+  go_to(tab, "6. Four Corners")
+  sketch(tab, around_all)
+  expect tab.texts(css(".tooth-count"))[0] == "4" and tab.count(css(".fault")) == 0
+  turn_crank(tab)
+  expect tab.texts(css(".fault")) == ["skipping", "still", "still", "still", "no chain"]
+
+  // Those are on the crank and the owl.
+  expect tab.texts(css(".fault[transform='translate(160 540)']")) == ["skipping"]
+  expect tab.texts(css(".fault[transform='translate(560 350)']")) == ["no chain"]
 }

@@ -66,7 +66,7 @@ test "a teapot inside the loop unpours, and wins nothing" {
   turn_crank(tab)
   expect toys(tab)
     == ["Train isn't on the chain", "Drummer isn't on the chain", "Teapot unpours the tea"]
-  expect tab.texts(css(".fault")) == ["idle", "idle", "backward"]
+  expect tab.texts(css(".fault")) == ["no chain", "no chain", "backward"]
     and not tab.is_visible("Next window")
   tab.click("Windows")
   expect tab.texts(css(".tile small"))[1] == "Not done yet"
@@ -93,6 +93,7 @@ test "a loop that needs too many links is left with a gap, and drives nothing" {
   expect status(tab) == "The ends don't meet. Find a way that's 26 links shorter."
   expect tab.attribute(css(".pins"), "pathLength") == "166" and tab.count(css(".missing")) == 1
   expect toys(tab).all(line => line.ends_with("stands still"))
+  expect tab.texts(css(".fault")) == ["still", "still", "still"]
 }
 
 test "two tabs keep each other's chains" {

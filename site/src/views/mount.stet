@@ -1,10 +1,11 @@
 // A sprocket in its place on the wall, moving as the chain makes it.
-import ../rules/drive { Motion, Outcome }
+import ../rules/drive { Motion }
 import ../rules/sprocket { Spin, Sprocket }
 import ../state/crank
 import ../state/game
 import ./toys { Scene }
 import ./wheel { Band, Handle, Wheel }
+import ./words
 
 pub view Mount(index: Int, sprocket: Sprocket) {
   live motion = game.transmission?.motion(index) else Motion.still
@@ -41,15 +42,14 @@ table advance(motion: Motion, travel: F64) -> F64 {
   :still       | _ => 0.0
 }
 
-// A label on a toy that has gone wrong.
+// A label on a toy that has gone wrong, or on a crank that skips.
 pub view Fault(index: Int, sprocket: Sprocket) {
-  outcome = game.outcome(index) else return
-
-  if outcome == :right { return }
+  if not crank.has_turned_once { return }
+  label = words.fault(game.transmission else return, index, sprocket.role) else return
   <g class="fault" transform="translate({sprocket.x} {sprocket.y})">
     <g class="upright" transform="translate(0 {sprocket.radius() - 17.0})">
       <rect x="-49" y="-13" width="98" height="26" rx="13"/>
-      <text>{outcome.name}</text>
+      <text>{label}</text>
     </g>
   </g>
 }

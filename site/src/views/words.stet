@@ -1,7 +1,7 @@
 // What the page says about the toys and the chain.
 import ../rules/chain { Grip, Refusal }
 import ../rules/drive { Drive, Outcome, Stall, crank, teeth_needed }
-import ../rules/sprocket { Toy }
+import ../rules/sprocket { Role, Toy }
 import ../state/game { Loss }
 
 pub table title(toy: Toy) -> Str {
@@ -21,6 +21,20 @@ pub fn doing(toy: Toy, outcome: Outcome, grip: Grip?) -> Text {
     :backward => acts(toy).1
     :skipping => "skips, on {grip?.teeth else 0} of {teeth_needed} teeth"
     :idle => if grip is none { "isn't on the chain" } else { "stands still" }
+  }
+}
+
+// What's wrong with a sprocket, if anything, in few enough words to go on it.
+pub fn fault(transmission: Drive, sprocket: Int, role: Role) -> Str? {
+  match role {
+    :idler => none
+    :crank => if transmission.motion(sprocket) == :skips { "skipping" } else { none }
+    :toy(_, wants) => match transmission.outcome(sprocket, wants) {
+      :right => none
+      :backward => "backward"
+      :skipping => "skipping"
+      :idle => if transmission.grip(sprocket) is none { "no chain" } else { "still" }
+    }
   }
 }
 
