@@ -161,6 +161,10 @@ test "each hint chalks one more run, and another window starts with none" {
 
   // This is the outer tangent from the crank to the drummer.
   expect tab.attribute(css(".hint"), "d") == "M178.8 450.1L498.3 120.2"
+
+  // It has a dark backing, which goes over any chain.
+  sketch(tab, around_all)
+  expect tab.attribute(css("g:has(> .chain) ~ .backing"), "d") == "M178.8 450.1L498.3 120.2"
   tab.click("Hint")
   tab.click("Hint")
   expect tab.count(css(".hint")) == 3 and tab.is_disabled("Hint")

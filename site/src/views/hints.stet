@@ -6,10 +6,12 @@ import ./shapes
 pub view Hints(track: Track, count: Int) {
   for i, leg in track.legs key i {
     if i >= count { continue }
-    <path class="hint" d={shapes.polyline([leg.run.from, leg.run.to])}/>
+    run = shapes.polyline([leg.run.from, leg.run.to])
+    <path class="backing" d={run}/>
+    <path class="hint" d={run}/>
     <path
       class="arrow"
-      d="M-8-8L4 0-8 8"
+      d="M-11-14L14 0-11 14Z"
       transform="translate({shapes.pair(leg.run.at(0.5))}) rotate({leg.run.heading().to_degrees()})"
     />
   }
