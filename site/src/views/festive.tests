@@ -1,5 +1,7 @@
-import test_tabs { css, open_tab }
+import json
+import test_tabs { css, open_blank_tab, open_tab }
 import ../player { around_all, sketch, turn_crank }
+import ../rules/displays { high_street }
 
 with test_tabs
 
@@ -12,5 +14,34 @@ test "at 1366 by 768, the crowd's hats don't reach the buttons" {
   crowd = tab.bounding_boxes(css(".crowd svg"))
   for button in tab.bounding_boxes(css(".sill button")) {
     expect not crowd.any(onlooker => onlooker.overlaps(button))
+  }
+}
+
+// The twelfth window has the longest ticket. Every control and word is in one of these boxes.
+test "no crowd covers a control or any text, at any size of page" {
+  set_time_limit(2m)
+  (window, done, onlookers) = each((1, 1, 4), (12, 12, 15))
+  scores = List.filled_by(done, i => "[{i + 1}," + `{"links":999,"has_star":false}]`).join(",")
+  chain = json.encode(high_street[window - 1].shopkeepers_chain().track.outline())
+  tab = open_blank_tab()
+  tab.store(
+    :local,
+    "progress",
+    "\{\"window\":{window},\"sketches\":[[{window},{chain}]],\"scores\":[{scores}]\}",
+  )
+  tab.set_reduced_motion(true)
+  tab.visit("/")
+  tab.set_frame_rate(10)
+  turn_crank(tab)
+  tab.click("Stop the crank")
+  for width in [1366, 320, 600, 844, 1024, 2560] {
+    for height in [768, 320, 600, 1400] {
+      tab.resize(width, height)
+      crowd = tab.bounding_boxes(css(".crowd svg"))
+      expect crowd.size == onlookers and crowd.all(onlooker => onlooker.height >= 10.0)
+      for box in tab.bounding_boxes(css(".fascia, #wall, .sill, .job, .toys, .verdict")) {
+        expect not crowd.any(onlooker => onlooker.overlaps(box))
+      }
+    }
   }
 }
