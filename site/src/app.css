@@ -1,4 +1,6 @@
 .shop {
+  display: flex;
+  flex-direction: column;
   min-height: 100dvh;
   color: var(--paper);
   background: none;
@@ -42,7 +44,7 @@ main {
   justify-content: center;
   align-items: start;
   gap: 1.25rem;
-  padding: 0.9rem 1.25rem;
+  padding: 0.9rem 1.25rem 0;
 }
 
 .frame {
@@ -56,7 +58,7 @@ main {
   main {
     grid-template-columns: minmax(0, 1fr);
     gap: 0.75rem;
-    padding: 0.5rem;
+    padding: 0.5rem 0.5rem 0;
   }
 }
 

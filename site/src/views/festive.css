@@ -20,9 +20,13 @@
 .lights span:nth-child(3n + 1) { color: #8fe9c4 }
 .lights.on span { opacity: 1; box-shadow: 0 3px 16px 4px currentColor }
 
+/* The crowd stands below everything else, and shrinks to the room that's left there. */
 .crowd {
-  position: fixed;
-  inset: auto 0 0;
+  container-type: size;
+  flex: 1 0 0.5rem;
+  max-height: 82px;
+  margin-top: auto;
+  overflow: hidden;
   display: flex;
   justify-content: center;
   align-items: end;
@@ -32,7 +36,10 @@
   pointer-events: none;
 }
 
-.crowd:has(svg) { background: radial-gradient(50% 100% at 50% 100%, #f0c86977, transparent) }
+.crowd:has(svg) {
+  flex-basis: 2.75rem;
+  background: radial-gradient(50% 100% at 50% 100%, #f0c86977, transparent);
+}
 
 @media (prefers-reduced-motion: no-preference) {
   .lights.on span { animation: twinkle 0.7s alternate infinite }
@@ -41,7 +48,7 @@
 }
 
 @media (max-width: 52rem) {
-  .crowd { position: static; overflow: hidden }
+  .crowd:has(svg) { flex-basis: 82px }
 }
 
 @keyframes twinkle { to { opacity: 0.5 } }

@@ -19,7 +19,8 @@ pub view Crowd(size: Int) {
     for i in 0..size {
       <svg
         viewBox="-34 -70 68 80"
-        style.width="{46 + i * 13 % 24}px"
+        preserveAspectRatio="xMidYMax"
+        style.height="{66 + i * 19 % 34}cqh"
         style.animation-delay="{i * 370 % 900}ms"
       >
         <circle cy="-32" r="15"/>

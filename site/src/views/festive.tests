@@ -15,6 +15,9 @@ test "at 1366 by 768, the crowd's hats don't reach the buttons" {
   for button in tab.bounding_boxes(css(".sill button")) {
     expect not crowd.any(onlooker => onlooker.overlaps(button))
   }
+
+  // Nor does it make the page scroll.
+  expect tab.bounding_box(css(".shop")).height == 768.0
 }
 
 // The twelfth window has the longest ticket. Every control and word is in one of these boxes.
