@@ -45,7 +45,9 @@ table advance(motion: Motion, travel: F64) -> F64 {
 // A label on a toy that has gone wrong, or on a crank that skips.
 pub view Fault(index: Int, sprocket: Sprocket) {
   if not crank.has_turned_once { return }
+
   label = words.fault(game.transmission else return, index, sprocket.role) else return
+
   <g class="fault" transform="translate({sprocket.x} {sprocket.y})">
     <g class="upright" transform="translate(0 {sprocket.radius() - 17.0})">
       <rect x="-49" y="-13" width="98" height="26" rx="13"/>

@@ -12,12 +12,15 @@
 .tile:hover .plan, .tile[aria-current] .plan { border-color: var(--bad) }
 .done { color: var(--good); font-weight: 600 }
 
-.back-streets { align-items: stretch; row-gap: 0; margin: 0; padding: 0 0 1.5rem; list-style: none }
-.back-streets li { display: grid; margin: 0; border-top: 1px solid #c9b27f }
+.back-streets { row-gap: 0; margin: 0; padding: 0 0 1.5rem; list-style: none }
+.back-streets li { margin: 0; border-top: 1px solid #c9b27f }
+
+/* These are blocks, since a thousand small grids are slow to lay out. */
+.back-streets b { display: block }
 
 .back-streets button {
-  display: grid;
-  place-content: start;
+  display: block;
+  width: 100%;
   padding: 0.4rem 0;
   font-size: 0.85rem;
   text-align: left;
