@@ -18,6 +18,7 @@ sprockets and let go, and it snaps tight. Then turn the crank, and see who march
   or "still", and a crank that skips is labeled "skipping".
 - Tabs that are on the same window show the same chain. Undo takes back a tab's own changes, until it
   leaves the window, is reloaded, or another tab changes that chain.
+- A crowd gathers below a window that works, and never covers a control or any text.
 - It plays by mouse, touch or keyboard, and Help lists the keys. The music box can be muted.
 
 It's written in Stet, whose pages are experimental. This one has only been tried in Chromium.
@@ -70,8 +71,13 @@ exactly when it fits, the crank has six teeth, and each toy has six on the side 
 
 **Playing on never costs a score.** It's proved that a score has a star just when its links are no
 more than the shopkeeper's, and that a window keeps its fewest links and any star that it has earned.
-It's proved too that recording a score, saving a chain or opening a window changes nothing else in
-the saved progress. That the page records just the wins, with the right counts, is only tested.
+It's proved too that recording a win, saving a chain or opening a window changes nothing else in the
+saved progress. That the page records just the wins, with the right counts, is only tested.
+
+**A window's best chain wins it, with just the links that its score shows.** That's checked each time
+that one is read, and one that fails counts as none. It's proved that a win is saved as the best just
+when it has fewer links than the best, or when there's none and it's no worse than any score. That
+it then reads back as the same chain, and that Best fits it, are only tested.
 
 **A chain comes back as it was left.** This is only tested. Randomly woven chains, on the shop's
 walls and others, must be exactly the same after they're saved and read, or after any run or arc is
@@ -86,9 +92,12 @@ second longer than window 12.
 
 All that the page shows and saves is only tested, by page tests that sketch, pull and crank, and
 read back the counts, paths and angles. Two tabs are tested against a model, with random steps. The
-search that found the shopkeeper's routes meets each sprocket at most once and isn't proved to find
-the shortest chain, so it may be possible to beat it. Tests run it again on the first twelve windows
-and thirty of the rest. The tune's notes are tested, but the sound isn't.
+crowd is tested to cover no control or text at 24 sizes of page. How plain a hint is has only been
+judged by eye. The tune's notes are tested, but the sound isn't.
+
+The search that found the shopkeeper's routes meets each sprocket at most once and isn't proved to
+find the shortest chain, so it may be possible to beat it. Tests run it again on the first twelve
+windows and thirty of the rest.
 
 ## The code
 
@@ -101,5 +110,6 @@ and thirty of the rest. The tune's notes are tested, but the sound isn't.
 
 It uses Stet's look, icons, dialog, shortcuts and extra/undo. It leaves out toasts, since a message
 here has to stay until the chain changes; tooltips, since the buttons have words beside them or a
-familiar icon; tabs, since windows are chosen from pictures; and extra/zoomable, since a drag on the
-wall has to sketch.
+familiar icon; tabs, since windows are chosen from pictures; extra/data_table, since the back streets
+are buttons in one fixed order, with nothing to sort or filter; and extra/zoomable, since a drag on
+the wall has to sketch.
