@@ -19,6 +19,7 @@ sprockets and let go, and it snaps tight. Then turn the crank, and see who march
 - Tabs that are on the same window show the same chain. Undo takes back a tab's own changes, until it
   leaves the window, is reloaded, or another tab changes that chain.
 - A crowd gathers below a window that works, and never covers a control or any text.
+- The "It works!" card covers no control. On a phone it's under the buttons, and is scrolled into sight.
 - It plays by mouse, touch or keyboard, and Help lists the keys. The music box can be muted.
 
 It's written in Stet, whose pages are experimental. This one has only been tried in Chromium.
@@ -28,6 +29,41 @@ It's written in Stet, whose pages are experimental. This one has only been tried
     stet test --scripts # also times the built site, which needs Python
     stet prove          # proves the claims
     stet release        # writes the site to site/dist
+
+## The workshop
+
+"Workshop", in the chooser, opens the player's one bench, which is the same in every tab. It starts as
+"My Window", with 300 links and only the crank. Any other window can be copied to it, without chains.
+
+- **Build** adds, moves, changes and removes sprockets, whose axles sit on whole units. An edit that
+  breaks a limit changes nothing, and the status line says why. The limits are:
+  - one crank of 20 teeth, which can only be moved;
+  - each toy once at most, with 23 to 30 teeth, and six idlers at most, with 10 to 12;
+  - each rim 30 or more from the wall's edges, and 60 or more from other rims;
+  - a name of 1 to 30 characters that isn't blank, and a supply of 1 to 999 links.
+- **Try** plays as any window does, with no hint, star or score. A wall with no toy can't be won.
+- A change to the wall takes the chain off and forgets the best chain. A new name or supply doesn't.
+- In Build, Undo takes back an edit or a copy, with the chains that it cost. In Try, it takes back a
+  change to the chain.
+- **Share** is enabled just when the best chain fits the supply, and otherwise the page says what's
+  missing. Its address has 2,000 characters at most, and carries the name, wall, supply and best chain.
+- That address opens a "Shared window", whose shopkeeper's chain is the builder's. It has its own chain,
+  score and best chain, and the chooser lists it in the order first opened. The same address is the
+  same window for good, and another name, wall, supply or chain makes another.
+- An address that's cut short, can't be read, breaks a limit or has a chain that doesn't win changes
+  nothing that's saved. The usual window opens, with a notice that stays as the others do.
+- A reload returns to the window or bench that was last open, even if the page came by an address.
+- Building and sharing never change another window, or its chains, score or star.
+
+The ticket left these open, and they were decided here:
+
+- A character is a Unicode code point, so a name's size in an address has a bound. A name is blank if
+  it has only spaces and characters that don't show. Any other is kept just as it was typed.
+- Best still puts back a best chain that the supply has become too short for, and it shows its gap.
+- Undoing a new name or supply leaves the chains alone, even one that has won since.
+- Undo in Build lasts as it does elsewhere: until the tab leaves the bench, is reloaded, or another
+  tab changes the bench. Each tab has its own choice of Build or Try, and a reload keeps the last one.
+- Sprockets keep the order in which they were added, and another order makes another address.
 
 ## The rules, and how far they're proved
 
