@@ -3,6 +3,7 @@ import widgets/shortcuts
 import ./state/game
 import ./state/keys
 import ./state/music
+import ./state/screen
 import ./views/festive { Crowd, Lights }
 import ./views/help { Help }
 import ./views/sill { Sill }
@@ -15,11 +16,18 @@ view Page() {
   var shows_help = false
   var listener = shortcuts.Listener()
 
+  task start_at_the_top {
+    run while screen.is_on_end
+    restart on game.number
+
+    Window.scroll_into_view("fascia")
+  }
+
   <div
     class="shop light"
     on.keydown={if @listener.press(event, keys.commands) is some(shortcut) { keys.run(shortcut) }}
   >
-    <header class="fascia">
+    <header id="fascia" class="fascia">
       <h1>"One Chain for Everything"</h1>
       <button class="ghost" aria-label="Windows" on.click={@is_choosing = true}>
         <Icon name={icons.layout_grid}/>

@@ -73,14 +73,15 @@ i.bad { background: var(--bad) }
 .verdict h3 { margin: 0; color: var(--good); font-size: 1.4rem }
 .verdict button { height: 2.6rem }
 
-/* On a phone, the job and the gauge go above the window, and the rest goes below it. */
+/* On a phone, the job and the gauge go above the window, and the rest goes below it, with
+   the verdict first. */
 @media (max-width: 36rem) and (orientation: portrait) {
   .ticket { display: contents }
   .job, .toys, .verdict { padding: 0.5rem 0.75rem; border: none; border-radius: 6px; background: var(--paper) }
   .job { order: -1; gap: 0.2rem; font-size: 0.8rem }
   .job hgroup { grid-template-columns: 1fr auto; align-items: baseline }
   .job h2 { order: -1; font-size: 1.15rem }
-  .verdict { position: sticky; bottom: 0.25rem; grid-template-columns: 1fr auto; gap: 0 0.5rem }
+  .verdict { grid-row: 3; grid-template-columns: 1fr auto; gap: 0 0.5rem; scroll-margin: 0.25rem }
   .verdict p { font-size: 0.8rem }
   .verdict button { grid-area: 1 / 2 / 3; align-self: center }
 }

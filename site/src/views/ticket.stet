@@ -4,6 +4,7 @@ import ../rules/progress { Number }
 import ../rules/sprocket { Spin, Toy }
 import ../state/game
 import ../state/hand
+import ../state/screen
 import ./words
 
 pub view Ticket() {
@@ -57,9 +58,16 @@ view Gauge(used: Int, supplied: Int) {
 }
 
 view Verdict(links: Int) {
+  // The page mustn't move under a finger that's still winding the crank.
+  task come_into_sight {
+    run while screen.is_on_end and hand.gesture == :resting
+
+    Window.scroll_into_view("verdict")
+  }
+
   par = game.shopkeepers_chain.links()
 
-  <div class="verdict">
+  <div id="verdict" class="verdict">
     <h3>
       if links <= par { "★ " } "It works!"
     </h3>

@@ -1,0 +1,25 @@
+import test_tabs { css, open_tab }
+import ../player { around_all, sketch, turn_crank }
+
+with test_tabs
+
+test "on a phone, the card for a win comes into sight and covers no control" {
+  set_time_limit(2m)
+  (width, height) = each((390, 700), (320, 568), (412, 915))
+  tab = open_tab("/")
+  tab.resize(width, height)
+  sketch(tab, around_all.map(((x, y)) => (700 - y, x)))
+  turn_crank(tab)
+  card = tab.bounding_box(css(".verdict"))
+  expect card.y >= 0.0 and card.y + card.height <= F64(height)
+  for button in ["Undo", "Best", "Clear", "Hint", "Stop the crank"] {
+    expect tab.bounding_box(button).y >= 0.0 and not card.overlaps(tab.bounding_box(button))
+  }
+
+  for box in tab.bounding_boxes(css(".fascia, #wall, .sill, .job, .toys")) {
+    expect not card.overlaps(box)
+  }
+
+  tab.click("Next window")
+  expect tab.bounding_box(css(".fascia")).y == 0.0
+}
