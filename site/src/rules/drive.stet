@@ -84,6 +84,8 @@ pub fn Drive.outcomes(self, wall: [Sprocket]) -> List<Outcome> {
   all
 }
 
+pub fn Puzzle.has_toy(self) -> Bool { @wall.any(sprocket => sprocket.role is :toy(_, _)) }
+
 pub fn Puzzle.is_solved_by(self, chain: Chain) -> Bool {
   // Nobody wins with links that they weren't given, or with a toy that the chain barely holds.
   claim if result { chain.links() <= @links }
@@ -93,15 +95,17 @@ pub fn Puzzle.is_solved_by(self, chain: Chain) -> Bool {
     }
   }
 
-  // A chain wins just when it fits, the crank holds it, and it turns every toy the right way.
+  // A chain wins just when it fits, the crank holds it, there's a toy, and it turns every toy the
+  // right way.
+  spec is_stocked = any sprocket in @wall { sprocket.role is :toy(_, _) }
   spec crank_holds = not @wall.is_empty() and chain.grip(crank) is some(grip) and grip.teeth >= 6
   spec toys_are_right = every i, sprocket in @wall {
     if sprocket.role is :toy(_, wants) { is_pulled(chain, i, wants) }
   }
 
-  claim result == (chain.links() <= @links and crank_holds and toys_are_right)
+  claim result == (chain.links() <= @links and crank_holds and is_stocked and toys_are_right)
 
-  Drive(self, chain).works(@wall)
+  @has_toy() and Drive(self, chain).works(@wall)
 }
 
 // The chain holds a sprocket by six teeth, on the side that gives it this spin from the crank's.

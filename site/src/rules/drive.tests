@@ -42,6 +42,12 @@ test "any one toy that wants the other direction spoils the window" {
   expect not contrary.is_solved_by(tighten(wall, dipping))
 }
 
+test "a wall with no toy can't be won, though the crank turns" {
+  bare = Puzzle { wall: wall[..1] + idlers(10, [(750, 150)]), links: 200 }
+  chain = tighten(bare.wall, box)
+  expect Drive(bare, chain).motion(crank) == :turns(:clockwise) and not bare.is_solved_by(chain)
+}
+
 // A corner of a square is held by a quarter of its teeth.
 test "a crank on five teeth wins nothing, though every toy is held" {
   teeth: Teeth = each(23, 24)

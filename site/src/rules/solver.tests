@@ -30,5 +30,12 @@ test "the shopkeeper does as well as any sketch that meets each sprocket once" (
   }
 
   wall[crank].role = :crank
-  expect solve(Puzzle { wall, links: 999 }) is some(best) and best.links() <= chain.links()
+  found = solve(Puzzle { wall, links: 999 })
+
+  // If only the crank turned, there's no toy, and so nothing to win.
+  if wall.all(sprocket => sprocket.role is not :toy(_, _)) {
+    expect found is none
+  } else {
+    expect found is some(best) and best.links() <= chain.links()
+  }
 }
