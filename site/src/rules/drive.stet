@@ -1,4 +1,5 @@
 // What happens when the crank is turned, which is always clockwise.
+import json { Json }
 import ./chain { Chain, Grip, tighten }
 import ./point { Point }
 import ./sides { encloses }
@@ -11,6 +12,7 @@ pub const crank = 0
 
 // A wall, and the number of links that are supplied for it.
 pub data Puzzle { wall: List<Sprocket>, links: Int }
+pub Puzzle is Json
 
 // All that the crank can feel of a chain. `grips` has an entry for each sprocket.
 pub data Drive { grips: List<Grip?>, links_needed: Int, links_supplied: Int }

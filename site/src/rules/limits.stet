@@ -2,7 +2,7 @@
 // can be widened, but never narrowed.
 import unicode
 import ./drive { Puzzle, crank }
-import ./sprocket { Role, Sprocket, Toy, wall_height, wall_width }
+import ./sprocket { Role, Sprocket, Teeth, Toy, wall_height, wall_width }
 
 pub const longest_name = 30
 pub const most_links = 999
@@ -11,7 +11,7 @@ pub const edge_gap = 30.0
 pub const rim_gap = 60.0
 
 // The fewest and the most teeth.
-pub table teeth_for(role: Role) -> (Int, Int) {
+pub table teeth_for(role: Role) -> (Teeth, Teeth) {
   :crank     => (20, 20)
   :idler     => (10, 12)
   :toy(_, _) => (23, 30)
@@ -27,6 +27,7 @@ pub type Breach =
   | bad_teeth(Role)
   | near_edge(Role)
   | near_rim(earlier: Role, later: Role)
+  | no_room
 
 // These are the limits as the ticket gives them.
 pub spec fn keeps_limits(name: Str, puzzle: Puzzle) -> Bool {

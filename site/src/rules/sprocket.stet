@@ -1,4 +1,5 @@
 // The sprockets on a wall, and the toys that they carry.
+import json { Json }
 import math { tau }
 import ./point { Point }
 
@@ -25,6 +26,7 @@ pub type Role = crank | idler | toy(toy: Toy, wants: Spin)
 pub type Teeth = Int where 10 <= it <= 30
 
 pub data Sprocket { x: Int, y: Int, teeth: Teeth, role: Role = :idler }
+pub Sprocket is Json
 
 pub fn Sprocket.center(self) -> Point { Point(F64(@x), F64(@y)) }
 

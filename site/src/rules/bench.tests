@@ -1,0 +1,93 @@
+import ./cases { border, chain_on, harbor, side_dip, top_dip }
+import ./displays { idler, toy }
+import ./sprocket { Toy }
+
+fn harbor_bench() -> Bench {
+  Bench { name: "Harbor", puzzle: Puzzle { wall: harbor, links: 300 } }
+}
+
+fn win(edit bench: Bench, places: [(Int, Int)]) {
+  chain = chain_on(bench.puzzle.wall, places)
+  bench.keep_sketch(chain.track.outline())
+  bench.record(copy bench.puzzle, chain)
+}
+
+test "the crank can only be moved" {
+  var bench = Bench()
+  expect bench.apply(:remove(crank(200, 350))) fails Breach.not_one_crank
+  expect bench.apply(:add(:crank)) fails Breach.not_one_crank
+  expect bench.apply(:change(crank(200, 350), idler(200, 350, 10))) fails Breach.not_one_crank
+  _ = bench.apply(:change(crank(200, 350), crank(88, 350)))
+  expect bench.puzzle.wall == [crank(88, 350)]
+}
+
+test "an edit that changes nothing keeps the chains, and isn't a step" {
+  var bench = harbor_bench()
+  win(edit bench, top_dip)
+  before = copy bench
+  expect bench.apply(each(Edit.change(harbor[1], harbor[1]), :remove(idler(1, 1, 10)))) is none
+  expect bench == before
+}
+
+test "only a win with fewer links replaces the best, which outlasts a cut in the supply" {
+  var bench = harbor_bench()
+  for (places, best) in [(side_dip, 174), (top_dip, 151), (side_dip, 151)] {
+    win(edit bench, places)
+    expect bench.best_chain()?.links() == best
+  }
+
+  _ = bench.apply(:resupply(150))
+  expect json.decode<Bench>(json.encode(bench)).best_chain() == chain_on(harbor, top_dip)
+}
+
+test "a win of the wall as it was isn't recorded, and a stored best has to win" {
+  var bench = harbor_bench()
+  _ = bench.apply(:remove(harbor[4]))
+  bench.record(harbor_bench().puzzle, chain_on(harbor, side_dip))
+  expect bench.best_chain() is none
+  bench.best_sketch = chain_on(harbor, border).track.outline()
+  expect bench.best_chain() is none
+}
+
+test "Undo brings back the chains that an edit cost, and no others" {
+  var bench = harbor_bench()
+  renaming = bench.apply(:rename("Quay")) else panic("no step")
+  win(edit bench, top_dip)
+  won = copy bench
+  cost = bench.apply(each(Edit.remove(harbor[4]), :copy_window("Quay", won.puzzle)))
+    else panic("no step")
+  expect bench.sketch.is_empty() and bench.best_chain() is none
+  win(edit bench, side_dip)
+  bench.take_back(cost)
+  expect bench == won
+  bench.take_back(renaming)
+  expect bench == Bench { ..won, name: "Harbor" }
+}
+
+test "a stored bench that breaks a limit can't be read" {
+  text = json.encode(harbor_bench())
+  expect json.try_decode<Bench>(text) == harbor_bench()
+  (good, bad) = each(("Harbor", " "), (":300", ":0"), (":560", ":900"), ("whale", "hen"))
+  expect text.contains(good) and json.try_decode<Bench>(text.replace(good, bad)) is none
+}
+
+test "every toy and six idlers can be added, and no more" {
+  set_time_limit(2m)
+  var bench = Bench()
+  for kind in Toy.all { _ = bench.apply(:add(:toy(kind, :clockwise))) }
+  expect bench.apply(:add(:toy(:hen, :counterclockwise))) fails Breach.second_toy(:hen)
+  for _ in 0..6 { _ = bench.apply(:add(:idler)) }
+  expect bench.puzzle.wall.size == 15
+  expect bench.apply(:add(:idler)) fails Breach.too_many_idlers
+}
+
+// Each square of toys leaves a hole that only 23 teeth fit, and only at its very middle.
+test "a toy is refused for want of room only when there's none for the smallest" {
+  set_time_limit(2m)
+  toys =
+    List.filled_by(6, i => toy(Toy.all[i], 230 + i / 2 * 300, 200 + i % 2 * 300, 30, :clockwise))
+  wall = [crank(1000, 350), idler(1020, 100, 10), idler(1020, 600, 10), idler(380, 350, 10)] + toys
+  whale = Role.toy(:whale, :clockwise)
+  expect find_room(wall, whale) == toy(:whale, 680, 350, 23, :clockwise)
+  expect find_room(wall + [idler(680, 350, 10)], whale) fails Breach.no_room
+}
