@@ -18,7 +18,7 @@ view Page() {
 
   task start_at_the_top {
     run while screen.is_on_end
-    restart on game.number
+    restart on game.place
 
     Window.scroll_into_view("fascia")
   }

@@ -47,3 +47,22 @@ pub fn go_to(tab: BrowserTab, name: Str) {
   tab.click("Windows")
   tab.click(css(".tile b", text: name))
 }
+
+pub fn win(tab: BrowserTab, places: [(Int, Int)]) {
+  sketch(tab, places)
+  turn_crank(tab)
+  expect status(tab) == "Everything turns the right way!"
+}
+
+pub fn go_to_workshop(tab: BrowserTab) {
+  tab.click("Windows")
+  tab.click("Workshop")
+}
+
+// Where each axle is, as in "200 350".
+pub fn axles(tab: BrowserTab) -> List<Text> {
+  List.filled_by(tab.count(css(".mount")), i => {
+    transform = tab.attribute(css("[data-sprocket='{i}']"), "transform") else panic("it has one")
+    transform.replace("translate(", "").replace(")", "")
+  })
+}

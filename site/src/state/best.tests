@@ -1,13 +1,7 @@
 import test_tabs { BrowserTab, css, open_tab }
-import ../player { around_all, gauge, go_to, long_dip, short_dip, sketch, status, turn_crank }
+import ../player { around_all, gauge, go_to, long_dip, short_dip, sketch, turn_crank, win }
 
 with test_tabs
-
-fn win(tab: BrowserTab, places: [(Int, Int)]) {
-  sketch(tab, places)
-  turn_crank(tab)
-  expect status(tab) == "Everything turns the right way!"
-}
 
 fn links_after(tab: BrowserTab, button: Str) -> Int? {
   tab.click(button)

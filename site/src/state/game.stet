@@ -1,54 +1,80 @@
 // The window that's being played, and the chain that's on its wall.
+import json { Json }
 import storage
 import extra/undo
 import ../rules/back_streets { display_for }
 import ../rules/chain { Chain, Refusal, tighten }
+import ../rules/displays { Display }
 import ../rules/drive { Drive, Outcome }
 import ../rules/point { Point }
 import ../rules/progress { Number, Progress, Score }
 import ./crank
 import ./hand
 import ./snap
+import ./workshop
 
 pub data Rejected { sketch: List<Point>, refusal: Refusal }
 
 // Something that was saved, and can't be used.
-pub type Loss = chain | progress
+pub type Loss = chain | progress | bench
 
-live saved = storage.slot("progress", Progress(), on.outside_change: follow_other_tab())
+pub type Place = numbered(Number) | bench
 
-pub var number: Number = @saved.value.window
+// What was last open, unless that was a numbered window, which the progress remembers.
+data Detour { place: Place? = none }
+Detour is Json
+
+live saved = storage.slot("progress", Progress(), on.outside_change: follow_saved_chain())
+live detour = storage.slot("detour", Detour {})
+
+pub var place: Place = @detour.value.place else :numbered(@saved.value.window)
 pub var fitted: Chain? = none
 
 // The last sketch, if it couldn't be made into a chain.
 pub var rejected: Rejected? = none
 
 // What the player is being told was lost. That can end before its cause does, or outlast it.
-pub var loss: Loss? = none
+pub var losses = List<Loss>()
 
 // How many runs of the shopkeeper's chain have been given away.
 pub var hints = 0
 var history = undo.History<Chain?>.new()
 
-pub live display = display_for(@number)
-pub live wall = @display.puzzle.wall
-pub live transmission = @fitted.map(it => Drive(@display.puzzle, it))
+pub live number: Number? = if @place is :numbered(it) { it } else { none }
+
+// The bench has no display, since no shopkeeper has set it out.
+pub live display: Display? = match @place {
+  :numbered(window) => display_for(window)
+  :bench => none
+}
+
+pub live name = @display?.name else workshop.bench.name
+pub live puzzle = @display?.puzzle else workshop.bench.puzzle
+pub live wall = @puzzle.wall
+pub live transmission = @fitted.map(it => Drive(@puzzle, it))
 pub live is_driven = @transmission is some(it) and it.stall() is none
 pub live outcomes = @transmission?.outcomes(@wall) else []
 pub live can_undo = @history.can_undo()
 pub live scores = @saved.value.scores
-live best_chain = @saved.value.best_chain(@number, @display.puzzle)
+
+live best_chain = match @place {
+  :numbered(window) => @saved.value.best_chain(window, @puzzle)
+  :bench => workshop.best_chain
+}
+
 pub live can_fit_best = @best_chain is not none and @best_chain != @fitted
-pub live shopkeepers_chain = @display.shopkeepers_chain()
-pub live has_more_hints = @hints < @shopkeepers_chain.track.legs.size
+pub live shopkeepers_chain = @display?.shopkeepers_chain()
+pub live has_more_hints = @shopkeepers_chain is some(it) and @hints < it.track.legs.size
 
 // A chain that was cleared is saved as an empty sketch.
-live is_left_off = @fitted is none
-  and @saved.value.sketches.get(@number) is some(sketch)
-  and not sketch.is_empty()
-  and saved_chain() is none
+live saved_sketch: List<Point> = match @place {
+  :numbered(window) => @saved.value.sketches.get(window) else []
+  :bench => workshop.bench.sketch
+}
 
-live is_solved = @fitted is some(it) and @display.puzzle.is_solved_by(it)
+live is_left_off = @fitted is none and not @saved_sketch.is_empty() and saved_chain() is none
+
+live is_solved = @fitted is some(it) and @puzzle.is_solved_by(it)
 pub live is_won = @is_solved and crank.has_turned_once
 
 // What a toy has been seen to do. Nobody knows until the crank has been turned.
@@ -58,24 +84,30 @@ pub fn outcome(sprocket: Int) -> Outcome? {
   @transmission?.outcome(sprocket, wants)
 }
 
-pub fn open(window: Number) {
-  @saved.change(it => it.visit(window))
-  if window == @number { return }
-  @number = window
+pub fn open(wanted: Place) {
+  if wanted is :numbered(window) {
+    @saved.change(it => it.visit(window))
+    @detour.set(Detour {})
+  } else {
+    @detour.set(Detour { place: wanted })
+  }
+
+  if wanted == @place { return }
+  @place = wanted
   @history.clear()
   @hints = 0
   show(saved_chain())
 }
 
 // Undo is forgotten too, or it would erase the other tab's chain.
-fn follow_other_tab() {
+pub fn follow_saved_chain() {
   latest = saved_chain()
   if latest == @fitted { return }
   @history.clear()
   show(latest)
 }
 
-fn saved_chain() -> Chain? { try_on(try @saved.value.sketches.get(@number)) }
+fn saved_chain() -> Chain? { try_on(@saved_sketch) }
 
 pub fn try_on(sketch: [Point]) -> Chain? {
   tighten(@wall, sketch) catch _ { return none }
@@ -84,22 +116,32 @@ pub fn try_on(sketch: [Point]) -> Chain? {
 // If the saved text goes bad later, the slot keeps its last value, so nothing is lost then.
 task restore {
   @fitted = saved_chain()
-  if @saved.is_unreadable { @loss = :progress }
+  if @saved.is_unreadable { report(:progress) }
+  if workshop.is_unreadable { report(:bench) }
 }
 
 task report_lost_chain {
   run while @is_left_off
-  restart on @number
+  restart on @place
 
-  @loss = :chain
+  report(:chain)
+}
+
+fn report(loss: Loss) {
+  if not @losses.has(loss) { @losses.push(loss) }
 }
 
 task record_win {
   run while @is_won
 
-  (window, puzzle, winner) = (@number, @display.puzzle, @fitted else return)
-  score = Score(winner.links(), @shopkeepers_chain.links())
-  @saved.change(it => it.record(window, puzzle, winner, score))
+  (won, winner) = (@puzzle, @fitted else return)
+  match @place {
+    :numbered(window) => {
+      score = Score(winner.links(), @shopkeepers_chain?.links() else return)
+      @saved.change(it => it.record(window, won, winner, score))
+    }
+    :bench => workshop.record(won, winner)
+  }
 }
 
 // A sketch that's refused leaves the old chain where it was.
@@ -131,15 +173,19 @@ pub fn take_back() {
 }
 
 fn fit(take replacement: Chain?) {
-  (window, sketch) = (@number, replacement?.track.outline() else [])
-  @saved.change(it => it.keep_sketch(window, sketch))
+  sketch = replacement?.track.outline() else []
+  match @place {
+    :numbered(window) => @saved.change(it => it.keep_sketch(window, sketch))
+    :bench => workshop.keep_sketch(sketch)
+  }
+
   show(replacement)
 }
 
 fn show(take replacement: Chain?) {
   @fitted = replacement
   @rejected = none
-  @loss = none
+  forget_losses()
   crank.reset()
   hand.cancel()
   snap.finish()
@@ -153,7 +199,7 @@ pub fn toggle_crank() {
 
 pub fn forget_rejected() { @rejected = none }
 
-pub fn forget_loss() { @loss = none }
+pub fn forget_losses() { @losses.clear() }
 
 pub fn ask_for_hint() {
   if @has_more_hints { @hints += 1 }

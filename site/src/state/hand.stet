@@ -41,7 +41,7 @@ pub live preview = if @gesture is :pulling(opening, _, to) {
 pub fn press(id: Int, at: Point) {
   if @gesture != :resting and @pointer != keyboard and @pointer != id { return }
   game.forget_rejected()
-  game.forget_loss()
+  game.forget_losses()
   @pointer = id
   @gesture = gesture_at(at)
 }

@@ -18,9 +18,11 @@ pub view Sill() {
       <Tool label="Clear" disabled={game.fitted is none} on.click={game.clear()}>
         <Icon name={icons.eraser}/>
       </Tool>
-      <Tool label="Hint" disabled={not game.has_more_hints} on.click={game.ask_for_hint()}>
-        <Icon name={icons.lightbulb}/>
-      </Tool>
+      if game.place != :bench {
+        <Tool label="Hint" disabled={not game.has_more_hints} on.click={game.ask_for_hint()}>
+          <Icon name={icons.lightbulb}/>
+        </Tool>
+      }
       <button class="go" disabled={game.fitted is none} on.click={game.toggle_crank()}>
         <Icon name={if crank.is_running { icons.pause } else { icons.rotate_cw }}/>
         if crank.is_running { "Stop the crank" } else { "Turn the crank" }
@@ -44,7 +46,8 @@ fn status() -> Text {
   }
 
   if game.rejected is some(rejected) { return words.refused(rejected.refusal) }
-  if game.loss is some(loss) { return words.lost(loss) }
+  if not game.losses.is_empty() { return game.losses.map(loss => "{words.lost(loss)}").join(" ") }
+  if not game.puzzle.has_toy() { return "A wall with no toy can't be won. Add one in Build." }
   drive = game.transmission else return "Press on the wall, and drag to sketch a loop."
   if drive.stall() is some(stall) { return words.stalled(stall, drive) }
   if game.is_won { return "Everything turns the right way!" }

@@ -10,6 +10,22 @@
 .tile { display: grid; gap: 0.1rem; padding: 0; font-size: 0.85rem; text-align: left }
 .plan { width: 100%; height: auto; border: 4px solid #6b4226; border-radius: 6px; background: #3a2d45 }
 .tile:hover .plan, .tile[aria-current] .plan { border-color: var(--bad) }
+
+.workshop {
+  display: grid;
+  grid-template-columns: 6rem minmax(0, 1fr);
+  align-items: center;
+  gap: 0.9rem;
+  width: 100%;
+  margin: 0 0 0.9rem;
+  padding: 0 0 0.9rem;
+  border-bottom: 2px dashed #c9b27f;
+  text-align: left;
+}
+
+.workshop b { display: block; font: 700 1.15rem var(--font-heading) }
+.workshop:hover .plan, .workshop[aria-current] .plan { border-color: var(--bad) }
+
 .done { color: var(--good); font-weight: 600 }
 
 .back-streets { row-gap: 0; margin: 0; padding: 0 0 1.5rem; list-style: none }

@@ -4,15 +4,19 @@ import widgets/dialog
 import ../rules/back_streets { back_street_name }
 import ../rules/displays { Display, high_street }
 import ../rules/progress { Number }
-import ../rules/sprocket { Role, wall_height, wall_width }
+import ../rules/sprocket { Role, Sprocket, wall_height, wall_width }
 import ../state/game
+import ../state/game { Place }
+import ../state/workshop
 
 pub view Street(on.close) {
-  var wanted: Number? = Number.of(max(game.number, high_street.size) + 1)
+  var wanted: Number? = Number.of(max(game.number else 0, high_street.size) + 1)
   live done = done_back_streets()
 
-  fn choose(number: Int) {
-    game.open(Number.of(number) else return)
+  fn choose(number: Int) { go(:numbered(Number.of(number) else return)) }
+
+  fn go(place: Place) {
+    game.open(place)
     on.close()
   }
 
@@ -23,6 +27,17 @@ pub view Street(on.close) {
         <Icon name={icons.x}/>
       </button>
     </header>
+    <button
+      class="plain workshop"
+      aria-label="Workshop"
+      aria-current={if game.place == :bench { "true" }}
+      on.click={go(:bench)}
+    >
+      <Plan wall={workshop.bench.puzzle.wall}/>
+      <span>
+        <b>"Workshop"</b><small>"Build a window of your own, and send it to a friend."</small>
+      </span>
+    </button>
     <div class="tiles">
       for i, display in high_street key i {
         <Tile number={i + 1} display={display} on.choose={choose(i + 1)}/>
@@ -51,14 +66,18 @@ view Tile(number: Int, display: Display, on.choose) {
     aria-current={if number == game.number { "true" }}
     on.click={on.choose()}
   >
-    <svg class="plan" viewBox="0 0 {wall_width} {wall_height}" aria-hidden="true">
-      for i, sprocket in display.puzzle.wall key i {
-        <circle class={paint(sprocket.role)} cx={sprocket.x} cy={sprocket.y} r={sprocket.radius()}/>
-      }
-    </svg>
+    <Plan wall={display.puzzle.wall}/>
     <b>"{number}. {display.name}"</b>
     <Standing number={number}/>
   </button>
+}
+
+view Plan(wall: [Sprocket]) {
+  <svg class="plan" viewBox="0 0 {wall_width} {wall_height}" aria-hidden="true">
+    for i, sprocket in wall key i {
+      <circle class={paint(sprocket.role)} cx={sprocket.x} cy={sprocket.y} r={sprocket.radius()}/>
+    }
+  </svg>
 }
 
 fn done_back_streets() -> List<Number> {

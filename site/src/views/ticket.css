@@ -13,7 +13,7 @@
 .job { display: grid; gap: 0.7rem }
 hgroup { display: grid; gap: 0 }
 h2, p { margin: 0 }
-h2 { font-size: 1.55rem; line-height: 1.15 }
+h2 { font-size: 1.55rem; line-height: 1.15; overflow-wrap: anywhere; white-space: pre-wrap }
 .note { line-height: 1.4 }
 
 .eyebrow {

@@ -11,13 +11,13 @@ pub view Ticket() {
   <aside class="ticket">
     <div class="job">
       <hgroup>
-        <p class="eyebrow">"Window {game.number}"</p>
-        <h2>{game.display.name}</h2>
+        <p class="eyebrow">{words.heading(game.place)}</p>
+        <h2>{game.name}</h2>
       </hgroup>
-      <p class="note">{game.display.note}</p>
+      if game.display is some(display) { <p class="note">{display.note}</p> }
       <Gauge
         used={hand.preview?.links() else game.fitted?.links() else 0}
-        supplied={game.display.puzzle.links}
+        supplied={game.puzzle.links}
       />
     </div>
     <ul class="toys">
@@ -65,23 +65,15 @@ view Verdict(links: Int) {
     Window.scroll_into_view("verdict")
   }
 
-  par = game.shopkeepers_chain.links()
+  par = game.shopkeepers_chain?.links()
 
   <div id="verdict" class="verdict">
     <h3>
-      if links <= par { "★ " } "It works!"
+      if par is some(count) and links <= count { "★ " } "It works!"
     </h3>
-    <p>
-      if links > par {
-        "The shopkeeper can do it in {par} links. Match that for a star."
-      } else if links == par {
-        "That's as short as the shopkeeper's own chain."
-      } else {
-        "That beats the shopkeeper, who needed {par} links."
-      }
-    </p>
-    if Number.of(game.number + 1) is some(next) {
-      <button class="primary" on.click={game.open(next)}>
+    <p>{words.verdict(links, par)}</p>
+    if game.number is some(number) and Number.of(number + 1) is some(next) {
+      <button class="primary" on.click={game.open(:numbered(next))}>
         "Next window"<Icon name={icons.arrow_right}/>
       </button>
     }

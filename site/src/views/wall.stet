@@ -36,7 +36,7 @@ view Contents() {
   for i, sprocket in game.wall key i { <Mount index={i} sprocket={sprocket}/> }
   if game.number == 1 and game.fitted is none and not hand.is_threading { <Demonstration/> }
   <Threading/>
-  <Hints track={game.shopkeepers_chain.track} count={game.hints}/>
+  if game.shopkeepers_chain is some(chain) { <Hints track={chain.track} count={game.hints}/> }
   <circle class="cursor" cx={keys.cursor.x} cy={keys.cursor.y} r="14"/>
 }
 
@@ -47,7 +47,7 @@ view Threading() {
     <g class.faded={hand.is_threading or game.rejected is not none}>
       <Links
         chain={chain}
-        supplied={game.display.puzzle.links}
+        supplied={game.puzzle.links}
         travel={if game.is_driven { crank.travel } else { 0.0 }}
       />
       for i, sprocket in game.wall key i {

@@ -2,7 +2,24 @@
 import ../rules/chain { Grip, Refusal }
 import ../rules/drive { Drive, Outcome, Stall, crank, teeth_needed }
 import ../rules/sprocket { Role, Toy }
-import ../state/game { Loss }
+import ../state/game { Loss, Place }
+
+pub table heading(place: Place) -> Text {
+  :numbered(number) => "Window {number}"
+  :bench            => "Workshop"
+}
+
+// `par` is the shopkeeper's count, and the bench has none.
+pub fn verdict(links: Int, par: Int?) -> Text {
+  count = par else return "Share it, or try for fewer links."
+  if links > count {
+    "The shopkeeper can do it in {count} links. Match that for a star."
+  } else if links == count {
+    "That's as short as the shopkeeper's own chain."
+  } else {
+    "That beats the shopkeeper, who needed {count} links."
+  }
+}
 
 pub table title(toy: Toy) -> Str {
   :drummer => "Drummer"
@@ -59,6 +76,7 @@ pub table refused(refusal: Refusal) -> Str {
 pub table lost(loss: Loss) -> Str {
   :chain    => "The chain saved here no longer fits, so it was left off."
   :progress => "Your saved progress couldn't be read, so the shop starts afresh."
+  :bench    => "Your bench couldn't be read, so the workshop starts afresh."
 }
 
 pub fn stalled(stall: Stall, transmission: Drive) -> Text {
