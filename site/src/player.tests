@@ -1,5 +1,7 @@
 // What a player does, for the page tests.
 import test_tabs { BrowserTab, css, role, wait }
+import ./rules/sprocket { Sprocket }
+import ./views/words
 
 pub const around_all: List<(Int, Int)> = [(20, 20), (1100, 20), (1100, 680), (20, 680)]
 
@@ -65,4 +67,28 @@ pub fn axles(tab: BrowserTab) -> List<Text> {
     transform = tab.attribute(css("[data-sprocket='{i}']"), "transform") else panic("it has one")
     transform.replace("translate(", "").replace(")", "")
   })
+}
+
+// Types a place for the chosen sprocket.
+pub fn move_to(tab: BrowserTab, x: Int, y: Int) {
+  tab.type("X", "{x}")
+  tab.type("Y", "{y}")
+  tab.click("Move")
+}
+
+pub fn enter(tab: BrowserTab, field: Str, text: Str) {
+  tab.type(field, text)
+  tab.press("enter")
+}
+
+// Makes a new bench into this wall, whose crank is where the bench's starts.
+pub fn build(tab: BrowserTab, wall: [Sprocket]) {
+  for sprocket in wall[1..] {
+    tab.click("Add {words.part(sprocket.role)}")
+    tab.type("Teeth", "{sprocket.teeth} teeth")
+    if sprocket.role is :toy(_, wants) { tab.type("Direction", wants.name) }
+    move_to(tab, sprocket.x, sprocket.y)
+  }
+
+  expect axles(tab) == wall.map(sprocket => "{sprocket.x} {sprocket.y}")
 }

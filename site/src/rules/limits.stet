@@ -21,6 +21,7 @@ pub table teeth_for(role: Role) -> (Teeth, Teeth) {
 pub type Breach =
   | bad_name
   | bad_supply
+  | bad_place
   | not_one_crank
   | second_toy(Toy)
   | too_many_idlers

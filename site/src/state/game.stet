@@ -54,7 +54,7 @@ pub live wall = @puzzle.wall
 pub live transmission = @fitted.map(it => Drive(@puzzle, it))
 pub live is_driven = @transmission is some(it) and it.stall() is none
 pub live outcomes = @transmission?.outcomes(@wall) else []
-pub live can_undo = @history.can_undo()
+pub live can_undo = if workshop.is_building { workshop.can_undo } else { @history.can_undo() }
 pub live scores = @saved.value.scores
 
 live best_chain = match @place {
@@ -62,7 +62,9 @@ live best_chain = match @place {
   :bench => workshop.best_chain
 }
 
-pub live can_fit_best = @best_chain is not none and @best_chain != @fitted
+// In Build the chain is only there to be seen.
+pub live has_chain_to_play = @fitted is not none and not workshop.is_building
+pub live can_fit_best = @best_chain is not none and @best_chain != @fitted and not workshop.is_building
 pub live shopkeepers_chain = @display?.shopkeepers_chain()
 pub live has_more_hints = @shopkeepers_chain is some(it) and @hints < it.track.legs.size
 
@@ -96,7 +98,16 @@ pub fn open(wanted: Place) {
   @place = wanted
   @history.clear()
   @hints = 0
+  workshop.forget_edits()
   show(saved_chain())
+}
+
+// The bench's wall can change while it has no chain on, and Undo mustn't fit one from before that.
+task follow_wall {
+  restart on @wall
+
+  @history.clear()
+  come_to_rest()
 }
 
 // Undo is forgotten too, or it would erase the other tab's chain.
@@ -168,6 +179,7 @@ pub fn fit_best() {
 }
 
 pub fn take_back() {
+  if workshop.is_building { return workshop.take_back() }
   var earlier = @fitted
   if @history.undo(edit earlier) { fit(earlier) }
 }
@@ -184,15 +196,19 @@ fn fit(take replacement: Chain?) {
 
 fn show(take replacement: Chain?) {
   @fitted = replacement
-  @rejected = none
   forget_losses()
+  come_to_rest()
+}
+
+pub fn come_to_rest() {
+  forget_rejected()
   crank.reset()
   hand.cancel()
   snap.finish()
 }
 
 pub fn toggle_crank() {
-  if @fitted is none { return }
+  if not @has_chain_to_play { return }
   forget_rejected()
   crank.toggle()
 }

@@ -5,6 +5,7 @@ import ../rules/pull { Opening, grab }
 import ../rules/sprocket { wall_height, wall_width }
 import ./crank
 import ./game
+import ./workshop
 
 // A sketch gets a new point each time that the hand has moved this far.
 const chalk_step = 4.0
@@ -39,6 +40,7 @@ pub live preview = if @gesture is :pulling(opening, _, to) {
 }
 
 pub fn press(id: Int, at: Point) {
+  if workshop.is_building { return }
   if @gesture != :resting and @pointer != keyboard and @pointer != id { return }
   game.forget_rejected()
   game.forget_losses()

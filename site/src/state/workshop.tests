@@ -13,6 +13,7 @@ fn open_bench(wall: List<Sprocket>) -> BrowserTab {
   tab.store(:local, "bench", json.encode(stored))
   tab.visit("/")
   go_to_workshop(tab)
+  tab.click("Try")
   tab
 }
 

@@ -3,11 +3,21 @@ import icons { Icon }
 import ../state/crank
 import ../state/game
 import ../state/hand
+import ../state/screen
+import ../state/workshop
 import ./words
 
 pub view Sill() {
+  // On a phone, the tools may have been scrolled to.
+  task show_breach {
+    run while workshop.breach is not none
+    restart on workshop.breach
+
+    Window.scroll_into_view("status")
+  }
+
   <div class="sill">
-    <p role="status">{status()}</p>
+    <p id="status" class.refused={workshop.breach is not none} role="status">{status()}</p>
     <div class="controls">
       <Tool label="Undo" disabled={not game.can_undo} on.click={game.take_back()}>
         <Icon name={icons.undo_2}/>
@@ -15,7 +25,7 @@ pub view Sill() {
       <Tool label="Best" disabled={not game.can_fit_best} on.click={game.fit_best()}>
         <Icon name={icons.trophy}/>
       </Tool>
-      <Tool label="Clear" disabled={game.fitted is none} on.click={game.clear()}>
+      <Tool label="Clear" disabled={not game.has_chain_to_play} on.click={game.clear()}>
         <Icon name={icons.eraser}/>
       </Tool>
       if game.place != :bench {
@@ -23,7 +33,7 @@ pub view Sill() {
           <Icon name={icons.lightbulb}/>
         </Tool>
       }
-      <button class="go" disabled={game.fitted is none} on.click={game.toggle_crank()}>
+      <button class="go" disabled={not game.has_chain_to_play} on.click={game.toggle_crank()}>
         <Icon name={if crank.is_running { icons.pause } else { icons.rotate_cw }}/>
         if crank.is_running { "Stop the crank" } else { "Turn the crank" }
       </button>
@@ -46,7 +56,13 @@ fn status() -> Text {
   }
 
   if game.rejected is some(rejected) { return words.refused(rejected.refusal) }
+  if workshop.breach is some(breach) { return words.breached(breach) }
   if not game.losses.is_empty() { return game.losses.map(loss => "{words.lost(loss)}").join(" ") }
+  if workshop.is_building {
+    tray = if screen.is_on_end { "the tray below" } else { "the tray" }
+    return "Add toys from {tray}, and drag them into place. Then choose Try."
+  }
+
   if not game.puzzle.has_toy() { return "A wall with no toy can't be won. Add one in Build." }
   drive = game.transmission else return "Press on the wall, and drag to sketch a loop."
   if drive.stall() is some(stall) { return words.stalled(stall, drive) }

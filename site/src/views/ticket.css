@@ -24,6 +24,23 @@ h2 { font-size: 1.55rem; line-height: 1.15; overflow-wrap: anywhere; white-space
   text-transform: uppercase;
 }
 
+.modes { gap: 0; margin: 0; padding: 0; border: 1px solid #a8843a; border-radius: 6px; overflow: hidden }
+
+.modes :global([role=tab]) {
+  flex: 1;
+  justify-content: center;
+  height: 2.25rem;
+  margin: 0;
+  border: none;
+  border-radius: 0;
+  color: var(--ink);
+  font-weight: 700;
+  outline-offset: -4px;
+}
+
+.modes :global([aria-selected=true]) { background: var(--paint); color: var(--gold); box-shadow: none }
+.bench { margin: 0; padding: 0 }
+
 .gauge {
   display: grid;
   grid-template-columns: 1fr auto;
@@ -77,7 +94,9 @@ i.bad { background: var(--bad) }
    the verdict first. */
 @media (max-width: 36rem) and (orientation: portrait) {
   .ticket { display: contents }
-  .job, .toys, .verdict { padding: 0.5rem 0.75rem; border: none; border-radius: 6px; background: var(--paper) }
+  .job, .toys, .bench, .verdict { padding: 0.5rem 0.75rem; border: none; border-radius: 6px; background: var(--paper) }
+  .modes :global([role=tab]) { height: 2.1rem; min-height: 0 }
+  .bench .toys { padding: 0 }
   .job { order: -1; gap: 0.2rem; font-size: 0.8rem }
   .job hgroup { grid-template-columns: 1fr auto; align-items: baseline }
   .job h2 { order: -1; font-size: 1.15rem }

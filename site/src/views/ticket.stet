@@ -1,10 +1,14 @@
 // The shopkeeper's ticket, which sets the job and says how it's going.
 import icons { Icon }
+import widgets/tabs
 import ../rules/progress { Number }
 import ../rules/sprocket { Spin, Toy }
 import ../state/game
 import ../state/hand
 import ../state/screen
+import ../state/workshop
+import ../state/workshop { Mode }
+import ./tools { Tools }
 import ./words
 
 pub view Ticket() {
@@ -14,19 +18,46 @@ pub view Ticket() {
         <p class="eyebrow">{words.heading(game.place)}</p>
         <h2>{game.name}</h2>
       </hgroup>
-      if game.display is some(display) { <p class="note">{display.note}</p> }
+      if game.display is some(display) { <p class="note">{display.note}</p> } else { <Modes/> }
       <Gauge
         used={hand.preview?.links() else game.fitted?.links() else 0}
         supplied={game.puzzle.links}
       />
     </div>
-    <ul class="toys">
-      for i, sprocket in game.wall key i {
-        if sprocket.role is :toy(toy, wants) { <ToyLine index={i} toy={toy} wants={wants}/> }
-      }
-    </ul>
+    if game.place == :bench {
+      <tabs.Panel id="mode" class="bench">
+        if workshop.is_building { <Tools/> } else { <Toys/> }
+      </tabs.Panel>
+    } else {
+      <Toys/>
+    }
     if game.is_won and game.fitted is some(chain) { <Verdict links={chain.links()}/> }
   </aside>
+}
+
+view Modes() {
+  <tabs.Tabs
+    id="mode"
+    class="modes"
+    aria-label="Mode"
+    items={Mode.all}
+    selected={workshop.mode}
+    on.select={workshop.switch(value)}
+  >
+    view label(mode) {
+      <Icon name={if mode == :building { icons.hammer } else { icons.play }}/>
+      if mode == :building { "Build" } else { "Try" }
+    }
+  </tabs.Tabs>
+}
+
+view Toys() {
+  <ul class="toys">
+    for i, sprocket in game.wall key i {
+      if sprocket.role is :toy(toy, wants) { <ToyLine index={i} toy={toy} wants={wants}/> }
+    }
+    if not game.puzzle.has_toy() { <li>"There are no toys yet."</li> }
+  </ul>
 }
 
 view ToyLine(index: Int, toy: Toy, wants: Spin) {

@@ -1,7 +1,9 @@
 // What the page says about the toys and the chain.
 import ../rules/chain { Grip, Refusal }
 import ../rules/drive { Drive, Outcome, Stall, crank, teeth_needed }
-import ../rules/sprocket { Role, Toy }
+import ../rules/limits
+import ../rules/limits { Breach }
+import ../rules/sprocket { Role, Sprocket, Toy }
 import ../state/game { Loss, Place }
 
 pub table heading(place: Place) -> Text {
@@ -85,5 +87,39 @@ pub fn stalled(stall: Stall, transmission: Drive) -> Text {
     :too_short => "The ends don't meet. Find a way that's {missing} shorter."
     :misses_crank => "The chain doesn't touch the crank, so nothing can move."
     :crank_skips => "The crank skips. It has {transmission.teeth(crank)} of the {teeth_needed} teeth that it needs."
+  }
+}
+
+pub table part(role: Role) -> Text {
+  :crank       => "the crank"
+  :idler       => "an idler"
+  :toy(toy, _) => "the {title(toy).lower_ascii()}"
+}
+
+pub fn sprocket_title(wall: [Sprocket], i: Int) -> Text {
+  match wall[i].role {
+    :crank => "Crank"
+    :idler => "Idler {wall[..i + 1].count(sprocket => sprocket.role == :idler)}"
+    :toy(toy, _) => title(toy)
+  }
+}
+
+pub fn breached(breach: Breach) -> Text {
+  match breach {
+    :bad_name => "A name needs 1 to {limits.longest_name} characters, and can't be blank."
+    :bad_supply => "The supply has to be from 1 to {limits.most_links} links."
+    :bad_place => "An axle's X and Y have to be whole numbers."
+    :not_one_crank => "There's always one crank. It can only be moved."
+    :second_toy(toy) => "The {title(toy).lower_ascii()} is already on the wall, and there's only one."
+    :too_many_idlers => "A wall can have {limits.most_idlers} idlers at most."
+    :bad_teeth(role) => {
+      (fewest, most) = limits.teeth_for(role)
+      "There have to be {fewest} to {most} teeth on {part(role)}."
+    }
+    :near_edge(role) =>
+      "That would put {part(role)} too near the edge. A rim has to stay {limits.edge_gap.to_fixed(0)} from it."
+    :near_rim(earlier, later) =>
+      "That would put {part(later)} too near {part(earlier)}. Rims have to stay {limits.rim_gap.to_fixed(0)} apart."
+    :no_room => "There's no room for that. Move or remove something first."
   }
 }
