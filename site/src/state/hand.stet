@@ -1,8 +1,9 @@
 // What the player's hand is doing on the wall. Only one pointer at a time has a say.
 import ../rules/drive
+import ../rules/limits { breach_by, rim_gap }
 import ../rules/point { Point, angle_near }
 import ../rules/pull { Opening, grab }
-import ../rules/sprocket { wall_height, wall_width }
+import ../rules/sprocket { Sprocket, wall_height, wall_width }
 import ./crank
 import ./game
 import ./workshop
@@ -25,6 +26,8 @@ pub type Gesture =
   | pulling(opening: Opening, from: Point, to: Point)
   | touching_crank(at: Point)
   | winding(last: Point)
+  | touching_sprocket(Sprocket, at: Point)
+  | carrying(Sprocket, from: Point, to: Point)
 
 pub var gesture = Gesture.resting
 var pointer = 0
@@ -39,13 +42,38 @@ pub live preview = if @gesture is :pulling(opening, _, to) {
   none
 }
 
+// The sprocket that's in the hand, as it was and as it would be if it were let go.
+pub live carried: (Sprocket, Sprocket)? = if @gesture is :carrying(sprocket, from, to) {
+  (sprocket, shifted(sprocket, to - from))
+} else {
+  none
+}
+
+pub live carried_breach = if @carried is some((was, now)) {
+  breach_by(now, game.wall.filter(other => other != was))
+} else {
+  none
+}
+
+fn shifted(sprocket: Sprocket, offset: Point) -> Sprocket {
+  axle = sprocket.center() + offset
+  Sprocket { ..sprocket, x: axle.x.round().to_int_clamped(), y: axle.y.round().to_int_clamped() }
+}
+
 pub fn press(id: Int, at: Point) {
-  if workshop.is_building { return }
   if @gesture != :resting and @pointer != keyboard and @pointer != id { return }
   game.forget_rejected()
   game.forget_losses()
   @pointer = id
-  @gesture = gesture_at(at)
+  @gesture = if workshop.is_building { pick_up(at) } else { gesture_at(at) }
+}
+
+// Half the gap between rims belongs to each, which makes an idler large enough for a finger.
+fn pick_up(at: Point) -> Gesture {
+  i = game.wall.find_where(it => it.center().distance(at) <= it.radius() + rim_gap / 2.0)
+    else return :resting
+  workshop.choose(i)
+  :touching_sprocket(game.wall[i], at)
 }
 
 fn gesture_at(at: Point) -> Gesture {
@@ -63,6 +91,10 @@ pub fn move(id: Int, to: Point) {
     :touching_crank(first) => if first.distance(at) > tap_reach { wind(first, at) }
     :pulling(opening, from, _) => @gesture = :pulling(opening, from, at)
     :winding(last) => wind(last, at)
+    :touching_sprocket(sprocket, first) => if first.distance(at) > tap_reach {
+      @gesture = :carrying(sprocket, first, at)
+    }
+    :carrying(sprocket, from, _) => @gesture = :carrying(sprocket, from, at)
     :sketching(points) => {
       if points[points.size - 1].distance(at) >= chalk_step { @gesture = :sketching(points + [at]) }
     }
@@ -77,7 +109,8 @@ fn wind(from: Point, to: Point) {
 pub fn release(id: Int) {
   if id != @pointer { return }
   match replace(edit @gesture, :resting) {
-    :resting | :winding(_) => {}
+    :resting | :winding(_) | :touching_sprocket(_, _) => {}
+    :carrying(sprocket, from, to) => workshop.apply(:change(sprocket, shifted(sprocket, to - from)))
     :pulling(opening, from, to) => if from.distance(to) > tap_reach {
       game.thread(opening.through(to))
     }

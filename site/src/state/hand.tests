@@ -1,5 +1,8 @@
 import test_tabs { css, open_tab }
-import ../player { around_all, around_two, drag_through, gauge, go_to, sketch, status }
+import ../player {
+  around_all, axles, go_to_workshop, move_to, around_two, drag_through, gauge, go_to, sketch,
+  status,
+}
 
 with test_tabs
 
@@ -69,4 +72,35 @@ test "choosing the window that's already open keeps its Undo and its hints" {
   go_to(tab, "1. Opening Night")
   tab.press("ctrl+z")
   expect gauge(tab).starts_with("115 of") and tab.count(css(".hint")) == 1
+}
+
+test "in Build, a sprocket is dragged by whole units, and goes back if it can't stay" {
+  tab = open_tab("/")
+  go_to_workshop(tab)
+  tab.click("Add an idler")
+  move_to(tab, 600, 350)
+  drag_through(tab, [(210, 340), (510, 340)])
+  expect axles(tab) == ["500 350", "600 350"] and tab.count(css(".halo.blocked")) == 1
+  tab.pointer_up()
+  expect status(tab)
+    == "That would put the crank and an idler too close. Rims have to stay 60 apart."
+  expect axles(tab) == ["200 350", "600 350"] and tab.value("Sprocket") == "0"
+
+  drag_through(tab, [(650, 350), (800, 200), (653, 352)])
+  expect status(tab) == "Let go to hang it at (603, 352)."
+  tab.pointer_up()
+  expect axles(tab) == ["200 350", "603 352"] and tab.value("X") == "603"
+  tab.click("Undo")
+  expect axles(tab) == ["200 350", "600 350"]
+}
+
+test "in Build, a tap only chooses, Escape gives up a move, and a bare spot sketches nothing" {
+  tab = open_tab("/")
+  go_to_workshop(tab)
+  sketch(tab, [(200, 350), (205, 355)])
+  sketch(tab, around_all)
+  drag_through(tab, [(200, 350), (500, 300)])
+  tab.press("escape")
+  tab.pointer_up()
+  expect axles(tab) == ["200 350"] and tab.is_disabled("Undo") and tab.count(css(".rejected")) == 0
 }

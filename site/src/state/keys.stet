@@ -4,6 +4,7 @@ import ../rules/point { Point }
 import ./game
 import ./hand { keyboard }
 import ./screen
+import ./workshop
 
 const stride = 20.0
 
@@ -13,7 +14,7 @@ pub const commands: List<Command<Shortcut>> = [
   Command { id: Shortcut.turn_crank, label: "Start or stop the crank", keys: "c" },
   Command { id: Shortcut.take_back, label: "Undo", keys: "mod+z" },
   Command { id: Shortcut.hint, label: "Ask for a hint", keys: "h" },
-  Command { id: Shortcut.cancel, label: "Give up a sketch or a pull", keys: "escape" },
+  Command { id: Shortcut.cancel, label: "Give up a sketch, a pull or a move", keys: "escape" },
 ]
 
 pub var cursor = Point(60, 60)
@@ -38,6 +39,9 @@ pub fn press_on_wall(event: KeyEvent) {
     "ArrowUp" => step(Point(0, -1))
     "ArrowDown" => step(Point(0, 1))
     " " | "Enter" => if not event.repeat { press_or_release() }
+    "Delete" | "Backspace" if workshop.is_building => if not event.repeat {
+      workshop.remove_chosen()
+    }
     else => return
   }
 

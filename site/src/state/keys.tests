@@ -1,5 +1,5 @@
 import test_tabs { BrowserTab, css, open_tab, wait }
-import ../player { around_all, drag_through, gauge, sketch, status }
+import ../player { around_all, axles, drag_through, gauge, go_to_workshop, move_to, sketch, status }
 
 with test_tabs
 
@@ -51,4 +51,19 @@ test "the help opens and closes, and leaving the wall for it ends a sketch" {
   expect tab.is_visible("With a keyboard")
   tab.click("Got it")
   expect not tab.is_visible("With a keyboard") and tab.count(css(".chalk")) == 0
+}
+
+test "in Build, the keyboard adds a sprocket, carries it and removes it" {
+  tab = open_tab("/")
+  go_to_workshop(tab)
+  tab.press_in("Add the hen", "enter")
+  move_to(tab, 110, 110)
+  tab.type("Sprocket", "Crank")
+  tab.focus(css("#wall"))
+  for key in ["down", "right", "space", "right", "right", "down", "space"] { tab.press(key) }
+  expect axles(tab) == ["200 350", "150 130"]
+  tab.press("delete")
+  expect axles(tab) == ["200 350"]
+  tab.press("delete")
+  expect status(tab) == "There's always one crank. It can only be moved."
 }

@@ -55,6 +55,8 @@ fn status() -> Text {
     }
   }
 
+  if hand.carried_breach is some(breach) { return words.breached(breach) }
+  if hand.carried is some((_, now)) { return "Let go to hang it at ({now.x}, {now.y})." }
   if game.rejected is some(rejected) { return words.refused(rejected.refusal) }
   if workshop.breach is some(breach) { return words.breached(breach) }
   if not game.losses.is_empty() { return game.losses.map(loss => "{words.lost(loss)}").join(" ") }

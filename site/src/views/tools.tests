@@ -10,7 +10,8 @@ fn new_bench() -> BrowserTab {
   tab
 }
 
-const too_near_crank = "That would put the teapot too near the crank. Rims have to stay 60 apart."
+const too_near_crank =
+  "That would put the crank and the teapot too close. Rims have to stay 60 apart."
 
 test "an edit that breaks a limit changes nothing, and the page says why" {
   set_time_limit(2m)

@@ -11,6 +11,9 @@
   user-select: none;
 }
 
+#wall.building { cursor: default }
+#wall.building :global(.mount), #wall.building :global(.chain) { pointer-events: none }
+
 #wall :global(text) { dominant-baseline: central }
 stop { transition: stop-color 1s }
 .faded { opacity: 0.25 }

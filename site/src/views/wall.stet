@@ -6,6 +6,8 @@ import ../state/hand
 import ../state/keys
 import ../state/screen
 import ../state/snap
+import ../state/workshop
+import ./guides { Guides }
 import ./hints { Demonstration, Hints }
 import ./links { Chalk, Links, Slack, Stretch, Tangle, ToothCount }
 import ./mount { Fault, Mount }
@@ -14,10 +16,11 @@ pub view Wall() {
   <svg
     id="wall"
     class.on-end={screen.is_on_end}
+    class.building={workshop.is_building}
     viewBox="0 0 {screen.size.x} {screen.size.y}"
     role="application"
     tabindex="0"
-    aria-label="The wall of sprockets. The arrow keys move, and Space starts or ends a sketch."
+    aria-label="The wall of sprockets. The arrow keys move, and Space {if workshop.is_building { "picks one up or puts it down" } else { "starts or ends a sketch" }}."
     on.keydown={keys.press_on_wall(event)}
     on.blur={hand.lose(hand.keyboard)}
     on.pointerdown={if event.button == 0 { hand.press(event.id, screen.place(event)) }}
@@ -32,8 +35,15 @@ pub view Wall() {
 }
 
 view Contents() {
+  live wall = if hand.carried is some((was, now)) {
+    game.wall.map(sprocket => if sprocket == was { now } else { sprocket })
+  } else {
+    game.wall
+  }
+
   <Pegboard/>
-  for i, sprocket in game.wall key i { <Mount index={i} sprocket={sprocket}/> }
+  if workshop.is_building { <Guides wall={@wall}/> }
+  for i, sprocket in @wall key i { <Mount index={i} sprocket={sprocket}/> }
   if game.number == 1 and game.fitted is none and not hand.is_threading { <Demonstration/> }
   <Threading/>
   if game.shopkeepers_chain is some(chain) { <Hints track={chain.track} count={game.hints}/> }
@@ -44,7 +54,7 @@ view Threading() {
   if not snap.string.is_empty() {
     <Slack string={snap.string}/>
   } else if game.fitted is some(chain) {
-    <g class.faded={hand.is_threading or game.rejected is not none}>
+    <g class.faded={hand.is_threading or hand.carried is not none or game.rejected is not none}>
       <Links
         chain={chain}
         supplied={game.puzzle.links}

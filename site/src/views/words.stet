@@ -118,8 +118,10 @@ pub fn breached(breach: Breach) -> Text {
     }
     :near_edge(role) =>
       "That would put {part(role)} too near the edge. A rim has to stay {limits.edge_gap.to_fixed(0)} from it."
-    :near_rim(earlier, later) =>
-      "That would put {part(later)} too near {part(earlier)}. Rims have to stay {limits.rim_gap.to_fixed(0)} apart."
+    :near_rim(a, b) => {
+      both: Text = if a == b { "two idlers" } else { "{part(a)} and {part(b)}" }
+      "That would put {both} too close. Rims have to stay {limits.rim_gap.to_fixed(0)} apart."
+    }
     :no_room => "There's no room for that. Move or remove something first."
   }
 }
