@@ -58,6 +58,14 @@ pub fn apply(change: Edit) {
   game.follow_saved_chain()
 }
 
+pub fn copy_open_window() {
+  change = Edit.copy_window(game.name, game.puzzle)
+  game.open(:bench)
+  switch(:building)
+  choose(crank)
+  apply(change)
+}
+
 pub fn remove_chosen() { apply(:remove(@bench.puzzle.wall[@chosen])) }
 
 pub fn move_chosen(typed_x: Str, typed_y: Str) {

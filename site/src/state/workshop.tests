@@ -1,6 +1,8 @@
 import json
-import test_tabs { BrowserTab, css, open_blank_tab, open_tab }
-import ../player { axles, gauge, go_to, go_to_workshop, sketch, status, turn_crank, win }
+import test_tabs { BrowserTab, css, open_blank_tab, open_tab, wait }
+import ../player {
+  axles, build, enter, gauge, go_to, go_to_workshop, move_to, sketch, status, turn_crank, win,
+}
 import ../rules/cases { border, harbor, side_dip, top_dip }
 import ../rules/sprocket { Sprocket }
 
@@ -56,4 +58,93 @@ test "a bench that can't be read is reported, and costs no window anything" {
   expect gauge(tab).starts_with("115 of")
   go_to_workshop(tab)
   expect axles(tab) == ["200 350"]
+}
+
+test "a copy can be undone, and nothing that's done to it reaches its window" {
+  set_time_limit(2m)
+  tab = open_bench(harbor)
+  win(tab, top_dip)
+  go_to(tab, "1. Opening Night")
+  win(tab, border)
+  progress = tab.stored(:local, "progress")
+  tab.click("Copy to the workshop")
+  expect tab.value("Name") == "Opening Night" and axles(tab) == ["220 490", "560 180", "900 470"]
+  expect gauge(tab) == "0 of 120 links, 120 spare" and not tab.is_visible("Copy to the workshop")
+  tab.click("Undo")
+  expect tab.value("Name") == "Harbor" and axles(tab).size == 5
+  expect gauge(tab) == "151 of 300 links, 149 spare"
+
+  go_to(tab, "1. Opening Night")
+  tab.click("Copy to the workshop")
+  for toy in ["Drummer", "Teapot"] {
+    tab.type("Sprocket", toy)
+    tab.click("Remove")
+  }
+
+  tab.click("Add an idler")
+  move_to(tab, 900, 470)
+  tab.click("Try")
+  sketch(tab, border)
+  turn_crank(tab)
+  expect tab.texts(css(".tooth-count:not(.few)")) == ["10"] and tab.count(css(".verdict")) == 0
+  expect status(tab) == "A wall with no toy can't be won. Add one in Build."
+
+  expect tab.stored(:local, "progress") == progress
+  go_to(tab, "1. Opening Night")
+  expect axles(tab).size == 3 and gauge(tab).starts_with("115 of")
+  tab.click("Windows")
+  expect tab.texts(css(".tile small"))[0] == "★ Done in 115 links"
+}
+
+test "Undo in Try never fits a chain from before the wall changed" {
+  tab = open_bench(harbor)
+  sketch(tab, border)
+  tab.click("Clear")
+  tab.click("Build")
+  enter(tab, "Name", "Quay")
+  tab.click("Try")
+  expect tab.is_enabled("Undo")
+  tab.click("Build")
+  move_to(tab, 150, 350)
+  tab.click("Try")
+  expect tab.is_disabled("Undo")
+}
+
+test "in Build the chain can't be played, so more links don't win without a turn of the crank" {
+  set_time_limit(2m)
+  tab = open_bench(harbor)
+  tab.click("Build")
+  enter(tab, "Supply of links", "150")
+  tab.click("Try")
+  sketch(tab, top_dip)
+  turn_crank(tab)
+  tab.click("Build")
+  enter(tab, "Supply of links", "151")
+  tab.press_in(css("#wall"), "c")
+  wait(3s)
+  expect ["Best", "Clear", "Turn the crank"].all(button => tab.is_disabled(button))
+  tab.click("Try")
+  tab.click("Clear")
+  expect tab.is_disabled("Best")
+}
+
+test "two tabs share the bench, and Undo in one can't erase the other's work" {
+  set_time_limit(2m)
+  first = open_bench(harbor)
+  second = open_tab("/")
+  second.click("Build")
+  enter(second, "Name", "Quay")
+  expect first.is_visible("Quay") and second.is_enabled("Undo")
+  win(first, top_dip)
+  expect gauge(second).starts_with("151 of") and second.is_disabled("Undo")
+
+  // The first tab's crank is still running.
+  move_to(second, 199, 350)
+  wait(3s)
+  expect axles(first)[0] == "199 350" and gauge(first).starts_with("0 of")
+  expect first.is_disabled("Undo") and first.is_disabled("Best")
+  second.click("Undo")
+  first.click("Clear")
+  first.click("Best")
+  expect gauge(second).starts_with("151 of")
 }

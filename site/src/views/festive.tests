@@ -42,7 +42,7 @@ test "no crowd covers a control or any text, at any size of page" {
       tab.resize(width, height)
       crowd = tab.bounding_boxes(css(".crowd svg"))
       expect crowd.size == onlookers and crowd.all(onlooker => onlooker.height >= 10.0)
-      for box in tab.bounding_boxes(css(".fascia, #wall, .sill, .job, .toys, .verdict")) {
+      for box in tab.bounding_boxes(css(".fascia, #wall, .sill, .job, .toys, .verdict, .copy")) {
         expect not crowd.any(onlooker => onlooker.overlaps(box))
       }
     }

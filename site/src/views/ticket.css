@@ -90,6 +90,9 @@ i.bad { background: var(--bad) }
 .verdict h3 { margin: 0; color: var(--good); font-size: 1.4rem }
 .verdict button { height: 2.6rem }
 
+.copy { border: 1px solid #a8843a; background: var(--paper); color: var(--ink) }
+.copy:hover { background: #fffdf6 }
+
 /* On a phone, the job and the gauge go above the window, and the rest goes below it, with
    the verdict first. */
 @media (max-width: 36rem) and (orientation: portrait) {

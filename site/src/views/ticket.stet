@@ -32,6 +32,11 @@ pub view Ticket() {
       <Toys/>
     }
     if game.is_won and game.fitted is some(chain) { <Verdict links={chain.links()}/> }
+    if game.place != :bench {
+      <button class="copy" on.click={workshop.copy_open_window()}>
+        <Icon name={icons.hammer}/>"Copy to the workshop"
+      </button>
+    }
   </aside>
 }
 

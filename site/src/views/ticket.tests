@@ -16,7 +16,7 @@ test "on a phone, the card for a win comes into sight and covers no control" {
     expect tab.bounding_box(button).y >= 0.0 and not card.overlaps(tab.bounding_box(button))
   }
 
-  for box in tab.bounding_boxes(css(".fascia, #wall, .sill, .job, .toys")) {
+  for box in tab.bounding_boxes(css(".fascia, #wall, .sill, .job, .toys, .copy")) {
     expect not card.overlaps(box)
   }
 
