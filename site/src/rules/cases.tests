@@ -41,3 +41,10 @@ pub const long_pinch: List<(Int, Int)> = [
 pub const short_pinch: List<(Int, Int)> = long_pinch.map(((x, y)) => (min(x, 720), y))
 
 pub fn chain_on(wall: [Sprocket], places: [(Int, Int)]) -> Chain { tighten(wall, points(places)) }
+
+// Harbor with the top dip and 180 links, and Waist with the long pinch and 300.
+pub const harbor_code = "AEALIBIAAULQBSABLYKAAA4EACVBYAQDQQBBEHAIAIYACXQ2B4AZAADOBIAQACAHAICEM2LT"
+  + "NAQCMICDNBUXA4ZAEMYT6IBVGASSBQ5JQOFWKYQ"
+
+pub const waist_code =
+  "AEASYBIAAYCQBSABLYKAAASYAFPB4AQBVYASECQBAGXADGQKAEBQYAK6BIAQABICBABAOV3BNFZXI6DM37HQ"
