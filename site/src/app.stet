@@ -51,7 +51,7 @@ view Page() {
       <Ticket/>
     </main>
     // Word gets around, so each window that's done brings one more onlooker.
-    <Crowd size={if game.is_won { min(game.scores.size + 3, 15) } else { 0 }}/>
+    <Crowd size={if game.is_won { min(game.scores.size + game.post.done() + 3, 15) } else { 0 }}/>
     if @shows_help { <Help on.close={@shows_help = false}/> }
     if @is_choosing { <Street on.close={@is_choosing = false}/> }
   </div>

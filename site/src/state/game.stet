@@ -1,12 +1,15 @@
 // The window that's being played, and the chain that's on its wall.
 import json { Json }
+import router
 import storage
 import extra/undo
+import ../rules/address { window_at }
 import ../rules/back_streets { display_for }
 import ../rules/chain { Chain, Refusal, tighten }
 import ../rules/displays { Display }
 import ../rules/drive { Drive, Outcome }
 import ../rules/point { Point }
+import ../rules/post { Post }
 import ../rules/progress { Number, Progress, Score }
 import ./crank
 import ./hand
@@ -15,19 +18,24 @@ import ./workshop
 
 pub data Rejected { sketch: List<Point>, refusal: Refusal }
 
-// Something that was saved, and can't be used.
-pub type Loss = chain | progress | bench
+// Something that was saved or sent, and can't be used.
+pub type Loss = chain | progress | bench | post | address
 
-pub type Place = numbered(Number) | bench
+pub type Place = numbered(Number) | shared(code: Text) | bench
 
 // What was last open, unless that was a numbered window, which the progress remembers.
 data Detour { place: Place? = none }
 Detour is Json
 
 live saved = storage.slot("progress", Progress(), on.outside_change: follow_saved_chain())
+live saved_post = storage.slot("shared", Post(), on.outside_change: follow_saved_chain())
 live detour = storage.slot("detour", Detour {})
 
-pub var place: Place = @detour.value.place else :numbered(@saved.value.window)
+pub var place: Place = match @detour.value.place {
+  some(last) if can_open(last) => last
+  else => :numbered(@saved.value.window)
+}
+
 pub var fitted: Chain? = none
 
 // The last sketch, if it couldn't be made into a chain.
@@ -45,6 +53,7 @@ pub live number: Number? = if @place is :numbered(it) { it } else { none }
 // The bench has no display, since no shopkeeper has set it out.
 pub live display: Display? = match @place {
   :numbered(window) => display_for(window)
+  :shared(code) => window_at(code) else panic("only a code that works is opened")
   :bench => none
 }
 
@@ -56,9 +65,11 @@ pub live is_driven = @transmission is some(it) and it.stall() is none
 pub live outcomes = @transmission?.outcomes(@wall) else []
 pub live can_undo = if workshop.is_building { workshop.can_undo } else { @history.can_undo() }
 pub live scores = @saved.value.scores
+pub live post = @saved_post.value
 
 live best_chain = match @place {
   :numbered(window) => @saved.value.best_chain(window, @puzzle)
+  :shared(code) => @post.best_chain(code, @puzzle)
   :bench => workshop.best_chain
 }
 
@@ -71,6 +82,7 @@ pub live has_more_hints = @shopkeepers_chain is some(it) and @hints < it.track.l
 // A chain that was cleared is saved as an empty sketch.
 live saved_sketch: List<Point> = match @place {
   :numbered(window) => @saved.value.sketches.get(window) else []
+  :shared(code) => @post.sketch(code) else []
   :bench => workshop.bench.sketch
 }
 
@@ -86,7 +98,17 @@ pub fn outcome(sprocket: Int) -> Outcome? {
   @transmission?.outcome(sprocket, wants)
 }
 
+fn can_open(wanted: Place) -> Bool {
+  if wanted is :shared(code) { window_at(code) is not none } else { true }
+}
+
 pub fn open(wanted: Place) {
+  if not can_open(wanted) {
+    forget_rejected()
+    return report(:address)
+  }
+
+  if wanted is :shared(code) { _ = @saved_post.change(it => it.receive(code)) }
   if wanted is :numbered(window) {
     @saved.change(it => it.visit(window))
     @detour.set(Detour {})
@@ -127,8 +149,33 @@ pub fn try_on(sketch: [Point]) -> Chain? {
 // If the saved text goes bad later, the slot keeps its last value, so nothing is lost then.
 task restore {
   @fitted = saved_chain()
-  if @saved.is_unreadable { report(:progress) }
-  if workshop.is_unreadable { report(:bench) }
+
+  // Opening an address ends a notice and can save over the post, so it comes in between.
+  unreadable: List<(Loss, Bool)> = [
+    (:progress, @saved.is_unreadable),
+    (:bench, workshop.is_unreadable),
+    (:post, @saved_post.is_unreadable),
+  ]
+  open_address()
+  for (loss, is_lost) in unreadable {
+    if is_lost { report(loss) }
+  }
+}
+
+// An address that's pasted into an open tab doesn't load the page again.
+task follow_address {
+  restart on router.fragment()
+
+  open_address()
+}
+
+// The code is taken out of the address bar, or a reload would come back to it.
+fn open_address() {
+  code = router.fragment()
+  if code.is_empty() { return }
+  router.replace("/")
+  @losses.retain(loss => loss != :address)
+  open(:shared(code))
 }
 
 task report_lost_chain {
@@ -146,13 +193,10 @@ task record_win {
   run while @is_won
 
   (won, winner) = (@puzzle, @fitted else return)
-  match @place {
-    :numbered(window) => {
-      score = Score(winner.links(), @shopkeepers_chain?.links() else return)
-      @saved.change(it => it.record(window, won, winner, score))
-    }
-    :bench => workshop.record(won, winner)
-  }
+  par = @shopkeepers_chain?.links() else return workshop.record(won, winner)
+  score = Score(winner.links(), par)
+  if @place is :numbered(window) { @saved.change(it => it.record(window, won, winner, score)) }
+  if @place is :shared(code) { @saved_post.change(it => it.record(code, won, winner, score)) }
 }
 
 // A sketch that's refused leaves the old chain where it was.
@@ -188,6 +232,7 @@ fn fit(take replacement: Chain?) {
   sketch = replacement?.track.outline() else []
   match @place {
     :numbered(window) => @saved.change(it => it.keep_sketch(window, sketch))
+    :shared(code) => @saved_post.change(it => it.keep_sketch(code, sketch))
     :bench => workshop.keep_sketch(sketch)
   }
 

@@ -58,8 +58,9 @@ fn status() -> Text {
   if hand.carried_breach is some(breach) { return words.breached(breach) }
   if hand.carried is some((_, now)) { return "Let go to hang it at ({now.x}, {now.y})." }
   if game.rejected is some(rejected) { return words.refused(rejected.refusal) }
-  if workshop.breach is some(breach) { return words.breached(breach) }
-  if not game.losses.is_empty() { return game.losses.map(loss => "{words.lost(loss)}").join(" ") }
+  var notices = game.losses.map(loss => "{words.lost(loss)}")
+  if workshop.breach is some(breach) { notices.push(words.breached(breach)) }
+  if not notices.is_empty() { return notices.join(" ") }
   if workshop.is_building {
     tray = if screen.is_on_end { "the tray below" } else { "the tray" }
     return "Add toys from {tray}, and drag them into place. Then choose Try."

@@ -1,6 +1,6 @@
 .street { width: min(52rem, 100vw - 1rem); max-width: none }
 
-.tiles, .back-streets {
+.tiles, .back-streets, .shared {
   display: grid;
   grid-template-columns: repeat(auto-fill, minmax(min(10.5rem, 45%), 1fr));
   align-items: start;
@@ -28,13 +28,16 @@
 
 .done { color: var(--good); font-weight: 600 }
 
-.back-streets { row-gap: 0; margin: 0; padding: 0 0 1.5rem; list-style: none }
-.back-streets li { margin: 0; border-top: 1px solid #c9b27f }
+h3 { margin: 0 0 0.4rem; font-size: 1.15rem }
+.back-streets, .shared { row-gap: 0; margin: 0; padding: 0 0 1.5rem; list-style: none }
+.shared { padding-bottom: 0.5rem }
+.shared b { overflow-wrap: anywhere; white-space: pre-wrap }
+.back-streets li, .shared li { margin: 0; border-top: 1px solid #c9b27f }
 
 /* These are blocks, since a thousand small grids are slow to lay out. */
-.back-streets b { display: block }
+.back-streets b, .shared b { display: block }
 
-.back-streets button {
+.back-streets button, .shared button {
   display: block;
   width: 100%;
   padding: 0.4rem 0;
@@ -42,7 +45,7 @@
   text-align: left;
 }
 
-.back-streets button:hover, .back-streets [aria-current] { color: var(--bad) }
+:is(.back-streets, .shared) :is(button:hover, [aria-current]) { color: var(--bad) }
 
 /* However long the list is, Close and Go stay in sight, and don't hide what has the focus. */
 .street:has(.back-streets) {

@@ -1,9 +1,10 @@
 // The dialog in which to choose a window.
 import icons { Icon }
 import widgets/dialog
+import ../rules/address { name_in }
 import ../rules/back_streets { back_street_name }
 import ../rules/displays { Display, high_street }
-import ../rules/progress { Number }
+import ../rules/progress { Number, Score }
 import ../rules/sprocket { Role, Sprocket, wall_height, wall_width }
 import ../state/game
 import ../state/game { Place }
@@ -43,6 +44,14 @@ pub view Street(on.close) {
         <Tile number={i + 1} display={display} on.choose={choose(i + 1)}/>
       }
     </div>
+    if not game.post.codes.is_empty() {
+      <h3>"Shared windows"</h3>
+      <ul class="shared" aria-label="Shared windows">
+        for i, code in game.post.codes key i {
+          <li><Shared code={code} on.choose={go(:shared(code))}/></li>
+        }
+      </ul>
+    }
     <form class="row" on.submit={choose(@wanted else return)}>
       <label class="row">
         "There are more in the back streets. Number"
@@ -68,7 +77,7 @@ view Tile(number: Int, display: Display, on.choose) {
   >
     <Plan wall={display.puzzle.wall}/>
     <b>"{number}. {display.name}"</b>
-    <Standing number={number}/>
+    <Standing score={game.scores.get(number)}/>
   </button>
 }
 
@@ -87,14 +96,27 @@ fn done_back_streets() -> List<Number> {
 view BackStreet(number: Number, on.choose) {
   <button class="plain" aria-current={if number == game.number { "true" }} on.click={on.choose()}>
     <b>"{number}. {back_street_name(number)}"</b>
-    <Standing number={number}/>
+    <Standing score={game.scores.get(number)}/>
   </button>
 }
 
-view Standing(number: Int) {
-  if game.scores.get(number) is some(score) {
+view Shared(code: Str, on.choose) {
+  live name = name_in(code) else "A window that can't be read"
+
+  <button
+    class="plain"
+    aria-current={if game.place == :shared(code) { "true" }}
+    on.click={on.choose()}
+  >
+    <b>{@name}</b>
+    <Standing score={game.post.score(code)}/>
+  </button>
+}
+
+view Standing(score: Score?) {
+  if score is some(best) {
     <small class="done">
-      if score.has_star { "★ " } "Done in {score.links} links"
+      if best.has_star { "★ " } "Done in {best.links} links"
     </small>
   } else {
     <small>"Not done yet"</small>

@@ -8,6 +8,7 @@ import ../state/game { Loss, Place }
 
 pub table heading(place: Place) -> Text {
   :numbered(number) => "Window {number}"
+  :shared(_)        => "Shared window"
   :bench            => "Workshop"
 }
 
@@ -79,6 +80,8 @@ pub table lost(loss: Loss) -> Str {
   :chain    => "The chain saved here no longer fits, so it was left off."
   :progress => "Your saved progress couldn't be read, so the shop starts afresh."
   :bench    => "Your bench couldn't be read, so the workshop starts afresh."
+  :post     => "Your list of shared windows couldn't be read, so it starts afresh."
+  :address  => "That address isn't a window that works."
 }
 
 pub fn stalled(stall: Stall, transmission: Drive) -> Text {

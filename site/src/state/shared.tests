@@ -1,0 +1,150 @@
+import test_tabs { BrowserTab, css, open_blank_tab, open_tab, wait }
+import ../player { around_two, axles, gauge, go_to, go_to_workshop, short_dip, sketch, status, win }
+import ../rules/address { code_for }
+import ../rules/cases {
+  border, chain_on, harbor, harbor_code, harbor_name, short_pinch, side_dip, top_dip, waist_code,
+}
+import ../rules/drive { Puzzle }
+
+with test_tabs
+
+const no_window = "That address isn't a window that works."
+
+fn listed(tab: BrowserTab) -> List<Text> {
+  tab.click("Windows")
+  lines = tab.texts(css(".shared b, .shared small"))
+  tab.click("Close")
+  lines
+}
+
+fn hints_given(tab: BrowserTab) -> Int {
+  while tab.is_enabled("Hint") { tab.click("Hint") }
+  tab.count(css(".hint"))
+}
+
+fn all_saved(tab: BrowserTab) -> List<(Text, Text?)> {
+  tab.stored_keys(:local).sorted().map(key => (key, tab.stored(:local, key)))
+}
+
+test "an address opens its window, which has its own chain, score and star" {
+  set_time_limit(2m)
+  tab = open_tab("/#{harbor_code}")
+  expect tab.texts(css(".job hgroup > *")) == ["Shared window", harbor_name]
+  expect tab.count(css(".chain")) == 0 and gauge(tab) == "0 of 180 links, 180 spare"
+  expect tab.is_disabled("Best") and listed(tab) == [harbor_name, "Not done yet"]
+  win(tab, side_dip)
+  expect tab.texts(css(".verdict > *"))
+    == ["It works!", "The shopkeeper can do it in 151 links. Match that for a star."]
+  expect hints_given(tab) == 5
+  win(tab, top_dip)
+  expect tab.is_visible("★ It works!") and tab.stored(:local, "progress") is none
+  tab.reload()
+  expect tab.is_visible("Shared window") and gauge(tab).starts_with("151 of")
+
+  go_to(tab, "3. Get a Grip")
+  tab.reload()
+  expect tab.is_visible("Window 3")
+  tab.visit("/#{harbor_code}")
+  expect gauge(tab) == "151 of 180 links, 29 spare"
+  expect listed(tab) == [harbor_name, "★ Done in 151 links"]
+  tab.click("Clear")
+  tab.click("Best")
+  expect gauge(tab).starts_with("151 of")
+  tab.click("Windows")
+  expect tab.texts(css(".tile small"))[0] == "Not done yet"
+}
+
+test "a shopkeeper's chain may meet a sprocket twice, and may be beaten" {
+  set_time_limit(2m)
+  tab = open_tab("/#{waist_code}")
+  expect hints_given(tab) == 6
+  win(tab, short_pinch)
+  expect gauge(tab).starts_with("71 of")
+  expect tab.texts(css(".verdict > *"))
+    == ["★ It works!", "That beats the shopkeeper, who needed 82 links."]
+}
+
+test "another name, supply or chain is another window, and the chooser opens each" {
+  (name, links, places) =
+    each(("Quay", 180, top_dip), (harbor_name, 181, top_dip), (harbor_name, 180, side_dip))
+  other = code_for(name, Puzzle { wall: harbor, links }, chain_on(harbor, places))
+  tab = open_tab("/#{harbor_code}")
+  sketch(tab, border)
+  for code in [other, harbor_code, other] { tab.visit("/#{code}") }
+  expect gauge(tab).starts_with("0 of {links}")
+  expect listed(tab) == [harbor_name, "Not done yet", name, "Not done yet"]
+  tab.click("Windows")
+  tab.click(css(".shared li:first-child button"))
+  expect gauge(tab).starts_with("129 of 180")
+}
+
+test "an address that doesn't work changes nothing that's saved, and says so" {
+  set_time_limit(2m)
+  tab = open_tab("/")
+  go_to(tab, "2. Contrary Teapot")
+  sketch(tab, short_dip)
+  before = all_saved(tab)
+  for code in [
+    "{harbor_code[..harbor_code.size - 1]}",
+    "{harbor_code[..harbor_code.size - 10]}",
+    code_for(harbor_name, Puzzle { wall: harbor, links: 150 }, chain_on(harbor, top_dip)),
+    code_for(harbor_name, Puzzle { wall: harbor, links: 180 }, chain_on(harbor, border)),
+    "%",
+    "%00%ff",
+  ] {
+    fresh = open_tab("/#{code}")
+    expect fresh.is_visible("Window 2") and gauge(fresh).starts_with("139 of")
+    expect status(fresh) == no_window and listed(fresh).is_empty() and all_saved(fresh) == before
+    fresh.close()
+  }
+}
+
+test "that notice stays as the others do, wherever the page was, and hides none of them" {
+  tab = open_tab("/#{harbor_code}")
+  if each(true, false) { go_to_workshop(tab) }
+  tab.visit("/#A")
+  tab.press("escape")
+  wait(1m)
+  expect status(tab) == no_window
+  go_to(tab, "1. Opening Night")
+  expect status(tab) != no_window
+  tab.visit("/#A")
+  sketch(tab, around_two)
+  expect status(tab) != no_window
+
+  tab.store(:local, "progress", "nonsense")
+  expect status(open_tab("/#A"))
+    == "{no_window} Your saved progress couldn't be read, so the shop starts afresh."
+}
+
+test "an address opens whatever has happened to storage" {
+  tab = open_blank_tab()
+  is_full = each(true, false)
+  if is_full { tab.set_storage_full(true) } else { tab.store(:local, "shared", "nonsense") }
+  tab.visit("/#{harbor_code}")
+  expect axles(tab).size == 5 and listed(tab) == [harbor_name, "Not done yet"]
+  expect status(tab).starts_with(if is_full { "Press on the wall" } else { "Your list of shared" })
+}
+
+test "a saved code that doesn't work opens nothing" {
+  tab = open_blank_tab()
+  tab.store(:local, "shared", `{"codes":["A"]}`)
+  tab.store(:local, "detour", `{"place":{"shared":"A"}}`)
+  tab.visit("/")
+  tab.click("Windows")
+  tab.click(css(".shared button"))
+  expect tab.is_visible("Window 1") and status(tab) == no_window
+}
+
+test "two tabs on shared windows keep each other's chains, and follow the same window's" {
+  set_time_limit(2m)
+  (first, second) = (open_tab("/#{harbor_code}"), open_tab("/#{waist_code}"))
+  sketch(first, top_dip)
+  sketch(second, short_pinch)
+  second.visit("/#{harbor_code}")
+  expect gauge(second).starts_with("151 of")
+  sketch(second, side_dip)
+  expect gauge(first).starts_with("174 of") and first.is_disabled("Undo")
+  first.visit("/#{waist_code}")
+  expect gauge(first).starts_with("71 of")
+}
