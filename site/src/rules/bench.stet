@@ -130,3 +130,18 @@ pub fn Bench.record(edit self, won: Puzzle, winner: Chain) {
   if @best_chain() is some(best) and best.links() <= winner.links() { return }
   @best_sketch = winner.track.outline()
 }
+
+// The chain that a shared address would carry, or what's missing.
+pub type Offer = ready(Chain) | lacks(Lack)
+pub type Lack = toy | win | links(needed: Int)
+
+pub fn Bench.offer(self) -> Offer {
+  // It can be shared just when it has a best chain that fits the supply.
+  claim (result is :ready(_)) == (@best_chain() is some(best) and best.links() <= @puzzle.links)
+
+  // No friend is offered a window that its chain doesn't win.
+  claim if result is :ready(chain) { @best_chain() == chain and @puzzle.is_solved_by(chain) }
+
+  best = @best_chain() else return :lacks(if @puzzle.has_toy() { :win } else { :toy })
+  if best.links() <= @puzzle.links { :ready(best) } else { :lacks(:links(best.links())) }
+}

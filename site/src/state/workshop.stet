@@ -26,6 +26,7 @@ var steps = List<Step>()
 pub live bench = @saved.value
 pub live is_unreadable = @saved.is_unreadable
 pub live best_chain = @bench.best_chain()
+pub live offer = @bench.offer()
 pub live is_building = game.place == :bench and @mode == :building
 pub live can_undo = not @steps.is_empty()
 

@@ -70,7 +70,9 @@ test "a copy can be undone, and nothing that's done to it reaches its window" {
   tab.click("Copy to the workshop")
   expect tab.value("Name") == "Opening Night" and axles(tab) == ["220 490", "560 180", "900 470"]
   expect gauge(tab) == "0 of 120 links, 120 spare" and not tab.is_visible("Copy to the workshop")
+  expect tab.is_disabled("Share")
   tab.click("Undo")
+  expect tab.is_enabled("Share")
   expect tab.value("Name") == "Harbor" and axles(tab).size == 5
   expect gauge(tab) == "151 of 300 links, 149 spare"
 
@@ -88,6 +90,7 @@ test "a copy can be undone, and nothing that's done to it reaches its window" {
   turn_crank(tab)
   expect tab.texts(css(".tooth-count:not(.few)")) == ["10"] and tab.count(css(".verdict")) == 0
   expect status(tab) == "A wall with no toy can't be won. Add one in Build."
+  expect tab.is_disabled("Share")
 
   expect tab.stored(:local, "progress") == progress
   go_to(tab, "1. Opening Night")

@@ -8,6 +8,7 @@ import ../state/hand
 import ../state/screen
 import ../state/workshop
 import ../state/workshop { Mode }
+import ./share { Share }
 import ./tools { Tools }
 import ./words
 
@@ -27,6 +28,7 @@ pub view Ticket() {
     if game.place == :bench {
       <tabs.Panel id="mode" class="bench">
         if workshop.is_building { <Tools/> } else { <Toys/> }
+        <Share/>
       </tabs.Panel>
     } else {
       <Toys/>

@@ -16,6 +16,7 @@ const too_near_crank =
 test "an edit that breaks a limit changes nothing, and the page says why" {
   set_time_limit(2m)
   tab = new_bench()
+  expect tab.is_disabled("Share") and tab.is_visible("To share it, add a toy, and win it in Try.")
   move_to(tab, 88, 350)
   move_to(tab, 87, 350)
   expect status(tab) == "That would put the crank too near the edge. A rim has to stay 30 from it."

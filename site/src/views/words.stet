@@ -1,4 +1,5 @@
 // What the page says about the toys and the chain.
+import ../rules/bench { Offer }
 import ../rules/chain { Grip, Refusal }
 import ../rules/drive { Drive, Outcome, Stall, crank, teeth_needed }
 import ../rules/limits
@@ -127,4 +128,11 @@ pub fn breached(breach: Breach) -> Text {
     }
     :no_room => "There's no room for that. Move or remove something first."
   }
+}
+
+pub table offered(offer: Offer) -> Text {
+  :ready(chain)          => "Your best chain has {chain.links()} links, so it's ready to share."
+  :lacks(:toy)           => "To share it, add a toy, and win it in Try."
+  :lacks(:win)           => "To share it, win it in Try."
+  :lacks(:links(needed)) => "To share it, supply {needed} links, or win it with fewer."
 }
