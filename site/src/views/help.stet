@@ -2,6 +2,7 @@
 import widgets/dialog
 import widgets/shortcuts
 import ../rules/drive { teeth_needed }
+import ../rules/limits
 import ../state/keys
 
 pub view Help(on.close) {
@@ -35,9 +36,29 @@ pub view Help(on.close) {
         " trophy, puts that chain back, and Undo takes it off again."
       </li>
     </ol>
+    <h3>"The workshop"</h3>
+    <ol>
+      <li>
+        <b>"Build."</b>
+        " Choose Workshop under Windows, or copy any window to it. Add toys and up to"
+        " {limits.most_idlers} idlers from the tray. Drag a sprocket to move it, or choose it to type"
+        " its place, change it or remove it. Their dotted rings mustn't overlap, or go off the wall."
+      </li>
+      <li>
+        <b>"Try."</b>
+        " Win your window, which needs a toy. Any change to the wall takes the chain off and forgets"
+        " the best one, but Undo in Build brings them back."
+      </li>
+      <li>
+        <b>"Share."</b>
+        " Once your best chain fits the supply, Share gives an address to send to a friend. Your chain"
+        " is the shopkeeper's there. Windows that you've been sent are listed under Windows."
+      </li>
+    </ol>
     <h3>"With a keyboard"</h3>
     <p>
       "Tab to the wall, and move with the arrow keys. Space presses down, and Space again lets go."
+      " In Build, that carries a sprocket, and Delete removes the one that's chosen."
     </p>
     <shortcuts.Sheet commands={keys.commands}/>
     <footer><button class="primary" on.click={on.close()}>"Got it"</button></footer>

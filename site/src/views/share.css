@@ -1,6 +1,6 @@
 .share {
   display: grid;
-  grid-template-columns: minmax(0, 1fr) 6.25rem;
+  grid-template-columns: minmax(0, 1fr) 7.2em;
   align-items: center;
   gap: 0.4rem;
   margin-top: 0.6rem;

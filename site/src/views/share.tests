@@ -152,11 +152,30 @@ test "on a phone, Harbor is built, won and shared by touch, with no sideways scr
   tab.tap("Turn the crank")
   wait(2500ms)
   expect gauge(tab).starts_with("151 of") and status(tab) == "Everything turns the right way!"
-  expect not tab.bounding_box(css(".verdict")).overlaps(tab.bounding_box("Share"))
+  button = tab.bounding_box("Share")
+  expect button.y + button.height <= 700.0
+    and not tab.bounding_box(css(".verdict")).overlaps(button)
   tab.tap("Share")
   expect not tab.overflows_horizontally(css("html, dialog"))
   tab.visit("/#{tab.value("Address").cut('#').1 else panic("it has a code")}")
   expect tab.is_visible("Shared window") and not tab.overflows_horizontally(css("html"))
   tab.tap("Windows")
   expect not tab.overflows_horizontally(css("dialog"))
+}
+
+test "Help explains the workshop" {
+  tab = open_tab("/")
+  tab.click("Help")
+  expect tab.is_visible("The workshop")
+  expect tab.has_text(css("dialog"), "Share gives an address to send to a friend")
+}
+
+test "random clicks and keys never break the workshop" {
+  set_time_limit(3m)
+  tab = open_tab("/#{harbor_code}")
+  tab.click("Copy to the workshop")
+  tab.click("Try")
+  win(tab, top_dip)
+  tab.click("Build")
+  tab.run_random_steps(60)
 }

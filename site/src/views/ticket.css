@@ -104,6 +104,11 @@ i.bad { background: var(--bad) }
   .job hgroup { grid-template-columns: 1fr auto; align-items: baseline }
   .job h2 { order: -1; font-size: 1.15rem }
   .verdict { grid-row: 3; grid-template-columns: 1fr auto; gap: 0 0.5rem; scroll-margin: 0.25rem }
-  .verdict p { font-size: 0.8rem }
+  .verdict p { grid-column: 1; font-size: 0.8rem }
   .verdict button { grid-area: 1 / 2 / 3; align-self: center }
+
+  /* In Try, Share comes straight after the verdict, and is scrolled into sight with it. */
+  .bench:has(.toys) { display: flex; flex-direction: column-reverse; gap: 0.5rem }
+  .bench:has(.toys) :global(.share) { margin: 0; padding: 0; border: none }
+  .bench + .verdict { scroll-margin-bottom: 4.25rem }
 }

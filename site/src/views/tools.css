@@ -11,11 +11,11 @@
 
 .fields { display: grid; align-items: end; gap: 0.4rem; margin: 0 }
 .fields > * { margin: 0 }
-.which { grid-template-columns: minmax(0, 1fr) 6.25rem }
-.position { grid-template-columns: repeat(2, minmax(0, 1fr)) 6.25rem }
+.which { grid-template-columns: minmax(0, 1fr) 7.2em }
+.position { grid-template-columns: repeat(2, minmax(0, 1fr)) 7.2em }
 .position label { display: flex; align-items: center; gap: 0.3rem }
-.build { grid-template-columns: 6.25rem minmax(0, 1fr) }
-.label { grid-template-columns: minmax(0, 1fr) 6.25rem }
+.build { grid-template-columns: 7.2em minmax(0, 1fr) }
+.label { grid-template-columns: minmax(0, 1fr) 7.2em }
 .label label { gap: 0.1rem }
 
 input, select, .fields button { width: 100%; min-width: 0; margin: 0; border: 1px solid #a8843a; background-color: #fffdf6 }
