@@ -1,14 +1,18 @@
 #!/usr/bin/env python3
 """Times the built site in Chromium. A page test can't, since its clock is simulated."""
+import base64
 import contextlib
 import functools
 import http.server
 import json
 import os
+import random
 import socket
+import struct
 import subprocess
 import tempfile
 import threading
+import zlib
 
 ALLOWANCE_MS = 500
 
@@ -111,6 +115,43 @@ def time_to_list_every_window(tab):
     return tab.run("shown(() => find('.back-streets')?.children.length == 987)") - start
 
 
+def code_for(name, links, wall, stops):
+    """This follows the description in address.stet, as someone who made up an address would."""
+    data = struct.pack(">BHBHB", 1, links, len(wall), len(stops), len(name.encode()))
+    data += b"".join(struct.pack(">HHBB", *sprocket) for sprocket in wall)
+    data += bytes(stops) + name.encode()
+    return base64.b32encode(data + struct.pack(">I", zlib.crc32(data))).decode().rstrip("=")
+
+
+def time_to_answer(tab, code, text):
+    tab.run(f"goTo({2 if tab.run('isOpen(1)') else 1})")
+    start = tab.run(f"location.hash = '{code}'; performance.now()")
+    return tab.run(f"shown(() => find('main').textContent.includes(`{text}`))") - start
+
+
+def longest_routes():
+    """Each is scribbled, wound around the wall, or sent back and forth. The runs of the shorter ones
+    just fit the supply, and the longer ones fill an address of 2,000 characters."""
+    rng = random.Random(1)
+    for laps in (2, 66):
+        yield [2 * i + rng.randrange(2) for _ in range(laps) for i in rng.sample(range(15), 15)]
+    for lap, laps in ([0, 8, 28, 20], 6), ([0, 3], 50), ([0, 29], 500):
+        yield lap * laps
+
+
+def expect_quick_addresses(tab):
+    roles = [(20, 0)] + [(23, 2 + 2 * i) for i in range(8)] + [(10, 1)] * 6
+    wall = [(120 + i % 5 * 220, 120 + i // 5 * 230, *role) for i, role in enumerate(roles)]
+    for stops in longest_routes():
+        code = code_for("\N{ROOSTER}" * 30, 999, wall, stops)
+        refusal = "isn't a window that works"
+        expect_within(ALLOWANCE_MS, "a made-up address", lambda: time_to_answer(tab, code, refusal))
+
+    code = code_for("Made up", 999, wall[:2], [0, 2])
+    expect_within(ALLOWANCE_MS, "an address", lambda: time_to_answer(tab, code, "Made up"))
+    assert tab.run("location.href") == tab.address
+
+
 def expect_within(limit, what, measure):
     """A busy machine can hold up any one try, but slow code is slow every time."""
     for _ in range(3):
@@ -134,3 +175,4 @@ if __name__ == "__main__":
         # A reload does the same work after loading the page, so a sample will do.
         expect_like_window_12(tab, time_to_reload, [646, *range(9, 1000, 90)])
         expect_within(ALLOWANCE_MS, "the full chooser", lambda: time_to_list_every_window(tab))
+        expect_quick_addresses(tab)

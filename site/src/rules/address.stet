@@ -15,8 +15,8 @@ import ./displays { Display }
 import ./drive { Puzzle }
 import ./limits { find_breach, keeps_limits }
 import ./sides { Pass }
-import ./sprocket { Role, Sprocket, Teeth }
-import ./track { sketch_along }
+import ./sprocket { Role, Sprocket, Teeth, pitch }
+import ./track { sketch_along, tangent }
 
 const version: u8 = 1
 const header_size = 7
@@ -36,10 +36,6 @@ const roles: List<Role> = [
   :toy(:whale, :clockwise), :toy(:whale, :counterclockwise),
   :toy(:clock, :clockwise), :toy(:clock, :counterclockwise),
 ]
-
-// Rims are 60 apart, so 999 links can't make more runs than this. It keeps a code under 850
-// characters, and the tightening of a made-up one short.
-const most_stops = 300
 
 const note = "Someone built this window, and won it. Their chain is the shopkeeper's here."
 
@@ -85,8 +81,17 @@ pub fn window_at(code: Str) -> Display? {
   display = try read(code)
   if find_breach(display.name, display.puzzle) is not none { return none }
   wall = display.puzzle.wall
+
+  // A made-up route that's far too long would be slow to tighten.
+  if length_of_runs(wall, display.route) > F64(display.puzzle.links) * pitch { return none }
   chain = tighten(wall, sketch_along(wall, display.route)) catch _ { return none }
   if display.puzzle.is_solved_by(chain) { display } else { none }
+}
+
+fn length_of_runs(wall: [Sprocket], route: [Pass]) -> F64 {
+  List
+    .filled_by(route.size, i => tangent(wall, route[i], route[(i + 1) % route.size]).length())
+    .sum()
 }
 
 // This is quick, since it doesn't try the window.
@@ -121,7 +126,6 @@ fn read(code: Str) -> Display? {
 
 // Each run has to go from one of the wall's sprockets to another.
 fn read_route(stops: [u8], sprockets: Int) -> List<Pass>? {
-  if stops.size > most_stops { return none }
   var route = List<Pass>()
   for i, stop in stops {
     sprocket = stop / 2

@@ -164,11 +164,11 @@ test "no made-up route panics, and one that opens can be won in just its count" 
   }
 }
 
-test "the longest route that can be made up is refused" {
+test "a long route that's made up is refused" {
   set_time_limit(2m)
   seed: u32 = each(0, 1, 2)
   wall = built_wall(seed)
-  stops = made_up_route(wall, seed, most_stops + each(0, 1))
+  stops = made_up_route(wall, seed, each(30, 300, 60_000))
   expect window_at(write("A", Puzzle { wall, links: 999 }, stops)) is none
 }
 
@@ -182,8 +182,9 @@ test "no made-up bytes panic, even with the right CRC" (at: u8, byte: u8) {
   expect display.puzzle.is_solved_by(display.shopkeepers_chain())
 }
 
-test "the longest code that's read has under 850 characters" {
+// Rims are 60 apart, so 999 links can't make more than 300 runs.
+test "the longest code has under 850 characters" {
   wall = List.filled_by(15, i => idler(i, i, 10))
-  stops = List.filled_by(most_stops, i => i % 2)
+  stops = List.filled_by(300, i => i % 2)
   expect write("🐓".repeat(30), Puzzle { wall, links: 999 }, route(stops)).size < 850
 }
