@@ -140,7 +140,9 @@ pub fn Bench.offer(self) -> Offer {
   claim (result is :ready(_)) == (@best_chain() is some(best) and best.links() <= @puzzle.links)
 
   // No friend is offered a window that its chain doesn't win.
-  claim if result is :ready(chain) { @best_chain() == chain and @puzzle.is_solved_by(chain) }
+  claim if result is :ready(chain) {
+    identical(@best_chain(), some(chain)) and @puzzle.is_solved_by(chain)
+  }
 
   best = @best_chain() else return :lacks(if @puzzle.has_toy() { :win } else { :toy })
   if best.links() <= @puzzle.links { :ready(best) } else { :lacks(:links(best.links())) }

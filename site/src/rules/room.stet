@@ -9,7 +9,9 @@ const usual_toy_teeth = 26
 pub fn find_room(wall: [Sprocket], role: Role) -> Sprocket {
   smallest = teeth_for(role).0
   usual = if role is :toy(_, _) { usual_toy_teeth } else { smallest }
-  roomiest(wall, role, usual, stride) else roomiest(wall, role, smallest, 1) else fail Breach.no_room
+  roomiest(wall, role, usual, stride)
+    else roomiest(wall, role, smallest, 1)
+    else fail Breach.no_room
 }
 
 fn roomiest(wall: [Sprocket], role: Role, teeth: Teeth, step: Int) -> Sprocket? {
@@ -35,6 +37,9 @@ fn roomiest(wall: [Sprocket], role: Role, teeth: Teeth, step: Int) -> Sprocket? 
 fn spare_room(sprocket: Sprocket, wall: [Sprocket]) -> F64 {
   axle = sprocket.center()
   var room = min(min(axle.x, wall_width - axle.x), min(axle.y, wall_height - axle.y)) - edge_gap
-  for other in wall { room = min(room, other.center().distance(axle) - other.radius() - rim_gap) }
+  for other in wall {
+    room = min(room, other.center().distance(axle) - other.radius() - rim_gap)
+  }
+
   room - sprocket.radius()
 }

@@ -75,7 +75,10 @@ live best_chain = match @place {
 
 // In Build the chain is only there to be seen.
 pub live has_chain_to_play = @fitted is not none and not workshop.is_building
-pub live can_fit_best = @best_chain is not none and @best_chain != @fitted and not workshop.is_building
+
+pub live can_fit_best =
+  @best_chain is not none and @best_chain != @fitted and not workshop.is_building
+
 pub live shopkeepers_chain = @display?.shopkeepers_chain()
 pub live has_more_hints = @shopkeepers_chain is some(it) and @hints < it.track.legs.size
 
@@ -196,7 +199,9 @@ task record_win {
   par = @shopkeepers_chain?.links() else return workshop.record(won, winner)
   score = Score(winner.links(), par)
   if @place is :numbered(window) { @saved.change(it => it.record(window, won, winner, score)) }
-  if @place is :shared(code) { @saved_post.change(it => it.record(code, won, winner, score)) }
+  if @place is :shared(code) {
+    @saved_post.change(it => it.record(code, won, winner, score))
+  }
 }
 
 // A sketch that's refused leaves the old chain where it was.

@@ -114,14 +114,14 @@ pub fn breached(breach: Breach) -> Text {
     :bad_supply => "The supply has to be from 1 to {limits.most_links} links."
     :bad_place => "An axle's X and Y have to be whole numbers."
     :not_one_crank => "There's always one crank. It can only be moved."
-    :second_toy(toy) => "The {title(toy).lower_ascii()} is already on the wall, and there's only one."
+    :second_toy(toy) =>
+      "The {title(toy).lower_ascii()} is already on the wall, and there's only one."
     :too_many_idlers => "A wall can have {limits.most_idlers} idlers at most."
     :bad_teeth(role) => {
       (fewest, most) = limits.teeth_for(role)
       "There have to be {fewest} to {most} teeth on {part(role)}."
     }
-    :near_edge(role) =>
-      "That would put {part(role)} too near the edge. A rim has to stay {limits.edge_gap.to_fixed(0)} from it."
+    :near_edge(role) => "That would put {part(role)} too near the edge. A rim has to stay {limits.edge_gap.to_fixed(0)} from it."
     :near_rim(a, b) => {
       both: Text = if a == b { "two idlers" } else { "{part(a)} and {part(b)}" }
       "That would put {both} too close. Rims have to stay {limits.rim_gap.to_fixed(0)} apart."
