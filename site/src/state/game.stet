@@ -135,6 +135,13 @@ task follow_wall {
   come_to_rest()
 }
 
+// A turn of the crank with too few links mustn't become a win when another tab adds some.
+task follow_supply {
+  restart on @puzzle.links
+
+  crank.reset()
+}
+
 // Undo is forgotten too, or it would erase the other tab's chain.
 pub fn follow_saved_chain() {
   latest = saved_chain()

@@ -131,6 +131,21 @@ test "in Build the chain can't be played, so more links don't win without a turn
   expect tab.is_disabled("Best")
 }
 
+test "nor do more links from another tab" {
+  set_time_limit(2m)
+  first = open_bench(harbor)
+  second = open_tab("/")
+  second.click("Build")
+  enter(second, "Supply of links", "150")
+  sketch(first, top_dip)
+  turn_crank(first)
+  first.click("Stop the crank")
+  enter(second, "Supply of links", "151")
+  expect first.is_disabled("Share") and first.count(css(".verdict")) == 0
+  turn_crank(first)
+  expect second.is_enabled("Share")
+}
+
 test "two tabs share the bench, and Undo in one can't erase the other's work" {
   set_time_limit(2m)
   first = open_bench(harbor)
