@@ -1,5 +1,6 @@
 // The tools for building a window.
 import icons { Icon }
+import widgets/tooltips
 import ../rules/limits { teeth_for }
 import ../rules/sprocket { Role, Spin, Sprocket, Teeth, Toy }
 import ../state/game
@@ -11,6 +12,7 @@ import ./words
 pub view Tools() {
   <div class="tools">
     <Tray/>
+    <tooltips.Tooltips/>
     <Chosen sprocket={game.wall[workshop.chosen]}/>
     <div class="fields label">
       <label>
@@ -52,7 +54,13 @@ view Tray() {
 view Part(role: Role, children: view(), ...button) {
   label = "Add {words.part(role)}"
 
-  <button class="plain" aria-label={label} title={label} on.click={workshop.apply(:add(role))} ...>
+  <button
+    class="plain"
+    aria-label={label}
+    data-tip={label}
+    on.click={workshop.apply(:add(role))}
+    ...
+  >
     <svg viewBox="-52 -52 104 104" aria-hidden="true">children()</svg>
   </button>
 }

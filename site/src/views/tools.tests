@@ -1,4 +1,4 @@
-import test_tabs { BrowserTab, css, open_tab }
+import test_tabs { BrowserTab, css, open_tab, role, wait }
 import ../player { axles, build, enter, gauge, go_to_workshop, move_to, status }
 import ../rules/cases { harbor }
 
@@ -65,6 +65,13 @@ test "what's typed for a name, a supply or a place has to keep the limits too" {
   enter(tab, "X", "300.5")
   expect status(tab) == "An axle's X and Y have to be whole numbers."
   expect axles(tab) == ["200 350"] and tab.is_disabled("Undo")
+}
+
+test "a picture in the tray is named when the pointer rests on it" {
+  tab = new_bench()
+  tab.hover("Add the owl")
+  wait(1s)
+  expect tab.texts(role(:tooltip)) == ["Add the owl"]
 }
 
 test "Undo takes back each edit in turn" {
