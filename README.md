@@ -63,6 +63,11 @@ The ticket left these open, and they were decided here:
 - Undoing a new name or supply leaves the chains alone, even one that has won since.
 - Undo in Build lasts as it does elsewhere: until the tab leaves the bench, is reloaded, or another
   tab changes the bench. Each tab has its own choice of Build or Try, and a reload keeps the last one.
+- A new sprocket goes in the most open spot, and is refused for room only if the smallest fits nowhere.
+  A typed X and Y take effect together, at Move or Enter.
+- The address is taken out of the address bar once it's read. Anything after a "#" counts as one.
+- A shared window that's done adds to the crowd. A bench or a list of shared windows that can't be read
+  starts afresh, with a notice, as progress does.
 - Sprockets keep the order in which they were added, and another order makes another address.
 
 ## The rules, and how far they're proved
@@ -103,7 +108,8 @@ drives nothing. The rounding is proved, to a thousandth of a unit. Measuring the
 tested.
 
 **A chain solves a window just when it turns every toy the right way.** It's proved that it counts
-exactly when it fits, the crank has six teeth, and each toy has six on the side that it wants.
+exactly when it fits, the crank has six teeth, there's a toy, and each toy has six on the side that it
+wants.
 
 **Playing on never costs a score.** It's proved that a score has a star just when its links are no
 more than the shopkeeper's, and that a window keeps its fewest links and any star that it has earned.
@@ -126,8 +132,36 @@ and shopkeeper's count have to match a fingerprint, and the shopkeeper's chain h
 test/timing.py opens each one in the built site, and reloads thirteen. None may take more than half a
 second longer than window 12.
 
+**The bench keeps the limits.** It's proved that no edit, copy or Undo leaves a bench that breaks one,
+and a stored bench is checked as it's read. It's proved too that a refused edit changes nothing, and
+that the bench that an edit asks for is taken just when it keeps the limits. Working out that bench is
+only tested, as are finding room for a new sprocket, measuring a rim, and telling that a name is blank.
+
+**Only a new wall or a copy costs the bench its chains.** It's proved that those take off the chain and
+forget the best one, that no other edit touches either, and that undoing them gives back the whole
+bench as it was. It's also proved that only a win of that wall, with fewer links, replaces a best chain,
+and that the bench can be shared just when its best chain fits the supply. That the best chain wins is
+checked each time it's read. Undo's order, and the buttons, are only tested.
+
+**A shared window that opens can be won within its supply, whoever made the address.** That's checked
+on every call. From the check, it's proved that such a window keeps the limits, and that its
+shopkeeper's route tightens to a chain that wins it. It's only tested that a player can sketch that
+same chain, that every fair address opens, and that one that's cut short or changed doesn't. The tests
+use all 999 windows, randomly built walls, and made-up routes and bytes. test/timing.py also makes up
+addresses, of up to 2,000 characters, and none may hold the page for half a second.
+
+**An address gives the window as it was, for good.** This is only tested: three addresses and the
+numbers of the toys are written down in tests, and any chain has to come back from its address exactly.
+So is the length, which is under 850 characters after the site's name.
+
+**Building and sharing never change another window.** The numbered windows, the shared ones and the
+bench are saved under separate keys, and it's only tested that the page keeps to the right one. Among
+shared windows, it's proved that each keeps its place in the list, and that saving a chain or a win in
+one leaves every other's chain, score and star alone. Their best chains are only tested.
+
 All that the page shows and saves is only tested, by page tests that sketch, pull and crank, and
-read back the counts, paths and angles. Two tabs are tested against a model, with random steps. The
+read back the counts, paths and angles. Two tabs are tested against a model, with random steps, and
+by examples on the bench and in shared windows. Phones have only been simulated. The
 crowd is tested to cover no control or text at 24 sizes of page. How plain a hint is has only been
 judged by eye. The tune's notes are tested, but the sound isn't.
 
@@ -141,11 +175,14 @@ windows and thirty of the rest.
   rollers, rail and drive, in that order.
 - The windows are in displays.stet and back_streets.txt, in that folder. Nothing generates them, and
   they mustn't change.
-- site/src/state has the game, the gestures and the crank.
+- The workshop's rules are in limits, bench, room, address and post. The format in address.stet
+  mustn't change, and the limits can only be widened.
+- site/src/state has the game, the workshop, the gestures and the crank.
 - site/src/views has the drawings and the controls.
 
-It uses Stet's look, icons, dialog, shortcuts and extra/undo. It leaves out toasts, since a message
-here has to stay until the chain changes; tooltips, since the buttons have words beside them or a
-familiar icon; tabs, since windows are chosen from pictures; extra/data_table, since the back streets
-are buttons in one fixed order, with nothing to sort or filter; and extra/zoomable, since a drag on
-the wall has to sketch.
+It uses Stet's look, icons, dialog, shortcuts, tabs, tooltips and extra/undo. It leaves out toasts,
+since a message here has to stay until the chain changes; menus, since a plain select has a phone's own
+picker; extra/data_table, since the chooser's lists are buttons in one fixed order, with nothing to sort
+or filter; extra/sortable, since sprockets are placed and not put in order; and extra/zoomable, since a
+drag on the wall has to sketch. Undo in Build is a plain list, since it doesn't always put back a whole
+earlier bench, as extra/undo would.
