@@ -64,7 +64,8 @@ The ticket left these open, and they were decided here:
 - Undo in Build lasts as it does elsewhere: until the tab leaves the bench, is reloaded, or another
   tab changes the bench. Each tab has its own choice of Build or Try, and a reload keeps the last one.
 - A new sprocket goes in the most open spot, and is refused for room only if the smallest fits nowhere.
-  A typed X and Y take effect together, at Move or Enter.
+  A typed X and Y take effect together, at Move or Enter. A press that never moves more than 14 units
+  only chooses a sprocket, so a tap can't cost a chain.
 - The address is taken out of the address bar once it's read. Anything after a "#" counts as one.
 - A shared window that's done adds to the crowd. A bench or a list of shared windows that can't be read
   starts afresh, with a notice, as progress does.

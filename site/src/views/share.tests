@@ -140,7 +140,9 @@ test "on a phone, Harbor is built, won and shared by touch, with no sideways scr
     tab.type("Teeth", "{sprocket.teeth} teeth")
     if sprocket.role is :toy(_, wants) { tab.type("Direction", wants.name) }
     from = (tab.value("X").to_int() else panic("no X"), tab.value("Y").to_int() else panic("no Y"))
-    stroke(tab, [from, (sprocket.x, sprocket.y)])
+
+    // It goes out and back, since a press that stays within 14 units is a tap.
+    stroke(tab, [from, (from.0 + 40, from.1), (sprocket.x, sprocket.y)])
     expect axles(tab)[i + 1] == "{sprocket.x} {sprocket.y}"
   }
 
