@@ -1,6 +1,7 @@
 #!/usr/bin/env python3
 """Times the built site in Chromium. A page test can't, since its clock is simulated."""
 import base64
+import concurrent.futures
 import contextlib
 import functools
 import http.server
@@ -167,10 +168,19 @@ def expect_like_window_12(tab, measure, numbers):
         expect_within(limit, f"{measure.__name__}({number})", lambda: measure(tab, number))
 
 
-if __name__ == "__main__":
+def expect_quick_openings(numbers):
     with open_tab(os.environ["SITE"]) as tab:
         tab.load(1)
-        expect_like_window_12(tab, time_to_open, range(1, 1000))
+        expect_like_window_12(tab, time_to_open, numbers)
+
+
+if __name__ == "__main__":
+    # Two browsers share the windows, which keeps the script under a minute.
+    with concurrent.futures.ThreadPoolExecutor() as pool:
+        list(pool.map(expect_quick_openings, [range(1, 500), range(500, 1000)]))
+
+    with open_tab(os.environ["SITE"]) as tab:
+        tab.load(1)
 
         # A reload does the same work after loading the page, so a sample will do.
         expect_like_window_12(tab, time_to_reload, [646, *range(9, 1000, 90)])
