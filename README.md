@@ -42,21 +42,33 @@ It's written in Stet, whose pages are experimental. This one has only been tried
   - each rim 30 or more from the wall's edges, and 60 or more from other rims;
   - a name of 1 to 30 characters that isn't blank, and a supply of 1 to 999 links.
 - **Try** plays as any window does, with no hint, star or score. A wall with no toy can't be won.
-- A change to the wall takes the chain off and forgets the best chain. A new name or supply doesn't.
-- In Build, Undo takes back an edit or a copy, with the chains that it cost. In Try, it takes back a
-  change to the chain.
+- When a sprocket is put down in a new place, the chain and the best chain go along and pull tight
+  again. A move leaves the supply alone, and never makes a chain the best.
+- Any other change to the wall takes the chain off and forgets the best chain. A new name or supply
+  doesn't. Whenever an edit or a copy costs a chain, the status line says so, and that Undo brings it back.
+- In Build, Undo takes back an edit or a copy. After a change to the wall, that gives back both chains
+  exactly as they were. In Try, it takes back a change to the chain.
 - **Share** is enabled just when the best chain fits the supply, and otherwise the page says what's
   missing. Its address has 2,000 characters at most, and carries the name, wall, supply and best chain.
 - That address opens a "Shared window", whose shopkeeper's chain is the builder's. It has its own chain,
-  score and best chain, and the chooser lists it in the order first opened. The same address is the
-  same window for good, and another name, wall, supply or chain makes another.
+  score and best chain, and the chooser lists it in the order first opened, with a picture of its wall.
+  The same address is the same window for good, and another name, wall, supply or chain makes another.
 - An address that's cut short, can't be read, breaks a limit or has a chain that doesn't win changes
   nothing that's saved. The usual window opens, with a notice that stays as the others do.
 - A reload returns to the window or bench that was last open, even if the page came by an address.
 - Building and sharing never change another window, or its chains, score or star.
 
-The ticket left these open, and they were decided here:
+The tickets left these open, and they were decided here:
 
+- A chain can't always go along with a move, since it may never cross itself, and a shared window has
+  to be one that can be won. The move is still made. A chain that would cross or rub itself comes off,
+  and a best chain that would no longer win is forgotten. One that only outgrows the supply is kept,
+  and Share waits for more links.
+- Every sprocket stays on its side of the chain. One that's moved goes straight to its new place,
+  however it was dragged, and pushes any chain that's in its way. If that would tangle the chain, the
+  chain keeps its old route instead, provided that no sprocket changes sides.
+- The notice of a lost chain is only in the tab that made the edit, since only its Undo can help. It
+  stays until the next edit, Undo or Try, or until that tab's Undo is forgotten.
 - A character is a Unicode code point, so a name's size in an address has a bound. A name is blank if
   it has only spaces and characters that don't show. Any other is kept just as it was typed.
 - Best still puts back a best chain that the supply has become too short for, and it shows its gap.
