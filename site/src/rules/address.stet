@@ -40,7 +40,7 @@ const roles: List<Role> = [
 const note = "Someone built this window, and won it. Their chain is the shopkeeper's here."
 
 pub fn code_for(name: Str, puzzle: Puzzle, chain: Chain) -> Text {
-  write(name, puzzle, chain.track.legs.map(leg => Pass { sprocket: leg.sprocket, spin: leg.spin }))
+  write(name, puzzle, chain.track.route())
 }
 
 fn write(name: Str, puzzle: Puzzle, route: [Pass]) -> Text {

@@ -13,6 +13,10 @@ pub fn idlers(teeth: Teeth, places: [(Int, Int)]) -> List<Sprocket> {
   places.map(((x, y)) => Sprocket { x, y, teeth })
 }
 
+pub fn moved(wall: [Sprocket], i: Int, x: Int, y: Int) -> List<Sprocket> {
+  wall.map(sprocket => if sprocket == wall[i] { Sprocket { ..sprocket, x, y } } else { sprocket })
+}
+
 pub fn cw(sprocket: Size) -> Pass { Pass { sprocket, spin: :clockwise } }
 
 pub fn ccw(sprocket: Size) -> Pass { Pass { sprocket, spin: :counterclockwise } }

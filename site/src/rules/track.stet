@@ -38,6 +38,10 @@ pub data Track { legs: List<Leg> }
 
 pub fn Track.length(self) -> F64 { @legs.sum(leg => leg.length()) }
 
+pub fn Track.route(self) -> List<Pass> {
+  @legs.map(leg => Pass { sprocket: leg.sprocket, spin: leg.spin })
+}
+
 // A sketch that tightens to this track.
 pub fn Track.outline(self) -> List<Point> { @legs.flat_map(leg => leg.corners()) }
 
