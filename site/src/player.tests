@@ -1,5 +1,8 @@
 // What a player does, for the page tests.
-import test_tabs { BrowserTab, css, role, wait }
+import json
+import test_tabs { BrowserTab, css, open_blank_tab, role, wait }
+import ./rules/bench { Bench }
+import ./rules/drive { Puzzle }
 import ./rules/sprocket { Sprocket }
 import ./views/words
 
@@ -91,4 +94,40 @@ pub fn build(tab: BrowserTab, wall: [Sprocket]) {
   }
 
   expect axles(tab) == wall.map(sprocket => "{sprocket.x} {sprocket.y}")
+}
+
+// The address that Share shows, without its site.
+pub fn share(tab: BrowserTab) -> Text {
+  tab.click("Share")
+  address = tab.value("Address")
+  tab.click("Copy")
+  expect tab.copied() == address and tab.is_visible("Copied.")
+  expect address.starts_with("http") and address.size <= 2000
+  tab.click("Close")
+  "/{address.cut_last('/').1 else panic("it has a path")}"
+}
+
+// The wall stands on end, so a place on it is turned to get the place on the screen.
+pub fn stroke(tab: BrowserTab, places: [(Int, Int)]) {
+  for i, (x, y) in places {
+    if i == 0 {
+      tab.finger_down(css("#wall"), F64(700 - y), F64(x))
+    } else {
+      tab.finger_move(css("#wall"), F64(700 - y), F64(x))
+    }
+  }
+
+  tab.finger_up()
+}
+
+// Opens Try, on a bench that has this wall and 300 links.
+pub fn open_bench(wall: List<Sprocket>) -> BrowserTab {
+  var stored = Bench()
+  _ = stored.apply(:copy_window("Harbor", Puzzle { wall, links: 300 }))
+  tab = open_blank_tab()
+  tab.store(:local, "bench", json.encode(stored))
+  tab.visit("/")
+  go_to_workshop(tab)
+  tab.click("Try")
+  tab
 }

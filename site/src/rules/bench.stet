@@ -1,5 +1,6 @@
 // The player's own window, as it stands in the workshop.
 import json { Json }
+import ./carry { carry }
 import ./chain { Chain, tighten }
 import ./displays { crank }
 import ./drive { Puzzle }
@@ -27,12 +28,13 @@ pub type Edit =
   | rename(Text)
   | resupply(Int)
   | add(Role)
+  | move(Sprocket, x: Int, y: Int)
   | change(from: Sprocket, to: Sprocket)
   | remove(Sprocket)
   | copy_window(name: Text, puzzle: Puzzle)
 
 // What Undo needs to take back an edit.
-pub type Step { before: Bench, cost_chains: Bool }
+pub type Step { before: Bench, is_new_wall: Bool }
 
 // The result is none for an edit that leaves all as it was.
 pub fn Bench.apply(edit self, change: Edit) -> Step? {
@@ -44,25 +46,77 @@ pub fn Bench.apply(edit self, change: Edit) -> Step? {
     succeeds == keeps_limits(name, puzzle) and (fails or (@name == name and @puzzle == puzzle))
   }
 
-  // A new wall or a copy costs both chains, and nothing else touches them.
-  claim if @puzzle.wall != old @puzzle.wall or (succeeds and change is :copy_window(_, _)) {
-    @sketch.is_empty() and @best_sketch.is_empty()
-  } else {
+  // A move takes both chains along, any other new wall or a copy costs them, and nothing else
+  // touches them.
+  claim if fails or not has_new_wall(self, old self, change) {
     has_chains_of(self, old self)
+  } else if change is :move(_, _, _) {
+    has_carried_chains_of(self, old self)
+  } else {
+    @sketch.is_empty() and @best_sketch.is_empty()
   }
 
+  // No edit makes a best chain for a bench that had none, and a move leaves the supply alone.
+  claim if (old self).best_chain() is none { @best_chain() is none }
+  claim if change is :move(_, _, _) { @name == old @name and @puzzle.links == old @puzzle.links }
   claim if change is :rename(_) | :resupply(_) { has_chains_of(self, old self) }
+
+  // Any new wall can be undone.
+  claim if @puzzle.wall != old @puzzle.wall { succeeds and result is not none }
   claim if succeeds and result is some(step) {
-    identical(step.before, old self)
-      and step.cost_chains == (@puzzle.wall != old @puzzle.wall or change is :copy_window(_, _))
+    identical(step.before, old self) and step.is_new_wall == has_new_wall(self, old self, change)
   }
 
   (name, puzzle) = @proposal(change)
   if find_breach(name, puzzle) is some(breach) { fail breach }
-  cost_chains = puzzle.wall != @puzzle.wall or change is :copy_window(_, _)
-  after = if cost_chains { Bench { name, puzzle } } else { Bench { ..self, name, puzzle } }
+  is_new_wall = puzzle.wall != @puzzle.wall or change is :copy_window(_, _)
+  after = if not is_new_wall {
+    Bench { ..self, name, puzzle }
+  } else if change is :move(_, _, _) {
+    (sketch, best_sketch) = @sketches_carried_to(puzzle)
+    Bench { name, puzzle, sketch, best_sketch }
+  } else {
+    Bench { name, puzzle }
+  }
+
   before = replace(edit self, after)
-  if before == self { none } else { Step { before, cost_chains } }
+  if before == self { none } else { Step { before, is_new_wall } }
+}
+
+// A copy counts, even if it's of the same wall.
+spec fn has_new_wall(now: Bench, was: Bench, change: Edit) -> Bool {
+  now.puzzle.wall != was.puzzle.wall or change is :copy_window(_, _)
+}
+
+// Each chain is kept just if it can be carried, and the best one only if it still wins.
+spec fn has_carried_chains_of(now: Bench, was: Bench) -> Bool {
+  (from, to) = (was.puzzle.wall, now.puzzle.wall)
+  has_chain = if was.chain() is some(chain) and carry(chain, from, to) is some(carried) {
+    identical(now.sketch, carried.track.outline())
+  } else {
+    now.sketch.is_empty()
+  }
+
+  has_best = if was.best_chain() is some(chain)
+      and carry(chain, from, to) is some(carried)
+      and Puzzle { wall: to, links: 999 }.is_solved_by(carried) {
+    identical(now.best_sketch, carried.track.outline())
+  } else {
+    now.best_sketch.is_empty()
+  }
+
+  has_chain and has_best
+}
+
+fn Bench.sketches_carried_to(self, moved: Puzzle) -> (List<Point>, List<Point>) {
+  chain = @carried(@chain(), moved)
+  best = @carried(@best_chain(), moved)
+  still_wins = best is some(it) and wins_with_most_links(moved, it)
+  (chain?.track.outline() else [], if still_wins { best?.track.outline() else [] } else { [] })
+}
+
+fn Bench.carried(self, chain: Chain?, moved: Puzzle) -> Chain? {
+  carry(try chain, @puzzle.wall, moved.wall)
 }
 
 spec fn has_chains_of(a: Bench, b: Bench) -> Bool {
@@ -75,11 +129,16 @@ fn Bench.proposal(self, change: Edit) -> (Text, Puzzle) {
     :resupply(links) => return (@name, Puzzle { ..@puzzle, links })
     :copy_window(name, puzzle) => return (name, puzzle)
     :add(role) => @puzzle.wall + [find_room(@puzzle.wall, role)]
-    :change(from, to) => @puzzle.wall.map(sprocket => if sprocket == from { to } else { sprocket })
+    :move(from, x, y) => @wall_with(from, Sprocket { ..from, x, y })
+    :change(from, to) => @wall_with(from, to)
     :remove(gone) => @puzzle.wall.filter(sprocket => sprocket != gone)
   }
 
   (@name, Puzzle { ..@puzzle, wall })
+}
+
+fn Bench.wall_with(self, from: Sprocket, to: Sprocket) -> List<Sprocket> {
+  @puzzle.wall.map(sprocket => if sprocket == from { to } else { sprocket })
 }
 
 // Taking back a name or a supply mustn't cost a chain that has won since.
@@ -87,12 +146,12 @@ pub fn Bench.take_back(edit self, step: Step) {
   spec before = step.before
 
   claim @name == before.name and @puzzle == before.puzzle
-  claim if step.cost_chains { identical(self, before) }
-  claim if not step.cost_chains and before.puzzle.wall == old @puzzle.wall {
+  claim if step.is_new_wall { identical(self, before) }
+  claim if not step.is_new_wall and before.puzzle.wall == old @puzzle.wall {
     has_chains_of(self, old self)
   }
 
-  if step.cost_chains or step.before.puzzle.wall != @puzzle.wall {
+  if step.is_new_wall or step.before.puzzle.wall != @puzzle.wall {
     self = step.before
   } else {
     self = Bench { ..step.before, sketch: @sketch, best_sketch: @best_sketch }
@@ -105,12 +164,20 @@ pub fn Bench.keep_sketch(edit self, sketch: List<Point>) {
   @sketch = sketch
 }
 
+fn Bench.chain(self) -> Chain? {
+  tighten(@puzzle.wall, @sketch) catch _ { return none }
+}
+
 // The shortest chain that has won this wall. The supply may since have been cut below it.
 pub fn Bench.best_chain(self) -> Chain? {
   claim if result is some(chain) { Puzzle { ..@puzzle, links: 999 }.is_solved_by(chain) }
 
   chain = tighten(@puzzle.wall, @best_sketch) catch _ { return none }
-  if Puzzle { ..@puzzle, links: most_links }.is_solved_by(chain) { chain } else { none }
+  if wins_with_most_links(@puzzle, chain) { chain } else { none }
+}
+
+fn wins_with_most_links(puzzle: Puzzle, chain: Chain) -> Bool {
+  Puzzle { ..puzzle, links: most_links }.is_solved_by(chain)
 }
 
 // `won` is the window that was played, which another tab may have just changed.

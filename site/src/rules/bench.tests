@@ -17,7 +17,7 @@ test "the crank can only be moved" {
   expect bench.apply(:remove(crank(200, 350))) fails Breach.not_one_crank
   expect bench.apply(:add(:crank)) fails Breach.not_one_crank
   expect bench.apply(:change(crank(200, 350), idler(200, 350, 10))) fails Breach.not_one_crank
-  _ = bench.apply(:change(crank(200, 350), crank(88, 350)))
+  _ = bench.apply(:move(crank(200, 350), 88, 350))
   expect bench.puzzle.wall == [crank(88, 350)]
 }
 
@@ -25,7 +25,14 @@ test "an edit that changes nothing keeps the chains, and isn't a step" {
   var bench = harbor_bench()
   win(edit bench, top_dip)
   before = copy bench
-  expect bench.apply(each(Edit.change(harbor[1], harbor[1]), :remove(idler(1, 1, 10)))) is none
+  expect bench.apply(
+    each(
+      Edit.change(harbor[1], harbor[1]),
+      :remove(idler(1, 1, 10)),
+      :move(harbor[1], 900, 170),
+      :move(idler(1, 1, 10), 400, 100),
+    )
+  ) is none
   expect bench == before
 }
 
@@ -62,6 +69,51 @@ test "Undo brings back the chains that an edit cost, and no others" {
   expect bench == won
   bench.take_back(renaming)
   expect bench == Bench { ..won, name: "Harbor" }
+}
+
+// The links of the chain that's on, and of the best one.
+fn counts(bench: Bench) -> (Int, Int) {
+  (bench.chain()?.links() else 0, bench.best_chain()?.links() else 0)
+}
+
+test "a move takes each chain along if it can, and Undo gives both back" {
+  var bench = harbor_bench()
+  win(edit bench, top_dip)
+  (places, i, x, y, expected) = each(
+    (top_dip, 4, 400, 100, (152, 152)),
+    (side_dip, 1, 860, 170, (169, 150)),
+    // The whale is left with too few teeth in the top dip.
+    (top_dip, 3, 560, 150, (134, 0)),
+    // It pushes the side dip into the top run, and then both dips into the bottom one.
+    (side_dip, 3, 560, 170, (0, 135)),
+    (side_dip, 3, 540, 590, (0, 0)),
+  )
+  bench.keep_sketch(chain_on(harbor, places).track.outline())
+  before = copy bench
+  step = bench.apply(:move(harbor[i], x, y)) else panic("no step")
+  expect counts(bench) == expected and bench.puzzle.links == 300
+  bench.keep_sketch([])
+  bench.take_back(step)
+  expect bench == before
+}
+
+test "a best chain that outgrows the supply is kept, and can't be shared until there's more" {
+  var bench = harbor_bench()
+  win(edit bench, top_dip)
+  _ = bench.apply(:resupply(151))
+  _ = bench.apply(:move(harbor[4], 400, 100))
+  expect bench.offer() == :lacks(:links(152))
+  _ = bench.apply(:resupply(152))
+  expect bench.offer() is :ready(_)
+}
+
+test "a move doesn't make a best chain of one that was forgotten, or that never won" {
+  var bench = harbor_bench()
+  win(edit bench, top_dip)
+  _ = bench.apply(:move(harbor[3], 560, 150))
+  if each(true, false) { bench.best_sketch = copy bench.sketch }
+  _ = bench.apply(:move(bench.puzzle.wall[3], 560, 350))
+  expect counts(bench) == (151, 0)
 }
 
 test "a stored bench that breaks a limit can't be read" {

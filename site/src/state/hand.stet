@@ -110,7 +110,10 @@ pub fn release(id: Int) {
   if id != @pointer { return }
   match replace(edit @gesture, :resting) {
     :resting | :winding(_) | :touching_sprocket(_, _) => {}
-    :carrying(sprocket, from, to) => workshop.apply(:change(sprocket, shifted(sprocket, to - from)))
+    :carrying(sprocket, from, to) => {
+      landed = shifted(sprocket, to - from)
+      workshop.apply(:move(sprocket, landed.x, landed.y))
+    }
     :pulling(opening, from, to) => if from.distance(to) > tap_reach {
       game.thread(opening.through(to))
     }

@@ -6,7 +6,6 @@ import ../rules/chain { Chain }
 import ../rules/drive { Puzzle, crank }
 import ../rules/limits { Breach }
 import ../rules/point { Point }
-import ../rules/sprocket { Sprocket }
 import ./game
 
 pub type Mode = building | trying
@@ -75,8 +74,7 @@ pub fn move_chosen(typed_x: Str, typed_y: Str) {
     return
   }
 
-  sprocket = @bench.puzzle.wall[@chosen]
-  apply(:change(sprocket, Sprocket { ..sprocket, x, y }))
+  apply(:move(@bench.puzzle.wall[@chosen], x, y))
 }
 
 pub fn resupply(typed: Str) {

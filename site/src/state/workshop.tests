@@ -1,23 +1,11 @@
-import json
-import test_tabs { BrowserTab, css, open_blank_tab, open_tab, wait }
+import test_tabs { css, open_tab, wait }
 import ../player {
-  axles, build, enter, gauge, go_to, go_to_workshop, move_to, sketch, status, turn_crank, win,
+  axles, build, enter, gauge, go_to, go_to_workshop, move_to, open_bench, sketch, status,
+  turn_crank, win,
 }
 import ../rules/cases { border, harbor, side_dip, top_dip }
-import ../rules/sprocket { Sprocket }
 
 with test_tabs
-
-fn open_bench(wall: List<Sprocket>) -> BrowserTab {
-  var stored = Bench()
-  _ = stored.apply(:copy_window("Harbor", Puzzle { wall, links: 300 }))
-  tab = open_blank_tab()
-  tab.store(:local, "bench", json.encode(stored))
-  tab.visit("/")
-  go_to_workshop(tab)
-  tab.click("Try")
-  tab
-}
 
 test "the bench starts with only the crank, and a reload returns to whatever was last open" {
   tab = open_tab("/")
@@ -157,10 +145,14 @@ test "two tabs share the bench, and Undo in one can't erase the other's work" {
   expect gauge(second).starts_with("151 of") and second.is_disabled("Undo")
 
   // The first tab's crank is still running.
-  move_to(second, 199, 350)
+  move_to(second, 180, 350)
   wait(3s)
-  expect axles(first)[0] == "199 350" and gauge(first).starts_with("0 of")
+  expect axles(first)[0] == "180 350" and gauge(first).starts_with("153 of")
+  expect first.is_visible("Turn the crank")
+  second.click("Add an idler")
+  expect axles(first).size == 6 and gauge(first).starts_with("0 of")
   expect first.is_disabled("Undo") and first.is_disabled("Best")
+  second.click("Undo")
   second.click("Undo")
   first.click("Clear")
   first.click("Best")

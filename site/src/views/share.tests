@@ -1,23 +1,12 @@
 import test_tabs { BrowserTab, css, open_blank_tab, open_tab, wait }
 import ../player {
-  axles, build, enter, gauge, go_to_workshop, sketch, status, toys, turn_crank, win,
+  axles, build, enter, gauge, go_to_workshop, share, sketch, status, stroke, toys, turn_crank, win,
 }
 import ../rules/cases {
   border, harbor, harbor_code, harbor_name, long_pinch, side_dip, top_dip, waist, waist_code,
 }
 
 with test_tabs
-
-// The address that Share shows, without its site.
-fn share(tab: BrowserTab) -> Text {
-  tab.click("Share")
-  address = tab.value("Address")
-  tab.click("Copy")
-  expect tab.copied() == address and tab.is_visible("Copied.")
-  expect address.starts_with("http") and address.size <= 2000
-  tab.click("Close")
-  "/{address.cut_last('/').1 else panic("it has a path")}"
-}
 
 fn supply(tab: BrowserTab, links: Str) {
   tab.click("Build")
@@ -111,19 +100,6 @@ test "a chain that meets a toy twice is shared, until another tab changes the wa
   expect tab.count(css("dialog")) == 0
   other.click("Undo")
   expect tab.count(css("dialog")) == 0 and tab.is_enabled("Share")
-}
-
-// The wall stands on end, so a place on it is turned to get the place on the screen.
-fn stroke(tab: BrowserTab, places: [(Int, Int)]) {
-  for i, (x, y) in places {
-    if i == 0 {
-      tab.finger_down(css("#wall"), F64(700 - y), F64(x))
-    } else {
-      tab.finger_move(css("#wall"), F64(700 - y), F64(x))
-    }
-  }
-
-  tab.finger_up()
 }
 
 test "on a phone, Harbor is built, won and shared by touch, with no sideways scrolling" {

@@ -1,0 +1,128 @@
+// Moving a sprocket while there's a chain on the bench.
+import test_tabs { BrowserTab, css, open_tab, wait }
+import ../player { axles, gauge, move_to, open_bench, share, sketch, status, turn_crank, win }
+import ../rules/cases { harbor, side_dip, top_dip }
+
+with test_tabs
+
+fn won_harbor() -> BrowserTab {
+  tab = open_bench(harbor)
+  win(tab, top_dip)
+  tab
+}
+
+fn move(tab: BrowserTab, sprocket: Str, x: Int, y: Int) {
+  tab.click("Build")
+  tab.type("Sprocket", sprocket)
+  move_to(tab, x, y)
+}
+
+fn drummers_teeth(tab: BrowserTab) -> Text { tab.texts(css(".tooth-count"))[1] }
+
+test "a typed move keeps the chain in every tab, and a move back gives the same address" {
+  set_time_limit(2m)
+  (tab, other) = (won_harbor(), open_tab("/"))
+  address = share(tab)
+  move(tab, "Idler 1", 400, 100)
+  for it in [tab, other, open_tab("/")] {
+    expect gauge(it) == "152 of 300 links, 148 spare" and it.is_enabled("Share")
+  }
+
+  tab.reload()
+  expect gauge(tab) == "152 of 300 links, 148 spare" and share(tab) != address
+  move(tab, "Idler 1", 400, 110)
+  expect gauge(tab).starts_with("151 of") and share(tab) == address
+}
+
+test "a drag changes the links and teeth, and Undo puts all back" {
+  set_time_limit(2m)
+  tab = won_harbor()
+  tab.click("Build")
+  before = tab.stored(:local, "bench")
+  expect drummers_teeth(tab) == "11"
+  sketch(tab, [(900, 530), (940, 530)])
+  expect axles(tab)[2] == "940 530" and gauge(tab).starts_with("153 of")
+  expect drummers_teeth(tab) == "10"
+  tab.click("Undo")
+  expect axles(tab)[2] == "900 530" and gauge(tab).starts_with("151 of")
+  expect drummers_teeth(tab) == "11" and tab.stored(:local, "bench") == before
+}
+
+test "the best chain goes along while another is on, and a shared window stays as it was" {
+  set_time_limit(3m)
+  tab = won_harbor()
+  first = share(tab)
+  sketch(tab, side_dip)
+  move(tab, "Drummer", 860, 170)
+  expect gauge(tab).starts_with("169 of")
+  tab.click("Try")
+  tab.click("Best")
+  expect gauge(tab).starts_with("150 of")
+
+  friend = open_tab(share(tab), browser: "friend")
+  win(friend, side_dip)
+  expect axles(friend)[1] == "860 170" and gauge(friend).starts_with("169 of")
+  expect friend.is_visible("The shopkeeper can do it in 150 links. Match that for a star.")
+  friend.visit(first)
+  win(friend, side_dip)
+  expect axles(friend)[1] == "900 170"
+  expect friend.is_visible("The shopkeeper can do it in 151 links. Match that for a star.")
+}
+
+test "moving a sprocket on a copy of a shared window leaves that window alone" {
+  set_time_limit(2m)
+  tab = won_harbor()
+  address = share(tab)
+  tab.visit(address)
+  win(tab, top_dip)
+  before = tab.stored(:local, "shared")
+  tab.click("Copy to the workshop")
+  tab.click("Try")
+  win(tab, top_dip)
+  move(tab, "Hen", 940, 530)
+  tab.visit(address)
+  expect axles(tab)[2] == "900 530" and gauge(tab).starts_with("151 of")
+  expect tab.stored(:local, "shared") == before
+}
+
+test "a move by keyboard takes the best chain along, with no chain on" {
+  set_time_limit(2m)
+  tab = won_harbor()
+  tab.click("Clear")
+  tab.click("Build")
+  tab.focus(css("#wall"))
+  for (key, times) in [("right", 7), ("down", 14), ("space", 1), ("left", 1), ("space", 1)] {
+    for _ in 0..times { tab.press(key) }
+  }
+
+  expect axles(tab)[0] == "180 350" and gauge(tab).starts_with("0 of") and tab.is_enabled("Share")
+  tab.click("Try")
+  tab.click("Best")
+  expect gauge(tab).starts_with("153 of")
+}
+
+test "a chain that was never cranked doesn't become the best by being moved" {
+  set_time_limit(2m)
+  tab = open_bench(harbor)
+  sketch(tab, top_dip)
+  move(tab, "Whale", 600, 350)
+  expect gauge(tab).starts_with("150 of") and tab.is_disabled("Share")
+  tab.click("Try")
+  expect tab.is_disabled("Share")
+  turn_crank(tab)
+  expect tab.is_enabled("Share")
+}
+
+test "nor does one that's being cranked to no avail, when a move in another tab mends it" {
+  set_time_limit(2m)
+  first = open_bench(harbor)
+  second = open_tab("/")
+  sketch(first, top_dip)
+  move(second, "Whale", 560, 150)
+  turn_crank(first)
+  expect first.texts(css(".fault")) == ["skipping"]
+  move(second, "Whale", 560, 350)
+  wait(3s)
+  expect gauge(first).starts_with("151 of") and first.is_disabled("Share")
+  expect status(first) == "The chain is on. Turn the crank, and watch the toys."
+}
