@@ -33,8 +33,11 @@ pub type Edit =
   | remove(Sprocket)
   | copy_window(name: Text, puzzle: Puzzle)
 
+// The chains that an edit has cost: the one that was on, the best one, or both.
+pub type Cost = chain | best | both
+
 // What Undo needs to take back an edit.
-pub type Step { before: Bench, is_new_wall: Bool }
+pub type Step { before: Bench, is_new_wall: Bool, pub readonly cost: Cost? }
 
 // The result is none for an edit that leaves all as it was.
 pub fn Bench.apply(edit self, change: Edit) -> Step? {
@@ -67,6 +70,14 @@ pub fn Bench.apply(edit self, change: Edit) -> Step? {
     identical(step.before, old self) and step.is_new_wall == has_new_wall(self, old self, change)
   }
 
+  // No chain is lost without its being reported, and none is reported that wasn't lost.
+  claim if succeeds {
+    (result?.cost is some(:chain) | some(:both))
+        == ((old self).chain() is not none and @chain() is none)
+      and (result?.cost is some(:best) | some(:both))
+        == ((old self).best_chain() is not none and @best_chain() is none)
+  }
+
   (name, puzzle) = @proposal(change)
   if find_breach(name, puzzle) is some(breach) { fail breach }
   is_new_wall = puzzle.wall != @puzzle.wall or change is :copy_window(_, _)
@@ -80,7 +91,20 @@ pub fn Bench.apply(edit self, change: Edit) -> Step? {
   }
 
   before = replace(edit self, after)
-  if before == self { none } else { Step { before, is_new_wall } }
+  if before == self { return none }
+  cost = if is_new_wall { @cost_since(before) } else { none }
+  Step { before, is_new_wall, cost }
+}
+
+fn Bench.cost_since(self, before: Bench) -> Cost? {
+  lost_chain = @chain() is none and before.chain() is not none
+  lost_best = @best_chain() is none and before.best_chain() is not none
+  match (lost_chain, lost_best) {
+    (true, true) => :both
+    (true, false) => :chain
+    (false, true) => :best
+    (false, false) => none
+  }
 }
 
 // A copy counts, even if it's of the same wall.

@@ -79,22 +79,30 @@ fn counts(bench: Bench) -> (Int, Int) {
 test "a move takes each chain along if it can, and Undo gives both back" {
   var bench = harbor_bench()
   win(edit bench, top_dip)
-  (places, i, x, y, expected) = each(
-    (top_dip, 4, 400, 100, (152, 152)),
-    (side_dip, 1, 860, 170, (169, 150)),
+  (places, i, x, y, expected, cost) = each<(List<(Int, Int)>, Int, Int, Int, (Int, Int), Cost?)>(
+    (top_dip, 4, 400, 100, (152, 152), none),
+    (side_dip, 1, 860, 170, (169, 150), none),
     // The whale is left with too few teeth in the top dip.
-    (top_dip, 3, 560, 150, (134, 0)),
+    (top_dip, 3, 560, 150, (134, 0), :best),
     // It pushes the side dip into the top run, and then both dips into the bottom one.
-    (side_dip, 3, 560, 170, (0, 135)),
-    (side_dip, 3, 540, 590, (0, 0)),
+    (side_dip, 3, 560, 170, (0, 135), :chain),
+    (side_dip, 3, 540, 590, (0, 0), :both),
   )
   bench.keep_sketch(chain_on(harbor, places).track.outline())
   before = copy bench
   step = bench.apply(:move(harbor[i], x, y)) else panic("no step")
-  expect counts(bench) == expected and bench.puzzle.links == 300
+  expect counts(bench) == expected and step.cost == cost and bench.puzzle.links == 300
   bench.keep_sketch([])
   bench.take_back(step)
   expect bench == before
+}
+
+test "a stored sketch that makes no chain, or a best one that doesn't win, is no loss" {
+  var bench = harbor_bench()
+  bench.keep_sketch([Point(1, 1)])
+  bench.best_sketch = chain_on(harbor, border).track.outline()
+  step = bench.apply(each(Edit.remove(harbor[4]), :move(harbor[4], 400, 100)))
+  expect step is some(it) and it.cost is none
 }
 
 test "a best chain that outgrows the supply is kept, and can't be shared until there's more" {

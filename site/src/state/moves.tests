@@ -1,9 +1,14 @@
 // Moving a sprocket while there's a chain on the bench.
-import test_tabs { BrowserTab, css, open_tab, wait }
-import ../player { axles, gauge, move_to, open_bench, share, sketch, status, turn_crank, win }
+import test_tabs { BrowserTab, css, open_blank_tab, open_tab, wait }
+import ../player {
+  axles, enter, gauge, go_to, move_to, open_bench, share, sketch, status, stroke, turn_crank, win,
+}
 import ../rules/cases { harbor, side_dip, top_dip }
 
 with test_tabs
+
+const lost_both = "That took the chain off and forgot the best one. Undo brings them back."
+const no_notice = "Add toys from the tray, and drag them into place. Then choose Try."
 
 fn won_harbor() -> BrowserTab {
   tab = open_bench(harbor)
@@ -24,6 +29,7 @@ test "a typed move keeps the chain in every tab, and a move back gives the same 
   (tab, other) = (won_harbor(), open_tab("/"))
   address = share(tab)
   move(tab, "Idler 1", 400, 100)
+  expect status(tab) == no_notice
   for it in [tab, other, open_tab("/")] {
     expect gauge(it) == "152 of 300 links, 148 spare" and it.is_enabled("Share")
   }
@@ -125,4 +131,115 @@ test "nor does one that's being cranked to no avail, when a move in another tab 
   wait(3s)
   expect gauge(first).starts_with("151 of") and first.is_disabled("Share")
   expect status(first) == "The chain is on. Turn the crank, and watch the toys."
+}
+
+test "a refused move keeps the chain, and a removal says that Undo brings it back" {
+  set_time_limit(2m)
+  tab = won_harbor()
+  move(tab, "Idler 1", 400, 50)
+  expect status(tab) == "That would put an idler too near the edge. A rim has to stay 30 from it."
+  expect gauge(tab).starts_with("151 of")
+  tab.click("Remove")
+  expect gauge(tab).starts_with("0 of") and tab.is_disabled("Share") and status(tab) == lost_both
+  tab.click("Undo")
+  expect gauge(tab).starts_with("151 of") and tab.is_enabled("Share") and status(tab) == no_notice
+}
+
+test "a move that a chain can't follow is made, and the status line says what it cost" {
+  set_time_limit(2m)
+  tab = won_harbor()
+  for (places, y, links, can_share, notice) in [
+    (
+      top_dip,
+      150,
+      134,
+      false,
+      "The best chain can't win there, so it's forgotten. Undo brings it back.",
+    ),
+    (
+      side_dip,
+      170,
+      0,
+      true,
+      "The chain would run into itself, so it came off. Undo brings it back.",
+    ),
+    (
+      top_dip,
+      500,
+      0,
+      false,
+      "The chain would run into itself, so it came off, and the best one is lost too. Undo brings them back.",
+    ),
+  ] {
+    sketch(tab, places)
+    before = tab.stored(:local, "bench")
+    move(tab, "Whale", 560, y)
+    expect axles(tab)[3] == "560 {y}" and gauge(tab).starts_with("{links} of")
+    expect tab.is_enabled("Share") == can_share and status(tab) == notice
+    tab.click("Undo")
+    expect tab.stored(:local, "bench") == before and status(tab) == no_notice
+    tab.click("Try")
+  }
+}
+
+test "every other change to the wall says which chains it cost, if any" {
+  set_time_limit(2m)
+  tab = won_harbor()
+  tab.click("Build")
+  tab.type("Sprocket", "Hen")
+  for (field, choice) in [("Teeth", "27 teeth"), ("Direction", "counterclockwise")] {
+    tab.type(field, choice)
+    expect status(tab) == lost_both
+    tab.click("Undo")
+  }
+
+  tab.click("Try")
+  tab.click("Clear")
+  go_to(tab, "1. Opening Night")
+  tab.click("Copy to the workshop")
+  expect status(tab) == "That cost the best chain. Undo brings it back."
+  tab.click("Add an idler")
+  expect status(tab) == no_notice
+  tab.click("Try")
+  sketch(tab, top_dip)
+  tab.click("Build")
+  tab.click("Add the owl")
+  expect status(tab) == "That took the chain off. Undo brings it back."
+}
+
+test "that notice stays only while one Undo would bring the chains back" {
+  set_time_limit(2m)
+  (tab, other) = (won_harbor(), open_tab("/"))
+  other.click("Build")
+  tab.click("Build")
+  tab.click("Add an idler")
+  tab.type("Sprocket", "Hen")
+  tab.click("Move")
+  wait(1m)
+  expect status(tab) == lost_both and status(other) == no_notice
+  match each("edit", "try", "leave", "other tab") {
+    "edit" => enter(tab, "Name", "Quay")
+    "try" => tab.click("Try")
+    "leave" => go_to(tab, "1. Opening Night")
+    else => enter(other, "Name", "Quay")
+  }
+
+  expect not status(tab).contains("Undo")
+}
+
+test "on a phone, a chain follows a finger, and the notice of a lost one is in sight" {
+  set_time_limit(2m)
+  won_harbor().close()
+  tab = open_blank_tab()
+  tab.add_touch_screen()
+  tab.resize(320, 568)
+  tab.visit("/")
+  tab.tap("Build")
+  tab.focus(css("#wall"))
+  stroke(tab, [(900, 530), (940, 530)])
+  expect axles(tab)[2] == "940 530" and gauge(tab).starts_with("153 of")
+  tab.tap("Remove")
+  wait(1s)
+  line = tab.bounding_box(css("#status"))
+  expect status(tab) == lost_both and line.y >= -1.0 and line.y + line.height <= 569.0
 }

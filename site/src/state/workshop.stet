@@ -1,7 +1,7 @@
 // The player's bench, which is the same in every tab.
 import json { Json }
 import storage
-import ../rules/bench { Bench, Edit, Step }
+import ../rules/bench { Bench, Cost, Edit, Step }
 import ../rules/chain { Chain }
 import ../rules/drive { Puzzle, crank }
 import ../rules/limits { Breach }
@@ -11,14 +11,16 @@ import ./game
 pub type Mode = building | trying
 Mode is Json
 
+// What there is to say of the last edit: why it was refused, or which chains it cost.
+pub type Notice = refused(Breach) | cost(Cost, by_move: Bool)
+
 // It's kept apart from the progress, so nothing that's done here can reach another window.
 live saved = storage.slot("bench", Bench(), on.outside_change: follow_other_tab())
 live last_mode = storage.slot("bench_mode", Mode.building)
 
 pub var mode: Mode = @last_mode.value
 
-// Why the last edit was refused.
-pub var breach: Breach? = none
+pub var notice: Notice? = none
 var choice = crank
 var steps = List<Step>()
 
@@ -36,26 +38,30 @@ pub fn switch(to: Mode) {
   @last_mode.set(to)
   if to == @mode { return }
   @mode = to
-  @breach = none
+  @notice = none
   game.come_to_rest()
 }
 
 pub fn choose(sprocket: Int) {
   @choice = sprocket
-  @breach = none
+  forget_refusal()
 }
 
 pub fn apply(change: Edit) {
-  step = @saved.change(it => it.apply(change)) catch refusal {
-    @breach = refusal
-    return
-  }
-
-  @breach = none
-  @steps.push(step else return)
+  made = @saved.change(it => it.apply(change)) catch breach { return refuse(breach) }
+  step = made else return forget_refusal()
+  @notice = step.cost.map(cost => Notice.cost(cost, by_move: change is :move(_, _, _)))
+  @steps.push(step)
   if change is :add(_) { @choice = @bench.puzzle.wall.size - 1 }
   if change is :remove(_) { @choice = crank }
   game.follow_saved_chain()
+}
+
+fn refuse(breach: Breach) { @notice = :refused(breach) }
+
+// The notice of a cost stays, since Undo would still make it good.
+fn forget_refusal() {
+  if @notice is some(:refused(_)) { @notice = none }
 }
 
 pub fn copy_open_window() {
@@ -70,27 +76,26 @@ pub fn remove_chosen() { apply(:remove(@bench.puzzle.wall[@chosen])) }
 
 pub fn move_chosen(typed_x: Str, typed_y: Str) {
   (some(x), some(y)) = (typed_x.trim().to_int(), typed_y.trim().to_int()) else {
-    @breach = :bad_place
-    return
+    return refuse(:bad_place)
   }
 
   apply(:move(@bench.puzzle.wall[@chosen], x, y))
 }
 
 pub fn resupply(typed: Str) {
-  if typed.trim().to_int() is some(links) { apply(:resupply(links)) } else { @breach = :bad_supply }
+  if typed.trim().to_int() is some(links) { apply(:resupply(links)) } else { refuse(:bad_supply) }
 }
 
 pub fn take_back() {
   step = @steps.pop() else return
   @saved.change(it => it.take_back(step))
-  @breach = none
+  @notice = none
   game.follow_saved_chain()
 }
 
 pub fn forget_edits() {
   @steps.clear()
-  @breach = none
+  @notice = none
 }
 
 // Undo is forgotten, or it would erase the other tab's work.

@@ -16,7 +16,7 @@ p {
   line-height: 1.3;
 }
 
-.refused { color: var(--gold); font-weight: 600 }
+.notice { color: var(--gold); font-weight: 600 }
 
 .controls { display: flex; flex-wrap: wrap; justify-content: end; gap: 0.25rem; margin-left: auto }
 

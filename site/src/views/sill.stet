@@ -9,15 +9,15 @@ import ./words
 
 pub view Sill() {
   // On a phone, the tools may have been scrolled to.
-  task show_breach {
-    run while workshop.breach is not none
-    restart on workshop.breach
+  task show_notice {
+    run while workshop.notice is not none
+    restart on workshop.notice
 
     Window.scroll_into_view("status")
   }
 
   <div class="sill">
-    <p id="status" class.refused={workshop.breach is not none} role="status">{status()}</p>
+    <p id="status" class.notice={workshop.notice is not none} role="status">{status()}</p>
     <div class="controls">
       <Tool label="Undo" disabled={not game.can_undo} on.click={game.take_back()}>
         <Icon name={icons.undo_2}/>
@@ -59,7 +59,7 @@ fn status() -> Text {
   if hand.carried is some((_, now)) { return "Let go to hang it at ({now.x}, {now.y})." }
   if game.rejected is some(rejected) { return words.refused(rejected.refusal) }
   var notices = game.losses.map(loss => "{words.lost(loss)}")
-  if workshop.breach is some(breach) { notices.push(words.breached(breach)) }
+  if workshop.notice is some(notice) { notices.push(words.noticed(notice)) }
   if not notices.is_empty() { return notices.join(" ") }
   if workshop.is_building {
     tray = if screen.is_on_end { "the tray below" } else { "the tray" }

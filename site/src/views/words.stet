@@ -1,11 +1,12 @@
 // What the page says about the toys and the chain.
-import ../rules/bench { Offer }
+import ../rules/bench { Cost, Offer }
 import ../rules/chain { Grip, Refusal }
 import ../rules/drive { Drive, Outcome, Stall, crank, teeth_needed }
 import ../rules/limits
 import ../rules/limits { Breach }
 import ../rules/sprocket { Role, Sprocket, Toy }
 import ../state/game { Loss, Place }
+import ../state/workshop { Notice }
 
 pub table heading(place: Place) -> Text {
   :numbered(number) => "Window {number}"
@@ -106,6 +107,22 @@ pub fn sprocket_title(wall: [Sprocket], i: Int) -> Text {
     :idler => "Idler {wall[..i + 1].count(sprocket => sprocket.role == :idler)}"
     :toy(toy, _) => title(toy)
   }
+}
+
+pub fn noticed(notice: Notice) -> Text {
+  match notice {
+    :refused(breach) => breached(breach)
+    :cost(cost, by_move) => "{paid(cost, by_move)} Undo brings {if cost == :both { "them" } else { "it" }} back."
+  }
+}
+
+table paid(cost: Cost, by_move: Bool) -> Str {
+  :chain | false => "That took the chain off."
+  :best  | false => "That cost the best chain."
+  :both  | false => "That took the chain off and forgot the best one."
+  :chain | true  => "The chain would run into itself, so it came off."
+  :best  | true  => "The best chain can't win there, so it's forgotten."
+  :both  | true  => "The chain would run into itself, so it came off, and the best one is lost too."
 }
 
 pub fn breached(breach: Breach) -> Text {
