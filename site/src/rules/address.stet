@@ -95,7 +95,10 @@ fn length_of_runs(wall: [Sprocket], route: [Pass]) -> F64 {
 }
 
 // This is quick, since it doesn't try the window.
-pub fn name_in(code: Str) -> Text? { read(code)?.name }
+pub fn name_and_wall_in(code: Str) -> (Text, List<Sprocket>)? {
+  display = try read(code)
+  (display.name, display.puzzle.wall)
+}
 
 fn read(code: Str) -> Display? {
   bytes = try codec.from_base32_exact(code, spelling)

@@ -29,15 +29,17 @@
 .done { color: var(--good); font-weight: 600 }
 
 h3 { margin: 0 0 0.4rem; font-size: 1.15rem }
-.back-streets, .shared { row-gap: 0; margin: 0; padding: 0 0 1.5rem; list-style: none }
+.back-streets, .shared { margin: 0; padding: 0 0 1.5rem; list-style: none }
 .shared { padding-bottom: 0.5rem }
+.shared li { display: grid; margin: 0 }
 .shared b { overflow-wrap: anywhere; white-space: pre-wrap }
-.back-streets li, .shared li { margin: 0; border-top: 1px solid #c9b27f }
+.back-streets { row-gap: 0 }
+.back-streets li { margin: 0; border-top: 1px solid #c9b27f }
 
 /* These are blocks, since a thousand small grids are slow to lay out. */
-.back-streets b, .shared b { display: block }
+.back-streets b { display: block }
 
-.back-streets button, .shared button {
+.back-streets button {
   display: block;
   width: 100%;
   padding: 0.4rem 0;
@@ -45,7 +47,7 @@ h3 { margin: 0 0 0.4rem; font-size: 1.15rem }
   text-align: left;
 }
 
-:is(.back-streets, .shared) :is(button:hover, [aria-current]) { color: var(--bad) }
+.back-streets :is(button:hover, [aria-current]) { color: var(--bad) }
 
 /* However long the list is, Close and Go stay in sight, and don't hide what has the focus. */
 .street:has(.back-streets) {

@@ -1,7 +1,7 @@
 // The dialog in which to choose a window.
 import icons { Icon }
 import widgets/dialog
-import ../rules/address { name_in }
+import ../rules/address { name_and_wall_in }
 import ../rules/back_streets { back_street_name }
 import ../rules/displays { Display, high_street }
 import ../rules/progress { Number, Score }
@@ -101,14 +101,15 @@ view BackStreet(number: Number, on.choose) {
 }
 
 view Shared(code: Str, on.choose) {
-  live name = name_in(code) else "A window that can't be read"
+  (name, wall) = name_and_wall_in(code) else ("A window that can't be read", [])
 
   <button
-    class="plain"
+    class="plain tile"
     aria-current={if game.place == :shared(code) { "true" }}
     on.click={on.choose()}
   >
-    <b>{@name}</b>
+    <Plan wall={wall}/>
+    <b>{name}</b>
     <Standing score={game.post.score(code)}/>
   </button>
 }

@@ -1,5 +1,9 @@
 import test_tabs { BrowserTab, css, open_tab }
 import ../player { gauge, sketch, turn_crank }
+import ../rules/address { code_for }
+import ../rules/cases { chain_on, harbor, harbor_code, harbor_name, top_dip }
+import ../rules/drive { Puzzle }
+import ../rules/helpers { moved }
 
 with test_tabs
 
@@ -71,4 +75,23 @@ test "with all 987 done, Close and Go are in sight at both ends of the list" {
   }
 
   expect not tab.overflows_horizontally(css("dialog"))
+}
+
+// Where each axle is in the picture of a shared window, as in "200 350".
+fn pictured(tab: BrowserTab, row: Int) -> List<Text> {
+  circle = ".shared li:nth-child({row}) .plan circle"
+  List.filled_by(tab.count(css(circle)), i => {
+    ["cx", "cy"].filter_map(it => tab.attribute(css("{circle}:nth-of-type({i + 1})"), it)).join(" ")
+  })
+}
+
+test "shared windows of the same name each have a picture of their own wall" {
+  nudged = moved(harbor, 1, 860, 170)
+  other = code_for(harbor_name, Puzzle { wall: nudged, links: 180 }, chain_on(nudged, top_dip))
+  tab = open_tab("/#{harbor_code}")
+  tab.visit("/#{other}")
+  tab.click("Windows")
+  expect tab.texts(css(".shared b")) == [harbor_name, harbor_name]
+  expect pictured(tab, 1) == ["200 350", "900 170", "900 530", "560 350", "400 110"]
+  expect pictured(tab, 2) == ["200 350", "860 170", "900 530", "560 350", "400 110"]
 }
