@@ -46,8 +46,14 @@ pub view Help(on.close) {
       </li>
       <li>
         <b>"Try."</b>
-        " Win your window, which needs a toy. Any change to the wall takes the chain off and forgets"
-        " the best one, but Undo in Build brings them back."
+        " Win your window, which needs a toy."
+      </li>
+      <li>
+        <b>"Tune."</b>
+        " When you move a sprocket, the chain and the best one go along and pull tight again. A chain"
+        " that would run into itself comes off, and a best one that no longer wins is forgotten. Any"
+        " other change to the wall costs both. The line under the wall says when a chain is lost,"
+        " and Undo in Build brings it back."
       </li>
       <li>
         <b>"Share."</b>

@@ -146,6 +146,7 @@ test "Help explains the workshop" {
   tab.click("Help")
   expect tab.is_visible("The workshop")
   expect tab.has_text(css("dialog"), "Share gives an address to send to a friend")
+  expect tab.has_text(css("dialog"), "the chain and the best one go along and pull tight again")
 }
 
 test "random clicks and keys never break the workshop" {
