@@ -195,6 +195,7 @@ fn Bench.chain(self) -> Chain? {
 // The shortest chain that has won this wall. The supply may since have been cut below it.
 pub fn Bench.best_chain(self) -> Chain? {
   claim if result is some(chain) { Puzzle { ..@puzzle, links: 999 }.is_solved_by(chain) }
+  claim if @best_sketch.is_empty() { result is none }
 
   chain = tighten(@puzzle.wall, @best_sketch) catch _ { return none }
   if wins_with_most_links(@puzzle, chain) { chain } else { none }

@@ -18,6 +18,8 @@ pub fn spin_from(line: Line, axle: Point) -> Spin {
 }
 
 pub fn passes(wall: [Sprocket], sketch: [Point]) -> List<Pass> {
+  claim if sketch.is_empty() { result.is_empty() }
+
   var found = List<Pass>()
   for pass in edges(sketch).flat_map(edge => crossings(wall, edge)) {
     if found.last() is some(last) and undoes(pass, last) {

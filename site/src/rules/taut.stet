@@ -25,6 +25,8 @@ data Hold { pass: Pass, sweep: F64 }
 
 // This is none if the sketch doesn't hook two sprockets. The track may cross itself.
 pub fn pull_tight(wall: [Sprocket], sketch: [Point]) -> Track? {
+  claim if sketch.is_empty() { result is none }
+
   gates = merge_repeats(passes(wall, sketch))
   if gates.size < 2 { return none }
 
@@ -57,6 +59,8 @@ fn standardize(edit holds: List<Hold>) {
 
 // Each further pass of the same axle takes the loop about half a turn further around it.
 fn merge_repeats(all: [Pass]) -> List<Hold> {
+  claim result.size <= all.size
+
   var gates = List<Hold>()
   for pass in all {
     if gates.last()?.pass == pass {
