@@ -35,6 +35,15 @@ window.goTo = async number => {
   find('dialog form').requestSubmit()
   return await shown(() => isOpen(number) && !find('dialog')) - start
 }
+window.moveChosen = (...place) => {
+  document.querySelectorAll('.position input').forEach((field, i) => {
+    field.value = place[i]
+    field.dispatchEvent(new Event('input', { bubbles: true }))
+  })
+  const start = performance.now()
+  find('.position').requestSubmit()
+  return start
+}
 """
 
 
@@ -153,6 +162,39 @@ def expect_quick_addresses(tab):
     assert tab.run("location.href") == tab.address
 
 
+# This wins window 12, in twelve runs.
+WINNER = [
+    (74, 233), (106, 168), (177, 187), (297, 357), (335, 364), (345, 327), (259, 162), (263, 91),
+    (328, 62), (668, 102), (728, 163), (682, 235), (538, 285), (501, 385), (607, 400), (859, 165),
+    (929, 148), (981, 198), (1061, 458), (1020, 548), (926, 518), (825, 346), (786, 335),
+    (775, 373), (861, 538), (859, 605), (801, 639), (321, 649), (291, 620), (322, 591), (456, 599),
+    (528, 518), (433, 467), (239, 549), (176, 546), (138, 497),
+]
+
+
+def time_to_move_an_idler(tab, x, y, text):
+    """It's moved on a copy of window 12 that has both chains."""
+    tab.run("goTo(12)")
+    tab.run("find('.copy').click(); shown(() => find('.position'))")
+    sketch = [{"x": across, "y": down} for across, down in WINNER]
+    bench = json.loads(tab.run("localStorage.bench")) | {"sketch": sketch, "best_sketch": sketch}
+    tab.run(f"localStorage.bench = `{json.dumps(bench)}`")
+    tab.call("Page.navigate", url=tab.address)
+    tab.run("shown(() => find('.chain'))")
+    tab.run("find('.which select').value = 11")
+    tab.run("find('.which select').dispatchEvent(new Event('change', { bubbles: true }))")
+    tab.run("shown(() => find('.position input').value == 320)")
+    start = tab.run(f"moveChosen({x}, {y})")
+    end = tab.run(f"shown(() => find(`.mount[transform='translate({x} {y})']`))")
+    assert text in tab.run("find('main').textContent")
+    return end - start
+
+
+def expect_quick_moves(tab):
+    for move in (323, 338, "it's ready to share"), (1060, 640, "Undo brings them back"):
+        expect_within(ALLOWANCE_MS, "a move", lambda: time_to_move_an_idler(tab, *move))
+
+
 def expect_within(limit, what, measure):
     """A busy machine can hold up any one try, but slow code is slow every time."""
     for _ in range(3):
@@ -186,3 +228,4 @@ if __name__ == "__main__":
         expect_like_window_12(tab, time_to_reload, [646, *range(9, 1000, 90)])
         expect_within(ALLOWANCE_MS, "the full chooser", lambda: time_to_list_every_window(tab))
         expect_quick_addresses(tab)
+        expect_quick_moves(tab)
