@@ -150,11 +150,21 @@ and a stored bench is checked as it's read. It's proved too that a refused edit 
 that the bench that an edit asks for is taken just when it keeps the limits. Working out that bench is
 only tested, as are finding room for a new sprocket, measuring a rim, and telling that a name is blank.
 
-**Only a new wall or a copy costs the bench its chains.** It's proved that those take off the chain and
-forget the best one, that no other edit touches either, and that undoing them gives back the whole
-bench as it was. It's also proved that only a win of that wall, with fewer links, replaces a best chain,
-and that the bench can be shared just when its best chain fits the supply. That the best chain wins is
-checked each time it's read. Undo's order, and the buttons, are only tested.
+**A move takes both chains along, and no sprocket changes sides.** The sides are checked on every call.
+It's proved that the bench saves each chain for which a way is found, but the best one only if it still
+wins, and that a move leaves the name and supply alone. Finding the way is only tested, against a model
+that slides the sprocket a little at a time, and so is the fact that sliding it back gives the same chain.
+test/timing.py makes two moves on a copy of window 12, and neither may take half a second.
+
+**No edit costs a chain without a word, or for good.** It's proved that any other new wall or a copy takes
+off the chain and forgets the best one, that no other edit touches either, and that an edit reports
+just the chains that it has cost. It's proved too that undoing a move, another new wall or a copy gives
+back the whole bench as it was. The status line, Undo's order and the buttons are only tested.
+
+**A chain only becomes the best by winning.** It's proved that no edit gives a best chain to a bench that
+had none, that only a win of that wall with fewer links puts another in its place, and that the bench
+can be shared just when its best chain fits the supply. That the best chain wins is checked each time
+it's read. That the page waits for a turn of the crank is only tested.
 
 **A shared window that opens can be won within its supply, whoever made the address.** That's checked
 on every call. From the check, it's proved that such a window keeps the limits, and that its
@@ -188,7 +198,7 @@ windows and thirty of the rest.
   rollers, rail and drive, in that order.
 - The windows are in displays.stet and back_streets.txt, in that folder. Nothing generates them, and
   they mustn't change.
-- The workshop's rules are in limits, bench, room, address and post. The format in address.stet
+- The workshop's rules are in limits, bench, carry, room, address and post. The format in address.stet
   mustn't change, and the limits can only be widened.
 - site/src/state has the game, the workshop, the gestures and the crank.
 - site/src/views has the drawings and the controls.
