@@ -75,9 +75,8 @@ pub fn copy_open_window() {
 pub fn remove_chosen() { apply(:remove(@bench.puzzle.wall[@chosen])) }
 
 pub fn move_chosen(typed_x: Str, typed_y: Str) {
-  (some(x), some(y)) = (typed_x.trim().to_int(), typed_y.trim().to_int()) else {
-    return refuse(:bad_place)
-  }
+  (some(x), some(y)) =
+    (typed_x.trim().to_int(), typed_y.trim().to_int()) else return refuse(:bad_place)
 
   apply(:move(@bench.puzzle.wall[@chosen], x, y))
 }

@@ -112,7 +112,8 @@ pub fn sprocket_title(wall: [Sprocket], i: Int) -> Text {
 pub fn noticed(notice: Notice) -> Text {
   match notice {
     :refused(breach) => breached(breach)
-    :cost(cost, by_move) => "{paid(cost, by_move)} Undo brings {if cost == :both { "them" } else { "it" }} back."
+    :cost(cost, by_move) =>
+      "{paid(cost, by_move)} Undo brings {if cost == :both { "them" } else { "it" }} back."
   }
 }
 
