@@ -86,7 +86,8 @@ The tickets left these open, and they were decided here:
 ## The rules, and how far they're proved
 
 The proofs are about a sketch that has been accepted. That a fair sketch is accepted is only tested,
-and so is making a sketch from a drag or a pull.
+and so is making a sketch from a drag or a pull. No proof covers the browser's storage. If that's full,
+the page says so, and new chains and scores aren't saved.
 
 **The chain keeps to the side of each sprocket on which it was drawn.** A sketch that goes over a
 sprocket counts by the side of its axle. It's checked on every call that the chain encloses just the
@@ -147,24 +148,33 @@ second longer than window 12.
 
 **The bench keeps the limits.** It's proved that no edit, copy or Undo leaves a bench that breaks one,
 and a stored bench is checked as it's read. It's proved too that a refused edit changes nothing, and
-that the bench that an edit asks for is taken just when it keeps the limits. Working out that bench is
-only tested, as are finding room for a new sprocket, measuring a rim, and telling that a name is blank.
+that an edit's result is accepted just when it keeps the limits. Working out that result is only tested,
+as are finding room for a new sprocket, measuring a rim, and telling that a name is blank.
 
-**A move takes both chains along, and no sprocket changes sides.** The sides are checked on every call.
-It's proved that the bench saves each chain for which a way is found, but the best one only if it still
-wins, and that a move leaves the name and supply alone. Finding the way is only tested, against a model
-that slides the sprocket a little at a time, and so is the fact that sliding it back gives the same chain.
+**A move takes both chains along where it can, and no sprocket changes sides.** The sides are checked
+on every move. It's proved that a move leaves the name and supply alone, and that each chain is saved
+once its new path has been found, the best one only if it still wins. Finding that path is only tested,
+against a model that slides the sprocket a little at a time. So no proof says that a chain stays on
+whenever it could. It's also only tested that sliding the sprocket back gives the same chain.
 test/timing.py makes two moves on a copy of window 12, and neither may take half a second.
 
-**No edit costs a chain without a word, or for good.** It's proved that any other new wall or a copy takes
-off the chain and forgets the best one, that no other edit touches either, and that an edit reports
-just the chains that it has cost. It's proved too that undoing a move, another new wall or a copy gives
-back the whole bench as it was. The status line, Undo's order and the buttons are only tested.
+**An edit says when it costs a chain, and Undo brings the chain back.** It's proved that:
+
+- a copy, or any change to the wall but a move, takes off the chain and forgets the best one;
+- a new name or supply touches neither;
+- an edit reports just the chains that it has cost;
+- undoing a copy or any change to the wall gives back the whole bench as it was.
+
+The status line, Undo's order and the buttons are only tested. A chain can still be lost for good in
+two ways. Undo is forgotten when the tab is reloaded or leaves the bench, or another tab changes the
+bench. And undoing a copy or a change to the wall discards, without a notice, any chain that has been
+sketched or has won since.
 
 **A chain only becomes the best by winning.** It's proved that no edit gives a best chain to a bench that
-had none, that only a win of that wall with fewer links puts another in its place, and that the bench
-can be shared just when its best chain fits the supply. That the best chain wins is checked each time
-it's read. That the page waits for a turn of the crank is only tested.
+had none, and that a win replaces the best one just when it's on the same wall and has fewer links. A
+move may make the best chain longer, and Undo may bring back a longer one. It's proved too that the
+bench can be shared just when its best chain fits the supply. That the best chain wins is checked each
+time it's read. That the page waits for a turn of the crank is only tested.
 
 **A shared window that opens can be won within its supply, whoever made the address.** That's checked
 on every call. From the check, it's proved that such a window keeps the limits, and that its
