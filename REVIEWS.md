@@ -54,3 +54,57 @@ README.md allows each of these, but each can cost a builder some work.
   teeth and a figure of eight.
 
 Not tried: sound, real phones, and any browser but Chromium.
+
+## 2027-01-08, of 211ec2b
+
+A second review of the same code, which looked where the first didn't. It found one rare bug, and no
+wrong answer or panic. The border is (20, 20), (1100, 20), (1100, 680), (20, 680).
+
+### Bug
+
+**A win's score and star are lost if another tab saves at the same moment.** Open the page in two browser
+windows, side by side. Sketch the border in window 1 in the first, and in window 2 in the second. Press
+"Turn the crank" in the first, and press Clear in the second just as the first wins, 1.7 to 2 seconds later.
+
+- Right answer: window 1 is "★ Done in 115 links", and window 2 has no chain. An earlier ticket
+  (8f4717b) says that no score or star is ever lost, and README.md that playing on never costs a score.
+- What it did: the first said "It works!", but after a reload the chooser said "Not done yet", and Best
+  was disabled. There was no notice. With Clear pressed a little sooner, the score stayed, but the
+  cleared chain came back by itself.
+- It takes close timing, but less so as progress grows. Each try below pressed Clear at another moment
+  near the win. The back streets' scores and chains were put in storage beforehand.
+
+  | Back streets done | Tries | Apart by | Score lost | Clear lost |
+  |-|-|-|-|-|
+  | none | 36 | 1.5 ms | 1 | 2 |
+  | 88 | 19 | 7 ms | 1 | 7 |
+  | all 987 | 16 | 35 ms | 4 | 7 |
+
+### For the owner to decide
+
+1. **A browser that crashes loses the latest wins.** Win windows 1, 2 and 3, wait 20 seconds, and kill the
+   browser. When it started again, 2 and 3 were "Not done yet", with no notice. Quitting it properly kept
+   all three. That's how the browser's storage works, and README.md says that no proof covers it. Does
+   "No score or star is ever lost" include a crash?
+2. **A name can still look blank.** The braille blank, U+2800, is accepted as a whole name, and is shared.
+   README.md calls a name blank if it has only characters that don't show.
+
+### Tried, with nothing wrong
+
+- 64,000 pulls through the rules, on 1,600 tightly packed walls full of ties. Each chain that was accepted
+  came back the same from its saved form and its route. Unless the sketch went right through an axle, it
+  also matched the tests' separate model of sides, and was the same when drawn in reverse.
+- Over 2,000 random steps on the numbered windows in the built site, by mouse, touch and keyboard. Pulls
+  were checked against their previews, along with Undo, reloads, and the scores after every step.
+- The largest inputs: all 987 back streets done with both chains, which is 3.2 MB and fits in storage, 500
+  shared windows, and scribbles of 200 laps. None held the page for half a second.
+- Double clicks on Next window, Copy to the workshop, and a tile that has that button behind it.
+- Shortcuts with nothing focused, in Help and in a text field. Odd numbers in the chooser, and addresses
+  with a query or a broken escape. Thirteen odd names, through a reload and an address.
+- A second finger, a phone turned during a sketch, and a drag that's let go outside the page.
+- Storage that's blocked, a script that loads slowly, dark mode and forced colors.
+- The notes that the music box starts, when it's on, muted and reloaded.
+- A failed turn of the crank in one tab, and then an Undo in another that makes that chain a winner. It
+  still needs a new turn.
+
+Not tried: listening to the sound, a screen reader, real phones, and any browser but Chromium.
