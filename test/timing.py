@@ -1,109 +1,12 @@
 #!/usr/bin/env python3
 """Times the built site in Chromium. A page test can't, since its clock is simulated."""
-import base64
 import concurrent.futures
-import contextlib
-import functools
-import http.server
 import json
-import os
 import random
-import socket
-import struct
-import subprocess
-import tempfile
-import threading
-import zlib
+
+from chromium import Tab, code_for, open_browser
 
 ALLOWANCE_MS = 500
-
-# These run in the page. `shown` waits until an element has been laid out.
-HELPERS = """
-window.find = selector => document.querySelector(selector)
-window.shown = async look => {
-  while (!look()) await new Promise(resume => setTimeout(resume))
-  document.body.getBoundingClientRect()
-  return performance.now()
-}
-window.isOpen = number => find('.eyebrow')?.textContent == `Window ${number}`
-window.goTo = async number => {
-  find('[aria-label=Windows]').click()
-  await shown(() => find('dialog input'))
-  find('dialog input').value = number
-  find('dialog input').dispatchEvent(new Event('input', { bubbles: true }))
-  const start = performance.now()
-  find('dialog form').requestSubmit()
-  return await shown(() => isOpen(number) && !find('dialog')) - start
-}
-window.moveChosen = (...place) => {
-  document.querySelectorAll('.position input').forEach((field, i) => {
-    field.value = place[i]
-    field.dispatchEvent(new Event('input', { bubbles: true }))
-  })
-  const start = performance.now()
-  find('.position').requestSubmit()
-  return start
-}
-"""
-
-
-class Tab:
-    """Speaks the DevTools protocol, in which each message is JSON that ends in a zero byte."""
-
-    def __init__(self, pipe, address):
-        self.pipe, self.address, self.unread, self.session = pipe, address, b"", {}
-        target = self.call("Target.createTarget", url="about:blank")
-        self.session = self.call("Target.attachToTarget", flatten=True, **target)
-        self.call("Page.enable")
-        self.call("Page.addScriptToEvaluateOnNewDocument", source=HELPERS)
-
-    def call(self, method, **params):
-        message = {"id": 1, "method": method, "params": params, **self.session}
-        self.pipe.sendall(json.dumps(message).encode() + b"\0")
-        while True:
-            while b"\0" not in self.unread:
-                chunk = self.pipe.recv(65536)
-                assert chunk, "Chromium has gone"
-                self.unread += chunk
-            text, self.unread = self.unread.split(b"\0", 1)
-            reply = json.loads(text)
-            if "id" in reply:
-                assert "result" in reply, reply
-                return reply["result"]
-
-    def run(self, code):
-        reply = self.call("Runtime.evaluate", expression=code, awaitPromise=True)
-        assert "exceptionDetails" not in reply, reply
-        return reply["result"].get("value")
-
-    def load(self, number):
-        self.call("Page.navigate", url=self.address)
-        return self.run(f"shown(() => isOpen({number}))")
-
-
-class Files(http.server.SimpleHTTPRequestHandler):
-    def log_message(self, *_):
-        pass
-
-
-@contextlib.contextmanager
-def open_tab(site):
-    files = functools.partial(Files, directory=site)
-    server = http.server.ThreadingHTTPServer(("127.0.0.1", 0), files)
-    threading.Thread(target=server.serve_forever, daemon=True).start()
-    ours, theirs = socket.socketpair()
-    ours.settimeout(60)
-    with tempfile.TemporaryDirectory(ignore_cleanup_errors=True) as profile:
-        command = [
-            "sh", "-c", 'exec "$@" 3<&0 4>&0', "sh", os.environ.get("CHROME_PATH", "chromium"),
-            "--headless", "--no-sandbox", "--remote-debugging-pipe", f"--user-data-dir={profile}",
-        ]
-        with subprocess.Popen(command, stdin=theirs, stderr=subprocess.DEVNULL) as chromium:
-            theirs.close()
-            try:
-                yield Tab(ours, f"http://127.0.0.1:{server.server_port}/")
-            finally:
-                chromium.terminate()
 
 
 def time_to_open(tab, number):
@@ -123,14 +26,6 @@ def time_to_list_every_window(tab):
     tab.load(1)
     start = tab.run("const start = performance.now(); find('[aria-label=Windows]').click(); start")
     return tab.run("shown(() => find('.back-streets')?.children.length == 987)") - start
-
-
-def code_for(name, links, wall, stops):
-    """This follows the description in address.stet, as someone who made up an address would."""
-    data = struct.pack(">BHBHB", 1, links, len(wall), len(stops), len(name.encode()))
-    data += b"".join(struct.pack(">HHBB", *sprocket) for sprocket in wall)
-    data += bytes(stops) + name.encode()
-    return base64.b32encode(data + struct.pack(">I", zlib.crc32(data))).decode().rstrip("=")
 
 
 def time_to_answer(tab, code, text):
@@ -211,7 +106,8 @@ def expect_like_window_12(tab, measure, numbers):
 
 
 def expect_quick_openings(numbers):
-    with open_tab(os.environ["SITE"]) as tab:
+    with open_browser() as browser:
+        tab = Tab(browser)
         tab.load(1)
         expect_like_window_12(tab, time_to_open, numbers)
 
@@ -221,7 +117,8 @@ if __name__ == "__main__":
     with concurrent.futures.ThreadPoolExecutor() as pool:
         list(pool.map(expect_quick_openings, [range(1, 500), range(500, 1000)]))
 
-    with open_tab(os.environ["SITE"]) as tab:
+    with open_browser() as browser:
+        tab = Tab(browser)
         tab.load(1)
 
         # A reload does the same work after loading the page, so a sample will do.
