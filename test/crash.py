@@ -1,8 +1,11 @@
 #!/usr/bin/env python3
 """Kills Chromium five seconds after some play, and starts it again. A page test can't."""
+import concurrent.futures
+import random
 import time
 
 from chromium import open_browser
+from model import SHARED, SKETCHES, Model
 from player import BORDER, SHORT_DIP, SIDE_DIP, TOP_DIP, Player
 
 
@@ -39,5 +42,30 @@ def expect_wins_and_bench_back():
         ]
 
 
+def expect_any_play_back(seed):
+    rng, model = random.Random(seed), Model()
+    with open_browser() as browser:
+        tab = Player(browser)
+        tab.build_harbor()
+        for _ in range(2):
+            # Chromium is quick to write the first save to localStorage, and slow with the rest.
+            tabs = [tab, Player(browser)]
+            tab.go_to(3)
+            time.sleep(6)
+            for place in rng.sample(list(SKETCHES), len(SKETCHES)):
+                tab = rng.choice(tabs)
+                model.open(tab, place)
+                if place == "bench":
+                    tab.press("Try")
+                for _ in range(4):
+                    tab.run(model.random_step(rng, place))
+
+            tab = crash(browser)
+            assert list(tab.scores())[12:] == [SHARED[it] for it in model.on if it in SHARED]
+            model.expect_all(tab)
+
+
 if __name__ == "__main__":
-    expect_wins_and_bench_back()
+    with concurrent.futures.ThreadPoolExecutor() as pool:
+        for run in pool.submit(expect_wins_and_bench_back), pool.submit(expect_any_play_back, 1):
+            run.result()
