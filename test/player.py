@@ -1,5 +1,6 @@
 """What a player does and sees, for the scripts in this folder."""
 import json
+import math
 
 import chromium
 
@@ -114,3 +115,12 @@ class Player(chromium.Tab):
         on = self.run("links()")
         self.press("Clear", "Best")
         return on, self.run("links()")
+
+
+def full_progress():
+    """What an older page saved, with both chains in all 987 back streets. It's about 3 MB."""
+    sketch = [{"x": 100 + i * math.pi, "y": 100 + i * math.e} for i in range(35)]
+    sketches = [[number, sketch] for number in range(13, 1000)]
+    scores = [[number, {"links": 200, "has_star": True}] for number in range(13, 1000)]
+    progress = {"sketches": sketches, "scores": scores, "best_sketches": sketches}
+    return json.dumps(progress, separators=(",", ":"))
