@@ -1,9 +1,11 @@
 #!/usr/bin/env python3
 """Has two tabs save at the same moment. In a page test, each hears of the other's save at once."""
+import copy
+import random
 import time
 
 from chromium import open_browser
-from model import SHARED, Model
+from model import SHARED, SKETCHES, Model
 from player import Player, full_progress
 
 
@@ -57,8 +59,63 @@ def expect_win_and_clear_kept(won, cleared, clear_delay, progress=None):
         model.expect_all(first)
 
 
+def agreed(tabs, question, answers):
+    seen = [tab.run(question) for tab in tabs]
+    assert seen[0] == seen[1] and seen[0] in answers, (seen, answers)
+    return seen[0]
+
+
+def race(rng, model, tabs, places):
+    """Both steps count, except that a chain can only be as one of them left it."""
+    for tab, place in zip(tabs, places):
+        model.open(tab, place)
+    views = [copy.deepcopy(model) for _ in tabs]
+    codes = [view.random_step(rng, place) for view, place in zip(views, places)]
+    together(*zip(tabs, codes, rng.sample([0, 0, 5, 40], 2)))
+    for view, place in zip(views, places):
+        model.on[place] = view.on[place]
+        if place in view.best:
+            model.best[place] = min(view.best[place], model.best.get(place, 999))
+
+    time.sleep(0.2)
+    if places[0] == places[1]:
+        either = [view.on[places[0]] for view in views]
+        model.on[places[0]] = soon(lambda: agreed(tabs, "links()", either))
+    for tab, place in zip(tabs, places):
+        soon(lambda: model.expect_scores(tab))
+        soon(lambda: expect_chain(tab, model.on[place]))
+
+
+def expect_any_two_steps_kept(seed):
+    rng, model = random.Random(seed), Model()
+    with open_browser() as browser:
+        tabs = [Player(browser), Player(browser)]
+        tabs[0].build_harbor()
+        tabs[1].reload()
+
+        # Two addresses are opened at once, and then the bench is given two names.
+        together(*((tab, f"location.hash = '{code}'", 0) for tab, code in zip(tabs, SHARED)))
+        orders = [["Dock", "Pier"], ["Pier", "Dock"]]
+        for tab in tabs:
+            tab.press("Windows")
+        soon(lambda: agreed(tabs, "texts('.shared b')", orders))
+        for tab in tabs:
+            tab.press("Workshop", "Build")
+        together(*((tab, f"enter(find('.label input'), '{name}')", 0) for tab, name in zip(tabs, "AB")))
+        soon(lambda: agreed(tabs, "find('.job h2').textContent", ["A", "B"]))
+        for tab in tabs:
+            tab.press("Try")
+
+        for _ in range(20):
+            place, other = rng.sample(list(SKETCHES), 2)
+            race(rng, model, tabs, [place, place if place != "bench" and rng.randrange(2) else other])
+        tabs[0].reload()
+        model.expect_all(tabs[0])
+
+
 if __name__ == "__main__":
     for delay in 0, 200:
         expect_win_and_clear_kept(1, 2, delay)
         expect_win_and_clear_kept(1, 2, delay, full_progress())
         expect_win_and_clear_kept(*list(SHARED)[:2], delay)
+    expect_any_two_steps_kept(1)
