@@ -93,7 +93,7 @@ class Tab:
         target = browser.call("Target.createTarget", {"url": "about:blank", "newWindow": True})
         self.session = browser.call("Target.attachToTarget", {"flatten": True, **target})
         self.call("Page.enable")
-        self.call("Page.addScriptToEvaluateOnNewDocument", source=HELPERS)
+        self.call("Page.addScriptToEvaluateOnNewDocument", source=HELPERS, runImmediately=True)
 
     def call(self, method, **params):
         return self.browser.call(method, params, **self.session)
@@ -103,8 +103,13 @@ class Tab:
         assert "exceptionDetails" not in reply, reply
         return reply["result"].get("value")
 
-    def load(self, number):
+    def navigate(self):
+        """The browser would ask first if a save were under way."""
+        self.run("shown(() => dispatchEvent(new Event('beforeunload', { cancelable: true })))")
         self.call("Page.navigate", url=self.address)
+
+    def load(self, number):
+        self.navigate()
         return self.run(f"shown(() => isOpen({number}))")
 
 

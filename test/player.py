@@ -47,7 +47,7 @@ class Player(chromium.Tab):
         self.reload()
 
     def reload(self):
-        self.call("Page.navigate", url=self.address)
+        self.navigate()
         self.wait_for("find('.gauge')")
 
     def wait_for(self, condition):

@@ -4,7 +4,8 @@ import concurrent.futures
 import json
 import random
 
-from chromium import Tab, code_for, open_browser
+from chromium import code_for, open_browser
+from player import Player
 
 ALLOWANCE_MS = 500
 
@@ -69,13 +70,11 @@ WINNER = [
 
 def time_to_move_an_idler(tab, x, y, text):
     """It's moved on a copy of window 12 that has both chains."""
-    tab.run("goTo(12)")
-    tab.run("find('.copy').click(); shown(() => find('.position'))")
-    sketch = [{"x": across, "y": down} for across, down in WINNER]
-    bench = json.loads(tab.run("localStorage.bench")) | {"sketch": sketch, "best_sketch": sketch}
-    tab.run(f"localStorage.bench = `{json.dumps(bench)}`")
-    tab.call("Page.navigate", url=tab.address)
-    tab.run("shown(() => find('.chain'))")
+    tab.go_to(12)
+    tab.press("Copy to the workshop", "Try")
+    tab.sketch(WINNER)
+    tab.run("wind()")
+    tab.press("Build")
     tab.run("find('.which select').value = 11")
     tab.run("find('.which select').dispatchEvent(new Event('change', { bubbles: true }))")
     tab.run("shown(() => find('.position input').value == 320)")
@@ -107,7 +106,7 @@ def expect_like_window_12(tab, measure, numbers):
 
 def expect_quick_openings(numbers):
     with open_browser() as browser:
-        tab = Tab(browser)
+        tab = Player(browser)
         tab.load(1)
         expect_like_window_12(tab, time_to_open, numbers)
 
@@ -118,7 +117,7 @@ if __name__ == "__main__":
         list(pool.map(expect_quick_openings, [range(1, 500), range(500, 1000)]))
 
     with open_browser() as browser:
-        tab = Tab(browser)
+        tab = Player(browser)
         tab.load(1)
 
         # A reload does the same work after loading the page, so a sample will do.

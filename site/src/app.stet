@@ -12,6 +12,10 @@ import ./views/ticket { Ticket }
 import ./views/wall { Wall }
 
 view Page() {
+  if game.is_ready { <Shop/> }
+}
+
+view Shop() {
   var is_choosing = false
   var shows_help = false
   var listener = shortcuts.Listener()

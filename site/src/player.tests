@@ -131,3 +131,7 @@ pub fn open_bench(wall: List<Sprocket>) -> BrowserTab {
   tab.click("Try")
   tab
 }
+
+pub fn saved_bench(tab: BrowserTab) -> Text {
+  tab.stored_file("bench/now")?.text() else panic("it hasn't been saved")
+}

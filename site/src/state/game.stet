@@ -13,13 +13,14 @@ import ../rules/post { Post }
 import ../rules/progress { Number, Progress, Score }
 import ./crank
 import ./hand
+import ./saved
 import ./snap
 import ./workshop
 
 pub data Rejected { sketch: List<Point>, refusal: Refusal }
 
 // Something that was saved or sent, and can't be used.
-pub type Loss = chain | progress | bench | post | address
+pub type Loss = chain | progress | bench | post | records | address
 
 pub type Place = numbered(Number) | shared(code: Text) | bench
 
@@ -27,14 +28,17 @@ pub type Place = numbered(Number) | shared(code: Text) | bench
 data Detour { place: Place? = none }
 Detour is Json
 
-live saved = storage.slot("progress", Progress(), on.outside_change: follow_saved_chain())
+live saved_progress = storage.slot("progress", Progress(), on.outside_change: follow_saved_chain())
 live saved_post = storage.slot("shared", Post(), on.outside_change: follow_saved_chain())
 live detour = storage.slot("detour", Detour {})
 
 pub var place: Place = match @detour.value.place {
   some(last) if can_open(last) => last
-  else => :numbered(@saved.value.window)
+  else => :numbered(@saved_progress.value.window)
 }
+
+// Nothing can be shown or played until what's saved has been read.
+pub var is_ready = false
 
 pub var fitted: Chain? = none
 
@@ -64,11 +68,11 @@ pub live transmission = @fitted.map(it => Drive(@puzzle, it))
 pub live is_driven = @transmission is some(it) and it.stall() is none
 pub live outcomes = @transmission?.outcomes(@wall) else []
 pub live can_undo = if workshop.is_building { workshop.can_undo } else { @history.can_undo() }
-pub live scores = @saved.value.scores
+pub live scores = @saved_progress.value.scores
 pub live post = @saved_post.value
 
 live best_chain = match @place {
-  :numbered(window) => @saved.value.best_chain(window, @puzzle)
+  :numbered(window) => @saved_progress.value.best_chain(window, @puzzle)
   :shared(code) => @post.best_chain(code, @puzzle)
   :bench => workshop.best_chain
 }
@@ -84,7 +88,7 @@ pub live has_more_hints = @shopkeepers_chain is some(it) and @hints < it.track.l
 
 // A chain that was cleared is saved as an empty sketch.
 live saved_sketch: List<Point> = match @place {
-  :numbered(window) => @saved.value.sketches.get(window) else []
+  :numbered(window) => @saved_progress.value.sketches.get(window) else []
   :shared(code) => @post.sketch(code) else []
   :bench => workshop.bench.sketch
 }
@@ -113,7 +117,7 @@ pub fn open(wanted: Place) {
 
   if wanted is :shared(code) { _ = @saved_post.change(it => it.receive(code)) }
   if wanted is :numbered(window) {
-    @saved.change(it => it.visit(window))
+    @saved_progress.change(it => it.visit(window))
     @detour.set(Detour {})
   } else {
     @detour.set(Detour { place: wanted })
@@ -158,22 +162,27 @@ pub fn try_on(sketch: [Point]) -> Chain? {
 
 // If the saved text goes bad later, the slot keeps its last value, so nothing is lost then.
 task restore {
+  await until not saved.is_loading
+  saved.take_in_old()
   @fitted = saved_chain()
 
   // Opening an address ends a notice and can save over the post, so it comes in between.
   unreadable: List<(Loss, Bool)> = [
-    (:progress, @saved.is_unreadable),
-    (:bench, workshop.is_unreadable),
+    (:progress, @saved_progress.is_unreadable),
     (:post, @saved_post.is_unreadable),
   ]
   open_address()
   for (loss, is_lost) in unreadable {
     if is_lost { report(loss) }
   }
+
+  for loss in saved.losses() { report(loss) }
+  @is_ready = true
 }
 
 // An address that's pasted into an open tab doesn't load the page again.
 task follow_address {
+  run while @is_ready
   restart on router.fragment()
 
   open_address()
@@ -205,7 +214,10 @@ task record_win {
   (won, winner) = (@puzzle, @fitted else return)
   par = @shopkeepers_chain?.links() else return workshop.record(won, winner)
   score = Score(winner.links(), par)
-  if @place is :numbered(window) { @saved.change(it => it.record(window, won, winner, score)) }
+  if @place is :numbered(window) {
+    @saved_progress.change(it => it.record(window, won, winner, score))
+  }
+
   if @place is :shared(code) {
     @saved_post.change(it => it.record(code, won, winner, score))
   }
@@ -243,7 +255,7 @@ pub fn take_back() {
 fn fit(take replacement: Chain?) {
   sketch = replacement?.track.outline() else []
   match @place {
-    :numbered(window) => @saved.change(it => it.keep_sketch(window, sketch))
+    :numbered(window) => @saved_progress.change(it => it.keep_sketch(window, sketch))
     :shared(code) => @saved_post.change(it => it.keep_sketch(code, sketch))
     :bench => workshop.keep_sketch(sketch)
   }

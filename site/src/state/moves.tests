@@ -1,7 +1,8 @@
 // Moving a sprocket while there's a chain on the bench.
 import test_tabs { BrowserTab, css, open_blank_tab, open_tab, wait }
 import ../player {
-  axles, enter, gauge, go_to, move_to, open_bench, share, sketch, status, stroke, turn_crank, win,
+  axles, enter, gauge, go_to, move_to, open_bench, saved_bench, share, sketch, status, stroke,
+  turn_crank, win,
 }
 import ../rules/cases { harbor, side_dip, top_dip }
 
@@ -44,14 +45,14 @@ test "a drag changes the links and teeth, and Undo puts all back" {
   set_time_limit(2m)
   tab = won_harbor()
   tab.click("Build")
-  before = tab.stored(:local, "bench")
+  before = saved_bench(tab)
   expect drummers_teeth(tab) == "11"
   sketch(tab, [(900, 530), (940, 530)])
   expect axles(tab)[2] == "940 530" and gauge(tab).starts_with("153 of")
   expect drummers_teeth(tab) == "10"
   tab.click("Undo")
   expect axles(tab)[2] == "900 530" and gauge(tab).starts_with("151 of")
-  expect drummers_teeth(tab) == "11" and tab.stored(:local, "bench") == before
+  expect drummers_teeth(tab) == "11" and saved_bench(tab) == before
 }
 
 test "the best chain goes along while another is on, and a shared window stays as it was" {
@@ -172,12 +173,12 @@ test "a move that a chain can't follow is made, and the status line says what it
     ),
   ] {
     sketch(tab, places)
-    before = tab.stored(:local, "bench")
+    before = saved_bench(tab)
     move(tab, "Whale", 560, y)
     expect axles(tab)[3] == "560 {y}" and gauge(tab).starts_with("{links} of")
     expect tab.is_enabled("Share") == can_share and status(tab) == notice
     tab.click("Undo")
-    expect tab.stored(:local, "bench") == before and status(tab) == no_notice
+    expect saved_bench(tab) == before and status(tab) == no_notice
     tab.click("Try")
   }
 }

@@ -1,12 +1,13 @@
 // The player's bench, which is the same in every tab.
 import json { Json }
 import storage
-import ../rules/bench { Bench, Cost, Edit, Step }
+import ../rules/bench { Cost, Edit, Step }
 import ../rules/chain { Chain }
 import ../rules/drive { Puzzle, crank }
 import ../rules/limits { Breach }
 import ../rules/point { Point }
 import ./game
+import ./saved
 
 pub type Mode = building | trying
 Mode is Json
@@ -14,8 +15,6 @@ Mode is Json
 // What there is to say of the last edit: why it was refused, or which chains it cost.
 pub type Notice = refused(Breach) | cost(Cost, by_move: Bool)
 
-// It's kept apart from the progress, so nothing that's done here can reach another window.
-live saved = storage.slot("bench", Bench(), on.outside_change: follow_other_tab())
 live last_mode = storage.slot("bench_mode", Mode.building)
 
 pub var mode: Mode = @last_mode.value
@@ -24,8 +23,7 @@ pub var notice: Notice? = none
 var choice = crank
 var steps = List<Step>()
 
-pub live bench = @saved.value
-pub live is_unreadable = @saved.is_unreadable
+pub live bench = saved.bench
 pub live best_chain = @bench.best_chain()
 pub live offer = @bench.offer()
 pub live is_building = game.place == :bench and @mode == :building
@@ -48,7 +46,7 @@ pub fn choose(sprocket: Int) {
 }
 
 pub fn apply(change: Edit) {
-  made = @saved.change(it => it.apply(change)) catch breach { return refuse(breach) }
+  made = saved.change_bench(it => it.apply(change)) catch breach { return refuse(breach) }
   step = made else return forget_refusal()
   @notice = step.cost.map(cost => Notice.cost(cost, by_move: change is :move(_, _, _)))
   @steps.push(step)
@@ -87,7 +85,7 @@ pub fn resupply(typed: Str) {
 
 pub fn take_back() {
   step = @steps.pop() else return
-  @saved.change(it => it.take_back(step))
+  saved.change_bench(it => it.take_back(step))
   @notice = none
   game.follow_saved_chain()
 }
@@ -98,11 +96,11 @@ pub fn forget_edits() {
 }
 
 // Undo is forgotten, or it would erase the other tab's work.
-fn follow_other_tab() {
+pub fn follow_other_tab() {
   forget_edits()
   game.follow_saved_chain()
 }
 
-pub fn keep_sketch(sketch: List<Point>) { @saved.change(it => it.keep_sketch(sketch)) }
+pub fn keep_sketch(sketch: List<Point>) { saved.change_bench(it => it.keep_sketch(sketch)) }
 
-pub fn record(won: Puzzle, winner: Chain) { @saved.change(it => it.record(won, winner)) }
+pub fn record(won: Puzzle, winner: Chain) { saved.change_bench(it => it.record(won, winner)) }

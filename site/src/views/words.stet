@@ -83,6 +83,7 @@ pub table lost(loss: Loss) -> Str {
   :progress => "Your saved progress couldn't be read, so the shop starts afresh."
   :bench    => "Your bench couldn't be read, so the workshop starts afresh."
   :post     => "Your list of shared windows couldn't be read, so it starts afresh."
+  :records  => "Some of what's saved couldn't be read, so it's left out."
   :address  => "That address isn't a window that works."
 }
 
