@@ -23,6 +23,7 @@ def time_to_reload(tab, number):
 
 def time_to_list_every_window(tab):
     scores = [[number, {"links": 200, "has_star": True}] for number in range(1, 1000)]
+    tab.go_to(1)
     tab.run(f"localStorage.progress = '{json.dumps({'scores': scores})}'")
     tab.load(1)
     start = tab.run("const start = performance.now(); find('[aria-label=Windows]').click(); start")

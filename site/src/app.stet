@@ -3,6 +3,7 @@ import widgets/shortcuts
 import ./state/game
 import ./state/keys
 import ./state/music
+import ./state/saved
 import ./state/screen
 import ./views/festive { Crowd, Lights }
 import ./views/help { Help }
@@ -55,7 +56,7 @@ view Shop() {
       <Ticket/>
     </main>
     // Word gets around, so each window that's done brings one more onlooker.
-    <Crowd size={if game.is_won { min(game.scores.size + game.post.done() + 3, 15) } else { 0 }}/>
+    <Crowd size={if game.is_won { min(saved.scores.size + 3, 15) } else { 0 }}/>
     if @shows_help { <Help on.close={@shows_help = false}/> }
     if @is_choosing { <Street on.close={@is_choosing = false}/> }
   </div>

@@ -135,3 +135,18 @@ pub fn open_bench(wall: List<Sprocket>) -> BrowserTab {
 pub fn saved_bench(tab: BrowserTab) -> Text {
   tab.stored_file("bench/now")?.text() else panic("it hasn't been saved")
 }
+
+// All that the chooser says of every window.
+pub fn standings(tab: BrowserTab) -> List<Text> {
+  tab.click("Windows")
+  lines = tab.texts(css(".tile small, .back-streets small"))
+  tab.click("Close")
+  lines
+}
+
+// A numbered or shared window's saved chain, and its win with a star for these links.
+pub fn saved_play(tab: BrowserTab, key: Str, links: Int) -> List<Text> {
+  ["chains/{key}", "wins/star/{links}/{key}"].map(name => {
+    tab.stored_file(name)?.text() else panic("{name} hasn't been saved")
+  })
+}

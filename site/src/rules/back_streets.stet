@@ -1,7 +1,7 @@
 // The windows after the twelfth. Scores are saved by number, so they're fixed for good.
 import ./displays { Display, crank, high_street, idler, route, toy }
 import ./drive { Puzzle }
-import ./progress { Number }
+import ./place { Number }
 import ./sprocket { Spin, Sprocket, Toy }
 
 // Each line is a window's number, its supply of links, its wall and the shopkeeper's route:

@@ -1,34 +1,16 @@
-import ./cases { chain_on, harbor, side_dip, top_dip }
+type Code = c | a | b
 
-type Code = a | b | c
-type Move = open(Code) | win(Code, is_short: Bool) | reload
-
-test "windows are listed once, in the order first opened, each with its own score and best chain" (
-  moves: List<Move>,
-) {
-  set_time_limit(2m)
-  puzzle = Puzzle { wall: harbor, links: 180 }
-  (short, long) = (chain_on(harbor, top_dip), chain_on(harbor, side_dip))
-  var post = Post(), fewest = Map<Text, Int?>()
-  for move in moves {
-    match move {
-      :open(code) => {
-        _ = post.receive(code.name)
-        _ = fewest.get_or_insert(code.name, none)
-      }
-      :win(code, is_short) => {
-        winner = if is_short { short } else { long }
-        post.record(code.name, puzzle, winner, Score(winner.links(), 151))
-        edit links = fewest.get_or_insert(code.name, none)
-        links = min(links else 999, winner.links())
-      }
-      :reload => post = json.decode<Post>(json.encode(post))
-    }
+test "windows are listed once, in the order first opened" (opened: List<Code>) {
+  var post = Map<Text, Arrival>(), first_opened = List<Text>()
+  for code in opened {
+    if new_arrival(post, code.name) is some(arrival) { post[code.name] = arrival }
+    if not first_opened.has(code.name) { first_opened.push(code.name) }
   }
 
-  expect post.codes == fewest.keys()
-  for code, links in fewest {
-    expect post.score(code) == links.map(it => Score { links: it, has_star: it == 151 })
-    expect post.best_chain(code, puzzle)?.links() == links
-  }
+  expect in_order(post) == first_opened
+}
+
+test "every tab lists two that were opened at once in the same order" {
+  post = Map.of(each(["a", "b"], ["b", "a"]), code => ("{code}", Arrival { turn: 1 }))
+  expect in_order(post) == ["a", "b"]
 }

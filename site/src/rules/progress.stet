@@ -1,10 +1,13 @@
-// What's remembered between visits.
+// The chains and wins that are remembered between visits.
 import json { Json }
 import ./chain { Chain, tighten }
 import ./drive { Puzzle }
+import ./place { Place, key_for }
 import ./point { Point }
 
-pub type Number = Int where 1 <= it <= 999, "Windows are numbered from 1 to 999."
+// A chain is kept as a sketch, so whatever is read back has to pass the rules again.
+pub data Sketch { points: List<Point> }
+pub Sketch is Json
 
 pub data Score { links: Int, has_star: Bool }
 pub Score is Json
@@ -16,104 +19,106 @@ pub fn Score.new(links: Int, shopkeepers_links: Int) -> Score {
   Score { links, has_star: links <= shopkeepers_links }
 }
 
-pub type Progress {
-  pub readonly window: Number = 1,
-  // A chain is kept as a sketch, so whatever is read back has to pass the rules again.
-  pub readonly sketches: Map<Int, List<Point>> = Map(),
-  pub readonly scores: Map<Int, Score> = Map(),
-  // The chains that earned the scores. An old score may have none.
-  best_sketches: Map<Int, List<Point>> = Map(),
-}
-  // Whatever a player does, no score is lost or made worse, and no star is taken away.
-  claim every method { keeps_scores(old self, self) }
+// Wins are only ever added, and scores are worked out from them. An old one may have no sketch.
+pub data Win { place: Place, score: Score, sketch: List<Point> }
+pub Win is Json
 
-pub Progress is Json
-
-spec fn keeps_scores(earlier: Progress, later: Progress) -> Bool {
-  every number, before in earlier.scores {
-    later.scores.get(number) is some(now)
-      and now.links <= before.links
-      and (now.has_star or not before.has_star)
-  }
+pub fn Win.key(self) -> Text {
+  "{if @score.has_star { "star" } else { "done" }}/{@score.links}/{key_for(@place)}"
 }
 
-pub fn Progress.new() -> Progress { Progress {} }
+// So whatever a tab has yet to hear of, its win can only replace one that's just as good.
+pub proof fn only_ties_share_a_key(win: Win, other: Win) {
+  claim if win.key() == other.key() { win.place == other.place and win.score == other.score }
 
-pub fn Progress.visit(edit self, window: Number) {
-  claim identical(self, Progress { ..old self, window })
-
-  @window = window
+  key_says_all(win)
+  key_says_all(other)
 }
 
-pub fn Progress.keep_sketch(edit self, window: Int, sketch: List<Point>) {
-  claim @sketches.get(window) is some(kept) and identical(kept, sketch)
-  claim every other: Int {
-    other == window or identical(@sketches.get(other), (old @sketches).get(other))
+proof fn key_says_all(win: Win) {
+  claim win.key().cut('/') is (kind, some(rest))
+    and (kind == "star") == win.score.has_star
+    and rest.cut('/') is (links, some(place))
+    and links.to_int() == win.score.links
+    and place == key_for(win.place)
+}
+
+pub fn scores_from(wins: Map<Text, Win>) -> Map<Place, Score> {
+  // No win is left out of its window's score, and no star is taken away.
+  claim every _, win in wins {
+    result.get(win.place) is some(best)
+      and best.links <= win.score.links
+      and (best.has_star or not win.score.has_star)
   }
 
-  claim identical(self, Progress { ..old self, sketches: @sketches })
+  // A window's links and star were earned in that window.
+  claim every place, best in result {
+    (any _, win in wins { win.place == place and win.score.links == best.links })
+      and (not best.has_star or any _, win in wins { win.place == place and win.score.has_star })
+  }
 
-  @sketches[window] = sketch
+  var scores = Map<Place, Score>()
+  for _, win in wins {
+    kept = scores.get(win.place) else win.score
+    scores[win.place] = Score {
+      links: min(kept.links, win.score.links),
+      has_star: kept.has_star or win.score.has_star,
+    }
+  }
+
+  scores
 }
 
 // The chain that earned a window's score, if it would still earn it.
-pub fn Progress.best_chain(self, window: Int, puzzle: Puzzle) -> Chain? {
+pub fn best_chain(wins: Map<Text, Win>, place: Place, puzzle: Puzzle) -> Chain? {
   // Nobody is handed a chain that loses, or that has other links than their score shows.
   claim if result is some(chain) {
-    puzzle.is_solved_by(chain) and @scores.get(window)?.links == chain.links()
+    puzzle.is_solved_by(chain) and scores_from(wins).get(place)?.links == chain.links()
   }
 
-  chain = tighten(puzzle.wall, try @best_sketches.get(window)) catch _ { return none }
-  has_scores_links = @scores.get(window)?.links == chain.links()
-  if has_scores_links and puzzle.is_solved_by(chain) { chain } else { none }
+  links = (try scores_from(wins).get(place)).links
+
+  // Every tab has to choose the same one of a tie.
+  for key in wins.keys().filter(key => wins[key].place == place).sorted() {
+    chain = tighten(puzzle.wall, wins[key].sketch) catch _ { continue }
+    if chain.links() == links and puzzle.is_solved_by(chain) { return chain }
+  }
+
+  none
 }
 
-pub fn Progress.record(edit self, window: Int, puzzle: Puzzle, winner: Chain, score: Score) {
+// The win to add, if this one improves on those that are known.
+pub fn new_win(
+  wins: Map<Text, Win>,
+  place: Place,
+  puzzle: Puzzle,
+  winner: Chain,
+  score: Score,
+) -> Win? {
   require puzzle.is_solved_by(winner), score.links == winner.links()
 
-  claim @scores.get(window) is some(best) and best.links <= score.links
-
-  // Playing on never loses a score, or makes one worse.
-  claim every number, before in old @scores {
-    @scores.get(number) is some(now) and now.links <= before.links
-  }
-
-  // A window shows its fewest links, and has a star just when one was earned, now or earlier.
-  spec earlier = (old @scores).get(window) else score
-  claim @scores.get(window) is some(best)
-    and best.links == min(earlier.links, score.links)
-    and best.has_star == (earlier.has_star or score.has_star)
+  spec earlier = scores_from(wins).get(place) else score
 
   // A best chain gives way just to fewer links. Where there's none, matching the score is enough.
-  spec takes_over = if (old self).best_chain(window, puzzle) is some(best) {
+  spec takes_over = if best_chain(wins, place, puzzle) is some(best) {
     winner.links() < best.links()
   } else {
     winner.links() <= earlier.links
   }
 
+  claim (result is not none) == (takes_over or (score.has_star and not earlier.has_star))
+  claim if result is some(win) { win.place == place and win.score == score }
   claim if takes_over {
-    @best_sketches.get(window) is some(kept) and identical(kept, winner.track.outline())
-  } else {
-    identical(@best_sketches, old @best_sketches)
+    result is some(win) and identical(win.sketch, winner.track.outline())
   }
 
-  // Other windows' scores and best chains, the saved chains and the open window are left alone.
-  claim every other: Int {
-    other == window or @scores.get(other) == (old @scores).get(other)
-  }
+  claim if not takes_over and result is some(win) { win.sketch.is_empty() }
 
-  claim every other: Int {
-    other == window or identical(@best_sketches.get(other), (old @best_sketches).get(other))
-  }
-
-  claim identical(self, Progress { ..old self, scores: @scores, best_sketches: @best_sketches })
-
-  has_best = @best_chain(window, puzzle) is not none
-  edit kept = @scores.get_or_insert(window, score)
+  kept = scores_from(wins).get(place) else score
+  has_best = best_chain(wins, place, puzzle) is not none
   if score.links < kept.links or (score.links == kept.links and not has_best) {
-    @best_sketches[window] = winner.track.outline()
+    return Win { place, score, sketch: winner.track.outline() }
   }
 
-  kept.links = min(kept.links, score.links)
-  kept.has_star = kept.has_star or score.has_star
+  if score.has_star and not kept.has_star { Win { place, score, sketch: [] } } else { none }
 }

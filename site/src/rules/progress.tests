@@ -6,9 +6,7 @@ import ./point { polar }
 import ./sprocket { Sprocket }
 
 fn saved_and_read(sketch: [Point]) -> List<Point> {
-  var progress = Progress()
-  progress.keep_sketch(7, sketch)
-  json.decode<Progress>(json.encode(progress)).sketches[7]
+  json.decode<Sketch>(json.encode(Sketch { points: sketch })).points
 }
 
 test "any chain that's saved and read back is exactly the same chain" (seed: u32) {
@@ -85,47 +83,74 @@ fn Loop.chain(self) -> Chain {
   tighten(diamond.wall, points([(50, @top), (750, @top), (750, @bottom), (50, @bottom)]))
 }
 
-type Move = win(Loop) | fit(Loop) | win_elsewhere(Loop) | reload
+const first = Place.numbered(1)
 
-test "the best chain is the first win with the fewest links, unless an old score has fewer" (
+// `known` is what the tab has heard of.
+fn record(edit wins: Map<Text, Win>, known: Map<Text, Win>, place: Place, way: Loop, par: Int) {
+  win = new_win(known, place, diamond, way.chain(), Score(way.links, par)) else return
+  wins[win.key()] = json.decode<Win>(json.encode(win))
+}
+
+table Spot | place: Place {
+  one      | :numbered(1)
+  two      | :numbered(2)
+  shared   | :shared("1")
+}
+
+test "a window's best chain is its first win with the fewest links, unless an old score has fewer" (
   old_score: Loop?,
-  moves: List<Move>,
+  moves: List<(Spot, Loop)>,
 ) {
-  var progress = Progress(), wins = List<Loop>()
-  if old_score is some(earlier) { progress.scores[1] = Score(earlier.links, 65) }
-  for move in moves {
-    match move {
-      :win(way) => {
-        progress.record(1, diamond, way.chain(), Score(way.links, 65))
-        wins.push(way)
-      }
-      :fit(way) => progress.keep_sketch(1, way.chain().track.outline())
-      :win_elsewhere(way) => progress.record(2, diamond, way.chain(), Score(way.links, 65))
-      :reload => progress = json.decode<Progress>(json.encode(progress))
-    }
+  set_time_limit(2m)
+  var wins = Map<Text, Win>()
+  if old_score is some(earlier) {
+    wins["old"] = Win { place: first, score: Score(earlier.links, 65), sketch: [] }
+  }
 
-    fewest = (wins + [old_score].filter_map(it => it)).map(way => way.links).min()
-    best = wins.first_where(way => way.links == fewest)
-    expect progress.scores.get(1)?.links == fewest
-    expect progress.best_chain(1, diamond) == best?.chain()
+  for i, (spot, played) in moves {
+    record(edit wins, copy wins, spot.place, played, 65)
+    for it in Spot.all {
+      ways = moves[..i + 1].filter(move => move.0 == it).map(move => move.1)
+      earlier = if it == :one { old_score } else { none }
+      fewest = (ways + [earlier].filter_map(way => way)).map(way => way.links).min()
+      expect scores_from(wins).get(it.place)
+        == fewest.map(n => Score { links: n, has_star: n == 65 })
+      expect best_chain(wins, it.place, diamond)
+        == ways.first_where(way => way.links == fewest)?.chain()
+    }
+  }
+}
+
+test "no score, star or best chain is lost, however little each tab has heard" (
+  moves: List<(Loop, Bool, u8)>,
+) {
+  set_time_limit(2m)
+  var wins = Map<Text, Win>(), history = [copy wins].list()
+  for i, (way, earns_star, heard) in moves {
+    record(edit wins, history[heard % history.size], first, way, if earns_star { 99 } else { 0 })
+    history.push(wins)
+    so_far = moves[..i + 1]
+    links = so_far.map(move => move.0.links).min() else panic("there's one")
+    expect scores_from(wins)[first] == Score { links, has_star: so_far.any(move => move.1) }
+    expect best_chain(wins, first, diamond)?.links() == links
   }
 }
 
 test "a best chain that wouldn't earn its score counts as none, until the score is matched" {
-  var progress = Progress()
-  progress.record(1, diamond, Loop.over.chain(), Score(69, 69))
-  expect progress.best_chain(1, Puzzle { ..diamond, links: 68 }) is none
+  var wins = Map<Text, Win>()
+  record(edit wins, copy wins, first, :over, 69)
+  expect best_chain(wins, first, Puzzle { ..diamond, links: 68 }) is none
 
   // The first falls off, and the others win with more links than the score, and with fewer.
-  progress.best_sketches[1] = each(
+  wins["star/69/1"].sketch = each(
     points([(0, 0), (9, 0), (9, 9)]),
     Loop.both.chain().track.outline(),
     Loop.straight.chain().track.outline(),
   )
-  expect progress.best_chain(1, diamond) is none
-  progress.record(1, diamond, Loop.both.chain(), Score(72, 69))
-  expect progress.best_chain(1, diamond) is none
-  progress.record(1, diamond, Loop.under.chain(), Score(69, 69))
-  expect progress.best_chain(1, diamond) == Loop.under.chain()
-  expect progress.scores[1] == Score { links: 69, has_star: true }
+  expect best_chain(wins, first, diamond) is none
+  record(edit wins, copy wins, first, :both, 69)
+  expect best_chain(wins, first, diamond) is none
+  record(edit wins, copy wins, first, :under, 69)
+  expect best_chain(wins, first, diamond) == Loop.under.chain()
+  expect scores_from(wins)[first] == Score { links: 69, has_star: true }
 }

@@ -8,9 +8,9 @@ import ../rules/back_streets { display_for }
 import ../rules/chain { Chain, Refusal, tighten }
 import ../rules/displays { Display }
 import ../rules/drive { Drive, Outcome }
+import ../rules/place { Number, Place }
 import ../rules/point { Point }
-import ../rules/post { Post }
-import ../rules/progress { Number, Progress, Score }
+import ../rules/progress { Score }
 import ./crank
 import ./hand
 import ./saved
@@ -22,19 +22,15 @@ pub data Rejected { sketch: List<Point>, refusal: Refusal }
 // Something that was saved or sent, and can't be used.
 pub type Loss = chain | progress | bench | post | records | address
 
-pub type Place = numbered(Number) | shared(code: Text) | bench
-
-// What was last open, unless that was a numbered window, which the progress remembers.
+// What was last open. Older pages left it out if it was a numbered window.
 data Detour { place: Place? = none }
 Detour is Json
 
-live saved_progress = storage.slot("progress", Progress(), on.outside_change: follow_saved_chain())
-live saved_post = storage.slot("shared", Post(), on.outside_change: follow_saved_chain())
 live detour = storage.slot("detour", Detour {})
 
 pub var place: Place = match @detour.value.place {
   some(last) if can_open(last) => last
-  else => :numbered(@saved_progress.value.window)
+  else => :numbered(saved.old_window)
 }
 
 // Nothing can be shown or played until what's saved has been read.
@@ -68,13 +64,11 @@ pub live transmission = @fitted.map(it => Drive(@puzzle, it))
 pub live is_driven = @transmission is some(it) and it.stall() is none
 pub live outcomes = @transmission?.outcomes(@wall) else []
 pub live can_undo = if workshop.is_building { workshop.can_undo } else { @history.can_undo() }
-pub live scores = @saved_progress.value.scores
-pub live post = @saved_post.value
 
-live best_chain = match @place {
-  :numbered(window) => @saved_progress.value.best_chain(window, @puzzle)
-  :shared(code) => @post.best_chain(code, @puzzle)
-  :bench => workshop.best_chain
+live best_chain = if @place == :bench {
+  workshop.best_chain
+} else {
+  saved.best_chain(@place, @puzzle)
 }
 
 // In Build the chain is only there to be seen.
@@ -86,13 +80,7 @@ pub live can_fit_best =
 pub live shopkeepers_chain = @display?.shopkeepers_chain()
 pub live has_more_hints = @shopkeepers_chain is some(it) and @hints < it.track.legs.size
 
-// A chain that was cleared is saved as an empty sketch.
-live saved_sketch: List<Point> = match @place {
-  :numbered(window) => @saved_progress.value.sketches.get(window) else []
-  :shared(code) => @post.sketch(code) else []
-  :bench => workshop.bench.sketch
-}
-
+live saved_sketch = saved.sketch(@place)
 live is_left_off = @fitted is none and not @saved_sketch.is_empty() and saved_chain() is none
 
 live is_solved = @fitted is some(it) and @puzzle.is_solved_by(it)
@@ -115,14 +103,8 @@ pub fn open(wanted: Place) {
     return report(:address)
   }
 
-  if wanted is :shared(code) { _ = @saved_post.change(it => it.receive(code)) }
-  if wanted is :numbered(window) {
-    @saved_progress.change(it => it.visit(window))
-    @detour.set(Detour {})
-  } else {
-    @detour.set(Detour { place: wanted })
-  }
-
+  saved.visit(wanted)
+  @detour.set(Detour { place: wanted })
   if wanted == @place { return }
   @place = wanted
   @history.clear()
@@ -160,23 +142,15 @@ pub fn try_on(sketch: [Point]) -> Chain? {
   tighten(@wall, sketch) catch _ { return none }
 }
 
-// If the saved text goes bad later, the slot keeps its last value, so nothing is lost then.
 task restore {
   await until not saved.is_loading
   saved.take_in_old()
   @fitted = saved_chain()
 
-  // Opening an address ends a notice and can save over the post, so it comes in between.
-  unreadable: List<(Loss, Bool)> = [
-    (:progress, @saved_progress.is_unreadable),
-    (:post, @saved_post.is_unreadable),
-  ]
+  // Opening an address ends a notice and can set the post aside, so it comes in between.
+  unreadable = saved.losses()
   open_address()
-  for (loss, is_lost) in unreadable {
-    if is_lost { report(loss) }
-  }
-
-  for loss in saved.losses() { report(loss) }
+  for loss in unreadable { report(loss) }
   @is_ready = true
 }
 
@@ -198,7 +172,7 @@ fn open_address() {
 }
 
 task report_lost_chain {
-  run while @is_left_off
+  run while @is_ready and @is_left_off
   restart on @place
 
   report(:chain)
@@ -213,14 +187,7 @@ task record_win {
 
   (won, winner) = (@puzzle, @fitted else return)
   par = @shopkeepers_chain?.links() else return workshop.record(won, winner)
-  score = Score(winner.links(), par)
-  if @place is :numbered(window) {
-    @saved_progress.change(it => it.record(window, won, winner, score))
-  }
-
-  if @place is :shared(code) {
-    @saved_post.change(it => it.record(code, won, winner, score))
-  }
+  saved.record(@place, won, winner, Score(winner.links(), par))
 }
 
 // A sketch that's refused leaves the old chain where it was.
@@ -253,13 +220,7 @@ pub fn take_back() {
 }
 
 fn fit(take replacement: Chain?) {
-  sketch = replacement?.track.outline() else []
-  match @place {
-    :numbered(window) => @saved_progress.change(it => it.keep_sketch(window, sketch))
-    :shared(code) => @saved_post.change(it => it.keep_sketch(code, sketch))
-    :bench => workshop.keep_sketch(sketch)
-  }
-
+  saved.keep_sketch(@place, replacement?.track.outline() else [])
   show(replacement)
 }
 

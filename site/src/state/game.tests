@@ -122,9 +122,9 @@ test "another tab's move to another window doesn't stop this tab's crank" {
   tab = open_tab("/")
   sketch(tab, around_two)
   tab.click("Turn the crank")
-  text = tab.stored(:local, "progress") else panic("nothing is saved")
-  tab.store(:local, "progress", text.replace(`"window":1`, `"window":2`))
-  expect tab.stored(:local, "progress") != text
+  other = open_tab("/")
+  go_to(other, "2. Contrary Teapot")
+  sketch(other, short_dip)
   expect tab.is_visible("Stop the crank") and tab.is_visible("Opening Night")
 }
 

@@ -82,7 +82,7 @@ test "a notice goes when Best fits a chain" {
 test "a tab that's open says so too, when another saves a chain that doesn't fit" {
   tab = open_tab("/")
   if each(true, false) { sketch(tab, around_all) }
-  tab.store(:local, "progress", figure_of_eight)
+  tab.store_file("chains/1", `{"points":[{"x":0,"y":0}]}`.bytes)
   expect status(tab) == left_off and gauge(tab).starts_with("0 of")
 }
 

@@ -1,8 +1,8 @@
 // Moving a sprocket while there's a chain on the bench.
 import test_tabs { BrowserTab, css, open_blank_tab, open_tab, wait }
 import ../player {
-  axles, enter, gauge, go_to, move_to, open_bench, saved_bench, share, sketch, status, stroke,
-  turn_crank, win,
+  axles, enter, gauge, go_to, move_to, open_bench, saved_bench, saved_play, share, sketch,
+  standings, status, stroke, turn_crank, win,
 }
 import ../rules/cases { harbor, side_dip, top_dip }
 
@@ -82,14 +82,15 @@ test "moving a sprocket on a copy of a shared window leaves that window alone" {
   address = share(tab)
   tab.visit(address)
   win(tab, top_dip)
-  before = tab.stored(:local, "shared")
+  key = "shared/{address[2..]}"
+  before = (standings(tab), saved_play(tab, key, 151))
   tab.click("Copy to the workshop")
   tab.click("Try")
   win(tab, top_dip)
   move(tab, "Hen", 940, 530)
   tab.visit(address)
   expect axles(tab)[2] == "900 530" and gauge(tab).starts_with("151 of")
-  expect tab.stored(:local, "shared") == before
+  expect (standings(tab), saved_play(tab, key, 151)) == before
 }
 
 test "a move by keyboard takes the best chain along, with no chain on" {

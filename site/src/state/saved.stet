@@ -1,26 +1,127 @@
-// All the play that's kept in the browser. It's in records, which outlast a crash.
+// All the play that's kept in the browser. It's in records, which outlast a crash. Of two tabs'
+// saves to one record the later wins, so each chain, win and shared window has its own.
 import storage
 import ../rules/bench { Bench }
+import ../rules/chain { Chain }
+import ../rules/drive { Puzzle }
+import ../rules/old { Post, Progress }
+import ../rules/place { Number, Place, key_for }
+import ../rules/point { Point }
+import ../rules/post { Arrival, in_order, new_arrival }
+import ../rules/progress
+import ../rules/progress { Score, Sketch, Win, new_win, scores_from }
+import ./game
 import ./game { Loss }
 import ./workshop
 
+live chains = storage.records<Sketch>("chains", on.outside_change: game.follow_saved_chain())
+live wins = storage.records<Win>("wins")
+live arrivals = storage.records<Arrival>("shared")
 live benches = storage.records<Bench>("bench", on.outside_change: workshop.follow_other_tab())
 
-// Older pages saved here. What's taken in goes under keys that begin with "old", so that a tab
-// that's slow to open can't put it over what another has played.
-live old_bench = storage.slot("bench", Bench())
+// Older pages saved here.
+live old_progress = storage.slot("progress", Progress {}, on.outside_change: follow_older_page())
+live old_post = storage.slot("shared", Post {}, on.outside_change: follow_older_page())
+live old_bench = storage.slot("bench", Bench(), on.outside_change: follow_older_page())
 
-pub live is_loading = @benches.is_loading
+pub live is_loading =
+  @chains.is_loading or @wins.is_loading or @arrivals.is_loading or @benches.is_loading
 
+pub live scores = scores_from(@wins.all)
+pub live shared_codes = in_order(@arrivals.all)
 pub live bench = @benches.all.get("now") else @benches.all.get("old") else Bench()
+pub live old_window = @old_progress.value.window
 
-live unreadable_files = @benches.unreadable.map(key => "bench/{key}")
+// A chain that was cleared is saved as an empty sketch.
+pub fn sketch(place: Place) -> List<Point> {
+  if place == :bench { return @bench.sketch }
+  key = key_for(place)
+  @chains.all.get(key)?.points else @chains.all.get("old/{key}")?.points else []
+}
+
+pub fn best_chain(place: Place, puzzle: Puzzle) -> Chain? {
+  progress.best_chain(@wins.all, place, puzzle)
+}
+
+pub fn visit(place: Place) {
+  if place != :bench { set_aside_old(place) }
+  if place is :shared(code) { receive(code) }
+}
+
+fn receive(code: Str) {
+  if new_arrival(@arrivals.all, code) is some(arrival) { @arrivals.set(code, arrival) }
+}
+
+pub fn keep_sketch(place: Place, points: List<Point>) {
+  if place == :bench { return change_bench(it => it.keep_sketch(points)) }
+  set_aside_old(place)
+  @chains.set(key_for(place), Sketch { points })
+}
+
+pub fn record(place: Place, puzzle: Puzzle, winner: Chain, score: Score) {
+  if new_win(@wins.all, place, puzzle, winner, score) is some(win) { @wins.set(win.key(), win) }
+}
+
+pub fn change_bench<R: Owned, E>(make_change: fn(edit Bench) -> R fails E) -> R fails E {
+  var changed = copy @bench
+  outcome = make_change(edit changed)
+
+  // Saving it unchanged would cost the other tabs their Undo.
+  if changed == @bench { return outcome }
+  set_aside_old(:bench)
+  @benches.set("now", changed)
+  outcome
+}
+
+// This goes under keys that begin with "old", so that a tab that's slow to open can't put it over
+// what another has played. Nothing is taken twice, since a crash can turn the slots back.
+pub fn take_in_old() {
+  post = @old_post.value
+  for code in post.codes { receive(code) }
+  take_in(@old_progress.value, number => :numbered(try Number.of(number)))
+  take_in(post.progress, number => :shared(try post.codes.get(number)))
+  if @old_bench.found is some(found) and not @benches.all.has("old") { @benches.set("old", found) }
+}
+
+fn follow_older_page() {
+  if @is_loading { return }
+  take_in_old()
+  game.follow_saved_chain()
+}
+
+fn take_in(older: Progress, place_of: fn(Int) -> Place?) {
+  for number, points in older.sketches {
+    key = "old/{key_for(place_of(number) else continue)}"
+    if not @chains.all.has(key) { @chains.set(key, Sketch { points }) }
+  }
+
+  for number, score in older.scores {
+    place = place_of(number) else continue
+    win = Win { place, score, sketch: older.best_sketches.get(number) else [] }
+
+    // An older page that's still open may yet find a best chain for the same score.
+    key = "old/{win.sketch.size}/{win.key()}"
+    if not @wins.all.has(key) { @wins.set(key, win) }
+  }
+}
+
+live unreadable_files = @chains.unreadable.map(key => "chains/{key}")
+  + @wins.unreadable.map(key => "wins/{key}")
+  + @arrivals.unreadable.map(key => "shared/{key}")
+  + @benches.unreadable.map(key => "bench/{key}")
 
 // Why the player may not have all that was saved.
 pub fn losses() -> List<Loss> {
+  is_unavailable = @chains.is_unavailable
+    or @wins.is_unavailable
+    or @arrivals.is_unavailable
+    or @benches.is_unavailable
+
   causes: List<(Loss, Bool)> = [
+    (:progress, @old_progress.is_unreadable),
     (:bench, @old_bench.is_unreadable),
-    (:records, @benches.is_unavailable or not @unreadable_files.is_empty()),
+    (:post, @old_post.is_unreadable),
+    (:records, is_unavailable or not @unreadable_files.is_empty()),
   ]
   causes.filter(cause => cause.1).map(cause => cause.0)
 }
@@ -36,17 +137,15 @@ task set_aside {
   }
 }
 
-pub fn take_in_old() {
-  if @old_bench.found is some(found) and not @benches.all.has("old") { @benches.set("old", found) }
-}
+// An older page's text that can't be read is reported at each visit until it's been moved.
+fn set_aside_old(place: Place) {
+  (key, is_unreadable) = match place {
+    :numbered(_) => ("progress", @old_progress.is_unreadable)
+    :shared(_) => ("shared", @old_post.is_unreadable)
+    :bench => ("bench", @old_bench.is_unreadable)
+  }
 
-pub fn change_bench<R: Owned, E>(make_change: fn(edit Bench) -> R fails E) -> R fails E {
-  var changed = copy @bench
-  outcome = make_change(edit changed)
-
-  // Saving it unchanged would cost the other tabs their Undo.
-  if changed == @bench { return outcome }
-  if @old_bench.is_unreadable { @old_bench.set(Bench()) }
-  @benches.set("now", changed)
-  outcome
+  if is_unreadable and Storage.set(:local, "{key}.unread", Storage.get(:local, key)) {
+    _ = Storage.set(:local, key, none)
+  }
 }

@@ -1,6 +1,6 @@
 import json
-import test_tabs { css, open_tab }
-import ../player { axles, enter, go_to_workshop, open_bench, status }
+import test_tabs { BrowserTab, css, open_blank_tab, open_tab }
+import ../player { axles, enter, gauge, go_to, go_to_workshop, open_bench, standings, status }
 import ../rules/cases { harbor }
 
 with test_tabs
@@ -31,4 +31,85 @@ test "a saved bench that can't be read is reported, and set aside" {
   tab.reload()
   expect status(tab) != left_out and tab.texts(css(".job h2")) == ["Quay"]
   expect tab.stored_file("unread/bench/now")?.text() == text
+}
+
+test "an older page's chain is kept even if that page's text goes, and never undoes a Clear" {
+  border = `[{"x":20,"y":20},{"x":1100,"y":20},{"x":1100,"y":680},{"x":20,"y":680}]`
+  text = `{"sketches":[[1,` + border + "]]}"
+  tab = open_tab("/")
+  for stored in [some(text), each(none, some(`{"sketches":[[1,[]]]}`))] {
+    tab.store(:local, "progress", stored)
+    tab.reload()
+    expect gauge(tab).starts_with("115 of")
+  }
+
+  tab.click("Clear")
+
+  // This is a tab that was slow to open.
+  tab.store_file("chains/old/1", (`{"points":` + border + "}").bytes)
+  tab.store(:local, "progress", text)
+  tab.reload()
+  expect gauge(tab).starts_with("0 of")
+}
+
+// The last page that used slots saved this, with a line for each key.
+const older_page: Str = embed "older_page.txt"
+
+fn expect_both_chains(tab: BrowserTab, links: Int) {
+  expect gauge(tab).starts_with("{links} of")
+  expect status(tab) == "The chain is on. Turn the crank, and watch the toys."
+  tab.click("Clear")
+  tab.click("Best")
+  expect gauge(tab).starts_with("{links} of")
+}
+
+test "all that an older page saved is there, even once its text has gone" {
+  texts = older_page.lines().map(line => line.cut(' '))
+  tab = open_blank_tab()
+  for (key, text) in texts { tab.store(:local, key, text) }
+  tab.visit("/")
+  if each(false, true) {
+    for key in ["progress", "shared", "bench"] { tab.store(:local, key, none) }
+    tab.reload()
+  }
+
+  expected: List<Text> = ["★ Done in 115 links", "★ Done in 139 links"]
+    + List.filled_by(10, _ => "Not done yet")
+    + ["Done in 174 links"]
+  expect standings(tab) == expected
+  expect tab.texts(css(".job hgroup > *")) == ["Shared window", "Harbor"]
+  expect_both_chains(tab, 174)
+  go_to_workshop(tab)
+  expect_both_chains(tab, 151)
+  expect tab.is_visible("Harbor")
+  expect tab.is_visible("Your best chain has 151 links, so it's ready to share.")
+  for (tile, links) in [("1. Opening Night", 115), ("2. Contrary Teapot", 139)] {
+    go_to(tab, tile)
+    expect_both_chains(tab, links)
+  }
+
+  tab.click("Clear")
+  tab.reload()
+  expect tab.is_visible("Window 2")
+    and gauge(tab).starts_with("0 of")
+    and standings(tab) == expected
+}
+
+test "an older page that's still open can add a score, and can't take one away" {
+  tab = open_tab("/")
+  for (links, has_star) in [(119, true), (117, false), (118, false)] {
+    tab.store(:local, "progress", `{"scores":[[1,` + json.encode(Score { links, has_star }) + "]]}")
+  }
+
+  expect standings(tab)[0] == "★ Done in 117 links"
+}
+
+test "any other record that can't be read is reported and set aside, and costs no other" {
+  name = each("chains/1", "wins/done/99/1", "shared/A")
+  tab = open_tab("/")
+  tab.store(:local, "progress", `{"scores":[[1,{"links":115,"has_star":true}]]}`)
+  tab.store_file(name, "nonsense".bytes)
+  tab.reload()
+  expect status(tab) == left_out and standings(tab)[0] == "★ Done in 115 links"
+  expect tab.stored_file("unread/{name}")?.text() == "nonsense"
 }

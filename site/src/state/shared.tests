@@ -24,6 +24,7 @@ fn hints_given(tab: BrowserTab) -> Int {
 
 fn all_saved(tab: BrowserTab) -> List<(Text, Text?)> {
   tab.stored_keys(:local).sorted().map(key => (key, tab.stored(:local, key)))
+    + ["chains/1", "chains/2", "bench/now"].map(key => ("{key}", tab.stored_file(key)?.text()))
 }
 
 test "an address opens its window, which has its own chain, score and star" {
@@ -37,7 +38,7 @@ test "an address opens its window, which has its own chain, score and star" {
     == ["It works!", "The shopkeeper can do it in 151 links. Match that for a star."]
   expect hints_given(tab) == 5
   win(tab, top_dip)
-  expect tab.is_visible("★ It works!") and tab.stored(:local, "progress") is none
+  expect tab.is_visible("★ It works!") and tab.stored_file("chains/1") is none
   tab.reload()
   expect tab.is_visible("Shared window") and gauge(tab).starts_with("151 of")
 

@@ -5,7 +5,6 @@ import ../rules/bench { Cost, Edit, Step }
 import ../rules/chain { Chain }
 import ../rules/drive { Puzzle, crank }
 import ../rules/limits { Breach }
-import ../rules/point { Point }
 import ./game
 import ./saved
 
@@ -100,7 +99,5 @@ pub fn follow_other_tab() {
   forget_edits()
   game.follow_saved_chain()
 }
-
-pub fn keep_sketch(sketch: List<Point>) { saved.change_bench(it => it.keep_sketch(sketch)) }
 
 pub fn record(won: Puzzle, winner: Chain) { saved.change_bench(it => it.record(won, winner)) }

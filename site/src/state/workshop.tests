@@ -1,7 +1,7 @@
 import test_tabs { css, open_tab, wait }
 import ../player {
-  axles, build, enter, gauge, go_to, go_to_workshop, move_to, open_bench, sketch, status,
-  turn_crank, win,
+  axles, build, enter, gauge, go_to, go_to_workshop, move_to, open_bench, saved_play, sketch,
+  standings, status, turn_crank, win,
 }
 import ../rules/cases { border, harbor, side_dip, top_dip }
 
@@ -34,7 +34,8 @@ test "the bench has a chain and a best chain, and no hint, star or score" {
   tab.click("Clear")
   tab.click("Undo")
   tab.click("Undo")
-  expect gauge(tab).starts_with("174 of") and tab.stored(:local, "progress") is none
+  expect gauge(tab).starts_with("174 of") and tab.stored_file("chains/1") is none
+  expect standings(tab).all(line => line == "Not done yet")
 }
 
 test "a bench that can't be read is reported, and costs no window anything" {
@@ -54,7 +55,7 @@ test "a copy can be undone, and nothing that's done to it reaches its window" {
   win(tab, top_dip)
   go_to(tab, "1. Opening Night")
   win(tab, border)
-  progress = tab.stored(:local, "progress")
+  progress = (standings(tab), saved_play(tab, "1", 115))
   tab.click("Copy to the workshop")
   expect tab.value("Name") == "Opening Night" and axles(tab) == ["220 490", "560 180", "900 470"]
   expect gauge(tab) == "0 of 120 links, 120 spare" and not tab.is_visible("Copy to the workshop")
@@ -80,7 +81,7 @@ test "a copy can be undone, and nothing that's done to it reaches its window" {
   expect status(tab) == "A wall with no toy can't be won. Add one in Build."
   expect tab.is_disabled("Share")
 
-  expect tab.stored(:local, "progress") == progress
+  expect (standings(tab), saved_play(tab, "1", 115)) == progress
   go_to(tab, "1. Opening Night")
   expect axles(tab).size == 3 and gauge(tab).starts_with("115 of")
   tab.click("Windows")

@@ -4,10 +4,11 @@ import widgets/dialog
 import ../rules/address { name_and_wall_in }
 import ../rules/back_streets { back_street_name }
 import ../rules/displays { Display, high_street }
-import ../rules/progress { Number, Score }
+import ../rules/place { Number, Place }
+import ../rules/progress { Score }
 import ../rules/sprocket { Role, Sprocket, wall_height, wall_width }
 import ../state/game
-import ../state/game { Place }
+import ../state/saved
 import ../state/workshop
 
 pub view Street(on.close) {
@@ -44,10 +45,10 @@ pub view Street(on.close) {
         <Tile number={i + 1} display={display} on.choose={choose(i + 1)}/>
       }
     </div>
-    if not game.post.codes.is_empty() {
+    if not saved.shared_codes.is_empty() {
       <h3>"Shared windows"</h3>
       <ul class="shared" aria-label="Shared windows">
-        for i, code in game.post.codes key i {
+        for code in saved.shared_codes {
           <li><Shared code={code} on.choose={go(:shared(code))}/></li>
         }
       </ul>
@@ -69,7 +70,7 @@ pub view Street(on.close) {
   </dialog.Dialog>
 }
 
-view Tile(number: Int, display: Display, on.choose) {
+view Tile(number: Number, display: Display, on.choose) {
   <button
     class="plain tile"
     aria-current={if number == game.number { "true" }}
@@ -77,7 +78,7 @@ view Tile(number: Int, display: Display, on.choose) {
   >
     <Plan wall={display.puzzle.wall}/>
     <b>"{number}. {display.name}"</b>
-    <Standing score={game.scores.get(number)}/>
+    <Standing score={saved.scores.get(:numbered(number))}/>
   </button>
 }
 
@@ -90,13 +91,14 @@ view Plan(wall: [Sprocket]) {
 }
 
 fn done_back_streets() -> List<Number> {
-  game.scores.keys().filter_map(Number.of).filter(number => number > high_street.size).sorted()
+  numbers = saved.scores.keys().filter_map(place => if place is :numbered(it) { it } else { none })
+  numbers.filter(number => number > high_street.size).sorted()
 }
 
 view BackStreet(number: Number, on.choose) {
   <button class="plain" aria-current={if number == game.number { "true" }} on.click={on.choose()}>
     <b>"{number}. {back_street_name(number)}"</b>
-    <Standing score={game.scores.get(number)}/>
+    <Standing score={saved.scores.get(:numbered(number))}/>
   </button>
 }
 
@@ -110,7 +112,7 @@ view Shared(code: Str, on.choose) {
   >
     <Plan wall={wall}/>
     <b>{name}</b>
-    <Standing score={game.post.score(code)}/>
+    <Standing score={saved.scores.get(:shared(code))}/>
   </button>
 }
 

@@ -1,7 +1,7 @@
 // The shopkeeper's ticket, which sets the job and says how it's going.
 import icons { Icon }
 import widgets/tabs
-import ../rules/progress { Number }
+import ../rules/place { Number }
 import ../rules/sprocket { Spin, Toy }
 import ../state/game
 import ../state/hand

@@ -4,8 +4,9 @@ import ../rules/chain { Grip, Refusal }
 import ../rules/drive { Drive, Outcome, Stall, crank, teeth_needed }
 import ../rules/limits
 import ../rules/limits { Breach }
+import ../rules/place { Place }
 import ../rules/sprocket { Role, Sprocket, Toy }
-import ../state/game { Loss, Place }
+import ../state/game { Loss }
 import ../state/workshop { Notice }
 
 pub table heading(place: Place) -> Text {
