@@ -1,6 +1,7 @@
 // The questions that are asked before a builder's work is discarded.
+import random
 import test_tabs { BrowserTab, css }
-import ../player { axles, enter, gauge, move_to, open_bench, sketch, win }
+import ../player { axles, enter, gauge, move_to, open_bench, saved_bench, sketch, win }
 import ../rules/cases { harbor, side_dip, top_dip }
 
 with test_tabs
@@ -65,4 +66,65 @@ test "Undo doesn't ask about a best chain that was only carried along, or a long
   expect has_best(tab, 152)
   tab.click("Undo")
   expect question(tab) == "" and has_best(tab, 151) and gauge(tab).starts_with("151 of")
+}
+
+type Play = move | change_teeth | rename | win_long | win_short | undo | undo_and_cancel
+
+// A best chain is known by its sketch, and by how many edits could be undone when it won.
+data Best { is_short: Bool, edits: Int }
+data Made { is_new_wall: Bool, best_before: Best? }
+
+test "whatever is built and won, Undo asks just when it would discard a best chain won since" {
+  set_time_limit(3m)
+  var rng = random.new(each(0..3)), best: Best? = none, made = List<Made>(), questions = 0
+  tab = open_bench(harbor)
+  tab.click("Build")
+  tab.type("Sprocket", "Idler 1")
+  plays = List.filled_by(14, _ => Play.all[rng.below(Play.all.size)])
+  for i, play in [Play.move, :win_long] + plays + List.filled(8, Play.undo) {
+    match play {
+      :move | :change_teeth | :rename => {
+        made.push(Made { is_new_wall: play != :rename, best_before: best })
+        if play == :move { move_to(tab, 401 + i, 110) }
+        if play == :rename { enter(tab, "Name", "Pier {i}") }
+        if play == :change_teeth {
+          tab.type("Teeth", if tab.value("Teeth") == "10" { "11 teeth" } else { "10 teeth" })
+          best = none
+        }
+      }
+      :win_long | :win_short => {
+        is_short = play == :win_short
+        tab.click("Try")
+        win(tab, if is_short { top_dip } else { side_dip })
+        tab.click("Build")
+        if best is none or (is_short and best?.is_short == false) {
+          best = Best { is_short, edits: made.size }
+        }
+      }
+      :undo | :undo_and_cancel => {
+        last = copy (made.last() else continue)
+        (note, before) = (tab.texts(css("#share-note"))[0], saved_bench(tab))
+        tab.press_in(css("#wall"), "ctrl+z")
+        asks = last.is_new_wall and (best?.edits else 0) >= made.size
+        expect (question(tab) != "") == asks
+        if asks {
+          questions += 1
+          expect question(tab).contains("{note.words().list()[4]} links")
+          if play == :undo { go_ahead(tab) } else { tab.press("escape") }
+        }
+
+        is_undone = play == :undo or not asks
+        expect (saved_bench(tab) != before) == is_undone
+        if is_undone {
+          _ = made.pop()
+          if last.is_new_wall { best = last.best_before }
+          if edit best is some(it) { it.edits = min(it.edits, made.size) }
+        }
+      }
+    }
+
+    expect tab.is_enabled("Share") == (best is not none)
+  }
+
+  expect questions > 0
 }
