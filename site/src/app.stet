@@ -5,8 +5,10 @@ import ./state/keys
 import ./state/music
 import ./state/saved
 import ./state/screen
+import ./state/workshop
 import ./views/festive { Crowd, Lights }
 import ./views/help { Help }
+import ./views/question { Asking }
 import ./views/sill { Sill }
 import ./views/street { Street }
 import ./views/ticket { Ticket }
@@ -59,5 +61,6 @@ view Shop() {
     <Crowd size={if game.is_won { min(saved.scores.size + 3, 15) } else { 0 }}/>
     if @shows_help { <Help on.close={@shows_help = false}/> }
     if @is_choosing { <Street on.close={@is_choosing = false}/> }
+    if workshop.question is some(question) { <Asking question={question}/> }
   </div>
 }

@@ -36,8 +36,14 @@ pub type Edit =
 // The chains that an edit has cost: the one that was on, the best one, or both.
 pub type Cost = chain | best | both
 
-// What Undo needs to take back an edit.
-pub type Step { before: Bench, is_new_wall: Bool, pub readonly cost: Cost? }
+// What Undo needs to take back an edit. Only a win can make the best chain differ from `best_after`
+// while this is the latest step.
+pub type Step {
+  before: Bench,
+  is_new_wall: Bool,
+  best_after: List<Point>,
+  pub readonly cost: Cost?,
+}
 
 // The result is none for an edit that leaves all as it was.
 pub fn Bench.apply(edit self, change: Edit) -> Step? {
@@ -70,6 +76,11 @@ pub fn Bench.apply(edit self, change: Edit) -> Step? {
     identical(step.before, old self) and step.is_new_wall == has_new_wall(self, old self, change)
   }
 
+  // There's nothing to ask about until something has been won.
+  claim if succeeds and result is some(step) {
+    identical(step.best_after, @best_sketch) and @win_at_stake(step) is none
+  }
+
   // No chain is lost without its being reported, and none is reported that wasn't lost.
   claim if succeeds {
     (result?.cost is some(:chain) | some(:both))
@@ -93,7 +104,7 @@ pub fn Bench.apply(edit self, change: Edit) -> Step? {
   before = replace(edit self, after)
   if before == self { return none }
   cost = if is_new_wall { @cost_since(before) } else { none }
-  Step { before, is_new_wall, cost }
+  Step { before, is_new_wall, best_after: @best_sketch, cost }
 }
 
 fn Bench.cost_since(self, before: Bench) -> Cost? {
@@ -165,6 +176,18 @@ fn Bench.wall_with(self, from: Sprocket, to: Sprocket) -> List<Sprocket> {
   @puzzle.wall.map(sprocket => if sprocket == from { to } else { sprocket })
 }
 
+// The best chain that was won since this step, if taking it back would discard that.
+pub fn Bench.win_at_stake(self, step: Step) -> Chain? {
+  claim if result is not none { identical(result, @best_chain()) }
+  claim if not step.is_new_wall and step.before.puzzle.wall == @puzzle.wall { result is none }
+
+  if @goes_back_whole(step) and @best_sketch != step.best_after { @best_chain() } else { none }
+}
+
+fn Bench.goes_back_whole(self, step: Step) -> Bool {
+  step.is_new_wall or step.before.puzzle.wall != @puzzle.wall
+}
+
 // Taking back a name or a supply mustn't cost a chain that has won since.
 pub fn Bench.take_back(edit self, step: Step) {
   spec before = step.before
@@ -175,7 +198,12 @@ pub fn Bench.take_back(edit self, step: Step) {
     has_chains_of(self, old self)
   }
 
-  if step.is_new_wall or step.before.puzzle.wall != @puzzle.wall {
+  // A best chain that was won since is kept, unless there was a question to ask.
+  claim if old @best_sketch != step.best_after and (old self).best_chain() is not none {
+    has_chains_of(self, old self) or (old self).win_at_stake(step) is not none
+  }
+
+  if @goes_back_whole(step) {
     self = step.before
   } else {
     self = Bench { ..step.before, sketch: @sketch, best_sketch: @best_sketch }

@@ -1,8 +1,11 @@
 // The questions that are asked before a builder's work is discarded.
 import random
-import test_tabs { BrowserTab, css }
-import ../player { axles, enter, gauge, move_to, open_bench, saved_bench, sketch, win }
-import ../rules/cases { harbor, side_dip, top_dip }
+import test_tabs { BrowserTab, css, open_tab, wait }
+import ../player {
+  axles, drag_through, enter, gauge, go_to, go_to_workshop, move_to, open_bench, saved_bench,
+  sketch, turn_crank, win,
+}
+import ../rules/cases { border, harbor, side_dip, top_dip }
 
 with test_tabs
 
@@ -66,6 +69,31 @@ test "Undo doesn't ask about a best chain that was only carried along, or a long
   expect has_best(tab, 152)
   tab.click("Undo")
   expect question(tab) == "" and has_best(tab, 151) and gauge(tab).starts_with("151 of")
+}
+
+test "Undo's question closes if another tab changes the bench, and not for other play" {
+  set_time_limit(2m)
+  tab = won_since_a_move(side_dip, top_dip)
+  other = open_tab("/")
+  tab.click("Undo")
+  other.click("Try")
+  turn_crank(other)
+  go_to(other, "1. Opening Night")
+  win(other, border)
+  expect question(tab).contains("152 links")
+  go_to_workshop(other)
+  other.click("Clear")
+  expect question(tab) == "" and axles(tab)[4] == "400 100" and has_best(tab, 152)
+}
+
+test "Undo's question lets go of a sprocket that's being carried" {
+  set_time_limit(2m)
+  tab = won_since_a_move(side_dip, top_dip)
+  drag_through(tab, [(900, 530), (940, 530)])
+  tab.press("ctrl+z")
+  tab.pointer_up()
+  wait(1s)
+  expect question(tab).contains("152 links") and axles(tab)[2] == "900 530"
 }
 
 type Play = move | change_teeth | rename | win_long | win_short | undo | undo_and_cancel

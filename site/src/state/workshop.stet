@@ -6,6 +6,7 @@ import ../rules/chain { Chain }
 import ../rules/drive { Puzzle, crank }
 import ../rules/limits { Breach }
 import ./game
+import ./hand
 import ./saved
 
 pub type Mode = building | trying
@@ -14,11 +15,15 @@ Mode is Json
 // What there is to say of the last edit: why it was refused, or which chains it cost.
 pub type Notice = refused(Breach) | cost(Cost, by_move: Bool)
 
+// What the builder is being asked to agree to.
+pub type Question = undo(links: Int)
+
 live last_mode = storage.slot("bench_mode", Mode.building)
 
 pub var mode: Mode = @last_mode.value
 
 pub var notice: Notice? = none
+pub var question: Question? = none
 var choice = crank
 var steps = List<Step>()
 
@@ -83,6 +88,25 @@ pub fn resupply(typed: Str) {
 }
 
 pub fn take_back() {
+  step = @steps.last() else return
+  if @bench.win_at_stake(step) is some(won) { ask(:undo(won.links())) } else { undo() }
+}
+
+// A sprocket that's in the hand would otherwise be put down behind the question.
+fn ask(wanted: Question) {
+  hand.cancel()
+  @question = wanted
+}
+
+pub fn answer(goes_ahead: Bool) {
+  asked = @question.take() else return
+  if not goes_ahead { return }
+  match asked {
+    :undo(_) => undo()
+  }
+}
+
+fn undo() {
   step = @steps.pop() else return
   saved.change_bench(it => it.take_back(step))
   @notice = none
@@ -92,6 +116,7 @@ pub fn take_back() {
 pub fn forget_edits() {
   @steps.clear()
   @notice = none
+  @question = none
 }
 
 // Undo is forgotten, or it would erase the other tab's work.

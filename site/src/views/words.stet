@@ -7,7 +7,7 @@ import ../rules/limits { Breach }
 import ../rules/place { Place }
 import ../rules/sprocket { Role, Sprocket, Toy }
 import ../state/game { Loss }
-import ../state/workshop { Notice }
+import ../state/workshop { Notice, Question }
 
 pub table heading(place: Place) -> Text {
   :numbered(number) => "Window {number}"
@@ -117,6 +117,15 @@ pub fn noticed(notice: Notice) -> Text {
     :cost(cost, by_move) =>
       "{paid(cost, by_move)} Undo brings {if cost == :both { "them" } else { "it" }} back."
   }
+}
+
+// The question, what's at stake, and the button that goes ahead.
+pub table asked(question: Question) -> (Text, Text, Text) {
+  :undo(links) => (
+    "Discard your best chain?",
+    "You've won with {links} links since that edit. Undo would discard that chain for good.",
+    "Discard it",
+  )
 }
 
 table paid(cost: Cost, by_move: Bool) -> Str {
