@@ -96,6 +96,30 @@ test "Undo's question lets go of a sprocket that's being carried" {
   expect question(tab).contains("152 links") and axles(tab)[2] == "900 530"
 }
 
+test "a copy asks before it replaces a built wall, and Undo gives that back without asking" {
+  tab = open_bench(harbor)
+  go_to(tab, "3. Get a Grip")
+  tab.double_click("Copy to the workshop")
+  expect question(tab).contains("Harbor") and tab.is_focused("Cancel")
+  tab.press("escape")
+  expect question(tab) == "" and tab.is_visible("Window 3")
+  go_to_workshop(tab)
+  expect tab.is_visible("Harbor") and axles(tab).size == 5
+
+  go_to(tab, "3. Get a Grip")
+  tab.click("Copy to the workshop")
+  go_ahead(tab)
+  expect tab.value("Name") == "Get a Grip" and gauge(tab).starts_with("0 of 140")
+  tab.click("Undo")
+  expect question(tab) == "" and tab.value("Name") == "Harbor" and axles(tab).size == 5
+}
+
+test "on a first visit, a copy doesn't ask" {
+  tab = open_tab("/")
+  tab.click("Copy to the workshop")
+  expect question(tab) == "" and tab.value("Name") == "Opening Night"
+}
+
 type Play = move | change_teeth | rename | win_long | win_short | undo | undo_and_cancel
 
 // A best chain is known by its sketch, and by how many edits could be undone when it won.
