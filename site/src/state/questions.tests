@@ -1,11 +1,14 @@
 // The questions that are asked before a builder's work is discarded.
+import json
 import random
 import test_tabs { BrowserTab, css, open_tab, wait }
 import ../player {
   axles, drag_through, enter, gauge, go_to, go_to_workshop, move_to, open_bench, saved_bench,
   sketch, turn_crank, win,
 }
-import ../rules/cases { border, harbor, side_dip, top_dip }
+import ../rules/bench { Bench }
+import ../rules/cases { border, harbor, harbor_code, side_dip, top_dip }
+import ../rules/sprocket { Toy }
 
 with test_tabs
 
@@ -179,4 +182,33 @@ test "whatever is built and won, Undo asks just when it would discard a best cha
   }
 
   expect questions > 0
+}
+
+test "a copy of any window asks just when the bench has more than its crank" (
+  added: List<Bool>,
+  is_renamed: Bool,
+  is_shared: Bool,
+) {
+  set_time_limit(2m)
+  var bench = Bench()
+  _ = bench.apply(:move(bench.puzzle.wall[0], 300, 300))
+  if is_renamed { _ = bench.apply(:rename("Quay")) }
+  for i, is_toy in added[..min(added.size, 2)] {
+    _ = bench.apply(:add(if is_toy { :toy(Toy.all[i], :clockwise) } else { :idler }))
+  }
+
+  tab = open_tab(if is_shared { "/#{harbor_code}" } else { "/" })
+  tab.store_file("bench/now", json.encode(bench).bytes)
+  (before, window) = (saved_bench(tab), tab.texts(css(".job hgroup > *")))
+  tab.click("Copy to the workshop")
+  expect (question(tab) == "") == added.is_empty()
+  if not added.is_empty() {
+    expect question(tab).contains(bench.name)
+    tab.click("Cancel")
+    expect saved_bench(tab) == before and tab.texts(css(".job hgroup > *")) == window
+    tab.click("Copy to the workshop")
+    go_ahead(tab)
+  }
+
+  expect tab.texts(css(".job hgroup > *")) == ["Workshop", window[1]]
 }
