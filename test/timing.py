@@ -72,7 +72,9 @@ WINNER = [
 def time_to_move_an_idler(tab, x, y, text):
     """It's moved on a copy of window 12 that has both chains."""
     tab.go_to(12)
-    tab.press("Copy to the workshop", "Try")
+    tab.press("Copy to the workshop")
+    tab.run("button('Replace it')?.click()")
+    tab.press("Try")
     tab.sketch(WINNER)
     tab.run("wind()")
     tab.press("Build")

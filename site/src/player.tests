@@ -150,3 +150,6 @@ pub fn saved_play(tab: BrowserTab, key: Str, links: Int) -> List<Text> {
     tab.stored_file(name)?.text() else panic("{name} hasn't been saved")
   })
 }
+
+// Says yes to the question that the page is asking.
+pub fn go_ahead(tab: BrowserTab) { tab.click(css("dialog .danger")) }

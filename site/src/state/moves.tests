@@ -1,7 +1,7 @@
 // Moving a sprocket while there's a chain on the bench.
 import test_tabs { BrowserTab, css, open_blank_tab, open_tab, wait }
 import ../player {
-  axles, enter, gauge, go_to, move_to, open_bench, saved_bench, saved_play, share, sketch,
+  axles, enter, gauge, go_ahead, go_to, move_to, open_bench, saved_bench, saved_play, share, sketch,
   standings, status, stroke, turn_crank, win,
 }
 import ../rules/cases { harbor, side_dip, top_dip }
@@ -85,6 +85,7 @@ test "moving a sprocket on a copy of a shared window leaves that window alone" {
   key = "shared/{address[2..]}"
   before = (standings(tab), saved_play(tab, key, 151))
   tab.click("Copy to the workshop")
+  go_ahead(tab)
   tab.click("Try")
   win(tab, top_dip)
   move(tab, "Hen", 940, 530)
@@ -199,6 +200,7 @@ test "every other change to the wall says which chains it cost, if any" {
   tab.click("Clear")
   go_to(tab, "1. Opening Night")
   tab.click("Copy to the workshop")
+  go_ahead(tab)
   expect status(tab) == "That cost the best chain. Undo brings it back."
   tab.click("Add an idler")
   expect status(tab) == no_notice

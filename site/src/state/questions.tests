@@ -1,10 +1,10 @@
 // The questions that are asked before a builder's work is discarded.
 import json
 import random
-import test_tabs { BrowserTab, css, open_tab, wait }
+import test_tabs { BrowserTab, css, open_blank_tab, open_tab, wait }
 import ../player {
-  axles, drag_through, enter, gauge, go_to, go_to_workshop, move_to, open_bench, saved_bench,
-  sketch, turn_crank, win,
+  axles, drag_through, enter, gauge, go_ahead, go_to, go_to_workshop, move_to, open_bench,
+  saved_bench, sketch, turn_crank, win,
 }
 import ../rules/bench { Bench }
 import ../rules/cases { border, harbor, harbor_code, side_dip, top_dip }
@@ -13,8 +13,6 @@ import ../rules/sprocket { Toy }
 with test_tabs
 
 fn question(tab: BrowserTab) -> Text { tab.texts(css("dialog")).join("") }
-
-fn go_ahead(tab: BrowserTab) { tab.click(css("dialog .danger")) }
 
 fn move(tab: BrowserTab, sprocket: Str, x: Int, y: Int) {
   tab.click("Build")
@@ -121,6 +119,54 @@ test "on a first visit, a copy doesn't ask" {
   tab = open_tab("/")
   tab.click("Copy to the workshop")
   expect question(tab) == "" and tab.value("Name") == "Opening Night"
+}
+
+test "a copy's question closes if another tab changes the bench, or an address is opened" {
+  tab = open_bench(harbor)
+  other = open_tab("/")
+  other.click("Build")
+  go_to(tab, "3. Get a Grip")
+  tab.click("Copy to the workshop")
+  expect question(tab).contains("Harbor")
+  if each(true, false) { enter(other, "Name", "Quay") } else { tab.visit("/#{harbor_code}") }
+  expect question(tab) == "" and tab.is_visible("Copy to the workshop")
+  expect gauge(other).starts_with("0 of 300")
+}
+
+test "both questions fit a phone, and can be answered by touch or by keyboard" {
+  set_time_limit(2m)
+  (width, height, by_touch) = each((320, 568, true), (667, 375, false))
+  open_bench(harbor).close()
+  tab = open_blank_tab()
+  tab.add_touch_screen()
+  tab.visit("/")
+  move(tab, "Idler 1", 400, 100)
+  enter(tab, "Name", "W".repeat(30))
+  move_to(tab, 400, 110)
+  tab.click("Try")
+  win(tab, top_dip)
+  tab.click("Build")
+  tab.resize(width, height)
+  for button in ["Undo", "Copy to the workshop"] {
+    before = saved_bench(tab)
+    for goes_ahead in [false, true] {
+      if by_touch { tab.tap(button) } else { tab.press_in(button, "enter") }
+      box = tab.bounding_box(css("dialog"))
+      expect box.x >= 0.0 and box.x + box.width <= F64(width)
+      expect box.y >= 0.0 and box.y + box.height <= F64(height)
+      expect not tab.overflows_horizontally(css("dialog")) and tab.is_focused("Cancel")
+      if by_touch {
+        tab.tap(if goes_ahead { css("dialog .danger") } else { "Cancel" })
+      } else {
+        if goes_ahead { tab.press("tab") }
+        tab.press("enter")
+      }
+
+      expect question(tab) == "" and (saved_bench(tab) != before) == goes_ahead
+    }
+
+    go_to(tab, "3. Get a Grip")
+  }
 }
 
 type Play = move | change_teeth | rename | win_long | win_short | undo | undo_and_cancel

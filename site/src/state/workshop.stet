@@ -16,7 +16,7 @@ Mode is Json
 pub type Notice = refused(Breach) | cost(Cost, by_move: Bool)
 
 // What the builder is being asked to agree to.
-pub type Question = undo(links: Int)
+pub type Question = undo(links: Int) | copy_over(bench_name: Text)
 
 live last_mode = storage.slot("bench_mode", Mode.building)
 
@@ -67,6 +67,10 @@ fn forget_refusal() {
 }
 
 pub fn copy_open_window() {
+  if @bench.puzzle.wall.size > 1 { ask(:copy_over(@bench.name)) } else { make_copy() }
+}
+
+fn make_copy() {
   change = Edit.copy_window(game.name, game.puzzle)
   game.open(:bench)
   switch(:building)
@@ -103,6 +107,7 @@ pub fn answer(goes_ahead: Bool) {
   if not goes_ahead { return }
   match asked {
     :undo(_) => undo()
+    :copy_over(_) => make_copy()
   }
 }
 

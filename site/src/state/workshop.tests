@@ -1,7 +1,7 @@
 import test_tabs { css, open_tab, wait }
 import ../player {
-  axles, build, enter, gauge, go_to, go_to_workshop, move_to, open_bench, saved_play, sketch,
-  standings, status, turn_crank, win,
+  axles, build, enter, gauge, go_ahead, go_to, go_to_workshop, move_to, open_bench, saved_play,
+  sketch, standings, status, turn_crank, win,
 }
 import ../rules/cases { border, harbor, side_dip, top_dip }
 
@@ -57,6 +57,7 @@ test "a copy can be undone, and nothing that's done to it reaches its window" {
   win(tab, border)
   progress = (standings(tab), saved_play(tab, "1", 115))
   tab.click("Copy to the workshop")
+  go_ahead(tab)
   expect tab.value("Name") == "Opening Night" and axles(tab) == ["220 490", "560 180", "900 470"]
   expect gauge(tab) == "0 of 120 links, 120 spare" and not tab.is_visible("Copy to the workshop")
   expect tab.is_disabled("Share")
@@ -67,6 +68,7 @@ test "a copy can be undone, and nothing that's done to it reaches its window" {
 
   go_to(tab, "1. Opening Night")
   tab.click("Copy to the workshop")
+  go_ahead(tab)
   for toy in ["Drummer", "Teapot"] {
     tab.type("Sprocket", toy)
     tab.click("Remove")

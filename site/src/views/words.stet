@@ -126,6 +126,11 @@ pub table asked(question: Question) -> (Text, Text, Text) {
     "You've won with {links} links since that edit. Undo would discard that chain for good.",
     "Discard it",
   )
+  :copy_over(name) => (
+    "Replace your bench?",
+    "A copy of this window would take the place of “{name}”, which is in the workshop now.",
+    "Replace it",
+  )
 }
 
 table paid(cost: Cost, by_move: Bool) -> Str {
