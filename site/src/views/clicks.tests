@@ -1,7 +1,10 @@
 // Taking what's been typed can move the controls, and mustn't cost the click that caused it.
-import test_tabs { css, open_tab }
-import ../player { open_bench, win }
-import ../rules/cases { harbor, top_dip }
+import json
+import test_tabs { BrowserTab, css, open_blank_tab, open_tab }
+import ../player { axles, go_to_workshop, move_to, open_bench, win }
+import ../rules/bench { Bench }
+import ../rules/cases { chain_on, harbor, side_dip, top_dip }
+import ../rules/drive { Puzzle }
 
 with test_tabs
 
@@ -23,4 +26,63 @@ test "one click on Share or Try takes the name that's been typed, and works" {
   tab.type("Name", long_name)
   tab.click("Try")
   expect tab.is_enabled("Turn the crank") and tab.texts(css(".job h2")) == [long_name]
+}
+
+// The move costs the chain that's on, so there's a notice for the next edit to take away.
+fn building(browser: Str, width: Int, height: Int) -> BrowserTab {
+  var bench = Bench()
+  puzzle = Puzzle { wall: harbor, links: 300 }
+  _ = bench.apply(:copy_window("Harbor", puzzle))
+  bench.keep_sketch(chain_on(harbor, side_dip).track.outline())
+  bench.record(puzzle, chain_on(harbor, top_dip))
+  tab = open_blank_tab(browser: browser)
+  tab.resize(width, height)
+  tab.store(:local, "bench", json.encode(bench))
+  tab.visit("/")
+  tab.set_frame_rate(10)
+  go_to_workshop(tab)
+  tab.type("Sprocket", "Whale")
+  move_to(tab, 560, 170)
+
+  // Asking about the layout also keeps the test out of the simulated browser, where nothing moves.
+  expect not tab.overflows_horizontally(css("html"))
+  tab
+}
+
+test "any control does the same straight after typing as it does after Enter" {
+  set_time_limit(3m)
+  (width, height, by_touch) =
+    each((1024, 768, false), (1920, 1080, false), (1024, 768, true), (360, 640, true))
+  (typing, entering) = (building("typing", width, height), building("entering", width, height))
+  for control in ["Share", "Try", "Windows", "Help", "Move", "Undo", "Add an idler", "Remove"] {
+    for (field, text) in [("Name", long_name), ("Name", "Quay"), ("Supply of links", "0")] {
+      screens = [typing, entering].map(tab => {
+        tab.type(field, text)
+        if tab == entering { tab.press("enter") }
+        if by_touch { tab.tap(control) } else { tab.click(control) }
+        screen = tab.screen().replace("browser-2.", "")
+        tab.press("escape")
+        tab.click("Build")
+        screen
+      })
+
+      expect screens[0] == screens[1]
+    }
+  }
+}
+
+test "a press on the wall takes the name too, and the wall stays under it until it's let go" {
+  tab = building("tab", 360, 1400)
+  tab.type("Name", long_name)
+  before = tab.bounding_box(css("#wall"))
+
+  // This is the hen, on a wall that stands on end.
+  tab.point_at(css("#wall"), 170.0, 900.0)
+  tab.pointer_down()
+  expect tab.bounding_box(css("#wall")) == before
+  tab.point_at(css("#wall"), 170.0, 940.0)
+  tab.pointer_up()
+  expect axles(tab)[2] == "940 530" and tab.is_visible(long_name) and tab.is_focused(css("#wall"))
+  tab.click("Undo")
+  expect axles(tab)[2] == "900 530" and tab.is_visible(long_name)
 }
