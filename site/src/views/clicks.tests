@@ -1,7 +1,7 @@
 // Taking what's been typed can move the controls, and mustn't cost the click that caused it.
 import json
 import test_tabs { BrowserTab, css, open_blank_tab, open_tab }
-import ../player { axles, go_to_workshop, move_to, open_bench, win }
+import ../player { axles, enter, go_to_workshop, move_to, open_bench, win }
 import ../rules/bench { Bench }
 import ../rules/cases { chain_on, harbor, side_dip, top_dip }
 import ../rules/drive { Puzzle }
@@ -85,4 +85,13 @@ test "a press on the wall takes the name too, and the wall stays under it until 
   expect axles(tab)[2] == "940 530" and tab.is_visible(long_name) and tab.is_focused(css("#wall"))
   tab.click("Undo")
   expect axles(tab)[2] == "900 530" and tab.is_visible(long_name)
+}
+
+test "a click on Share that takes too small a supply shows no address, then or later" {
+  tab = building("tab", 1280, 800)
+  tab.type("Supply of links", "100")
+  tab.click("Share")
+  expect tab.is_disabled("Share") and tab.count(css("dialog")) == 0
+  enter(tab, "Supply of links", "300")
+  expect tab.is_enabled("Share") and tab.count(css("dialog")) == 0
 }

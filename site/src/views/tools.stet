@@ -6,15 +6,19 @@ import ../rules/sprocket { Role, Spin, Sprocket, Teeth, Toy }
 import ../state/game
 import ../state/workshop
 import ./toys { Scene }
+import ./typing { FocusHolder }
 import ./wheel { Wheel }
 import ./words
 
 pub view Tools() {
+  var is_typing = false
+
   <div class="tools">
     <Tray/>
     <tooltips.Tooltips/>
     <Chosen sprocket={game.wall[workshop.chosen]}/>
-    <div class="fields label">
+    if @is_typing { <FocusHolder/> }
+    <div class="fields label" on.input={@is_typing = true} on.focusout={@is_typing = false}>
       <label>
         "Name"
         <input value={game.name} on.change={workshop.apply(:rename(value))}/>

@@ -121,7 +121,7 @@ pub fn noticed(notice: Notice) -> Text {
 
 // The question, what's at stake, and the button that goes ahead.
 pub table asked(question: Question) -> (Text, Text, Text) {
-  :undo(links) => (
+  :undo(links)     => (
     "Discard your best chain?",
     "You've won with {links} links since that edit. Undo would discard that chain for good.",
     "Discard it",
