@@ -5,7 +5,7 @@ import json
 import random
 
 from chromium import code_for, open_browser
-from player import Player
+from player import Player, full_progress
 
 ALLOWANCE_MS = 500
 
@@ -28,6 +28,15 @@ def time_to_list_every_window(tab):
     tab.load(1)
     start = tab.run("const start = performance.now(); find('[aria-label=Windows]').click(); start")
     return tab.run("shown(() => find('.back-streets')?.children.length == 987)") - start
+
+
+def expect_quick_with_full_progress():
+    with open_browser() as browser:
+        tab = Player(browser)
+        tab.run(f"localStorage.progress = `{full_progress()}`")
+        tab.load(1)
+        for measure in time_to_open, time_to_reload:
+            expect_like_window_12(tab, measure, [646, 999])
 
 
 def time_to_answer(tab, code, text):
@@ -128,3 +137,5 @@ if __name__ == "__main__":
         expect_within(ALLOWANCE_MS, "the full chooser", lambda: time_to_list_every_window(tab))
         expect_quick_addresses(tab)
         expect_quick_moves(tab)
+
+    expect_quick_with_full_progress()

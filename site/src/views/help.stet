@@ -53,7 +53,8 @@ pub view Help(on.close) {
         " When you move a sprocket, the chain and the best one go along and pull tight again. A chain"
         " that would run into itself comes off, and a best one that no longer wins is forgotten. Any"
         " other change to the wall costs both. The line under the wall says when a chain is lost,"
-        " and Undo in Build brings it back."
+        " and Undo in Build brings it back. Undo asks first if that would discard a best chain that"
+        " you've won since."
       </li>
       <li>
         <b>"Share."</b>
