@@ -36,14 +36,9 @@ pub type Edit =
 // The chains that an edit has cost: the one that was on, the best one, or both.
 pub type Cost = chain | best | both
 
-// What Undo needs to take back an edit. Only a win can make the best chain differ from `best_after`
-// while this is the latest step.
-pub type Step {
-  before: Bench,
-  is_new_wall: Bool,
-  best_after: List<Point>,
-  pub readonly cost: Cost?,
-}
+// What Undo needs to take back an edit. `best_links` is the best chain's count just after it, which
+// only a win can change while this is the latest step.
+pub type Step { before: Bench, is_new_wall: Bool, best_links: Int?, pub readonly cost: Cost? }
 
 // The result is none for an edit that leaves all as it was.
 pub fn Bench.apply(edit self, change: Edit) -> Step? {
@@ -78,7 +73,7 @@ pub fn Bench.apply(edit self, change: Edit) -> Step? {
 
   // There's nothing to ask about until something has been won.
   claim if succeeds and result is some(step) {
-    identical(step.best_after, @best_sketch) and @win_at_stake(step) is none
+    step.best_links == @best_chain()?.links() and @win_at_stake(step) is none
   }
 
   // No chain is lost without its being reported, and none is reported that wasn't lost.
@@ -104,7 +99,7 @@ pub fn Bench.apply(edit self, change: Edit) -> Step? {
   before = replace(edit self, after)
   if before == self { return none }
   cost = if is_new_wall { @cost_since(before) } else { none }
-  Step { before, is_new_wall, best_after: @best_sketch, cost }
+  Step { before, is_new_wall, best_links: @best_chain()?.links(), cost }
 }
 
 fn Bench.cost_since(self, before: Bench) -> Cost? {
@@ -181,7 +176,8 @@ pub fn Bench.win_at_stake(self, step: Step) -> Chain? {
   claim if result is not none { identical(result, @best_chain()) }
   claim if not step.is_new_wall and step.before.puzzle.wall == @puzzle.wall { result is none }
 
-  if @goes_back_whole(step) and @best_sketch != step.best_after { @best_chain() } else { none }
+  best = try @best_chain()
+  if @goes_back_whole(step) and best.links() != step.best_links { best } else { none }
 }
 
 fn Bench.goes_back_whole(self, step: Step) -> Bool {
@@ -199,7 +195,7 @@ pub fn Bench.take_back(edit self, step: Step) {
   }
 
   // A best chain that was won since is kept, unless there was a question to ask.
-  claim if old @best_sketch != step.best_after and (old self).best_chain() is not none {
+  claim if (old self).best_chain() is some(best) and best.links() != step.best_links {
     has_chains_of(self, old self) or (old self).win_at_stake(step) is not none
   }
 
