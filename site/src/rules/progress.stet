@@ -69,6 +69,19 @@ pub fn scores_from(wins: Map<Text, Win>) -> Map<Place, Score> {
   scores
 }
 
+// While wins are only added or replaced by ties, no score is lost or made worse, and no star goes.
+pub proof fn saving_costs_no_score(earlier: Map<Text, Win>, later: Map<Text, Win>) {
+  require every key, was in earlier {
+    later.get(key) is some(now) and now.place == was.place and now.score == was.score
+  }
+
+  claim every place, before in scores_from(earlier) {
+    scores_from(later).get(place) is some(now)
+      and now.links <= before.links
+      and (now.has_star or not before.has_star)
+  }
+}
+
 // The chain that earned a window's score, if it would still earn it.
 pub fn best_chain(wins: Map<Text, Win>, place: Place, puzzle: Puzzle) -> Chain? {
   // Nobody is handed a chain that loses, or that has other links than their score shows.
