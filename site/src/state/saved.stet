@@ -54,7 +54,9 @@ fn receive(code: Str) {
 
 pub fn keep_sketch(place: Place, points: List<Point>) {
   if place == :bench { return change_bench(it => it.keep_sketch(points)) }
-  set_aside_old(place)
+
+  // A reload can return to a shared window that the list has lost.
+  visit(place)
   @chains.set(key_for(place), Sketch { points })
 }
 

@@ -127,6 +127,15 @@ test "an address opens whatever has happened to storage" {
   expect status(tab).starts_with(if is_full { "Press on the wall" } else { "Your list of shared" })
 }
 
+test "a window that's still open when the list is lost is listed again once it's played" {
+  tab = open_blank_tab()
+  tab.store(:local, "shared", "nonsense")
+  tab.store(:local, "detour", `{"place":{"shared":"` + harbor_code + `"}}`)
+  tab.visit("/")
+  win(tab, side_dip)
+  expect listed(tab) == [harbor_name, "Done in 174 links"]
+}
+
 test "a saved code that doesn't work opens nothing" {
   tab = open_blank_tab()
   tab.store(:local, "shared", `{"codes":["A"]}`)
