@@ -12,8 +12,15 @@ sprockets and let go, and it snaps tight. Then turn the crank, and see who march
   links replaces it. A score that has no such chain, or one that no longer wins with those links,
   gets one at the next win that matches or beats it.
 - If a saved chain no longer passes the rules, or progress can't be read, the status line says so
-  until the player starts a sketch, fits a chain or opens another window. Text that can't be read is
-  set aside under "progress.unread".
+  until the player starts a sketch, fits a chain or opens another window. A record that can't be read
+  is left out, and copied to "unread/". An older page's text is set aside, as under "progress.unread".
+- Scores, stars, chains, best chains, the bench and the shared windows outlast a browser that's killed,
+  once they're five seconds old. Which window is open, Build or Try, and Mute may go back a little.
+- What two tabs save at the same moment is all kept, except that if both change the same chain, or the
+  bench, either change may stand. Of two wins with the same links at once, either may be the best chain.
+- A save takes a moment, and the browser asks before a tab is closed or reloaded during one.
+- What an older page saved is copied in, and left where it was. If such a page is still open, its wins
+  and shared windows go on being added, but each of its chains, and its bench, is only taken once.
 - After a turn of the crank, a toy that has gone wrong is labeled "backward", "skipping", "no chain"
   or "still", and a crank that skips is labeled "skipping".
 - Tabs that are on the same window show the same chain. Undo takes back a tab's own changes, until it
@@ -26,7 +33,7 @@ It's written in Stet, whose pages are experimental. This one has only been tried
 
     stet run --watch    # serves the page
     stet test           # runs the tests, many of which need Chromium
-    stet test --scripts # also times the built site, which needs Python
+    stet test --scripts # also times, races and kills the built site, which needs Python
     stet prove          # proves the claims
     stet release        # writes the site to site/dist
 
@@ -48,6 +55,11 @@ It's written in Stet, whose pages are experimental. This one has only been tried
   doesn't. Whenever an edit or a copy costs a chain, the status line says so, and that Undo brings it back.
 - In Build, Undo takes back an edit or a copy. After a change to the wall, that gives back both chains
   exactly as they were. In Try, it takes back a change to the chain.
+- That Undo asks first, just when it would discard a best chain that was won since the edit, and gives
+  that chain's links. A copy asks first, naming the bench, if that has any sprocket besides the crank.
+- In either question, Cancel has the focus, and it and Escape change nothing. A double click never
+  answers. If another tab changes the bench meanwhile, the question closes and nothing is done.
+- After a name or a supply is typed, one click or tap on any control takes it, and then works the control.
 - **Share** is enabled just when the best chain fits the supply, and otherwise the page says what's
   missing. Its address has 2,000 characters at most, and carries the name, wall, supply and best chain.
 - That address opens a "Shared window", whose shopkeeper's chain is the builder's. It has its own chain,
@@ -70,9 +82,11 @@ The tickets left these open, and they were decided here:
 - The notice of a lost chain is only in the tab that made the edit, since only its Undo can help. It
   stays until the next edit, Undo or Try, or until that tab's Undo is forgotten.
 - A character is a Unicode code point, so a name's size in an address has a bound. A name is blank if
-  it has only spaces and characters that don't show. Any other is kept just as it was typed.
+  it has only spaces and characters that don't show. Any other is kept just as it was typed. The
+  braille blank, U+2800, counts as a character that shows, so a name can still look blank.
 - Best still puts back a best chain that the supply has become too short for, and it shows its gap.
 - Undoing a new name or supply leaves the chains alone, even one that has won since.
+- Undo asks about a win even if the best chain that it would bring back is as short, or shorter.
 - Undo in Build lasts as it does elsewhere: until the tab leaves the bench, is reloaded, or another
   tab changes the bench. Each tab has its own choice of Build or Try, and a reload keeps the last one.
 - A new sprocket goes in the most open spot, and is refused for room only if the smallest fits nowhere.
@@ -80,7 +94,7 @@ The tickets left these open, and they were decided here:
   only chooses a sprocket, so a tap can't cost a chain.
 - The address is taken out of the address bar once it's read. Anything after a "#" counts as one.
 - A shared window that's done adds to the crowd. A bench or a list of shared windows that can't be read
-  starts afresh, with a notice, as progress does.
+  starts afresh, with a notice, as progress does. There's a notice too if the browser refuses to read.
 - Sprockets keep the order in which they were added, and another order makes another address.
 
 ## The rules, and how far they're proved
@@ -126,12 +140,19 @@ exactly when it fits, the crank has six teeth, there's a toy, and each toy has s
 wants.
 
 **Playing on never costs a score.** It's proved that a score has a star just when its links are no
-more than the shopkeeper's, and that a window keeps its fewest links and any star that it has earned.
-It's proved too that recording a win, saving a chain or opening a window changes nothing else in the
-saved progress. That the page records just the wins, with the right counts, is only tested.
+more than the shopkeeper's, and that a window shows the fewest links of its saved wins, with a star
+just when one of them has one. Each win is a record of its own. It's proved that two wins only share a
+record if they have the same window and score, and that adding wins, or replacing one by such a tie,
+never loses a score or a star. That the page saves just the wins, with the right counts and under those
+keys, and never removes one, is only tested.
+
+**Neither a crash nor another tab costs any play.** This is only tested, in the built site, against a
+model. test/crash.py kills Chromium five seconds after random play, and test/races.py has two tabs take
+random steps before either has heard from the other. A power cut hasn't been tried. That all of an older
+page's play is taken in is tested with what that page saved.
 
 **A window's best chain wins it, with just the links that its score shows.** That's checked each time
-that one is read, and one that fails counts as none. It's proved that a win is saved as the best just
+that one is read, and one that fails counts as none. It's proved that a win's chain is chosen for saving just
 when it has fewer links than the best, or when there's none and it's no worse than any score. That
 it then reads back as the same chain, and that Best fits it, are only tested.
 
@@ -143,8 +164,8 @@ it's pulled across. What's read from storage has to pass the rules again.
 **A number always gives the same window, and it opens at once.** All 999 are written down, each with
 the shopkeeper's route. This is only tested, but for every window: its name, sprockets, toys, supply
 and shopkeeper's count have to match a fingerprint, and the shopkeeper's chain has to win it.
-test/timing.py opens each one in the built site, and reloads thirteen. None may take more than half a
-second longer than window 12.
+test/timing.py opens each one in the built site, and reloads thirteen, and two more with all the back
+streets done. None may take more than half a second longer than window 12.
 
 **The bench keeps the limits.** It's proved that no edit, copy or Undo leaves a bench that breaks one,
 and a stored bench is checked as it's read. It's proved too that a refused edit changes nothing, and
@@ -167,8 +188,14 @@ test/timing.py makes two moves on a copy of window 12, and neither may take half
 
 The status line, Undo's order and the buttons are only tested. A chain can still be lost for good in
 two ways. Undo is forgotten when the tab is reloaded or leaves the bench, or another tab changes the
-bench. And undoing a copy or a change to the wall discards, without a notice, any chain that has been
-sketched or has won since.
+bench. And undoing a copy or a change to the wall discards, without asking, a chain that has been put
+on since and hasn't become the best.
+
+**Undo and a copy ask before they discard a builder's work.** It's proved that Undo keeps a best chain
+whose links aren't those that the edit left, unless it has that chain to ask about. It's proved too that
+there's nothing to ask about straight after an edit, or for a new name or supply on the same wall. That
+this means just the wins since the edit is only tested, against a model with random edits and wins. So
+are the copy's question, and that the page waits for an answer to each.
 
 **A chain only becomes the best by winning.** It's proved that no edit gives a best chain to a bench that
 had none, and that a win replaces the best one just when it's on the same wall and has fewer links. A
@@ -187,10 +214,10 @@ addresses, of up to 2,000 characters, and none may hold the page for half a seco
 numbers of the toys are written down in tests, and any chain has to come back from its address exactly.
 So is the length, which is under 850 characters after the site's name.
 
-**Building and sharing never change another window.** The numbered windows, the shared ones and the
-bench are saved under separate keys, and it's only tested that the page keeps to the right one. Among
-shared windows, it's proved that each keeps its place in the list, and that saving a chain or a win in
-one leaves every other's chain, score and star alone. Their best chains are only tested.
+**Building and sharing never change another window.** It's proved that no two windows have the same key
+for their chains or their wins, and it's only tested that the page keeps to the right one. It's proved
+too that shared windows are listed by their turns, that opening one again gives it no new turn, and that
+a new one's comes after all that the tab knows of.
 
 All that the page shows and saves is only tested, by page tests that sketch, pull and crank, and
 read back the counts, paths and angles. Two tabs are tested against a model, with random steps, and
@@ -210,7 +237,8 @@ windows and thirty of the rest.
   they mustn't change.
 - The workshop's rules are in limits, bench, carry, room, address and post. The format in address.stet
   mustn't change, and the limits can only be widened.
-- site/src/state has the game, the workshop, the gestures and the crank.
+- site/src/state has the game, the workshop, the gestures and the crank. All play is saved through
+  saved.stet, whose keys mustn't change. rules/old.stet has the types that older pages saved.
 - site/src/views has the drawings and the controls.
 
 It uses Stet's look, icons, dialog, shortcuts, tabs, tooltips and extra/undo. It leaves out toasts,
@@ -218,4 +246,5 @@ since a message here has to stay until the chain changes; menus, since a plain s
 picker; extra/data_table, since the chooser's lists are buttons in one fixed order, with nothing to sort
 or filter; extra/sortable, since sprockets are placed and not put in order; and extra/zoomable, since a
 drag on the wall has to sketch. Undo in Build is a plain list, since it doesn't always put back a whole
-earlier bench, as extra/undo would.
+earlier bench, as extra/undo would. The questions use the dialog's AlertDialog and not its `confirm`,
+so that they can ignore the rest of a double click, however slow.
