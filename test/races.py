@@ -69,6 +69,7 @@ def race(rng, model, tabs, places):
     """Both steps count, except that a chain can only be as one of them left it."""
     for tab, place in zip(tabs, places):
         model.open(tab, place)
+        soon(lambda: expect_chain(tab, model.on[place]))
     views = [copy.deepcopy(model) for _ in tabs]
     codes = [view.random_step(rng, place) for view, place in zip(views, places)]
     together(*zip(tabs, codes, rng.sample([0, 0, 5, 40], 2)))

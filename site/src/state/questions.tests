@@ -230,16 +230,14 @@ test "whatever is built and won, Undo asks just when it would discard a best cha
   expect questions > 0
 }
 
-test "a copy of any window asks just when the bench has more than its crank" (
-  added: List<Bool>,
-  is_renamed: Bool,
-  is_shared: Bool,
-) {
+test "a copy of any window asks just when the bench has more than its crank" {
   set_time_limit(2m)
+  added = List.filled_by(each(0..=2), _ => each(false, true))
+  (is_renamed, is_shared) = (each(false, true), each(false, true))
   var bench = Bench()
   _ = bench.apply(:move(bench.puzzle.wall[0], 300, 300))
   if is_renamed { _ = bench.apply(:rename("Quay")) }
-  for i, is_toy in added[..min(added.size, 2)] {
+  for i, is_toy in added {
     _ = bench.apply(:add(if is_toy { :toy(Toy.all[i], :clockwise) } else { :idler }))
   }
 
