@@ -59,6 +59,24 @@ def expect_win_and_clear_kept(won, cleared, clear_delay, progress=None):
         model.expect_all(first)
 
 
+def expect_caught_up():
+    """Chromium drops a storage event if the tab has just written the same key, which is too rare to
+    wait for. So here one tab gets none at all."""
+    with open_browser() as browser:
+        first, second, model = Player(browser), Player(browser), Model()
+        drop = "addEventListener('storage', it => it.isTrusted && it.stopImmediatePropagation(), true)"
+        second.call("Page.addScriptToEvaluateOnNewDocument", source=drop)
+        second.reload()
+        for place, links in (next(iter(SHARED)), 174), (1, 115):
+            model.open(first, place)
+            first.run(model.step("crank", place, links))
+            soon(lambda: model.expect_scores(second))
+        soon(lambda: expect_chain(second, 115))
+        second.go_to("bench")
+        first.build_harbor()
+        soon(lambda: agreed([first, second], "texts('.job h2')", [["Harbor"]]))
+
+
 def agreed(tabs, question, answers):
     seen = [tab.run(question) for tab in tabs]
     assert seen[0] == seen[1] and seen[0] in answers, (seen, answers)
@@ -119,4 +137,5 @@ if __name__ == "__main__":
         expect_win_and_clear_kept(1, 2, delay)
         expect_win_and_clear_kept(1, 2, delay, full_progress())
         expect_win_and_clear_kept(*list(SHARED)[:2], delay)
+    expect_caught_up()
     expect_any_two_steps_kept(1)
