@@ -1,5 +1,6 @@
 // All the play that's kept in the browser. It's in records, which outlast a crash. Of two tabs'
 // saves to one record the later wins, so each chain, win and shared window has its own.
+import browser
 import storage
 import ../rules/bench { Bench }
 import ../rules/chain { Chain }
@@ -31,6 +32,28 @@ pub live scores = scores_from(@wins.all)
 pub live shared_codes = in_order(@arrivals.all)
 pub live bench = @benches.all.get("now") else @benches.all.get("old") else Bench()
 pub live old_window = @old_progress.value.window
+
+// Records miss another tab's save if one of their own ends at the same moment. So the tabs tell
+// each other of saves too, and a storage event with no key has everything read again.
+var channel: BroadcastChannel? = none
+
+task hear_other_tabs {
+  opened = BroadcastChannel("saves")
+  opened.on_message(_ => read_again())
+  @channel = opened
+}
+
+action read_again() {
+  queue if running
+
+  _ = await window.dispatch_event(StorageEvent("storage"))
+}
+
+task tell_other_tabs {
+  restart on @chains.is_saved, @wins.is_saved, @arrivals.is_saved, @benches.is_saved
+
+  @channel?.post_message(none)
+}
 
 // A chain that was cleared is saved as an empty sketch.
 pub fn sketch(place: Place) -> List<Point> {
