@@ -32,7 +32,7 @@ sprockets and let go, and it snaps tight. Then turn the crank, and see who march
 It's written in Stet, whose pages are experimental. This one has only been tried in Chromium.
 
     stet run --watch    # serves the page
-    stet test           # runs the tests, many of which need Chromium
+    stet test           # runs the tests, of which the page's need Chromium
     stet test --scripts # also times, races and kills the built site, which needs Python
     stet prove          # proves the claims
     stet release        # writes the site to site/dist
@@ -217,7 +217,7 @@ So is the length, which is under 850 characters after the site's name.
 **Building and sharing never change another window.** It's proved that no two windows have the same key
 for their chains or their wins, and it's only tested that the page keeps to the right one. It's proved
 too that shared windows are listed by their turns, that opening one again gives it no new turn, and that
-a new one's comes after all that the tab knows of.
+a new one's comes after all that the tab knows of. Otherwise a turn goes by the clock.
 
 All that the page shows and saves is only tested, by page tests that sketch, pull and crank, and
 read back the counts, paths and angles. Two tabs are tested against a model, with random steps, and
@@ -238,7 +238,8 @@ windows and thirty of the rest.
 - The workshop's rules are in limits, bench, carry, room, address and post. The format in address.stet
   mustn't change, and the limits can only be widened.
 - site/src/state has the game, the workshop, the gestures and the crank. All play is saved through
-  saved.stet, whose keys mustn't change. rules/old.stet has the types that older pages saved.
+  saved.stet, whose keys mustn't change. It makes up for saves that Stet's records fail to hear of.
+  rules/old.stet has the types that older pages saved.
 - site/src/views has the drawings and the controls.
 
 It uses Stet's look, icons, dialog, shortcuts, tabs, tooltips and extra/undo. It leaves out toasts,

@@ -12,7 +12,9 @@ pub fn in_order(post: Map<Text, Arrival>) -> List<Text> {
   post.keys().sorted_by(code => (post[code].turn, code))
 }
 
-pub fn new_arrival(post: Map<Text, Arrival>, code: Str) -> Arrival? {
+// The time puts it after a window that another tab has opened, and that this one has yet to hear
+// of.
+pub fn new_arrival(post: Map<Text, Arrival>, code: Str, now_ms: Int) -> Arrival? {
   // A window keeps its place in the list, and a new one goes after all the others.
   claim (result is none) == post.has(code)
   claim if result is some(arrival) {
@@ -20,5 +22,6 @@ pub fn new_arrival(post: Map<Text, Arrival>, code: Str) -> Arrival? {
   }
 
   if post.has(code) { return none }
-  Arrival { turn: (post.values().map(other => other.turn).max() else 0) + 1 }
+  last = post.values().map(other => other.turn).max() else 0
+  Arrival { turn: max(last + 1, now_ms) }
 }

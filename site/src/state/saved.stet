@@ -68,11 +68,11 @@ pub fn best_chain(place: Place, puzzle: Puzzle) -> Chain? {
 
 pub fn visit(place: Place) {
   if place != :bench { set_aside_old(place) }
-  if place is :shared(code) { receive(code) }
+  if place is :shared(code) { receive(code, Clock.now().ms()) }
 }
 
-fn receive(code: Str) {
-  if new_arrival(@arrivals.all, code) is some(arrival) { @arrivals.set(code, arrival) }
+fn receive(code: Str, now_ms: Int) {
+  if new_arrival(@arrivals.all, code, now_ms) is some(arrival) { @arrivals.set(code, arrival) }
 }
 
 pub fn keep_sketch(place: Place, points: List<Point>) {
@@ -102,7 +102,7 @@ pub fn change_bench<R: Owned, E>(make_change: fn(edit Bench) -> R fails E) -> R 
 // what another has played. Nothing is taken twice, since a crash can turn the slots back.
 pub fn take_in_old() {
   post = @old_post.value
-  for code in post.codes { receive(code) }
+  for code in post.codes { receive(code, 0) }
   take_in(@old_progress.value, number => :numbered(try Number.of(number)))
   take_in(post.progress, number => :shared(try post.codes.get(number)))
   if @old_bench.found is some(found) and not @benches.all.has("old") { @benches.set("old", found) }
