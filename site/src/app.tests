@@ -1,5 +1,6 @@
 import test_tabs { css, open_tab, wait }
-import ./player { around_all, around_two, drag_through, gauge, sketch, status }
+import ./player { drag_through, gauge, sketch, status }
+import ./rules/cases { around_two, border, figure_of_eight }
 
 with test_tabs
 
@@ -14,7 +15,7 @@ test "the first window has a crank and two toys, all marked clockwise" {
 test "a sketch snaps into a chain, whose links and teeth are counted" {
   tab = open_tab("/")
   expect gauge(tab) == "0 of 120 links, 120 spare"
-  sketch(tab, around_all)
+  sketch(tab, border)
   expect gauge(tab) == "115 of 120 links, 5 spare"
   expect tab.attribute(css(".pins"), "pathLength") == "115"
   expect tab.texts(css(".tooth-count")) == ["7", "7", "11"]
@@ -31,8 +32,8 @@ test "the chain is drawn along the tangents, and around the far sides" {
 
 test "a figure of eight is marked and refused, and the old chain stays on" {
   tab = open_tab("/")
-  sketch(tab, around_all)
-  sketch(tab, [(60, 340), (1080, 660), (1080, 340), (60, 660)])
+  sketch(tab, border)
+  sketch(tab, figure_of_eight)
   expect status(tab) == "Pulled tight, that loop would run into itself at the red ring."
   expect tab.count(css(".clash")) == 1 and gauge(tab) == "115 of 120 links, 5 spare"
   sketch(tab, around_two)
@@ -72,7 +73,7 @@ test "a second finger is ignored, and an interrupted touch fits nothing" {
 
 test "a sketch is seen to tighten, and Clear can interrupt that" {
   tab = open_tab("/")
-  drag_through(tab, around_all)
+  drag_through(tab, border)
   tab.pointer_up()
   expect tab.count(css(".slack")) == 1 and tab.count(css(".chain")) == 0
   tab.click("Clear")
@@ -92,6 +93,6 @@ test "muting lasts after a reload" {
 test "random clicks and keys never break the page" {
   set_time_limit(2m)
   tab = open_tab("/")
-  sketch(tab, around_all)
+  sketch(tab, border)
   tab.run_random_steps(40)
 }

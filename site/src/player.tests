@@ -1,25 +1,10 @@
 // What a player does, for the page tests.
 import json
-import test_tabs { BrowserTab, css, open_blank_tab, role, wait }
+import test_tabs { BrowserTab, css, open_blank_tab, wait }
 import ./rules/bench { Bench }
 import ./rules/drive { Puzzle }
 import ./rules/sprocket { Sprocket }
 import ./views/words
-
-pub const around_all: List<(Int, Int)> = [(20, 20), (1100, 20), (1100, 680), (20, 680)]
-
-// In the first window, this takes in the crank and the teapot, and leaves out the drummer.
-pub const around_two: List<(Int, Int)> = [(60, 340), (1080, 340), (1080, 660), (60, 660)]
-
-// These both solve the second window. The first dips in from the top, and the other from the right.
-pub const short_dip: List<(Int, Int)> = [
-  (20, 20), (420, 20), (430, 430), (690, 430), (700, 20), (1100, 20), (1100, 680), (20, 680),
-]
-
-pub const long_dip: List<(Int, Int)> = [
-  (20, 20), (1100, 20), (1100, 330), (760, 300), (560, 150), (400, 300), (560, 430), (1100, 450),
-  (1100, 680), (20, 680),
-]
 
 // Presses at the first place, and drags through the rest without letting go.
 pub fn drag_through(tab: BrowserTab, places: [(Int, Int)]) {

@@ -1,5 +1,6 @@
 import test_tabs { BrowserTab, css, open_tab }
-import ../player { around_all, gauge, go_to, long_dip, short_dip, sketch, turn_crank, win }
+import ../player { gauge, go_to, sketch, turn_crank, win }
+import ../rules/cases { as_json, border, long_dip, short_dip }
 
 with test_tabs
 
@@ -29,7 +30,7 @@ test "Best puts back the shortest chain that has won, and Undo takes it off" {
   expect tab.is_visible("★ It works!")
 
   win(tab, long_dip)
-  sketch(tab, around_all)
+  sketch(tab, border)
   tab.reload()
   tab.click("Turn the crank")
   expect links_after(tab, "Best") == 139
@@ -43,10 +44,13 @@ test "Best puts back the shortest chain that has won, and Undo takes it off" {
 
 test "a score with no best chain, or one that no longer wins, gets one when it's matched" {
   set_time_limit(2m)
-  border = `[{"x":20,"y":20},{"x":1100,"y":20},{"x":1100,"y":680},{"x":20,"y":680}]`
   score = `{"window":2,"sketches":[],"scores":[[2,{"links":139,"has_star":true}]]`
   tab = open_tab("/")
-  tab.store(:local, "progress", score + each("", `,"best_sketches":[[2,` + border + "]]") + "}")
+  tab.store(
+    :local,
+    "progress",
+    score + each("", `,"best_sketches":[[2,` + as_json(border) + "]]") + "}",
+  )
   tab.reload()
   expect tab.is_disabled("Best") and second_tile(tab) == "★ Done in 139 links"
   win(tab, long_dip)

@@ -1,7 +1,6 @@
 import test_tabs { BrowserTab, css, open_tab, wait }
-import ../player {
-  around_all, around_two, drag_through, go_to, short_dip, sketch, status, toys, turn_crank,
-}
+import ../player { drag_through, go_to, sketch, status, toys, turn_crank }
+import ../rules/cases { around_two, border, short_dip }
 
 with test_tabs
 
@@ -19,7 +18,7 @@ fn wheels(tab: BrowserTab, count: Size) -> List<F64> {
 test "turning the crank shows that every toy goes the right way" {
   tab = open_tab("/")
   expect tab.is_disabled("Turn the crank")
-  sketch(tab, around_all)
+  sketch(tab, border)
   expect toys(tab) == ["Drummer needs clockwise", "Teapot needs clockwise"]
   turn_crank(tab)
   expect toys(tab) == ["Drummer marches on", "Teapot pours the tea"]
@@ -33,7 +32,7 @@ test "a toy that's left out is labeled, until the chain is changed" {
   expect toys(tab) == ["Drummer isn't on the chain", "Teapot pours the tea"]
   expect tab.texts(css(".fault")) == ["no chain"]
     and status(tab).starts_with("1 toy has gone wrong.")
-  sketch(tab, around_all)
+  sketch(tab, border)
   expect tab.count(css(".fault")) == 0 and tab.is_visible("Turn the crank")
 }
 
@@ -50,7 +49,7 @@ test "a chain that misses the crank moves nothing" {
 
 test "a quarter turn by hand moves a 30-tooth sprocket by 60 degrees, and the ratchet holds it" {
   tab = open_tab("/")
-  sketch(tab, around_all)
+  sketch(tab, border)
   before = wheels(tab, 3)
   drag_through(tab, [(250, 490), (320, 490), (220, 590), (320, 490)])
   tab.pointer_up()
@@ -61,7 +60,7 @@ test "a quarter turn by hand moves a 30-tooth sprocket by 60 degrees, and the ra
 
 test "a tap on the crank starts it, and Stop stops it" {
   tab = open_tab("/")
-  sketch(tab, around_all)
+  sketch(tab, border)
   before = wheels(tab, 3)
   sketch(tab, [(225, 490)])
   tab.click("Stop the crank")
@@ -79,14 +78,14 @@ test "the owl's hands go forward only if its sprocket turns as its band says" {
   expect wheels(tab, 2)[1] > wheel and degrees_of(tab, ".minute-hand") < hand
 
   go_to(tab, "4. Short Measure")
-  sketch(tab, around_all)
+  sketch(tab, border)
   turn_crank(tab)
   expect degrees_of(tab, ".minute-hand") > hand
 }
 
 test "turning the crank wipes away a refused sketch, and runs the chain that's still on" {
   tab = open_tab("/")
-  sketch(tab, around_all)
+  sketch(tab, border)
   sketch(tab, [(50, 50), (200, 50), (200, 200)])
   expect tab.count(css(".rejected")) == 1
   turn_crank(tab)
@@ -97,7 +96,7 @@ test "turning the crank wipes away a refused sketch, and runs the chain that's s
 // 22.5 degrees of the crank's 20 teeth is a link and a quarter.
 test "the rollers move forward along the chain, in step with the crank" {
   tab = open_tab("/")
-  sketch(tab, around_all)
+  sketch(tab, border)
   drag_through(tab, [(255, 490), (620, 490), (590, 643)])
   links = degrees_of(tab, ".handle") / 18.0
   expect links.is_near(1.25, 0.15)
@@ -133,7 +132,7 @@ test "a crank with too little wrap says how many teeth it has" {
 test "a crank that skips is labeled after a turn, and so is each toy, but no idler" {
   tab = open_tab("/")
   go_to(tab, "6. Four Corners")
-  sketch(tab, around_all)
+  sketch(tab, border)
   expect tab.texts(css(".tooth-count"))[0] == "4" and tab.count(css(".fault")) == 0
   turn_crank(tab)
   expect tab.texts(css(".fault")) == ["skipping", "still", "still", "still", "no chain"]

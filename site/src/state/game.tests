@@ -1,13 +1,12 @@
 import test_tabs { css, open_tab }
-import ../player {
-  around_all, around_two, gauge, go_to, long_dip, short_dip, sketch, status, toys, turn_crank,
-}
+import ../player { gauge, go_to, sketch, status, toys, turn_crank }
+import ../rules/cases { around_two, as_json, border, figure_of_eight, long_dip, short_dip }
 
 with test_tabs
 
 test "a win leads to the next window, and both are remembered after a reload" {
   tab = open_tab("/")
-  sketch(tab, around_all)
+  sketch(tab, border)
   expect not tab.is_visible("Next window") and tab.count(css(".lights.on, .crowd svg")) == 0
   turn_crank(tab)
   expect tab.count(css(".lights.on")) == 1 and tab.count(css(".crowd svg")) == 4
@@ -49,7 +48,7 @@ test "matching a saved score can earn its star, and leaves other windows' scores
   go_to(tab, "2. Contrary Teapot")
   sketch(tab, short_dip)
   go_to(tab, "1. Opening Night")
-  sketch(tab, around_all)
+  sketch(tab, border)
   turn_crank(tab)
   tab.reload()
   go_to(tab, "2. Contrary Teapot")
@@ -76,7 +75,7 @@ test "a teapot inside the loop unpours, and wins nothing" {
 test "a hen with too little wrap skips" {
   tab = open_tab("/")
   go_to(tab, "3. Get a Grip")
-  sketch(tab, around_all)
+  sketch(tab, border)
   turn_crank(tab)
   expect toys(tab) == ["Hen skips, on 5 of 6 teeth", "Whale spouts"]
   expect tab.texts(css(".tooth-count.few")) == ["5"] and tab.texts(css(".fault")) == ["skipping"]
@@ -112,7 +111,7 @@ test "Undo in a tab that was left open doesn't erase the chain that another tab 
   first = open_tab("/")
   sketch(first, around_two)
   second = open_tab("/")
-  sketch(second, around_all)
+  sketch(second, border)
   first.press("ctrl+z")
   second.reload()
   expect gauge(second) == "115 of 120 links, 5 spare"
@@ -142,13 +141,13 @@ test "damaged storage gives an empty first window" {
 // Each comes with a score, which shows that the page could read what was stored.
 test "a stored sketch has to pass the rules again" {
   (corners, links) = each(
-    (`{"x":60,"y":340},{"x":1080,"y":340},{"x":1080,"y":660},{"x":60,"y":660}`, 101),
-    (`{"x":60,"y":340},{"x":1080,"y":660},{"x":1080,"y":340},{"x":60,"y":660}`, 0),
-    (`{"x":1e308,"y":-1e308},{"x":0,"y":0}`, 0),
+    (as_json(around_two), 101),
+    (as_json(figure_of_eight), 0),
+    (`[{"x":1e308,"y":-1e308},{"x":0,"y":0}]`, 0),
   )
   tab = open_tab("/")
   score = `"scores":[[1,{"links":119,"has_star":false}]]`
-  tab.store(:local, "progress", `{"sketches":[[1,[` + corners + "]]]," + score + `}`)
+  tab.store(:local, "progress", `{"sketches":[[1,` + corners + "]]," + score + `}`)
   tab.reload()
   expect gauge(tab) == "{links} of 120 links, {120 - links} spare"
   tab.click("Windows")
@@ -163,7 +162,7 @@ test "each hint chalks one more run, and another window starts with none" {
   expect tab.attribute(css(".hint"), "d") == "M178.8 450.1L498.3 120.2"
 
   // It has a dark backing, which goes over any chain.
-  sketch(tab, around_all)
+  sketch(tab, border)
   expect tab.attribute(css("g:has(> .chain) ~ .backing"), "d") == "M178.8 450.1L498.3 120.2"
   tab.click("Hint")
   tab.click("Hint")

@@ -1,8 +1,6 @@
 import test_tabs { css, open_tab }
-import ../player {
-  around_all, axles, go_to_workshop, move_to, around_two, drag_through, gauge, go_to, sketch,
-  status,
-}
+import ../player { axles, drag_through, gauge, go_to, go_to_workshop, move_to, sketch, status }
+import ../rules/cases { around_two, border }
 
 with test_tabs
 
@@ -19,14 +17,14 @@ test "a run can be pulled over a sprocket, and the gauge shows the cost before i
 
 test "an arc can be pulled off its sprocket" {
   tab = open_tab("/")
-  sketch(tab, around_all)
+  sketch(tab, border)
   sketch(tab, [(560, 95), (560, 330)])
   expect gauge(tab).starts_with("101 of")
 }
 
 test "an arc that's tugged away from its sprocket springs back onto it" {
   tab = open_tab("/")
-  sketch(tab, around_all)
+  sketch(tab, border)
   sketch(tab, [(175, 455), (150, 435)])
   expect gauge(tab) == "115 of 120 links, 5 spare"
 }
@@ -45,7 +43,7 @@ test "a pull that would tangle the chain says so, and springs back" {
 test "Undo takes back each change, including Clear, but not a pull that changed nothing" {
   tab = open_tab("/")
   sketch(tab, around_two)
-  sketch(tab, around_all)
+  sketch(tab, border)
   sketch(tab, [(560, 552), (560, 650)])
   tab.click("Clear")
   expect gauge(tab).starts_with("0 of") and tab.is_disabled("Clear")
@@ -59,14 +57,14 @@ test "Undo takes back each change, including Clear, but not a pull that changed 
 test "Undo can't bring a chain from another window" {
   tab = open_tab("/")
   sketch(tab, around_two)
-  sketch(tab, around_all)
+  sketch(tab, border)
   go_to(tab, "3. Get a Grip")
   expect tab.is_disabled("Undo")
 }
 
 test "choosing the window that's already open keeps its Undo and its hints" {
   tab = open_tab("/")
-  sketch(tab, around_all)
+  sketch(tab, border)
   tab.click("Hint")
   tab.click("Clear")
   go_to(tab, "1. Opening Night")
@@ -98,7 +96,7 @@ test "in Build, a tap only chooses, Escape gives up a move, and a bare spot sket
   tab = open_tab("/")
   go_to_workshop(tab)
   sketch(tab, [(200, 350), (205, 355)])
-  sketch(tab, around_all)
+  sketch(tab, border)
   drag_through(tab, [(200, 350), (500, 300)])
   tab.press("escape")
   tab.pointer_up()

@@ -1,5 +1,6 @@
 import test_tabs { BrowserTab, css, open_tab, wait }
-import ../player { around_all, axles, drag_through, gauge, go_to_workshop, move_to, sketch, status }
+import ../player { axles, drag_through, gauge, go_to_workshop, move_to, sketch, status }
+import ../rules/cases { border }
 
 with test_tabs
 
@@ -30,7 +31,7 @@ test "a window can be won, and the chain undone, with the keyboard alone" {
 
 test "Escape gives up a sketch" {
   tab = open_tab("/")
-  drag_through(tab, around_all)
+  drag_through(tab, border)
   tab.press("escape")
   tab.pointer_up()
   expect gauge(tab).starts_with("0 of") and tab.count(css(".chalk")) == 0
@@ -39,7 +40,7 @@ test "Escape gives up a sketch" {
 test "the mouse takes over from a sketch that was begun with the keyboard" {
   tab = open_tab("/")
   tab.press_in(css("#wall"), "space")
-  sketch(tab, around_all)
+  sketch(tab, border)
   expect gauge(tab).starts_with("115 of")
 }
 

@@ -1,5 +1,6 @@
 import test_tabs { BrowserTab, css, open_blank_tab, open_tab, wait }
-import ../player { around_all, gauge, go_to, sketch, status }
+import ../player { gauge, go_to, sketch, status }
+import ../rules/cases { as_json, border, figure_of_eight }
 
 with test_tabs
 
@@ -7,9 +8,8 @@ const invitation = "Press on the wall, and drag to sketch a loop."
 const left_off = "The chain saved here no longer fits, so it was left off."
 const afresh = "Your saved progress couldn't be read, so the shop starts afresh."
 
-const figure_of_eight =
-  `{"sketches":[[1,[{"x":60,"y":340},{"x":1080,"y":660},{"x":1080,"y":340},{"x":60,"y":660}]]],`
-    + `"scores":[[1,{"links":115,"has_star":true}]]}`
+const crossed_chain =
+  `{"sketches":[[1,` + as_json(figure_of_eight) + `]],"scores":[[1,{"links":115,"has_star":true}]]}`
 
 fn open_with(progress: Str) -> BrowserTab {
   tab = open_blank_tab()
@@ -19,13 +19,13 @@ fn open_with(progress: Str) -> BrowserTab {
 }
 
 test "a saved chain that crosses itself is said to be left off, and a cleared one isn't" {
-  tab = open_with(figure_of_eight)
+  tab = open_with(crossed_chain)
   expect status(tab) == left_off and gauge(tab).starts_with("0 of")
   go_to(tab, "2. Contrary Teapot")
   go_to(tab, "1. Opening Night")
   expect status(tab) == left_off
 
-  sketch(tab, around_all)
+  sketch(tab, border)
   tab.click("Clear")
   tab.reload()
   expect status(tab) == invitation
@@ -36,7 +36,7 @@ test "a saved chain that crosses itself is said to be left off, and a cleared on
 test "progress that can't be read is reported, and set aside at the next save" {
   tab = open_with("nonsense")
   expect status(tab) == afresh and tab.is_visible("Opening Night")
-  sketch(tab, around_all)
+  sketch(tab, border)
   tab.reload()
   expect gauge(tab).starts_with("115 of")
   expect status(tab) == "The chain is on. Turn the crank, and watch the toys."
@@ -47,7 +47,7 @@ test "a first visit has no notice" { expect status(open_tab("/")) == invitation 
 
 test "a notice stays until a sketch is started, or another window is opened" {
   set_time_limit(2m)
-  (progress, notice) = each((figure_of_eight, left_off), ("nonsense", afresh))
+  (progress, notice) = each((crossed_chain, left_off), ("nonsense", afresh))
   tab = open_with(progress)
   tab.click("Hint")
   tab.press("escape")
@@ -68,9 +68,8 @@ test "a notice stays until a sketch is started, or another window is opened" {
 }
 
 test "a notice goes when Best fits a chain" {
-  border = `[{"x":20,"y":20},{"x":1100,"y":20},{"x":1100,"y":680},{"x":20,"y":680}]`
   tab = open_with(
-    figure_of_eight.replace(`"scores"`, `"best_sketches":[[1,` + border + `]],"scores"`)
+    crossed_chain.replace(`"scores"`, `"best_sketches":[[1,` + as_json(border) + `]],"scores"`)
   )
   expect status(tab) == left_off
   tab.click("Best")
@@ -81,14 +80,14 @@ test "a notice goes when Best fits a chain" {
 
 test "a tab that's open says so too, when another saves a chain that doesn't fit" {
   tab = open_tab("/")
-  if each(true, false) { sketch(tab, around_all) }
+  if each(true, false) { sketch(tab, border) }
   tab.store_file("chains/1", `{"points":[{"x":0,"y":0}]}`.bytes)
   expect status(tab) == left_off and gauge(tab).starts_with("0 of")
 }
 
 test "a tab that's open doesn't start afresh when the saved text goes bad, and saves it again" {
-  tab = open_with(figure_of_eight)
-  sketch(tab, around_all)
+  tab = open_with(crossed_chain)
+  sketch(tab, border)
   tab.store(:local, "progress", "nonsense")
   expect status(tab) == "The chain is on. Turn the crank, and watch the toys."
   tab.click("Clear")
@@ -104,9 +103,9 @@ test "each window that has lost its chain says so, even straight after another" 
 }
 
 test "a notice goes, and doesn't come back, when nothing can be saved" {
-  tab = open_with(each(figure_of_eight, "nonsense"))
+  tab = open_with(each(crossed_chain, "nonsense"))
   tab.set_storage_full(true)
-  sketch(tab, around_all)
+  sketch(tab, border)
   tab.click("Undo")
   expect status(tab) == invitation
 }

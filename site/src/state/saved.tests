@@ -1,7 +1,7 @@
 import json
 import test_tabs { BrowserTab, css, open_blank_tab, open_tab }
 import ../player { axles, enter, gauge, go_to, go_to_workshop, open_bench, standings, status }
-import ../rules/cases { harbor }
+import ../rules/cases { as_json, border, harbor }
 
 with test_tabs
 
@@ -34,8 +34,7 @@ test "a saved bench that can't be read is reported, and set aside" {
 }
 
 test "an older page's chain is kept even if that page's text goes, and never undoes a Clear" {
-  border = `[{"x":20,"y":20},{"x":1100,"y":20},{"x":1100,"y":680},{"x":20,"y":680}]`
-  text = `{"sketches":[[1,` + border + "]]}"
+  text = `{"sketches":[[1,` + as_json(border) + "]]}"
   tab = open_tab("/")
   for stored in [some(text), each(none, some(`{"sketches":[[1,[]]]}`))] {
     tab.store(:local, "progress", stored)
@@ -46,7 +45,7 @@ test "an older page's chain is kept even if that page's text goes, and never und
   tab.click("Clear")
 
   // This is a tab that was slow to open.
-  tab.store_file("chains/old/1", (`{"points":` + border + "}").bytes)
+  tab.store_file("chains/old/1", (`{"points":` + as_json(border) + "}").bytes)
   tab.store(:local, "progress", text)
   tab.reload()
   expect gauge(tab).starts_with("0 of")

@@ -1,8 +1,9 @@
 import test_tabs { BrowserTab, css, open_blank_tab, open_tab, wait }
-import ../player { around_two, axles, gauge, go_to, go_to_workshop, short_dip, sketch, status, win }
+import ../player { axles, gauge, go_to, go_to_workshop, sketch, status, win }
 import ../rules/address { code_for }
 import ../rules/cases {
-  border, chain_on, harbor, harbor_code, harbor_name, short_pinch, side_dip, top_dip, waist_code,
+  around_two, border, chain_on, harbor, harbor_code, harbor_name, short_dip, short_pinch, side_dip,
+  top_dip, waist_code,
 }
 import ../rules/drive { Puzzle }
 

@@ -1,7 +1,8 @@
 // Two tabs share one store of chains. A plain model says what each should show after any steps.
 import random
-import test_tabs { BrowserTab, css, open_tab }
-import ../player { around_all, around_two, gauge, go_to, sketch, turn_crank }
+import test_tabs { BrowserTab, open_tab }
+import ../player { gauge, go_to, sketch, turn_crank }
+import ../rules/cases { around_two, border }
 
 table Place | tile: Str          | small_loop: Int | large_loop: Int {
   first     | "1. Opening Night" | 101             | 115
@@ -48,7 +49,7 @@ fn play(edit model: Model, seat: Int, tab: BrowserTab, step: Step) {
       model.change(seat, place.small_loop)
     }
     :sketch_large => {
-      sketch(tab, around_all)
+      sketch(tab, border)
       model.change(seat, place.large_loop)
     }
     :clear => if model.links(seat) != 0 {

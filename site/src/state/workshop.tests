@@ -1,7 +1,7 @@
 import test_tabs { css, open_tab, wait }
 import ../player {
-  axles, build, enter, gauge, go_ahead, go_to, go_to_workshop, move_to, open_bench, saved_play,
-  sketch, standings, status, turn_crank, win,
+  axles, enter, gauge, go_ahead, go_to, go_to_workshop, move_to, open_bench, saved_play, sketch,
+  standings, status, turn_crank, win,
 }
 import ../rules/cases { border, harbor, side_dip, top_dip }
 

@@ -1,6 +1,7 @@
 import json
 import test_tabs { css, open_blank_tab, open_tab }
-import ../player { around_all, sketch, turn_crank }
+import ../player { sketch, turn_crank }
+import ../rules/cases { border }
 import ../rules/displays { high_street }
 
 with test_tabs
@@ -9,7 +10,7 @@ test "at 1366 by 768, the crowd's hats don't reach the buttons" {
   tab = open_tab("/")
   tab.set_reduced_motion(true)
   tab.resize(1366, 768)
-  sketch(tab, around_all)
+  sketch(tab, border)
   turn_crank(tab)
   crowd = tab.bounding_boxes(css(".crowd svg"))
   for button in tab.bounding_boxes(css(".sill button")) {

@@ -1,5 +1,6 @@
 import test_tabs { css, open_tab }
-import ../player { around_all, sketch, turn_crank }
+import ../player { sketch, turn_crank }
+import ../rules/cases { border }
 
 with test_tabs
 
@@ -8,7 +9,7 @@ test "on a phone, the card for a win comes into sight and covers no control" {
   (width, height) = each((390, 700), (320, 568), (412, 915))
   tab = open_tab("/")
   tab.resize(width, height)
-  sketch(tab, around_all.map(((x, y)) => (700 - y, x)))
+  sketch(tab, border.map(((x, y)) => (700 - y, x)))
   turn_crank(tab)
   card = tab.bounding_box(css(".verdict"))
   expect card.y >= 0.0 and card.y + card.height <= F64(height)

@@ -1,4 +1,4 @@
-import test_tabs { BrowserTab, css, open_tab, role, wait }
+import test_tabs { BrowserTab, open_tab, role, wait }
 import ../player { axles, build, enter, gauge, go_to_workshop, move_to, status }
 import ../rules/cases { harbor }
 
