@@ -1,5 +1,5 @@
 import test_tabs { css, open_tab, wait }
-import ./player { drag_through, gauge, sketch, status }
+import ./player { drag_through, gauge, links_used, sketch, status }
 import ./rules/cases { around_two, border, figure_of_eight }
 
 with test_tabs
@@ -68,7 +68,7 @@ test "a second finger is ignored, and an interrupted touch fits nothing" {
   if is_interrupted { tab.cancel_touch() } else { tab.finger_up() }
   wait(1s)
   expect tab.count(css(".chalk")) == 0
-  expect gauge(tab).starts_with(if is_interrupted { "0 of" } else { "115 of" })
+  expect links_used(tab) == if is_interrupted { 0 } else { 115 }
 }
 
 test "a sketch is seen to tighten, and Clear can interrupt that" {

@@ -26,6 +26,11 @@ pub fn status(tab: BrowserTab) -> Text { tab.texts(css(".sill p")).join("") }
 
 pub fn gauge(tab: BrowserTab) -> Text { tab.texts(css(".gauge b, .gauge span")).join(", ") }
 
+// The gauge's count for the chain that's on, which is 0 if there's none.
+pub fn links_used(tab: BrowserTab) -> Int {
+  tab.texts(css(".gauge b"))[0].cut_text(" of ").0.to_int() else panic("it begins with a count")
+}
+
 pub fn turn_crank(tab: BrowserTab) {
   tab.click("Turn the crank")
   wait(2500ms)

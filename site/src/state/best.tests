@@ -1,12 +1,12 @@
 import test_tabs { BrowserTab, css, open_tab }
-import ../player { gauge, go_to, sketch, turn_crank, win }
+import ../player { go_to, links_used, sketch, turn_crank, win }
 import ../rules/cases { as_json, border, long_dip, short_dip }
 
 with test_tabs
 
-fn links_after(tab: BrowserTab, button: Str) -> Int? {
+fn links_after(tab: BrowserTab, button: Str) -> Int {
   tab.click(button)
-  gauge(tab).cut(' ').0.to_int()
+  links_used(tab)
 }
 
 fn second_tile(tab: BrowserTab) -> Text {
@@ -22,7 +22,7 @@ test "Best puts back the shortest chain that has won, and Undo takes it off" {
   go_to(tab, "2. Contrary Teapot")
   expect tab.is_disabled("Best")
   win(tab, long_dip)
-  expect gauge(tab).starts_with("152 of") and tab.is_disabled("Best")
+  expect links_used(tab) == 152 and tab.is_disabled("Best")
   sketch(tab, short_dip)
   expect links_after(tab, "Best") == 152
   expect links_after(tab, "Undo") == 139
@@ -69,7 +69,7 @@ test "a longer win in another tab doesn't replace the best chain, and Best there
   win(first, short_dip)
   win(second, long_dip)
   expect first.is_enabled("Best") and links_after(second, "Best") == 139
-  expect gauge(first).starts_with("139 of") and first.is_disabled("Best")
+  expect links_used(first) == 139 and first.is_disabled("Best")
 }
 
 test "Best is beside Undo, and the buttons fit on one line of the sill, even on a phone" {

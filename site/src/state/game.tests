@@ -1,5 +1,5 @@
 import test_tabs { css, open_tab }
-import ../player { gauge, go_to, sketch, status, toys, turn_crank }
+import ../player { gauge, go_to, links_used, sketch, status, toys, turn_crank }
 import ../rules/cases { around_two, as_json, border, figure_of_eight, long_dip, short_dip }
 
 with test_tabs
@@ -28,7 +28,7 @@ test "only a chain as short as the shopkeeper's earns a star, and a worse one do
   expect tab.texts(css(".verdict p"))
     == ["The shopkeeper can do it in 139 links. Match that for a star."]
   tab.click("Windows")
-  expect tab.texts(css(".tile small"))[1] == "Done in {gauge(tab).cut(' ').0} links"
+  expect tab.texts(css(".tile small"))[1] == "Done in {links_used(tab)} links"
   tab.click("Close")
   sketch(tab, short_dip)
   turn_crank(tab)
@@ -103,7 +103,7 @@ test "two tabs keep each other's chains" {
   expect gauge(first) == "101 of 120 links, 19 spare"
   go_to(first, "2. Contrary Teapot")
   go_to(second, "1. Opening Night")
-  expect gauge(first).starts_with("139 of") and gauge(second).starts_with("101 of")
+  expect links_used(first) == 139 and links_used(second) == 101
 }
 
 test "Undo in a tab that was left open doesn't erase the chain that another tab has fitted since" {

@@ -1,5 +1,7 @@
 import test_tabs { css, open_tab }
-import ../player { axles, drag_through, gauge, go_to, go_to_workshop, move_to, sketch, status }
+import ../player {
+  axles, drag_through, gauge, go_to, go_to_workshop, links_used, move_to, sketch, status,
+}
 import ../rules/cases { around_two, border }
 
 with test_tabs
@@ -8,18 +10,18 @@ test "a run can be pulled over a sprocket, and the gauge shows the cost before i
   tab = open_tab("/")
   sketch(tab, around_two)
   drag_through(tab, [(560, 410), (560, 300)])
-  expect gauge(tab).starts_with("101 of")
+  expect links_used(tab) == 101
   tab.point_at(css("#wall"), 560, 60)
-  expect gauge(tab).starts_with("115 of")
+  expect links_used(tab) == 115
   tab.pointer_up()
-  expect gauge(tab).starts_with("115 of")
+  expect links_used(tab) == 115
 }
 
 test "an arc can be pulled off its sprocket" {
   tab = open_tab("/")
   sketch(tab, border)
   sketch(tab, [(560, 95), (560, 330)])
-  expect gauge(tab).starts_with("101 of")
+  expect links_used(tab) == 101
 }
 
 test "an arc that's tugged away from its sprocket springs back onto it" {
@@ -46,12 +48,12 @@ test "Undo takes back each change, including Clear, but not a pull that changed 
   sketch(tab, border)
   sketch(tab, [(560, 552), (560, 650)])
   tab.click("Clear")
-  expect gauge(tab).starts_with("0 of") and tab.is_disabled("Clear")
+  expect links_used(tab) == 0 and tab.is_disabled("Clear")
   tab.click("Undo")
-  expect gauge(tab).starts_with("115 of")
+  expect links_used(tab) == 115
   tab.click("Undo")
   tab.reload()
-  expect gauge(tab).starts_with("101 of")
+  expect links_used(tab) == 101
 }
 
 test "Undo can't bring a chain from another window" {
@@ -69,7 +71,7 @@ test "choosing the window that's already open keeps its Undo and its hints" {
   tab.click("Clear")
   go_to(tab, "1. Opening Night")
   tab.press("ctrl+z")
-  expect gauge(tab).starts_with("115 of") and tab.count(css(".hint")) == 1
+  expect links_used(tab) == 115 and tab.count(css(".hint")) == 1
 }
 
 test "in Build, a sprocket is dragged by whole units, and goes back if it can't stay" {

@@ -1,5 +1,5 @@
 import test_tabs { BrowserTab, css, open_tab, wait }
-import ../player { axles, drag_through, gauge, go_to_workshop, move_to, sketch, status }
+import ../player { axles, drag_through, go_to_workshop, links_used, move_to, sketch, status }
 import ../rules/cases { border }
 
 with test_tabs
@@ -24,7 +24,7 @@ test "a window can be won, and the chain undone, with the keyboard alone" {
   wait(2s)
   expect status(tab) == "Everything turns the right way!"
   tab.press("ctrl+z")
-  expect gauge(tab).starts_with("0 of") and tab.is_disabled("Turn the crank")
+  expect links_used(tab) == 0 and tab.is_disabled("Turn the crank")
   tab.press("h")
   expect tab.count(css(".hint")) == 1
 }
@@ -34,14 +34,14 @@ test "Escape gives up a sketch" {
   drag_through(tab, border)
   tab.press("escape")
   tab.pointer_up()
-  expect gauge(tab).starts_with("0 of") and tab.count(css(".chalk")) == 0
+  expect links_used(tab) == 0 and tab.count(css(".chalk")) == 0
 }
 
 test "the mouse takes over from a sketch that was begun with the keyboard" {
   tab = open_tab("/")
   tab.press_in(css("#wall"), "space")
   sketch(tab, border)
-  expect gauge(tab).starts_with("115 of")
+  expect links_used(tab) == 115
 }
 
 test "the help opens and closes, and leaving the wall for it ends a sketch" {

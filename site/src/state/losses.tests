@@ -1,5 +1,5 @@
 import test_tabs { BrowserTab, css, open_blank_tab, open_tab, wait }
-import ../player { gauge, go_to, sketch, status }
+import ../player { go_to, links_used, sketch, status }
 import ../rules/cases { as_json, border, figure_of_eight }
 
 with test_tabs
@@ -20,7 +20,7 @@ fn open_with(progress: Str) -> BrowserTab {
 
 test "a saved chain that crosses itself is said to be left off, and a cleared one isn't" {
   tab = open_with(crossed_chain)
-  expect status(tab) == left_off and gauge(tab).starts_with("0 of")
+  expect status(tab) == left_off and links_used(tab) == 0
   go_to(tab, "2. Contrary Teapot")
   go_to(tab, "1. Opening Night")
   expect status(tab) == left_off
@@ -38,7 +38,7 @@ test "progress that can't be read is reported, and set aside at the next save" {
   expect status(tab) == afresh and tab.is_visible("Opening Night")
   sketch(tab, border)
   tab.reload()
-  expect gauge(tab).starts_with("115 of")
+  expect links_used(tab) == 115
   expect status(tab) == "The chain is on. Turn the crank, and watch the toys."
   expect tab.stored(:local, "progress.unread") == "nonsense"
 }
@@ -73,7 +73,7 @@ test "a notice goes when Best fits a chain" {
   )
   expect status(tab) == left_off
   tab.click("Best")
-  expect gauge(tab).starts_with("115 of")
+  expect links_used(tab) == 115
   tab.click("Undo")
   expect status(tab) == invitation
 }
@@ -82,7 +82,7 @@ test "a tab that's open says so too, when another saves a chain that doesn't fit
   tab = open_tab("/")
   if each(true, false) { sketch(tab, border) }
   tab.store_file("chains/1", `{"points":[{"x":0,"y":0}]}`.bytes)
-  expect status(tab) == left_off and gauge(tab).starts_with("0 of")
+  expect status(tab) == left_off and links_used(tab) == 0
 }
 
 test "a tab that's open doesn't start afresh when the saved text goes bad, and saves it again" {

@@ -1,8 +1,8 @@
 // Moving a sprocket while there's a chain on the bench.
 import test_tabs { BrowserTab, css, open_blank_tab, open_tab, wait }
 import ../player {
-  axles, enter, gauge, go_ahead, go_to, move_to, open_bench, saved_bench, saved_play, share, sketch,
-  standings, status, stroke, turn_crank, win,
+  axles, enter, gauge, go_ahead, go_to, links_used, move_to, open_bench, saved_bench, saved_play,
+  share, sketch, standings, status, stroke, turn_crank, win,
 }
 import ../rules/cases { harbor, side_dip, top_dip }
 
@@ -38,7 +38,7 @@ test "a typed move keeps the chain in every tab, and a move back gives the same 
   tab.reload()
   expect gauge(tab) == "152 of 300 links, 148 spare" and share(tab) != address
   move(tab, "Idler 1", 400, 110)
-  expect gauge(tab).starts_with("151 of") and share(tab) == address
+  expect links_used(tab) == 151 and share(tab) == address
 }
 
 test "a drag changes the links and teeth, and Undo puts all back" {
@@ -48,10 +48,10 @@ test "a drag changes the links and teeth, and Undo puts all back" {
   before = saved_bench(tab)
   expect drummers_teeth(tab) == "11"
   sketch(tab, [(900, 530), (940, 530)])
-  expect axles(tab)[2] == "940 530" and gauge(tab).starts_with("153 of")
+  expect axles(tab)[2] == "940 530" and links_used(tab) == 153
   expect drummers_teeth(tab) == "10"
   tab.click("Undo")
-  expect axles(tab)[2] == "900 530" and gauge(tab).starts_with("151 of")
+  expect axles(tab)[2] == "900 530" and links_used(tab) == 151
   expect drummers_teeth(tab) == "11" and saved_bench(tab) == before
 }
 
@@ -61,14 +61,14 @@ test "the best chain goes along while another is on, and a shared window stays a
   first = share(tab)
   sketch(tab, side_dip)
   move(tab, "Drummer", 860, 170)
-  expect gauge(tab).starts_with("169 of")
+  expect links_used(tab) == 169
   tab.click("Try")
   tab.click("Best")
-  expect gauge(tab).starts_with("150 of")
+  expect links_used(tab) == 150
 
   friend = open_tab(share(tab), browser: "friend")
   win(friend, side_dip)
-  expect axles(friend)[1] == "860 170" and gauge(friend).starts_with("169 of")
+  expect axles(friend)[1] == "860 170" and links_used(friend) == 169
   expect friend.is_visible("The shopkeeper can do it in 150 links. Match that for a star.")
   friend.visit(first)
   win(friend, side_dip)
@@ -90,7 +90,7 @@ test "moving a sprocket on a copy of a shared window leaves that window alone" {
   win(tab, top_dip)
   move(tab, "Hen", 940, 530)
   tab.visit(address)
-  expect axles(tab)[2] == "900 530" and gauge(tab).starts_with("151 of")
+  expect axles(tab)[2] == "900 530" and links_used(tab) == 151
   expect (standings(tab), saved_play(tab, key, 151)) == before
 }
 
@@ -104,10 +104,10 @@ test "a move by keyboard takes the best chain along, with no chain on" {
     for _ in 0..times { tab.press(key) }
   }
 
-  expect axles(tab)[0] == "180 350" and gauge(tab).starts_with("0 of") and tab.is_enabled("Share")
+  expect axles(tab)[0] == "180 350" and links_used(tab) == 0 and tab.is_enabled("Share")
   tab.click("Try")
   tab.click("Best")
-  expect gauge(tab).starts_with("153 of")
+  expect links_used(tab) == 153
 }
 
 test "a chain that was never cranked doesn't become the best by being moved" {
@@ -115,7 +115,7 @@ test "a chain that was never cranked doesn't become the best by being moved" {
   tab = open_bench(harbor)
   sketch(tab, top_dip)
   move(tab, "Whale", 600, 350)
-  expect gauge(tab).starts_with("150 of") and tab.is_disabled("Share")
+  expect links_used(tab) == 150 and tab.is_disabled("Share")
   tab.click("Try")
   expect tab.is_disabled("Share")
   turn_crank(tab)
@@ -132,7 +132,7 @@ test "nor does one that's being cranked to no avail, when a move in another tab 
   expect first.texts(css(".fault")) == ["skipping"]
   move(second, "Whale", 560, 350)
   wait(3s)
-  expect gauge(first).starts_with("151 of") and first.is_disabled("Share")
+  expect links_used(first) == 151 and first.is_disabled("Share")
   expect status(first) == "The chain is on. Turn the crank, and watch the toys."
 }
 
@@ -141,11 +141,11 @@ test "a refused move keeps the chain, and a removal says that Undo brings it bac
   tab = won_harbor()
   move(tab, "Idler 1", 400, 50)
   expect status(tab) == "That would put an idler too near the edge. A rim has to stay 30 from it."
-  expect gauge(tab).starts_with("151 of")
+  expect links_used(tab) == 151
   tab.click("Remove")
-  expect gauge(tab).starts_with("0 of") and tab.is_disabled("Share") and status(tab) == lost_both
+  expect links_used(tab) == 0 and tab.is_disabled("Share") and status(tab) == lost_both
   tab.click("Undo")
-  expect gauge(tab).starts_with("151 of") and tab.is_enabled("Share") and status(tab) == no_notice
+  expect links_used(tab) == 151 and tab.is_enabled("Share") and status(tab) == no_notice
 }
 
 test "a move that a chain can't follow is made, and the status line says what it cost" {
@@ -177,7 +177,7 @@ test "a move that a chain can't follow is made, and the status line says what it
     sketch(tab, places)
     before = saved_bench(tab)
     move(tab, "Whale", 560, y)
-    expect axles(tab)[3] == "560 {y}" and gauge(tab).starts_with("{links} of")
+    expect axles(tab)[3] == "560 {y}" and links_used(tab) == links
     expect tab.is_enabled("Share") == can_share and status(tab) == notice
     tab.click("Undo")
     expect saved_bench(tab) == before and status(tab) == no_notice
@@ -241,7 +241,7 @@ test "on a phone, a chain follows a finger, and the notice of a lost one is in s
   tab.tap("Build")
   tab.focus(css("#wall"))
   stroke(tab, [(900, 530), (940, 530)])
-  expect axles(tab)[2] == "940 530" and gauge(tab).starts_with("153 of")
+  expect axles(tab)[2] == "940 530" and links_used(tab) == 153
   tab.tap("Remove")
   wait(1s)
   line = tab.bounding_box(css("#status"))

@@ -3,8 +3,8 @@ import json
 import random
 import test_tabs { BrowserTab, css, open_blank_tab, open_tab, wait }
 import ../player {
-  axles, drag_through, enter, gauge, go_ahead, go_to, go_to_workshop, move_to, open_bench,
-  saved_bench, sketch, turn_crank, win,
+  axles, drag_through, enter, gauge, go_ahead, go_to, go_to_workshop, links_used, move_to,
+  open_bench, saved_bench, sketch, turn_crank, win,
 }
 import ../rules/bench { Bench }
 import ../rules/cases { border, harbor, harbor_code, side_dip, top_dip }
@@ -44,7 +44,7 @@ test "Undo asks before it discards a best chain that was won since the edit" {
   expect axles(tab)[4] == "400 100" and has_best(tab, 152) and tab.is_enabled("Undo")
   tab.click("Undo")
   go_ahead(tab)
-  expect axles(tab)[4] == "400 110" and has_best(tab, 174) and gauge(tab).starts_with("174 of")
+  expect axles(tab)[4] == "400 110" and has_best(tab, 174) and links_used(tab) == 174
 }
 
 test "Undo of a new name keeps a win without asking, and Undo of the move before it asks" {
@@ -61,7 +61,7 @@ test "Undo of a new name keeps a win without asking, and Undo of the move before
   tab.click("Undo")
   expect question(tab).contains("150 links")
   go_ahead(tab)
-  expect gauge(tab).starts_with("151 of") and tab.is_disabled("Share")
+  expect links_used(tab) == 151 and tab.is_disabled("Share")
 }
 
 test "Undo doesn't ask about a best chain that was only carried along, or a longer win" {
@@ -69,7 +69,7 @@ test "Undo doesn't ask about a best chain that was only carried along, or a long
   tab = won_since_a_move(top_dip, side_dip)
   expect has_best(tab, 152)
   tab.click("Undo")
-  expect question(tab) == "" and has_best(tab, 151) and gauge(tab).starts_with("151 of")
+  expect question(tab) == "" and has_best(tab, 151) and links_used(tab) == 151
 }
 
 test "Undo's question closes if another tab changes the bench, and not for other play" {
@@ -110,7 +110,7 @@ test "a copy asks before it replaces a built wall, and Undo gives that back with
   go_to(tab, "3. Get a Grip")
   tab.click("Copy to the workshop")
   go_ahead(tab)
-  expect tab.value("Name") == "Get a Grip" and gauge(tab).starts_with("0 of 140")
+  expect tab.value("Name") == "Get a Grip" and gauge(tab) == "0 of 140 links, 140 spare"
   tab.click("Undo")
   expect question(tab) == "" and tab.value("Name") == "Harbor" and axles(tab).size == 5
 }
@@ -130,7 +130,7 @@ test "a copy's question closes if another tab changes the bench, or an address i
   expect question(tab).contains("Harbor")
   if each(true, false) { enter(other, "Name", "Quay") } else { tab.visit("/#{harbor_code}") }
   expect question(tab) == "" and tab.is_visible("Copy to the workshop")
-  expect gauge(other).starts_with("0 of 300")
+  expect gauge(other) == "0 of 300 links, 300 spare"
 }
 
 test "both questions fit a phone, and can be answered by touch or by keyboard" {

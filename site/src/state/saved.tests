@@ -1,6 +1,6 @@
 import json
 import test_tabs { BrowserTab, css, open_blank_tab, open_tab }
-import ../player { axles, enter, gauge, go_to, go_to_workshop, open_bench, standings, status }
+import ../player { axles, enter, go_to, go_to_workshop, links_used, open_bench, standings, status }
 import ../rules/cases { as_json, border, harbor }
 
 with test_tabs
@@ -39,7 +39,7 @@ test "an older page's chain is kept even if that page's text goes, and never und
   for stored in [some(text), each(none, some(`{"sketches":[[1,[]]]}`))] {
     tab.store(:local, "progress", stored)
     tab.reload()
-    expect gauge(tab).starts_with("115 of")
+    expect links_used(tab) == 115
   }
 
   tab.click("Clear")
@@ -48,18 +48,18 @@ test "an older page's chain is kept even if that page's text goes, and never und
   tab.store_file("chains/old/1", (`{"points":` + as_json(border) + "}").bytes)
   tab.store(:local, "progress", text)
   tab.reload()
-  expect gauge(tab).starts_with("0 of")
+  expect links_used(tab) == 0
 }
 
 // The last page that used slots saved this, with a line for each key.
 const older_page: Str = embed "older_page.txt"
 
 fn expect_both_chains(tab: BrowserTab, links: Int) {
-  expect gauge(tab).starts_with("{links} of")
+  expect links_used(tab) == links
   expect status(tab) == "The chain is on. Turn the crank, and watch the toys."
   tab.click("Clear")
   tab.click("Best")
-  expect gauge(tab).starts_with("{links} of")
+  expect links_used(tab) == links
 }
 
 test "all that an older page saved is there, even once its text has gone" {
@@ -89,9 +89,7 @@ test "all that an older page saved is there, even once its text has gone" {
 
   tab.click("Clear")
   tab.reload()
-  expect tab.is_visible("Window 2")
-    and gauge(tab).starts_with("0 of")
-    and standings(tab) == expected
+  expect tab.is_visible("Window 2") and links_used(tab) == 0 and standings(tab) == expected
 }
 
 test "an older page that's still open can add a score, and can't take one away" {

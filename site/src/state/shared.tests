@@ -1,5 +1,5 @@
 import test_tabs { BrowserTab, css, open_blank_tab, open_tab, wait }
-import ../player { axles, gauge, go_to, go_to_workshop, sketch, status, win }
+import ../player { axles, gauge, go_to, go_to_workshop, links_used, sketch, status, win }
 import ../rules/address { code_for }
 import ../rules/cases {
   around_two, border, chain_on, harbor, harbor_code, harbor_name, short_dip, short_pinch, side_dip,
@@ -41,7 +41,7 @@ test "an address opens its window, which has its own chain, score and star" {
   win(tab, top_dip)
   expect tab.is_visible("★ It works!") and tab.stored_file("chains/1") is none
   tab.reload()
-  expect tab.is_visible("Shared window") and gauge(tab).starts_with("151 of")
+  expect tab.is_visible("Shared window") and links_used(tab) == 151
 
   go_to(tab, "3. Get a Grip")
   tab.reload()
@@ -51,7 +51,7 @@ test "an address opens its window, which has its own chain, score and star" {
   expect listed(tab) == [harbor_name, "★ Done in 151 links"]
   tab.click("Clear")
   tab.click("Best")
-  expect gauge(tab).starts_with("151 of")
+  expect links_used(tab) == 151
   tab.click("Windows")
   expect tab.texts(css(".tile small"))[0] == "Not done yet"
 }
@@ -61,7 +61,7 @@ test "a shopkeeper's chain may meet a sprocket twice, and may be beaten" {
   tab = open_tab("/#{waist_code}")
   expect hints_given(tab) == 6
   win(tab, short_pinch)
-  expect gauge(tab).starts_with("71 of")
+  expect links_used(tab) == 71
   expect tab.texts(css(".verdict > *"))
     == ["★ It works!", "That beats the shopkeeper, who needed 82 links."]
 }
@@ -73,11 +73,11 @@ test "another name, supply or chain is another window, and the chooser opens eac
   tab = open_tab("/#{harbor_code}")
   sketch(tab, border)
   for code in [other, harbor_code, other] { tab.visit("/#{code}") }
-  expect gauge(tab).starts_with("0 of {links}")
+  expect gauge(tab) == "0 of {links} links, {links} spare"
   expect listed(tab) == [harbor_name, "Not done yet", name, "Not done yet"]
   tab.click("Windows")
   tab.click(css(".shared li:first-child button"))
-  expect gauge(tab).starts_with("129 of 180")
+  expect gauge(tab) == "129 of 180 links, 51 spare"
 }
 
 test "an address that doesn't work changes nothing that's saved, and says so" {
@@ -95,7 +95,7 @@ test "an address that doesn't work changes nothing that's saved, and says so" {
     "%00%ff",
   ] {
     fresh = open_tab("/#{code}")
-    expect fresh.is_visible("Window 2") and gauge(fresh).starts_with("139 of")
+    expect fresh.is_visible("Window 2") and links_used(fresh) == 139
     expect status(fresh) == no_window and listed(fresh).is_empty() and all_saved(fresh) == before
     fresh.close()
   }
@@ -153,9 +153,9 @@ test "two tabs on shared windows keep each other's chains, and follow the same w
   sketch(first, top_dip)
   sketch(second, short_pinch)
   second.visit("/#{harbor_code}")
-  expect gauge(second).starts_with("151 of")
+  expect links_used(second) == 151
   sketch(second, side_dip)
-  expect gauge(first).starts_with("174 of") and first.is_disabled("Undo")
+  expect links_used(first) == 174 and first.is_disabled("Undo")
   first.visit("/#{waist_code}")
-  expect gauge(first).starts_with("71 of")
+  expect links_used(first) == 71
 }

@@ -1,7 +1,7 @@
 // Two tabs share one store of chains. A plain model says what each should show after any steps.
 import random
 import test_tabs { BrowserTab, open_tab }
-import ../player { gauge, go_to, sketch, turn_crank }
+import ../player { go_to, links_used, sketch, turn_crank }
 import ../rules/cases { around_two, border }
 
 table Place | tile: Str          | small_loop: Int | large_loop: Int {
@@ -90,7 +90,7 @@ test "each tab shows its window's saved chain, and Undo takes back only its own 
     seat = rng.below(2)
     play(edit model, seat, tabs[seat], Step.all[rng.below(Step.all.size)])
     for i, tab in tabs {
-      expect gauge(tab).starts_with("{model.links(i)} of")
+      expect links_used(tab) == model.links(i)
       expect tab.is_disabled("Undo") == model.seats[i].earlier.is_empty()
       expect tab.is_disabled("Best") == (model.other_best(i) is none)
     }

@@ -1,7 +1,7 @@
 import test_tabs { css, open_tab, wait }
 import ../player {
-  axles, enter, gauge, go_ahead, go_to, go_to_workshop, move_to, open_bench, saved_play, sketch,
-  standings, status, turn_crank, win,
+  axles, enter, gauge, go_ahead, go_to, go_to_workshop, links_used, move_to, open_bench, saved_play,
+  sketch, standings, status, turn_crank, win,
 }
 import ../rules/cases { border, harbor, side_dip, top_dip }
 
@@ -28,13 +28,13 @@ test "the bench has a chain and a best chain, and no hint, star or score" {
   expect tab.texts(css(".verdict > *")) == ["It works!", "Share it, or try for fewer links."]
   win(tab, side_dip)
   tab.reload()
-  expect gauge(tab).starts_with("174 of")
+  expect links_used(tab) == 174
   tab.click("Best")
-  expect gauge(tab).starts_with("151 of")
+  expect links_used(tab) == 151
   tab.click("Clear")
   tab.click("Undo")
   tab.click("Undo")
-  expect gauge(tab).starts_with("174 of") and tab.stored_file("chains/1") is none
+  expect links_used(tab) == 174 and tab.stored_file("chains/1") is none
   expect standings(tab).all(line => line == "Not done yet")
 }
 
@@ -44,7 +44,7 @@ test "a bench that can't be read is reported, and costs no window anything" {
   tab.store(:local, "bench", each("nonsense", `{"name":""}`))
   tab.reload()
   expect status(tab) == "Your bench couldn't be read, so the workshop starts afresh."
-  expect gauge(tab).starts_with("115 of")
+  expect links_used(tab) == 115
   go_to_workshop(tab)
   expect axles(tab) == ["200 350"]
 }
@@ -85,7 +85,7 @@ test "a copy can be undone, and nothing that's done to it reaches its window" {
 
   expect (standings(tab), saved_play(tab, "1", 115)) == progress
   go_to(tab, "1. Opening Night")
-  expect axles(tab).size == 3 and gauge(tab).starts_with("115 of")
+  expect axles(tab).size == 3 and links_used(tab) == 115
   tab.click("Windows")
   expect tab.texts(css(".tile small"))[0] == "★ Done in 115 links"
 }
@@ -145,19 +145,19 @@ test "two tabs share the bench, and Undo in one can't erase the other's work" {
   enter(second, "Name", "Quay")
   expect first.is_visible("Quay") and second.is_enabled("Undo")
   win(first, top_dip)
-  expect gauge(second).starts_with("151 of") and second.is_disabled("Undo")
+  expect links_used(second) == 151 and second.is_disabled("Undo")
 
   // The first tab's crank is still running.
   move_to(second, 180, 350)
   wait(3s)
-  expect axles(first)[0] == "180 350" and gauge(first).starts_with("153 of")
+  expect axles(first)[0] == "180 350" and links_used(first) == 153
   expect first.is_visible("Turn the crank")
   second.click("Add an idler")
-  expect axles(first).size == 6 and gauge(first).starts_with("0 of")
+  expect axles(first).size == 6 and links_used(first) == 0
   expect first.is_disabled("Undo") and first.is_disabled("Best")
   second.click("Undo")
   second.click("Undo")
   first.click("Clear")
   first.click("Best")
-  expect gauge(second).starts_with("151 of")
+  expect links_used(second) == 151
 }

@@ -1,6 +1,7 @@
 import test_tabs { BrowserTab, css, open_blank_tab, open_tab, wait }
 import ../player {
-  axles, build, enter, gauge, go_to_workshop, share, sketch, status, stroke, toys, turn_crank, win,
+  axles, build, enter, gauge, go_to_workshop, links_used, share, sketch, status, stroke, toys,
+  turn_crank, win,
 }
 import ../rules/cases {
   border, harbor, harbor_code, harbor_name, long_pinch, side_dip, top_dip, waist, waist_code,
@@ -22,16 +23,16 @@ test "Share is enabled just when the best chain fits the supply" {
   tab.click("Try")
   sketch(tab, border)
   turn_crank(tab)
-  expect gauge(tab).starts_with("129 of") and tab.texts(css(".fault")) == ["no chain"]
+  expect links_used(tab) == 129 and tab.texts(css(".fault")) == ["no chain"]
   sketch(tab, side_dip)
-  expect gauge(tab).starts_with("174 of") and tab.is_disabled("Share")
+  expect links_used(tab) == 174 and tab.is_disabled("Share")
   expect tab.is_visible("To share it, win it in Try.")
   turn_crank(tab)
   expect tab.is_enabled("Share")
   win(tab, top_dip)
   win(tab, side_dip)
   tab.click("Best")
-  expect gauge(tab).starts_with("151 of")
+  expect links_used(tab) == 151
 
   supply(tab, "150")
   expect tab.is_disabled("Share") and gauge(tab) == "151 of 150 links, 1 short"
@@ -53,12 +54,12 @@ test "a change to the wall costs the address, Undo brings it back, and a friend 
   tab.click("Build")
   tab.type("Sprocket", "Idler 1")
   tab.click("Remove")
-  expect gauge(tab).starts_with("0 of") and tab.is_disabled("Share")
+  expect links_used(tab) == 0 and tab.is_disabled("Share")
   tab.click("Try")
   expect tab.is_disabled("Best")
   tab.click("Build")
   tab.click("Undo")
-  expect axles(tab).size == 5 and gauge(tab).starts_with("151 of")
+  expect axles(tab).size == 5 and links_used(tab) == 151
   expect share(tab) == "/#{harbor_code}"
 
   tab.type("Sprocket", "Idler 1")
@@ -66,9 +67,9 @@ test "a change to the wall costs the address, Undo brings it back, and a friend 
   tab.click("Try")
   sketch(tab, top_dip)
   turn_crank(tab)
-  expect gauge(tab).starts_with("134 of") and toys(tab)[2] == "Whale skips, on 5 of 6 teeth"
+  expect links_used(tab) == 134 and toys(tab)[2] == "Whale skips, on 5 of 6 teeth"
   win(tab, side_dip)
-  expect gauge(tab).starts_with("170 of")
+  expect links_used(tab) == 170
 
   friend.visit(share(tab))
   friend.visit("/#{harbor_code}")
@@ -78,7 +79,7 @@ test "a change to the wall costs the address, Undo brings it back, and a friend 
     == [harbor_name, "★ Done in 151 links", harbor_name, "Not done yet"]
   friend.click(css(".shared li:last-child button"))
   win(friend, side_dip)
-  expect axles(friend).size == 4 and gauge(friend).starts_with("170 of")
+  expect axles(friend).size == 4 and links_used(friend) == 170
   expect friend.is_visible("That's as short as the shopkeeper's own chain.")
 }
 
@@ -90,7 +91,7 @@ test "a chain that meets a toy twice is shared, until another tab changes the wa
   enter(tab, "Name", "Waist")
   tab.click("Try")
   win(tab, long_pinch)
-  expect gauge(tab).starts_with("82 of") and tab.texts(css(".tooth-count"))[1] == "6"
+  expect links_used(tab) == 82 and tab.texts(css(".tooth-count"))[1] == "6"
   expect share(tab) == "/#{waist_code}"
 
   tab.click("Share")
@@ -129,7 +130,7 @@ test "on a phone, Harbor is built, won and shared by touch, with no sideways scr
   wait(1s)
   tab.tap("Turn the crank")
   wait(2500ms)
-  expect gauge(tab).starts_with("151 of") and status(tab) == "Everything turns the right way!"
+  expect links_used(tab) == 151 and status(tab) == "Everything turns the right way!"
   button = tab.bounding_box("Share")
   expect button.y + button.height <= 700.0
     and not tab.bounding_box(css(".verdict")).overlaps(button)
