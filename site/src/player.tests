@@ -2,6 +2,7 @@
 import json
 import test_tabs { BrowserTab, css, open_blank_tab, wait }
 import ./rules/bench { Bench }
+import ./rules/cases { harbor, top_dip }
 import ./rules/drive { Puzzle }
 import ./rules/sprocket { Sprocket }
 import ./views/words
@@ -43,6 +44,12 @@ pub fn go_to(tab: BrowserTab, name: Str) {
   tab.click(css(".tile b", text: name))
 }
 
+pub fn go_to_number(tab: BrowserTab, number: Int) {
+  tab.click("Windows")
+  tab.type(css("dialog input"), "{number}")
+  tab.click("Go")
+}
+
 pub fn win(tab: BrowserTab, places: [(Int, Int)]) {
   sketch(tab, places)
   turn_crank(tab)
@@ -67,6 +74,12 @@ pub fn move_to(tab: BrowserTab, x: Int, y: Int) {
   tab.type("X", "{x}")
   tab.type("Y", "{y}")
   tab.click("Move")
+}
+
+pub fn move(tab: BrowserTab, sprocket: Str, x: Int, y: Int) {
+  tab.click("Build")
+  tab.type("Sprocket", sprocket)
+  move_to(tab, x, y)
 }
 
 pub fn enter(tab: BrowserTab, field: Str, text: Str) {
@@ -122,16 +135,40 @@ pub fn open_bench(wall: List<Sprocket>) -> BrowserTab {
   tab
 }
 
+// Opens Try, on a bench where Harbor has just been won with the top dip.
+pub fn won_harbor() -> BrowserTab {
+  tab = open_bench(harbor)
+  win(tab, top_dip)
+  tab
+}
+
 pub fn saved_bench(tab: BrowserTab) -> Text {
   tab.stored_file("bench/now")?.text() else panic("it hasn't been saved")
 }
 
-// All that the chooser says of every window.
-pub fn standings(tab: BrowserTab) -> List<Text> {
+// The high street always has the same windows, so only their standings are given. The others each
+// have a name and a standing.
+pub data Chooser {
+  high_street: List<Text>,
+  shared: List<(Text, Text)>,
+  back_streets: List<(Text, Text)>,
+}
+
+// Opens the chooser, reads all of it, and closes it again.
+pub fn chooser(tab: BrowserTab) -> Chooser {
   tab.click("Windows")
-  lines = tab.texts(css(".tile small, .back-streets small"))
+  seen = Chooser {
+    high_street: tab.texts(css(".tiles small")),
+    shared: rows(tab, ".shared"),
+    back_streets: rows(tab, ".back-streets"),
+  }
+
   tab.click("Close")
-  lines
+  seen
+}
+
+fn rows(tab: BrowserTab, list: Str) -> List<(Text, Text)> {
+  tab.texts(css("{list} b, {list} small")).chunks(2).map(row => (row[0], row[1]))
 }
 
 // A numbered or shared window's saved chain, and its win with a star for these links.

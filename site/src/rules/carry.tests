@@ -20,7 +20,7 @@ test "a chain goes along with a nudge, and pulls tight again" {
   expect carried(harbor, top_dip, 3, 600, 350)?.links() == 150
 }
 
-test "it goes along with a sprocket that's moved far beyond it, even one that it meets twice" {
+test "a chain goes along with a sprocket that's moved far beyond it, even one that it meets twice" {
   expect carried(harbor, top_dip, 0, 90, 600)?.track.route() == [cw(0), cw(4), ccw(3), cw(1), cw(2)]
   expect carried(waist, long_pinch, 4, 1000, 350)?.track.route()
     == chain_on(waist, long_pinch).track.route()

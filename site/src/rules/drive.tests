@@ -80,7 +80,9 @@ test "it makes no difference where a sketch starts, or which way it goes" (seed:
   expect_same_both_ways(seed)
 }
 
-test "nor does it when a run exactly grazes a sprocket" { expect_same_both_ways(2120387376) }
+test "a sketch's start and direction make no difference when a run exactly grazes a sprocket" {
+  expect_same_both_ways(2120387376)
+}
 
 fn expect_same_both_ways(seed: u32) {
   (sprockets, sketch) = (random_wall(seed), star(seed))

@@ -24,7 +24,9 @@ test "any chain that's saved and read back is exactly the same chain" (seed: u32
 
 // A row of rims touches one slanted line, but for rounding, so each is barely held or barely
 // missed.
-test "so is a chain that only grazes its sprockets" (seed: u32) {
+test "a chain that only grazes its sprockets is the same when it's saved and read back" (
+  seed: u32,
+) {
   var rng = random.new(seed), wall: List<Sprocket> = [Sprocket { x: 400, y: 900, teeth: 20 }]
   slant = rng.float() * 0.3
   for i in 0..6 {

@@ -1,5 +1,5 @@
 import test_tabs { BrowserTab, css, open_tab }
-import ../player { go_to, links_used, sketch, turn_crank, win }
+import ../player { chooser, go_to, links_used, sketch, turn_crank, win }
 import ../rules/cases { as_json, border, long_dip, short_dip }
 
 with test_tabs
@@ -7,13 +7,6 @@ with test_tabs
 fn links_after(tab: BrowserTab, button: Str) -> Int {
   tab.click(button)
   links_used(tab)
-}
-
-fn second_tile(tab: BrowserTab) -> Text {
-  tab.click("Windows")
-  text = tab.texts(css(".tile small"))[1]
-  tab.click("Close")
-  text
 }
 
 test "Best puts back the shortest chain that has won, and Undo takes it off" {
@@ -36,7 +29,7 @@ test "Best puts back the shortest chain that has won, and Undo takes it off" {
   expect links_after(tab, "Best") == 139
   expect tab.is_visible("Turn the crank") and tab.is_disabled("Best")
   expect links_after(tab, "Undo") == 129
-  expect second_tile(tab) == "★ Done in 139 links"
+  expect chooser(tab).high_street[1] == "★ Done in 139 links"
 
   go_to(tab, "1. Opening Night")
   expect tab.is_disabled("Best")
@@ -52,7 +45,7 @@ test "a score with no best chain, or one that no longer wins, gets one when it's
     score + each("", `,"best_sketches":[[2,` + as_json(border) + "]]") + "}",
   )
   tab.reload()
-  expect tab.is_disabled("Best") and second_tile(tab) == "★ Done in 139 links"
+  expect tab.is_disabled("Best") and chooser(tab).high_street[1] == "★ Done in 139 links"
   win(tab, long_dip)
   tab.click("Clear")
   expect tab.is_disabled("Best")

@@ -1,5 +1,5 @@
 import test_tabs { css, open_tab }
-import ../player { gauge, go_to, links_used, sketch, status, toys, turn_crank }
+import ../player { chooser, gauge, go_to, links_used, sketch, status, toys, turn_crank }
 import ../rules/cases { around_two, as_json, border, figure_of_eight, long_dip, short_dip }
 
 with test_tabs
@@ -13,9 +13,8 @@ test "a win leads to the next window, and both are remembered after a reload" {
   tab.click("Next window")
   tab.reload()
   expect tab.is_visible("Contrary Teapot") and gauge(tab) == "0 of 170 links, 170 spare"
-  tab.click("Windows")
-  expect tab.texts(css(".tile small"))[..2] == ["★ Done in 115 links", "Not done yet"]
-  tab.click(css(".tile b", text: "1. Opening Night"))
+  expect chooser(tab).high_street[..2] == ["★ Done in 115 links", "Not done yet"]
+  go_to(tab, "1. Opening Night")
   expect gauge(tab) == "115 of 120 links, 5 spare"
 }
 
@@ -27,16 +26,13 @@ test "only a chain as short as the shopkeeper's earns a star, and a worse one do
   turn_crank(tab)
   expect tab.texts(css(".verdict p"))
     == ["The shopkeeper can do it in 139 links. Match that for a star."]
-  tab.click("Windows")
-  expect tab.texts(css(".tile small"))[1] == "Done in {links_used(tab)} links"
-  tab.click("Close")
+  expect chooser(tab).high_street[1] == "Done in {links_used(tab)} links"
   sketch(tab, short_dip)
   turn_crank(tab)
   expect tab.texts(css(".verdict p")) == ["That's as short as the shopkeeper's own chain."]
   sketch(tab, long_dip)
   turn_crank(tab)
-  tab.click("Windows")
-  expect tab.texts(css(".tile small"))[..2] == ["Not done yet", "★ Done in 139 links"]
+  expect chooser(tab).high_street[..2] == ["Not done yet", "★ Done in 139 links"]
 }
 
 // The first score could have been saved when the shopkeeper's chain was shorter.
@@ -53,8 +49,7 @@ test "matching a saved score can earn its star, and leaves other windows' scores
   tab.reload()
   go_to(tab, "2. Contrary Teapot")
   expect gauge(tab) == "139 of 170 links, 31 spare"
-  tab.click("Windows")
-  expect tab.texts(css(".tile small"))[..3]
+  expect chooser(tab).high_street[..3]
     == ["★ Done in 115 links", "Done in 150 links", "Not done yet"]
 }
 
@@ -67,8 +62,7 @@ test "a teapot inside the loop unpours, and wins nothing" {
     == ["Train isn't on the chain", "Drummer isn't on the chain", "Teapot unpours the tea"]
   expect tab.texts(css(".fault")) == ["no chain", "no chain", "backward"]
     and not tab.is_visible("Next window")
-  tab.click("Windows")
-  expect tab.texts(css(".tile small"))[1] == "Not done yet"
+  expect chooser(tab).high_street[1] == "Not done yet"
 }
 
 // The runs to the hen differ by about 74 degrees, which is 5.3 of her 26 teeth.
@@ -150,8 +144,7 @@ test "a stored sketch has to pass the rules again" {
   tab.store(:local, "progress", `{"sketches":[[1,` + corners + "]]," + score + `}`)
   tab.reload()
   expect gauge(tab) == "{links} of 120 links, {120 - links} spare"
-  tab.click("Windows")
-  expect tab.texts(css(".tile small"))[0] == "Done in 119 links"
+  expect chooser(tab).high_street[0] == "Done in 119 links"
 }
 
 test "each hint chalks one more run, and another window starts with none" {

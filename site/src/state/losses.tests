@@ -1,5 +1,5 @@
 import test_tabs { BrowserTab, css, open_blank_tab, open_tab, wait }
-import ../player { go_to, links_used, sketch, status }
+import ../player { chooser, go_to, links_used, sketch, status }
 import ../rules/cases { as_json, border, figure_of_eight }
 
 with test_tabs
@@ -29,8 +29,7 @@ test "a saved chain that crosses itself is said to be left off, and a cleared on
   tab.click("Clear")
   tab.reload()
   expect status(tab) == invitation
-  tab.click("Windows")
-  expect tab.texts(css(".tile small"))[0] == "★ Done in 115 links"
+  expect chooser(tab).high_street[0] == "★ Done in 115 links"
 }
 
 test "progress that can't be read is reported, and set aside at the next save" {
@@ -92,8 +91,7 @@ test "a tab that's open doesn't start afresh when the saved text goes bad, and s
   expect status(tab) == "The chain is on. Turn the crank, and watch the toys."
   tab.click("Clear")
   tab.reload()
-  tab.click("Windows")
-  expect tab.texts(css(".tile small"))[0] == "★ Done in 115 links"
+  expect chooser(tab).high_street[0] == "★ Done in 115 links"
 }
 
 test "each window that has lost its chain says so, even straight after another" {

@@ -1,8 +1,8 @@
 // Moving a sprocket while there's a chain on the bench.
 import test_tabs { BrowserTab, css, open_blank_tab, open_tab, wait }
 import ../player {
-  axles, enter, gauge, go_ahead, go_to, links_used, move_to, open_bench, saved_bench, saved_play,
-  share, sketch, standings, status, stroke, turn_crank, win,
+  axles, chooser, enter, gauge, go_ahead, go_to, links_used, move, open_bench, saved_bench,
+  saved_play, share, sketch, status, stroke, turn_crank, win, won_harbor,
 }
 import ../rules/cases { harbor, side_dip, top_dip }
 
@@ -10,18 +10,6 @@ with test_tabs
 
 const lost_both = "That took the chain off and forgot the best one. Undo brings them back."
 const no_notice = "Add toys from the tray, and drag them into place. Then choose Try."
-
-fn won_harbor() -> BrowserTab {
-  tab = open_bench(harbor)
-  win(tab, top_dip)
-  tab
-}
-
-fn move(tab: BrowserTab, sprocket: Str, x: Int, y: Int) {
-  tab.click("Build")
-  tab.type("Sprocket", sprocket)
-  move_to(tab, x, y)
-}
 
 fn drummers_teeth(tab: BrowserTab) -> Text { tab.texts(css(".tooth-count"))[1] }
 
@@ -83,7 +71,7 @@ test "moving a sprocket on a copy of a shared window leaves that window alone" {
   tab.visit(address)
   win(tab, top_dip)
   key = "shared/{address[2..]}"
-  before = (standings(tab), saved_play(tab, key, 151))
+  before = (chooser(tab), saved_play(tab, key, 151))
   tab.click("Copy to the workshop")
   go_ahead(tab)
   tab.click("Try")
@@ -91,7 +79,7 @@ test "moving a sprocket on a copy of a shared window leaves that window alone" {
   move(tab, "Hen", 940, 530)
   tab.visit(address)
   expect axles(tab)[2] == "900 530" and links_used(tab) == 151
-  expect (standings(tab), saved_play(tab, key, 151)) == before
+  expect (chooser(tab), saved_play(tab, key, 151)) == before
 }
 
 test "a move by keyboard takes the best chain along, with no chain on" {
@@ -122,7 +110,7 @@ test "a chain that was never cranked doesn't become the best by being moved" {
   expect tab.is_enabled("Share")
 }
 
-test "nor does one that's being cranked to no avail, when a move in another tab mends it" {
+test "a losing chain that's being cranked doesn't become the best when another tab's move mends it" {
   set_time_limit(2m)
   first = open_bench(harbor)
   second = open_tab("/")
@@ -185,7 +173,7 @@ test "a move that a chain can't follow is made, and the status line says what it
   }
 }
 
-test "every other change to the wall says which chains it cost, if any" {
+test "a change to the wall that isn't a move says which chains it cost, if any" {
   set_time_limit(2m)
   tab = won_harbor()
   tab.click("Build")
@@ -211,7 +199,7 @@ test "every other change to the wall says which chains it cost, if any" {
   expect status(tab) == "That took the chain off. Undo brings it back."
 }
 
-test "that notice stays only while one Undo would bring the chains back" {
+test "the notice of a lost chain stays only while one Undo would bring it back" {
   set_time_limit(2m)
   (tab, other) = (won_harbor(), open_tab("/"))
   other.click("Build")

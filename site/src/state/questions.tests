@@ -3,7 +3,7 @@ import json
 import random
 import test_tabs { BrowserTab, css, open_blank_tab, open_tab, wait }
 import ../player {
-  axles, drag_through, enter, gauge, go_ahead, go_to, go_to_workshop, links_used, move_to,
+  axles, drag_through, enter, gauge, go_ahead, go_to, go_to_workshop, links_used, move, move_to,
   open_bench, saved_bench, sketch, turn_crank, win,
 }
 import ../rules/bench { Bench }
@@ -13,12 +13,6 @@ import ../rules/sprocket { Toy }
 with test_tabs
 
 fn question(tab: BrowserTab) -> Text { tab.texts(css("dialog")).join("") }
-
-fn move(tab: BrowserTab, sprocket: Str, x: Int, y: Int) {
-  tab.click("Build")
-  tab.type("Sprocket", sprocket)
-  move_to(tab, x, y)
-}
 
 fn has_best(tab: BrowserTab, links: Int) -> Bool {
   tab.texts(css("#share-note")) == ["Your best chain has {links} links, so it's ready to share."]

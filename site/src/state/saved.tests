@@ -1,6 +1,8 @@
 import json
 import test_tabs { BrowserTab, css, open_blank_tab, open_tab }
-import ../player { axles, enter, go_to, go_to_workshop, links_used, open_bench, standings, status }
+import ../player {
+  Chooser, axles, chooser, enter, go_to, go_to_workshop, links_used, open_bench, status,
+}
 import ../rules/cases { as_json, border, harbor }
 
 with test_tabs
@@ -72,10 +74,14 @@ test "all that an older page saved is there, even once its text has gone" {
     tab.reload()
   }
 
-  expected: List<Text> = ["★ Done in 115 links", "★ Done in 139 links"]
-    + List.filled_by(10, _ => "Not done yet")
-    + ["Done in 174 links"]
-  expect standings(tab) == expected
+  done: List<Text> = ["★ Done in 115 links", "★ Done in 139 links"]
+  expected = Chooser {
+    high_street: done + List.filled_by(10, _ => "Not done yet"),
+    shared: [("Harbor", "Done in 174 links")],
+    back_streets: [],
+  }
+
+  expect chooser(tab) == expected
   expect tab.texts(css(".job hgroup > *")) == ["Shared window", "Harbor"]
   expect_both_chains(tab, 174)
   go_to_workshop(tab)
@@ -89,7 +95,7 @@ test "all that an older page saved is there, even once its text has gone" {
 
   tab.click("Clear")
   tab.reload()
-  expect tab.is_visible("Window 2") and links_used(tab) == 0 and standings(tab) == expected
+  expect tab.is_visible("Window 2") and links_used(tab) == 0 and chooser(tab) == expected
 }
 
 test "an older page that's still open can add a score, and can't take one away" {
@@ -98,15 +104,15 @@ test "an older page that's still open can add a score, and can't take one away" 
     tab.store(:local, "progress", `{"scores":[[1,` + json.encode(Score { links, has_star }) + "]]}")
   }
 
-  expect standings(tab)[0] == "★ Done in 117 links"
+  expect chooser(tab).high_street[0] == "★ Done in 117 links"
 }
 
-test "any other record that can't be read is reported and set aside, and costs no other" {
+test "a chain, win or shared window that can't be read is reported and set aside, and costs no other" {
   name = each("chains/1", "wins/done/99/1", "shared/A")
   tab = open_tab("/")
   tab.store(:local, "progress", `{"scores":[[1,{"links":115,"has_star":true}]]}`)
   tab.store_file(name, "nonsense".bytes)
   tab.reload()
-  expect status(tab) == left_out and standings(tab)[0] == "★ Done in 115 links"
+  expect status(tab) == left_out and chooser(tab).high_street[0] == "★ Done in 115 links"
   expect tab.stored_file("unread/{name}")?.text() == "nonsense"
 }

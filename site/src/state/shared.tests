@@ -1,5 +1,5 @@
 import test_tabs { BrowserTab, css, open_blank_tab, open_tab, wait }
-import ../player { axles, gauge, go_to, go_to_workshop, links_used, sketch, status, win }
+import ../player { axles, chooser, gauge, go_to, go_to_workshop, links_used, sketch, status, win }
 import ../rules/address { code_for }
 import ../rules/cases {
   around_two, border, chain_on, harbor, harbor_code, harbor_name, short_dip, short_pinch, side_dip,
@@ -10,13 +10,6 @@ import ../rules/drive { Puzzle }
 with test_tabs
 
 const no_window = "That address isn't a window that works."
-
-fn listed(tab: BrowserTab) -> List<Text> {
-  tab.click("Windows")
-  lines = tab.texts(css(".shared b, .shared small"))
-  tab.click("Close")
-  lines
-}
 
 fn hints_given(tab: BrowserTab) -> Int {
   while tab.is_enabled("Hint") { tab.click("Hint") }
@@ -33,7 +26,7 @@ test "an address opens its window, which has its own chain, score and star" {
   tab = open_tab("/#{harbor_code}")
   expect tab.texts(css(".job hgroup > *")) == ["Shared window", harbor_name]
   expect tab.count(css(".chain")) == 0 and gauge(tab) == "0 of 180 links, 180 spare"
-  expect tab.is_disabled("Best") and listed(tab) == [harbor_name, "Not done yet"]
+  expect tab.is_disabled("Best") and chooser(tab).shared == [(harbor_name, "Not done yet")]
   win(tab, side_dip)
   expect tab.texts(css(".verdict > *"))
     == ["It works!", "The shopkeeper can do it in 151 links. Match that for a star."]
@@ -48,12 +41,11 @@ test "an address opens its window, which has its own chain, score and star" {
   expect tab.is_visible("Window 3")
   tab.visit("/#{harbor_code}")
   expect gauge(tab) == "151 of 180 links, 29 spare"
-  expect listed(tab) == [harbor_name, "★ Done in 151 links"]
+  expect chooser(tab).shared == [(harbor_name, "★ Done in 151 links")]
   tab.click("Clear")
   tab.click("Best")
   expect links_used(tab) == 151
-  tab.click("Windows")
-  expect tab.texts(css(".tile small"))[0] == "Not done yet"
+  expect chooser(tab).high_street[0] == "Not done yet"
 }
 
 test "a shopkeeper's chain may meet a sprocket twice, and may be beaten" {
@@ -74,7 +66,7 @@ test "another name, supply or chain is another window, and the chooser opens eac
   sketch(tab, border)
   for code in [other, harbor_code, other] { tab.visit("/#{code}") }
   expect gauge(tab) == "0 of {links} links, {links} spare"
-  expect listed(tab) == [harbor_name, "Not done yet", name, "Not done yet"]
+  expect chooser(tab).shared == [(harbor_name, "Not done yet"), (name, "Not done yet")]
   tab.click("Windows")
   tab.click(css(".shared li:first-child button"))
   expect gauge(tab) == "129 of 180 links, 51 spare"
@@ -96,12 +88,14 @@ test "an address that doesn't work changes nothing that's saved, and says so" {
   ] {
     fresh = open_tab("/#{code}")
     expect fresh.is_visible("Window 2") and links_used(fresh) == 139
-    expect status(fresh) == no_window and listed(fresh).is_empty() and all_saved(fresh) == before
+    expect status(fresh) == no_window
+      and chooser(fresh).shared.is_empty()
+      and all_saved(fresh) == before
     fresh.close()
   }
 }
 
-test "that notice stays as the others do, wherever the page was, and hides none of them" {
+test "the notice of a bad address stays until a sketch or another window, and hides no other notice" {
   tab = open_tab("/#{harbor_code}")
   if each(true, false) { go_to_workshop(tab) }
   tab.visit("/#A")
@@ -124,7 +118,7 @@ test "an address opens whatever has happened to storage" {
   is_full = each(true, false)
   if is_full { tab.set_storage_full(true) } else { tab.store(:local, "shared", "nonsense") }
   tab.visit("/#{harbor_code}")
-  expect axles(tab).size == 5 and listed(tab) == [harbor_name, "Not done yet"]
+  expect axles(tab).size == 5 and chooser(tab).shared == [(harbor_name, "Not done yet")]
   expect status(tab).starts_with(if is_full { "Press on the wall" } else { "Your list of shared" })
 }
 
@@ -134,7 +128,7 @@ test "a window that's still open when the list is lost is listed again once it's
   tab.store(:local, "detour", `{"place":{"shared":"` + harbor_code + `"}}`)
   tab.visit("/")
   win(tab, side_dip)
-  expect listed(tab) == [harbor_name, "Done in 174 links"]
+  expect chooser(tab).shared == [(harbor_name, "Done in 174 links")]
 }
 
 test "a saved code that doesn't work opens nothing" {

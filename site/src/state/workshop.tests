@@ -1,7 +1,7 @@
 import test_tabs { css, open_tab, wait }
 import ../player {
-  axles, enter, gauge, go_ahead, go_to, go_to_workshop, links_used, move_to, open_bench, saved_play,
-  sketch, standings, status, turn_crank, win,
+  Chooser, axles, chooser, enter, gauge, go_ahead, go_to, go_to_workshop, links_used, move_to,
+  open_bench, saved_play, sketch, status, turn_crank, win,
 }
 import ../rules/cases { border, harbor, side_dip, top_dip }
 
@@ -35,7 +35,11 @@ test "the bench has a chain and a best chain, and no hint, star or score" {
   tab.click("Undo")
   tab.click("Undo")
   expect links_used(tab) == 174 and tab.stored_file("chains/1") is none
-  expect standings(tab).all(line => line == "Not done yet")
+  expect chooser(tab) == Chooser {
+    high_street: List.filled_by(12, _ => "Not done yet"),
+    shared: [],
+    back_streets: [],
+  }
 }
 
 test "a bench that can't be read is reported, and costs no window anything" {
@@ -55,7 +59,7 @@ test "a copy can be undone, and nothing that's done to it reaches its window" {
   win(tab, top_dip)
   go_to(tab, "1. Opening Night")
   win(tab, border)
-  progress = (standings(tab), saved_play(tab, "1", 115))
+  progress = (chooser(tab), saved_play(tab, "1", 115))
   tab.click("Copy to the workshop")
   go_ahead(tab)
   expect tab.value("Name") == "Opening Night" and axles(tab) == ["220 490", "560 180", "900 470"]
@@ -83,11 +87,10 @@ test "a copy can be undone, and nothing that's done to it reaches its window" {
   expect status(tab) == "A wall with no toy can't be won. Add one in Build."
   expect tab.is_disabled("Share")
 
-  expect (standings(tab), saved_play(tab, "1", 115)) == progress
+  expect (chooser(tab), saved_play(tab, "1", 115)) == progress
   go_to(tab, "1. Opening Night")
   expect axles(tab).size == 3 and links_used(tab) == 115
-  tab.click("Windows")
-  expect tab.texts(css(".tile small"))[0] == "★ Done in 115 links"
+  expect chooser(tab).high_street[0] == "★ Done in 115 links"
 }
 
 test "Undo in Try never fits a chain from before the wall changed" {
@@ -122,7 +125,7 @@ test "in Build the chain can't be played, so more links don't win without a turn
   expect tab.is_disabled("Best")
 }
 
-test "nor do more links from another tab" {
+test "more links from another tab don't win without a new turn of the crank" {
   set_time_limit(2m)
   first = open_bench(harbor)
   second = open_tab("/")

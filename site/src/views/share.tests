@@ -1,7 +1,7 @@
 import test_tabs { BrowserTab, css, open_blank_tab, open_tab, wait }
 import ../player {
-  axles, build, enter, gauge, go_to_workshop, links_used, share, sketch, status, stroke, toys,
-  turn_crank, win,
+  axles, build, chooser, enter, gauge, go_to_workshop, links_used, share, sketch, status, stroke,
+  toys, turn_crank, win,
 }
 import ../rules/cases {
   border, harbor, harbor_code, harbor_name, long_pinch, side_dip, top_dip, waist, waist_code,
@@ -74,9 +74,9 @@ test "a change to the wall costs the address, Undo brings it back, and a friend 
   friend.visit(share(tab))
   friend.visit("/#{harbor_code}")
   expect axles(friend).size == 5
+  expect chooser(friend).shared
+    == [(harbor_name, "★ Done in 151 links"), (harbor_name, "Not done yet")]
   friend.click("Windows")
-  expect friend.texts(css(".shared b, .shared small"))
-    == [harbor_name, "★ Done in 151 links", harbor_name, "Not done yet"]
   friend.click(css(".shared li:last-child button"))
   win(friend, side_dip)
   expect axles(friend).size == 4 and links_used(friend) == 170

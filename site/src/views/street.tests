@@ -1,5 +1,5 @@
 import test_tabs { BrowserTab, css, open_tab }
-import ../player { gauge, sketch, turn_crank }
+import ../player { chooser, gauge, go_to_number, win }
 import ../rules/address { code_for }
 import ../rules/cases { chain_on, harbor, harbor_code, harbor_name, top_dip }
 import ../rules/drive { Puzzle }
@@ -19,14 +19,6 @@ const win_14: List<(Int, Int)> = [
   (680, 231), (742, 320),
 ]
 
-fn win(tab: BrowserTab, number: Str, places: [(Int, Int)]) {
-  tab.type(css("input"), number)
-  tab.click("Go")
-  sketch(tab, places)
-  turn_crank(tab)
-  tab.click("Windows")
-}
-
 fn store_scores(tab: BrowserTab, numbers: [Int]) {
   scores = numbers.map(number => "[{number}," + `{"links":200,"has_star":false}]`)
   tab.store(:local, "progress", `{"scores":[` + scores.join(",") + "]}")
@@ -37,11 +29,16 @@ test "back streets are listed in number order as they're won, and choosing one o
   tab = open_tab("/")
   tab.click("Windows")
   expect tab.count(css(".back-streets")) == 0
-  win(tab, "14", win_14)
-  win(tab, "13", win_13)
-  expect tab.texts(css(".back-streets b")) == ["13. Baker's Alley", "14. Tinker's Passage"]
-  expect tab.texts(css(".back-streets small")) == ["★ Done in 177 links", "Done in 179 links"]
+  tab.click("Close")
+  for (number, places) in [(14, win_14), (13, win_13)] {
+    go_to_number(tab, number)
+    win(tab, places)
+  }
 
+  expect chooser(tab).back_streets
+    == [("13. Baker's Alley", "★ Done in 177 links"), ("14. Tinker's Passage", "Done in 179 links")]
+
+  tab.click("Windows")
   tab.click(css(".back-streets b", text: "14. Tinker's Passage"))
   expect gauge(tab) == "179 of 179 links, 0 spare"
   tab.click("Windows")
@@ -90,8 +87,8 @@ test "shared windows of the same name each have a picture of their own wall" {
   other = code_for(harbor_name, Puzzle { wall: nudged, links: 180 }, chain_on(nudged, top_dip))
   tab = open_tab("/#{harbor_code}")
   tab.visit("/#{other}")
+  expect chooser(tab).shared.map(row => row.0) == [harbor_name, harbor_name]
   tab.click("Windows")
-  expect tab.texts(css(".shared b")) == [harbor_name, harbor_name]
   expect pictured(tab, 1) == ["200 350", "900 170", "900 530", "560 350", "400 110"]
   expect pictured(tab, 2) == ["200 350", "860 170", "900 530", "560 350", "400 110"]
 }
