@@ -1,9 +1,12 @@
 // What a player does, for the page tests.
 import json
-import test_tabs { BrowserTab, css, open_blank_tab, wait }
+import test_tabs { BrowserTab, css, open_tab, wait }
 import ./rules/bench { Bench }
 import ./rules/cases { harbor, top_dip }
+import ./rules/chain { Chain }
 import ./rules/drive { Puzzle }
+import ./rules/place { Number }
+import ./rules/progress { Score, Sketch, Win }
 import ./rules/sprocket { Sprocket }
 import ./views/words
 
@@ -123,13 +126,34 @@ pub fn stroke(tab: BrowserTab, places: [(Int, Int)]) {
   tab.finger_up()
 }
 
+// These save play just as another tab of this page would.
+pub fn store_bench(tab: BrowserTab, bench: Bench) {
+  tab.store_file("bench/now", json.encode(bench).bytes)
+}
+
+pub fn store_chain(tab: BrowserTab, number: Number, chain: Chain) {
+  tab.store_file("chains/{number}", json.encode(Sketch { points: chain.track.outline() }).bytes)
+}
+
+pub fn store_win(tab: BrowserTab, number: Number, score: Score) {
+  stored = Win { place: :numbered(number), score, sketch: [] }
+  tab.store_file("wins/{stored.key()}", json.encode(stored).bytes)
+}
+
+// This is only for tests of what older pages saved, which was under "progress", "shared" and
+// "bench".
+pub fn store_as_older_page(tab: BrowserTab, key: Str, text: Str?) { tab.store(:local, key, text) }
+
+pub fn bench_with(wall: List<Sprocket>) -> Bench {
+  var bench = Bench()
+  _ = bench.apply(:copy_window("Harbor", Puzzle { wall, links: 300 }))
+  bench
+}
+
 // Opens Try, on a bench that has this wall and 300 links.
 pub fn open_bench(wall: List<Sprocket>) -> BrowserTab {
-  var stored = Bench()
-  _ = stored.apply(:copy_window("Harbor", Puzzle { wall, links: 300 }))
-  tab = open_blank_tab()
-  tab.store(:local, "bench", json.encode(stored))
-  tab.visit("/")
+  tab = open_tab("/")
+  store_bench(tab, bench_with(wall))
   go_to_workshop(tab)
   tab.click("Try")
   tab

@@ -1,5 +1,5 @@
 import test_tabs { BrowserTab, css, open_tab }
-import ../player { chooser, go_to, links_used, sketch, turn_crank, win }
+import ../player { chooser, go_to, links_used, sketch, store_as_older_page, turn_crank, win }
 import ../rules/cases { as_json, border, long_dip, short_dip }
 
 with test_tabs
@@ -35,12 +35,12 @@ test "Best puts back the shortest chain that has won, and Undo takes it off" {
   expect tab.is_disabled("Best")
 }
 
-test "a score with no best chain, or one that no longer wins, gets one when it's matched" {
+test "an older page's score with no best chain that wins gets one when it's matched" {
   set_time_limit(2m)
   score = `{"window":2,"sketches":[],"scores":[[2,{"links":139,"has_star":true}]]`
   tab = open_tab("/")
-  tab.store(
-    :local,
+  store_as_older_page(
+    tab,
     "progress",
     score + each("", `,"best_sketches":[[2,` + as_json(border) + "]]") + "}",
   )

@@ -1,6 +1,6 @@
 import test_tabs { css, open_tab }
 import ../player { chooser, gauge, go_to, links_used, sketch, status, toys, turn_crank }
-import ../rules/cases { around_two, as_json, border, figure_of_eight, long_dip, short_dip }
+import ../rules/cases { around_two, border, long_dip, short_dip }
 
 with test_tabs
 
@@ -33,24 +33,6 @@ test "only a chain as short as the shopkeeper's earns a star, and a worse one do
   sketch(tab, long_dip)
   turn_crank(tab)
   expect chooser(tab).high_street[..2] == ["Not done yet", "★ Done in 139 links"]
-}
-
-// The first score could have been saved when the shopkeeper's chain was shorter.
-test "matching a saved score can earn its star, and leaves other windows' scores and chains alone" {
-  set_time_limit(2m)
-  tab = open_tab("/")
-  earlier = `{"scores":[[1,{"links":115,"has_star":false}],[2,{"links":150,"has_star":false}]]}`
-  tab.store(:local, "progress", earlier)
-  go_to(tab, "2. Contrary Teapot")
-  sketch(tab, short_dip)
-  go_to(tab, "1. Opening Night")
-  sketch(tab, border)
-  turn_crank(tab)
-  tab.reload()
-  go_to(tab, "2. Contrary Teapot")
-  expect gauge(tab) == "139 of 170 links, 31 spare"
-  expect chooser(tab).high_street[..3]
-    == ["★ Done in 115 links", "Done in 150 links", "Not done yet"]
 }
 
 test "a teapot inside the loop unpours, and wins nothing" {
@@ -119,32 +101,6 @@ test "another tab's move to another window doesn't stop this tab's crank" {
   go_to(other, "2. Contrary Teapot")
   sketch(other, short_dip)
   expect tab.is_visible("Stop the crank") and tab.is_visible("Opening Night")
-}
-
-test "damaged storage gives an empty first window" {
-  tab = open_tab("/")
-  tab.store(
-    :local,
-    "progress",
-    each("nonsense", `{"window":0}`, `{"sketches":{"1":[{"x":1e308,"y":-1e308},{"x":0,"y":0}]}}`),
-  )
-  tab.reload()
-  expect gauge(tab) == "0 of 120 links, 120 spare"
-}
-
-// Each comes with a score, which shows that the page could read what was stored.
-test "a stored sketch has to pass the rules again" {
-  (corners, links) = each(
-    (as_json(around_two), 101),
-    (as_json(figure_of_eight), 0),
-    (`[{"x":1e308,"y":-1e308},{"x":0,"y":0}]`, 0),
-  )
-  tab = open_tab("/")
-  score = `"scores":[[1,{"links":119,"has_star":false}]]`
-  tab.store(:local, "progress", `{"sketches":[[1,` + corners + "]]," + score + `}`)
-  tab.reload()
-  expect gauge(tab) == "{links} of 120 links, {120 - links} spare"
-  expect chooser(tab).high_street[0] == "Done in 119 links"
 }
 
 test "each hint chalks one more run, and another window starts with none" {

@@ -1,10 +1,9 @@
 // The questions that are asked before a builder's work is discarded.
-import json
 import random
 import test_tabs { BrowserTab, css, open_blank_tab, open_tab, wait }
 import ../player {
   axles, drag_through, enter, gauge, go_ahead, go_to, go_to_workshop, links_used, move, move_to,
-  open_bench, saved_bench, sketch, turn_crank, win,
+  open_bench, saved_bench, sketch, store_bench, turn_crank, win,
 }
 import ../rules/bench { Bench }
 import ../rules/cases { border, harbor, harbor_code, side_dip, top_dip }
@@ -236,7 +235,7 @@ test "a copy of any window asks just when the bench has more than its crank" {
   }
 
   tab = open_tab(if is_shared { "/#{harbor_code}" } else { "/" })
-  tab.store_file("bench/now", json.encode(bench).bytes)
+  store_bench(tab, bench)
   (before, window) = (saved_bench(tab), tab.texts(css(".job hgroup > *")))
   tab.click("Copy to the workshop")
   expect (question(tab) == "") == added.is_empty()

@@ -1,5 +1,8 @@
 import test_tabs { BrowserTab, css, open_blank_tab, open_tab, wait }
-import ../player { axles, chooser, gauge, go_to, go_to_workshop, links_used, sketch, status, win }
+import ../player {
+  axles, chooser, gauge, go_to, go_to_workshop, links_used, sketch, status, store_as_older_page,
+  win,
+}
 import ../rules/address { code_for }
 import ../rules/cases {
   around_two, border, chain_on, harbor, harbor_code, harbor_name, short_dip, short_pinch, side_dip,
@@ -108,7 +111,7 @@ test "the notice of a bad address stays until a sketch or another window, and hi
   sketch(tab, around_two)
   expect status(tab) != no_window
 
-  tab.store(:local, "progress", "nonsense")
+  store_as_older_page(tab, "progress", "nonsense")
   expect status(open_tab("/#A"))
     == "{no_window} Your saved progress couldn't be read, so the shop starts afresh."
 }
@@ -116,15 +119,15 @@ test "the notice of a bad address stays until a sketch or another window, and hi
 test "an address opens whatever has happened to storage" {
   tab = open_blank_tab()
   is_full = each(true, false)
-  if is_full { tab.set_storage_full(true) } else { tab.store(:local, "shared", "nonsense") }
+  if is_full { tab.set_storage_full(true) } else { store_as_older_page(tab, "shared", "nonsense") }
   tab.visit("/#{harbor_code}")
   expect axles(tab).size == 5 and chooser(tab).shared == [(harbor_name, "Not done yet")]
   expect status(tab).starts_with(if is_full { "Press on the wall" } else { "Your list of shared" })
 }
 
-test "a window that's still open when the list is lost is listed again once it's played" {
+test "a window that's still open when an older page's list is lost is listed again once it's played" {
   tab = open_blank_tab()
-  tab.store(:local, "shared", "nonsense")
+  store_as_older_page(tab, "shared", "nonsense")
   tab.store(:local, "detour", `{"place":{"shared":"` + harbor_code + `"}}`)
   tab.visit("/")
   win(tab, side_dip)
@@ -133,7 +136,7 @@ test "a window that's still open when the list is lost is listed again once it's
 
 test "a saved code that doesn't work opens nothing" {
   tab = open_blank_tab()
-  tab.store(:local, "shared", `{"codes":["A"]}`)
+  store_as_older_page(tab, "shared", `{"codes":["A"]}`)
   tab.store(:local, "detour", `{"place":{"shared":"A"}}`)
   tab.visit("/")
   tab.click("Windows")

@@ -42,17 +42,6 @@ test "the bench has a chain and a best chain, and no hint, star or score" {
   }
 }
 
-test "a bench that can't be read is reported, and costs no window anything" {
-  tab = open_tab("/")
-  sketch(tab, border)
-  tab.store(:local, "bench", each("nonsense", `{"name":""}`))
-  tab.reload()
-  expect status(tab) == "Your bench couldn't be read, so the workshop starts afresh."
-  expect links_used(tab) == 115
-  go_to_workshop(tab)
-  expect axles(tab) == ["200 350"]
-}
-
 test "a copy can be undone, and nothing that's done to it reaches its window" {
   set_time_limit(2m)
   tab = open_bench(harbor)

@@ -1,10 +1,7 @@
 // Taking what's been typed can move the controls, and mustn't cost the click that caused it.
-import json
 import test_tabs { BrowserTab, css, open_blank_tab, open_tab }
-import ../player { axles, enter, go_to_workshop, move_to, open_bench, win }
-import ../rules/bench { Bench }
+import ../player { axles, bench_with, enter, go_to_workshop, move_to, open_bench, store_bench, win }
 import ../rules/cases { chain_on, harbor, side_dip, top_dip }
-import ../rules/drive { Puzzle }
 
 with test_tabs
 
@@ -30,15 +27,13 @@ test "one click on Share or Try takes the name that's been typed, and works" {
 
 // The move costs the chain that's on, so there's a notice for the next edit to take away.
 fn building(browser: Str, width: Int, height: Int) -> BrowserTab {
-  var bench = Bench()
-  puzzle = Puzzle { wall: harbor, links: 300 }
-  _ = bench.apply(:copy_window("Harbor", puzzle))
+  var bench = bench_with(harbor)
   bench.keep_sketch(chain_on(harbor, side_dip).track.outline())
-  bench.record(puzzle, chain_on(harbor, top_dip))
+  bench.record(copy bench.puzzle, chain_on(harbor, top_dip))
   tab = open_blank_tab(browser: browser)
   tab.resize(width, height)
-  tab.store(:local, "bench", json.encode(bench))
   tab.visit("/")
+  store_bench(tab, bench)
   tab.set_frame_rate(10)
   go_to_workshop(tab)
   tab.type("Sprocket", "Whale")

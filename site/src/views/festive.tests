@@ -1,8 +1,8 @@
-import json
-import test_tabs { css, open_blank_tab, open_tab }
-import ../player { sketch, turn_crank }
+import test_tabs { css, open_tab }
+import ../player { go_to_number, sketch, store_chain, store_win, turn_crank }
 import ../rules/cases { border }
 import ../rules/displays { high_street }
+import ../rules/progress { Score }
 
 with test_tabs
 
@@ -25,16 +25,14 @@ test "at 1366 by 768, the crowd's hats don't reach the buttons" {
 test "no crowd covers a control or any text, at any size of page" {
   set_time_limit(2m)
   (window, done, onlookers) = each((1, 1, 4), (12, 12, 15))
-  scores = List.filled_by(done, i => "[{i + 1}," + `{"links":999,"has_star":false}]`).join(",")
-  chain = json.encode(high_street[window - 1].shopkeepers_chain().track.outline())
-  tab = open_blank_tab()
-  tab.store(
-    :local,
-    "progress",
-    "\{\"window\":{window},\"sketches\":[[{window},{chain}]],\"scores\":[{scores}]\}",
-  )
+  tab = open_tab("/")
   tab.set_reduced_motion(true)
-  tab.visit("/")
+  for number in 1..=done {
+    store_win(tab, number, Score { links: 999, has_star: false })
+  }
+
+  store_chain(tab, window, high_street[window - 1].shopkeepers_chain())
+  go_to_number(tab, window)
   tab.set_frame_rate(10)
   turn_crank(tab)
   tab.click("Stop the crank")

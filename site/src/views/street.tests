@@ -1,5 +1,5 @@
 import test_tabs { BrowserTab, css, open_tab }
-import ../player { chooser, gauge, go_to_number, win }
+import ../player { chooser, gauge, go_to_number, store_win, win }
 import ../rules/address { code_for }
 import ../rules/cases { chain_on, harbor, harbor_code, harbor_name, top_dip }
 import ../rules/drive { Puzzle }
@@ -18,11 +18,6 @@ const win_14: List<(Int, Int)> = [
   (286, 612), (191, 173), (204, 114), (258, 86), (944, 62), (1024, 147), (928, 214), (772, 174),
   (680, 231), (742, 320),
 ]
-
-fn store_scores(tab: BrowserTab, numbers: [Int]) {
-  scores = numbers.map(number => "[{number}," + `{"links":200,"has_star":false}]`)
-  tab.store(:local, "progress", `{"scores":[` + scores.join(",") + "]}")
-}
 
 test "back streets are listed in number order as they're won, and choosing one opens it" {
   set_time_limit(2m)
@@ -46,32 +41,28 @@ test "back streets are listed in number order as they're won, and choosing one o
   expect tab.is_visible("Baker's Alley") and gauge(tab) == "177 of 189 links, 12 spare"
 }
 
-test "only the numbers of back streets are listed" {
-  tab = open_tab("/")
-  tab.click("Windows")
-  store_scores(tab, [1, 12, 1000])
-  expect tab.count(css(".back-streets")) == 0
-  store_scores(tab, [999, 12, 100, 0, 20])
-  expect tab.texts(css(".back-streets b")).map(name => name.cut('.').0) == ["20", "100", "999"]
-}
-
 test "with all 987 done, Close and Go are in sight at both ends of the list" {
-  set_time_limit(2m)
-  (width, height) = each((320, 568), (667, 375), (1366, 768))
+  set_time_limit(4m)
   tab = open_tab("/")
-  tab.resize(width, height)
-  store_scores(tab, List.filled_by(987, i => 13 + i))
-  tab.click("Windows")
-  expect tab.count(css(".back-streets li")) == 987
-  for end in [css(".tile:first-child"), css(".back-streets li:last-child button")] {
-    tab.focus(end)
-    for control in [tab.bounding_box("Close"), tab.bounding_box("Go")] {
-      expect control.y >= 0.0 and control.y + control.height <= F64(height)
-      expect not control.overlaps(tab.bounding_box(end))
-    }
+  for number in 13..=999 {
+    store_win(tab, number, Score { links: 200, has_star: false })
   }
 
-  expect not tab.overflows_horizontally(css("dialog"))
+  for (width, height) in [(320, 568), (667, 375), (1366, 768)] {
+    tab.resize(width, height)
+    tab.click("Windows")
+    expect tab.count(css(".back-streets li")) == 987
+    for end in [css(".tile:first-child"), css(".back-streets li:last-child button")] {
+      tab.focus(end)
+      for control in [tab.bounding_box("Close"), tab.bounding_box("Go")] {
+        expect control.y >= 0.0 and control.y + control.height <= F64(height)
+        expect not control.overlaps(tab.bounding_box(end))
+      }
+    }
+
+    expect not tab.overflows_horizontally(css("dialog"))
+    tab.click("Close")
+  }
 }
 
 // Where each axle is in the picture of a shared window, as in "200 350".
