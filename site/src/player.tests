@@ -202,5 +202,14 @@ pub fn saved_play(tab: BrowserTab, key: Str, links: Int) -> List<Text> {
   })
 }
 
+// The chain that's on and the best one both have these links.
+pub fn expect_both_chains(tab: BrowserTab, links: Int) {
+  expect links_used(tab) == links
+  expect status(tab) == "The chain is on. Turn the crank, and watch the toys."
+  tab.click("Clear")
+  tab.click("Best")
+  expect links_used(tab) == links
+}
+
 // Says yes to the question that the page is asking.
 pub fn go_ahead(tab: BrowserTab) { tab.click(css("dialog .danger")) }

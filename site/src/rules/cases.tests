@@ -1,6 +1,8 @@
 // The walls and sketches that the tests share.
+import ./address { code_for }
 import ./chain { Chain, tighten }
 import ./displays { crank, idler, toy }
+import ./drive { Puzzle }
 import ./helpers { points }
 import ./sprocket { Sprocket }
 
@@ -63,6 +65,11 @@ pub fn chain_on(wall: [Sprocket], places: [(Int, Int)]) -> Chain { tighten(wall,
 // A sketch as it's saved.
 pub fn as_json(places: [(Int, Int)]) -> Text {
   "[{places.map(((x, y)) => "\{\"x\":{x},\"y\":{y}\}").join(",")}]"
+}
+
+// The code of Harbor's wall under this name, with the top dip and 300 links.
+pub fn harbor_named(name: Str) -> Text {
+  code_for(name, Puzzle { wall: harbor, links: 300 }, chain_on(harbor, top_dip))
 }
 
 // Harbor with the top dip and 180 links, and Waist with the long pinch and 300.

@@ -2,11 +2,13 @@
 import json
 import test_tabs { BrowserTab, css, open_blank_tab, open_tab }
 import ../player {
-  Chooser, axles, bench_with, chooser, enter, gauge, go_to, go_to_workshop, links_used, sketch,
-  status, store_as_older_page, turn_crank,
+  Chooser, axles, bench_with, chooser, enter, expect_both_chains, gauge, go_to, go_to_workshop,
+  links_used, sketch, status, store_as_older_page, turn_crank,
 }
 import ../rules/bench { Bench }
-import ../rules/cases { around_two, as_json, border, figure_of_eight, harbor, short_dip }
+import ../rules/cases {
+  around_two, as_json, border, figure_of_eight, harbor, harbor_named, short_dip, side_dip,
+}
 import ../rules/progress { Score }
 
 with test_tabs
@@ -48,14 +50,6 @@ test "an older page's chain is kept even if that page's text goes, and never und
 
 // The last page that used slots saved this, with a line for each key.
 const older_page: Str = embed "older_page.txt"
-
-fn expect_both_chains(tab: BrowserTab, links: Int) {
-  expect links_used(tab) == links
-  expect status(tab) == "The chain is on. Turn the crank, and watch the toys."
-  tab.click("Clear")
-  tab.click("Best")
-  expect links_used(tab) == links
-}
 
 test "all that an older page saved is there, even once its text has gone" {
   texts = older_page.lines().map(line => line.cut(' '))
@@ -102,6 +96,37 @@ test "an older page that's still open can add a score, and can't take one away" 
   }
 
   expect chooser(tab).high_street[0] == "★ Done in 117 links"
+}
+
+test "an older page's shared windows keep their order and their play, and a new one goes last" {
+  set_time_limit(2m)
+  codes = json.encode(["Pier", "Dock"].map(harbor_named))
+  sketches = "[[1,{as_json(side_dip)}]]"
+  progress = `{"sketches":`
+    + sketches
+    + `,"best_sketches":`
+    + sketches
+    + `,"scores":[[1,{"links":174,"has_star":false}]]}`
+  tab = open_blank_tab()
+  store_as_older_page(tab, "shared", `{"codes":` + codes + `,"progress":` + progress + "}")
+  tab.visit("/#{harbor_named("Bay")}")
+  if each(false, true) { tab.reload() }
+  expect chooser(tab).shared
+    == [("Pier", "Not done yet"), ("Dock", "Done in 174 links"), ("Bay", "Not done yet")]
+  go_to(tab, "Dock")
+  expect_both_chains(tab, 174)
+  go_to(tab, "Pier")
+  expect links_used(tab) == 0 and tab.is_disabled("Best")
+}
+
+test "an older page that's still open can add a best chain to a score that it has saved" {
+  scores = `{"scores":[[1,{"links":115,"has_star":true}]]`
+  tab = open_tab("/")
+  store_as_older_page(tab, "progress", scores + "}")
+  expect tab.is_disabled("Best")
+  store_as_older_page(tab, "progress", scores + `,"best_sketches":[[1,` + as_json(border) + "]]}")
+  tab.click("Best")
+  expect links_used(tab) == 115 and chooser(tab).high_street[0] == "★ Done in 115 links"
 }
 
 // The first score could have been saved when the shopkeeper's chain was shorter.

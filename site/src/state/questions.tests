@@ -3,10 +3,10 @@ import random
 import test_tabs { BrowserTab, css, open_blank_tab, open_tab, wait }
 import ../player {
   axles, drag_through, enter, gauge, go_ahead, go_to, go_to_workshop, links_used, move, move_to,
-  open_bench, saved_bench, sketch, store_bench, turn_crank, win,
+  open_bench, saved_bench, sketch, status, store_bench, turn_crank, win, won_harbor,
 }
 import ../rules/bench { Bench }
-import ../rules/cases { border, harbor, harbor_code, side_dip, top_dip }
+import ../rules/cases { border, harbor, harbor_code, harbor_named, side_dip, top_dip }
 import ../rules/sprocket { Toy }
 
 with test_tabs
@@ -38,6 +38,22 @@ test "Undo asks before it discards a best chain that was won since the edit" {
   tab.click("Undo")
   go_ahead(tab)
   expect axles(tab)[4] == "400 110" and has_best(tab, 174) and links_used(tab) == 174
+}
+
+test "Undo asks about a win even if the best chain that it would bring back is shorter" {
+  set_time_limit(2m)
+  tab = won_harbor()
+  tab.click("Build")
+  tab.type("Sprocket", "Idler 1")
+  tab.click("Remove")
+  tab.click("Try")
+  win(tab, side_dip)
+  expect links_used(tab) == 170
+  tab.click("Build")
+  tab.click("Undo")
+  expect question(tab).contains("170 links")
+  go_ahead(tab)
+  expect axles(tab)[4] == "400 110" and links_used(tab) == 151 and has_best(tab, 151)
 }
 
 test "Undo of a new name keeps a win without asking, and Undo of the move before it asks" {
@@ -106,6 +122,19 @@ test "a copy asks before it replaces a built wall, and Undo gives that back with
   expect tab.value("Name") == "Get a Grip" and gauge(tab) == "0 of 140 links, 140 spare"
   tab.click("Undo")
   expect question(tab) == "" and tab.value("Name") == "Harbor" and axles(tab).size == 5
+}
+
+test "a copy of the bench's own wall asks and costs both chains, and Undo gives them back" {
+  set_time_limit(2m)
+  tab = won_harbor()
+  tab.visit("/#{harbor_named("Harbor")}")
+  tab.click("Copy to the workshop")
+  expect question(tab).contains("Harbor")
+  go_ahead(tab)
+  expect links_used(tab) == 0 and tab.is_disabled("Share")
+  expect status(tab) == "That took the chain off and forgot the best one. Undo brings them back."
+  tab.click("Undo")
+  expect question(tab) == "" and links_used(tab) == 151 and has_best(tab, 151)
 }
 
 test "on a first visit, a copy doesn't ask" {

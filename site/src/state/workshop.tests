@@ -1,7 +1,7 @@
 import test_tabs { css, open_tab, wait }
 import ../player {
   Chooser, axles, chooser, enter, gauge, go_ahead, go_to, go_to_workshop, links_used, move_to,
-  open_bench, saved_play, sketch, status, turn_crank, win,
+  open_bench, saved_play, sketch, status, turn_crank, win, won_harbor,
 }
 import ../rules/cases { border, harbor, side_dip, top_dip }
 
@@ -152,4 +152,17 @@ test "two tabs share the bench, and Undo in one can't erase the other's work" {
   first.click("Clear")
   first.click("Best")
   expect links_used(second) == 151
+}
+
+test "each tab has its own choice of Build or Try, and a reload takes the last that was made" {
+  set_time_limit(2m)
+  first = won_harbor()
+  first.click("Build")
+  enter(first, "Name", "Quay")
+  open_tab("/").click("Try")
+  expect first.is_visible("Remove") and first.is_enabled("Undo")
+  first.reload()
+  expect not first.is_visible("Remove") and first.is_enabled("Turn the crank")
+  first.click("Build")
+  expect first.value("Name") == "Quay" and first.is_disabled("Undo")
 }

@@ -1,6 +1,6 @@
 import test_tabs { css, open_tab }
-import ../player { go_to_number, sketch, store_chain, store_win, turn_crank }
-import ../rules/cases { border }
+import ../player { go_to_number, sketch, store_chain, store_win, turn_crank, win }
+import ../rules/cases { border, harbor_named, side_dip, top_dip }
 import ../rules/displays { high_street }
 import ../rules/progress { Score }
 
@@ -46,4 +46,24 @@ test "no crowd covers a control or any text, at any size of page" {
       }
     }
   }
+}
+
+test "each window that's done adds one onlooker, and the bench adds none" {
+  set_time_limit(2m)
+  onlookers = css(".crowd svg")
+  tab = open_tab("/")
+  win(tab, border)
+  expect tab.count(onlookers) == 4
+  tab.visit("/#{harbor_named("Harbor")}")
+  for places in [side_dip, top_dip] {
+    win(tab, places)
+    expect tab.count(onlookers) == 5
+  }
+
+  tab.click("Copy to the workshop")
+  tab.click("Try")
+  win(tab, top_dip)
+  expect tab.count(onlookers) == 5
+  tab.click("Clear")
+  expect tab.count(onlookers) == 0
 }

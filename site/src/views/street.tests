@@ -1,6 +1,7 @@
 import test_tabs { BrowserTab, css, open_tab }
-import ../player { chooser, gauge, go_to_number, store_win, win }
+import ../player { chooser, gauge, go_to_number, store_chain, store_win, turn_crank, win }
 import ../rules/address { code_for }
+import ../rules/back_streets { display_for }
 import ../rules/cases { chain_on, harbor, harbor_code, harbor_name, top_dip }
 import ../rules/drive { Puzzle }
 import ../rules/helpers { moved }
@@ -39,6 +40,28 @@ test "back streets are listed in number order as they're won, and choosing one o
   tab.click("Windows")
   tab.click(css(".back-streets b", text: "13. Baker's Alley"))
   expect tab.is_visible("Baker's Alley") and gauge(tab) == "177 of 189 links, 12 spare"
+}
+
+fn win_as_the_shopkeeper(tab: BrowserTab, number: Number) {
+  store_chain(tab, number, display_for(number).shopkeepers_chain())
+  go_to_number(tab, number)
+  turn_crank(tab)
+}
+
+test "the next window after the high street is a back street, and there's none after 999" {
+  set_time_limit(2m)
+  tab = open_tab("/")
+  win_as_the_shopkeeper(tab, 12)
+  tab.click("Next window")
+  expect tab.is_visible("Window 13")
+  tab.click("Windows")
+  expect tab.value(css("dialog input")) == "14"
+  tab.click("Close")
+
+  win_as_the_shopkeeper(tab, 999)
+  expect tab.is_visible("★ It works!") and not tab.is_visible("Next window")
+  tab.click("Windows")
+  expect tab.value(css("dialog input")) == "" and tab.is_disabled("Go")
 }
 
 test "with all 987 done, Close and Go are in sight at both ends of the list" {

@@ -1,5 +1,6 @@
 import test_tabs { BrowserTab, open_tab, role, wait }
-import ../player { axles, build, enter, gauge, go_to_workshop, move_to, status }
+import ../player { axles, build, enter, gauge, go_to_workshop, move_to, share, status, won_harbor }
+import ../rules/address { window_at }
 import ../rules/cases { harbor }
 
 with test_tabs
@@ -87,4 +88,18 @@ test "Undo takes back each edit in turn" {
   expect tab.value("Supply of links") == "300" and tab.value("Name") == "Quay"
   for _ in 0..4 { tab.press("ctrl+z") }
   expect axles(tab) == ["200 350"] and tab.is_visible("My Window") and tab.is_disabled("Undo")
+}
+
+test "a supply may have spaces around it, and a name is shared just as it was typed" {
+  set_time_limit(2m)
+  tab = won_harbor()
+  tab.click("Build")
+  enter(tab, "Supply of links", " 200 ")
+  expect gauge(tab) == "151 of 200 links, 49 spare"
+
+  // The second is the braille blank.
+  for name in [" Quay ", "\u{2800}"] {
+    enter(tab, "Name", name)
+    expect window_at(share(tab)[2..])?.name == name
+  }
 }
