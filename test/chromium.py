@@ -1,5 +1,4 @@
-"""Drives the built site in Chromium, for the scripts in this folder."""
-import base64
+"""Serves the built site and drives Chromium. What's in the page is left to player.py."""
 import contextlib
 import functools
 import http.server
@@ -7,40 +6,9 @@ import json
 import os
 import signal
 import socket
-import struct
 import subprocess
 import tempfile
 import threading
-import zlib
-
-# These run in the page. `shown` waits until an element has been laid out.
-HELPERS = """
-window.find = selector => document.querySelector(selector)
-window.shown = async look => {
-  while (!look()) await new Promise(resume => setTimeout(resume))
-  document.body.getBoundingClientRect()
-  return performance.now()
-}
-window.isOpen = number => find('.eyebrow')?.textContent == `Window ${number}`
-window.goTo = async number => {
-  find('[aria-label=Windows]').click()
-  await shown(() => find('dialog input'))
-  find('dialog input').value = number
-  find('dialog input').dispatchEvent(new Event('input', { bubbles: true }))
-  const start = performance.now()
-  find('dialog form').requestSubmit()
-  return await shown(() => isOpen(number) && !find('dialog')) - start
-}
-window.moveChosen = (...place) => {
-  document.querySelectorAll('.position input').forEach((field, i) => {
-    field.value = place[i]
-    field.dispatchEvent(new Event('input', { bubbles: true }))
-  })
-  const start = performance.now()
-  find('.position').requestSubmit()
-  return start
-}
-"""
 
 
 class Browser:
@@ -89,28 +57,21 @@ class Tab:
     """Each has a window of its own, so that all are in sight."""
 
     def __init__(self, browser):
-        self.browser, self.address = browser, browser.address
+        self.browser = browser
         target = browser.call("Target.createTarget", {"url": "about:blank", "newWindow": True})
         self.session = browser.call("Target.attachToTarget", {"flatten": True, **target})
         self.call("Page.enable")
-        self.call("Page.addScriptToEvaluateOnNewDocument", source=HELPERS, runImmediately=True)
 
     def call(self, method, **params):
         return self.browser.call(method, params, **self.session)
+
+    def run_in_every_page(self, code):
+        self.call("Page.addScriptToEvaluateOnNewDocument", source=code, runImmediately=True)
 
     def run(self, code):
         reply = self.call("Runtime.evaluate", expression=code, awaitPromise=True, returnByValue=True)
         assert "exceptionDetails" not in reply, reply
         return reply["result"].get("value")
-
-    def navigate(self):
-        """The browser would ask first if a save were under way."""
-        self.run("shown(() => dispatchEvent(new Event('beforeunload', { cancelable: true })))")
-        self.call("Page.navigate", url=self.address)
-
-    def load(self, number):
-        self.navigate()
-        return self.run(f"shown(() => isOpen({number}))")
 
 
 class Files(http.server.SimpleHTTPRequestHandler):
@@ -129,11 +90,3 @@ def open_browser():
             yield browser
         finally:
             browser.kill()
-
-
-def code_for(name, links, wall, stops):
-    """This follows the description in address.stet, as someone who made up an address would."""
-    data = struct.pack(">BHBHB", 1, links, len(wall), len(stops), len(name.encode()))
-    data += b"".join(struct.pack(">HHBB", *sprocket) for sprocket in wall)
-    data += bytes(stops) + name.encode()
-    return base64.b32encode(data + struct.pack(">I", zlib.crc32(data))).decode().rstrip("=")

@@ -4,9 +4,10 @@ import concurrent.futures
 import random
 import time
 
+from cases import BORDER, SHORT_DIP, SIDE_DIP, TOP_DIP
 from chromium import open_browser
 from model import SHARED, SKETCHES, Model
-from player import BORDER, SHORT_DIP, SIDE_DIP, TOP_DIP, Player
+from player import Player
 
 
 def crash(browser):

@@ -1,14 +1,7 @@
 """A plain model of all that's saved, and random play to try against it."""
-from chromium import code_for
-from player import BORDER, SHORT_DIP, SIDE_DIP, TOP_DIP
+from address import code_for
+from cases import BORDER, HARBOR, LONG_DIP, LOW_LOOP, SHORT_DIP, SIDE_DIP, TOP_DIP
 
-LOW_LOOP = [(60, 340), (1080, 340), (1080, 660), (60, 660)]
-LONG_DIP = [
-    (20, 20), (1100, 20), (1100, 330), (760, 300), (560, 150), (400, 300), (560, 430), (1100, 450),
-    (1100, 680), (20, 680),
-]
-
-HARBOR = [(200, 350, 20, 0), (900, 170, 28, 2), (900, 530, 28, 8), (560, 350, 26, 15), (400, 110, 10, 1)]
 SHARED = {code_for(name, 300, HARBOR, [0, 8, 7, 2, 4]): name for name in ("Dock", "Pier", "Quay")}
 NAMES = {1: "1. Opening Night", 2: "2. Contrary Teapot", **SHARED}
 

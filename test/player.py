@@ -1,57 +1,31 @@
 """What a player does and sees, for the scripts in this folder."""
 import json
-import math
+import pathlib
 
 import chromium
 
-BORDER = [(20, 20), (1100, 20), (1100, 680), (20, 680)]
-SHORT_DIP = [(20, 20), (420, 20), (430, 430), (690, 430), (700, 20), *BORDER[1:]]
-TOP_DIP = [(20, 20), (480, 20), (450, 460), (670, 460), (700, 20), *BORDER[1:]]
-SIDE_DIP = [
-    (20, 20), (1100, 20), (1100, 330), (760, 320), (560, 220), (420, 350), (560, 480), (760, 380),
-    (1100, 370), (1100, 680), (20, 680),
-]
-
-# These run in the page. The steps don't wait, so a tab hears nothing from another during one.
-STEPS = """
-window.texts = selector => [...document.querySelectorAll(selector)].map(it => it.textContent)
-window.button = label => [...document.querySelectorAll('button')]
-  .find(it => (it.ariaLabel ?? it.textContent) == label)
-window.press = label => button(label).click()
-window.enter = (field, value) => {
-  field.value = value
-  for (const type of ['input', 'change']) field.dispatchEvent(new Event(type, { bubbles: true }))
-}
-window.point = (type, [x, y]) => {
-  const at = new DOMPoint(x, y).matrixTransform(find('#wall').getScreenCTM())
-  const init = { bubbles: true, pointerId: 1, isPrimary: true, clientX: at.x, clientY: at.y }
-  find('#wall').dispatchEvent(new PointerEvent(type, init))
-}
-window.drag = places => {
-  point('pointerdown', places[0])
-  for (const place of places.slice(1)) point('pointermove', place)
-  point('pointerup', places.at(-1))
-}
-window.wind = () => {
-  const [x, y] = find('[data-sprocket="0"]').getAttribute('transform').match(/\\d+/g).map(Number)
-  drag([...Array(9).keys()].map(i => [x + 30 * Math.cos(i), y + 30 * Math.sin(i)]))
-}
-window.links = () => parseInt(find('.gauge b').textContent)
-"""
+PAGE_HELPERS = pathlib.Path(__file__).with_name("page.js").read_text()
 
 
 class Player(chromium.Tab):
     def __init__(self, browser):
         super().__init__(browser)
-        self.call("Page.addScriptToEvaluateOnNewDocument", source=STEPS)
+        self.run_in_every_page(PAGE_HELPERS)
         self.reload()
 
-    def reload(self):
-        self.navigate()
-        self.wait_for("find('.gauge')")
+    def reload(self, until="find('.gauge')"):
+        """Returns how long the page took to load."""
+        self.wait_until_saved()
+        self.call("Page.navigate", url=self.browser.address)
+        return self.wait_for(until)
 
     def wait_for(self, condition):
-        self.run(f"shown(() => {condition})")
+        """Returns the time in the page, in ms since it began to load."""
+        return self.run(f"shown(() => {condition})")
+
+    def wait_until_saved(self):
+        """While a save is under way, the page has the browser ask before it's left."""
+        self.wait_for("dispatchEvent(new Event('beforeunload', { cancelable: true }))")
 
     def press(self, *labels):
         for label in labels:
@@ -59,6 +33,9 @@ class Player(chromium.Tab):
 
     def enter(self, selector, value):
         self.run(f"enter(find(`{selector}`), `{value}`)")
+
+    def store_older_progress(self, text):
+        self.run(f"localStorage.progress = `{text}`")
 
     def go_to(self, place):
         """A place is a window's number, a shared window's code, or "bench"."""
@@ -115,12 +92,3 @@ class Player(chromium.Tab):
         on = self.run("links()")
         self.press("Clear", "Best")
         return on, self.run("links()")
-
-
-def full_progress():
-    """What an older page saved, with both chains in all 987 back streets. It's about 3 MB."""
-    sketch = [{"x": 100 + i * math.pi, "y": 100 + i * math.e} for i in range(35)]
-    sketches = [[number, sketch] for number in range(13, 1000)]
-    scores = [[number, {"links": 200, "has_star": True}] for number in range(13, 1000)]
-    progress = {"sketches": sketches, "scores": scores, "best_sketches": sketches}
-    return json.dumps(progress, separators=(",", ":"))

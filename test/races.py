@@ -4,9 +4,10 @@ import copy
 import random
 import time
 
+from cases import full_older_progress
 from chromium import open_browser
 from model import SHARED, SKETCHES, Model
-from player import Player, full_progress
+from player import Player
 
 
 def together(*turns):
@@ -40,7 +41,7 @@ def expect_win_and_clear_kept(won, cleared, clear_delay, progress=None):
     with open_browser() as browser:
         first, model = Player(browser), Model()
         if progress:
-            first.run(f"localStorage.progress = `{progress}`")
+            first.store_older_progress(progress)
             first.reload()
         second = Player(browser)
         links = 115 if won == 1 else 151
@@ -65,7 +66,7 @@ def expect_caught_up():
     with open_browser() as browser:
         first, second, model = Player(browser), Player(browser), Model()
         drop = "addEventListener('storage', it => it.isTrusted && it.stopImmediatePropagation(), true)"
-        second.call("Page.addScriptToEvaluateOnNewDocument", source=drop)
+        second.run_in_every_page(drop)
         second.reload()
         for place, links in (next(iter(SHARED)), 174), (1, 115):
             model.open(first, place)
@@ -135,7 +136,7 @@ def expect_any_two_steps_kept(seed):
 if __name__ == "__main__":
     for delay in 0, 200:
         expect_win_and_clear_kept(1, 2, delay)
-        expect_win_and_clear_kept(1, 2, delay, full_progress())
+        expect_win_and_clear_kept(1, 2, delay, full_older_progress())
         expect_win_and_clear_kept(*list(SHARED)[:2], delay)
     expect_caught_up()
     expect_any_two_steps_kept(1)

@@ -4,45 +4,47 @@ import concurrent.futures
 import json
 import random
 
-from chromium import code_for, open_browser
-from player import Player, full_progress
+from address import code_for
+from cases import TWELFTH_WINNER, full_older_progress
+from chromium import open_browser
+from player import Player
 
 ALLOWANCE_MS = 500
 
 
 def time_to_open(tab, number):
     if tab.run(f"isOpen({number})"):
-        tab.run(f"goTo({number % 999 + 1})")
+        tab.go_to(number % 999 + 1)
     return tab.run(f"goTo({number})")
 
 
 def time_to_reload(tab, number):
-    tab.run(f"goTo({number})")
-    return tab.load(number)
+    tab.go_to(number)
+    return tab.reload(until=f"isOpen({number})")
 
 
 def time_to_list_every_window(tab):
     scores = [[number, {"links": 200, "has_star": True}] for number in range(1, 1000)]
     tab.go_to(1)
-    tab.run(f"localStorage.progress = '{json.dumps({'scores': scores})}'")
-    tab.load(1)
-    start = tab.run("const start = performance.now(); find('[aria-label=Windows]').click(); start")
-    return tab.run("shown(() => find('.back-streets')?.children.length == 987)") - start
+    tab.store_older_progress(json.dumps({"scores": scores}))
+    tab.reload(until="isOpen(1)")
+    start = tab.run("const start = performance.now(); press('Windows'); start")
+    return tab.wait_for("find('.back-streets')?.children.length == 987") - start
 
 
 def expect_quick_with_full_progress():
     with open_browser() as browser:
         tab = Player(browser)
-        tab.run(f"localStorage.progress = `{full_progress()}`")
-        tab.load(1)
+        tab.store_older_progress(full_older_progress())
+        tab.reload(until="isOpen(1)")
         for measure in time_to_open, time_to_reload:
             expect_like_window_12(tab, measure, [646, 999])
 
 
 def time_to_answer(tab, code, text):
-    tab.run(f"goTo({2 if tab.run('isOpen(1)') else 1})")
+    tab.go_to(2 if tab.run("isOpen(1)") else 1)
     start = tab.run(f"location.hash = '{code}'; performance.now()")
-    return tab.run(f"shown(() => find('main').textContent.includes(`{text}`))") - start
+    return tab.wait_for(f"find('main').textContent.includes(`{text}`)") - start
 
 
 def longest_routes():
@@ -65,17 +67,7 @@ def expect_quick_addresses(tab):
 
     code = code_for("Made up", 999, wall[:2], [0, 2])
     expect_within(ALLOWANCE_MS, "an address", lambda: time_to_answer(tab, code, "Made up"))
-    assert tab.run("location.href") == tab.address
-
-
-# This wins window 12, in twelve runs.
-WINNER = [
-    (74, 233), (106, 168), (177, 187), (297, 357), (335, 364), (345, 327), (259, 162), (263, 91),
-    (328, 62), (668, 102), (728, 163), (682, 235), (538, 285), (501, 385), (607, 400), (859, 165),
-    (929, 148), (981, 198), (1061, 458), (1020, 548), (926, 518), (825, 346), (786, 335),
-    (775, 373), (861, 538), (859, 605), (801, 639), (321, 649), (291, 620), (322, 591), (456, 599),
-    (528, 518), (433, 467), (239, 549), (176, 546), (138, 497),
-]
+    assert tab.run("location.href") == tab.browser.address
 
 
 def time_to_move_an_idler(tab, x, y, text):
@@ -84,14 +76,13 @@ def time_to_move_an_idler(tab, x, y, text):
     tab.press("Copy to the workshop")
     tab.run("button('Replace it')?.click()")
     tab.press("Try")
-    tab.sketch(WINNER)
+    tab.sketch(TWELFTH_WINNER)
     tab.run("wind()")
     tab.press("Build")
-    tab.run("find('.which select').value = 11")
-    tab.run("find('.which select').dispatchEvent(new Event('change', { bubbles: true }))")
-    tab.run("shown(() => find('.position input').value == 320)")
+    tab.enter(".which select", 11)
+    tab.wait_for("find('.position input').value == 320")
     start = tab.run(f"moveChosen({x}, {y})")
-    end = tab.run(f"shown(() => find(`.mount[transform='translate({x} {y})']`))")
+    end = tab.wait_for(f"find(`.mount[transform='translate({x} {y})']`)")
     assert text in tab.run("find('main').textContent")
     return end - start
 
@@ -119,7 +110,7 @@ def expect_like_window_12(tab, measure, numbers):
 def expect_quick_openings(numbers):
     with open_browser() as browser:
         tab = Player(browser)
-        tab.load(1)
+        tab.reload(until="isOpen(1)")
         expect_like_window_12(tab, time_to_open, numbers)
 
 
@@ -130,7 +121,7 @@ if __name__ == "__main__":
 
     with open_browser() as browser:
         tab = Player(browser)
-        tab.load(1)
+        tab.reload(until="isOpen(1)")
 
         # A reload does the same work after loading the page, so a sample will do.
         expect_like_window_12(tab, time_to_reload, [646, *range(9, 1000, 90)])
