@@ -5,6 +5,9 @@ import math
 # Each sprocket is its x, its y, its teeth and its role's number, as in an address.
 HARBOR = [(200, 350, 20, 0), (900, 170, 28, 2), (900, 530, 28, 8), (560, 350, 26, 15), (400, 110, 10, 1)]
 
+# These are the top dip's stops, as in an address.
+HARBOR_STOPS = [0, 8, 7, 2, 4]
+
 # In window 1, the first wins and the second leaves out the drummer.
 BORDER = [(20, 20), (1100, 20), (1100, 680), (20, 680)]
 LOW_LOOP = [(60, 340), (1080, 340), (1080, 660), (60, 660)]

@@ -1,8 +1,8 @@
 """A plain model of all that's saved, and random play to try against it."""
 from address import code_for
-from cases import BORDER, HARBOR, LONG_DIP, LOW_LOOP, SHORT_DIP, SIDE_DIP, TOP_DIP
+from cases import BORDER, HARBOR, HARBOR_STOPS, LONG_DIP, LOW_LOOP, SHORT_DIP, SIDE_DIP, TOP_DIP
 
-SHARED = {code_for(name, 300, HARBOR, [0, 8, 7, 2, 4]): name for name in ("Dock", "Pier", "Quay")}
+SHARED = {code_for(name, 300, HARBOR, HARBOR_STOPS): name for name in ("Dock", "Pier", "Quay")}
 NAMES = {1: "1. Opening Night", 2: "2. Contrary Teapot", **SHARED}
 
 # Each place's sketches, by their links. The first loses, the rest win, and the last earns a star.

@@ -56,3 +56,22 @@ window.goTo = async number => {
   find('dialog form').requestSubmit()
   return await shown(() => isOpen(number) && !find('dialog')) - start
 }
+
+// Every text and every record that the browser has for this site, by its key.
+window.allSaved = async () => {
+  const answer = request => new Promise((resolve, reject) => {
+    request.onsuccess = () => resolve(request.result)
+    request.onerror = () => reject(request.error)
+  })
+  const saved = { ...localStorage }
+  for (const { name } of await indexedDB.databases()) {
+    const database = await answer(indexedDB.open(name))
+    for (const table of database.objectStoreNames) {
+      const store = database.transaction(table).objectStore(table)
+      const [keys, values] = await Promise.all([store.getAllKeys(), store.getAll()].map(answer))
+      keys.forEach((key, i) => { saved[`${name} ${table} ${key}`] = values[i] })
+    }
+    database.close()
+  }
+  return saved
+}

@@ -8,10 +8,12 @@ PAGE_HELPERS = pathlib.Path(__file__).with_name("page.js").read_text()
 
 
 class Player(chromium.Tab):
-    def __init__(self, browser):
+    def __init__(self, browser, code=None):
+        """The tab opens the site, or the address of the shared window that has this code."""
         super().__init__(browser)
         self.run_in_every_page(PAGE_HELPERS)
-        self.reload()
+        self.call("Page.navigate", url=f"{browser.address}#{code}" if code else browser.address)
+        self.wait_for("find('.gauge')")
 
     def reload(self, until="find('.gauge')"):
         """Returns how long the page took to load."""
@@ -33,6 +35,10 @@ class Player(chromium.Tab):
 
     def enter(self, selector, value):
         self.run(f"enter(find(`{selector}`), `{value}`)")
+
+    def all_saved(self):
+        self.wait_until_saved()
+        return self.run("allSaved()")
 
     def store_older_progress(self, text):
         self.run(f"localStorage.progress = `{text}`")

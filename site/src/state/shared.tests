@@ -19,9 +19,20 @@ fn hints_given(tab: BrowserTab) -> Int {
   tab.count(css(".hint"))
 }
 
-fn all_saved(tab: BrowserTab) -> List<(Text, Text?)> {
+// A page test can't list the records, so this reads each one that these places could have with a
+// chain of these links. test/bad_addresses.py compares the whole database.
+fn all_saved(tab: BrowserTab, codes: [Text], counts: [Int]) -> List<(Text, Text?)> {
+  shared = codes.map(code => "shared/{code}")
+  var records: List<Text> = shared + ["bench/now", "bench/old"]
+  for place in shared + ["1", "2", "bench"] {
+    records += ["chains/{place}", "chains/old/{place}"]
+    for links in counts {
+      records += ["wins/star/{links}/{place}", "wins/done/{links}/{place}"]
+    }
+  }
+
   tab.stored_keys(:local).sorted().map(key => (key, tab.stored(:local, key)))
-    + ["chains/1", "chains/2", "bench/now"].map(key => ("{key}", tab.stored_file(key)?.text()))
+    + records.filter_map(key => (key, some(try tab.stored_file(key)?.text())))
 }
 
 test "an address opens its window, which has its own chain, score and star" {
@@ -78,22 +89,28 @@ test "another name, supply or chain is another window, and the chooser opens eac
 test "an address that doesn't work changes nothing that's saved, and says so" {
   set_time_limit(2m)
   tab = open_tab("/")
+  win(tab, border)
+  tab.click("Copy to the workshop")
   go_to(tab, "2. Contrary Teapot")
   sketch(tab, short_dip)
-  before = all_saved(tab)
-  for code in [
+  codes: List<Text> = [
     "{harbor_code[..harbor_code.size - 1]}",
     "{harbor_code[..harbor_code.size - 10]}",
     code_for(harbor_name, Puzzle { wall: harbor, links: 150 }, chain_on(harbor, top_dip)),
     code_for(harbor_name, Puzzle { wall: harbor, links: 180 }, chain_on(harbor, border)),
     "%",
     "%00%ff",
-  ] {
+  ]
+  counts = [115, 129, 139, 151]
+  before = all_saved(tab, codes, counts)
+  expect before.map(entry => entry.0)
+    == ["bench_mode", "detour", "bench/now", "chains/1", "wins/star/115/1", "chains/2"]
+  for code in codes {
     fresh = open_tab("/#{code}")
     expect fresh.is_visible("Window 2") and links_used(fresh) == 139
-    expect status(fresh) == no_window
-      and chooser(fresh).shared.is_empty()
-      and all_saved(fresh) == before
+    expect status(fresh) == no_window and chooser(fresh).shared.is_empty()
+
+    expect all_saved(fresh, codes, counts) == before
     fresh.close()
   }
 }
