@@ -3,7 +3,7 @@ import ./back_streets { display_for }
 import ./cases {
   border, chain_on, harbor, harbor_code, harbor_name, long_pinch, top_dip, waist, waist_code,
 }
-import ./displays { crank, idler, route, toy }
+import ./displays { crank_at, idler, route, toy }
 import ./drive { Drive }
 import ./helpers { pulled_about }
 import ./limits { breach_by }
@@ -56,7 +56,7 @@ test "a well-formed code opens nothing if its chain doesn't win" {
   expect window_at(harbor_with(150, top_dip)) is none
   expect window_at(harbor_with(180, border)) is none
 
-  no_toy = [crank(200, 350), idler(900, 470, 10)]
+  no_toy = [crank_at(200, 350), idler(900, 470, 10)]
   expect window_at(code_for("A", Puzzle { wall: no_toy, links: 300 }, chain_on(no_toy, border)))
     is none
 
@@ -68,7 +68,7 @@ test "a well-formed code opens nothing if its chain doesn't win" {
 test "a well-formed code opens nothing if it breaks a limit, though its chain wins" {
   fair = Puzzle { wall: harbor[..2], links: 999 }
   expect window_at(write("A", fair, route([0, 1]))) is not none
-  for extra in [idler(40, 600, 10), idler(200, 490, 10), idler(900, 600, 13), crank(900, 600)] {
+  for extra in [idler(40, 600, 10), idler(200, 490, 10), idler(900, 600, 13), crank_at(900, 600)] {
     expect window_at(write("A", Puzzle { ..fair, wall: fair.wall + [extra] }, route([0, 1])))
       is none
   }
@@ -91,7 +91,7 @@ test "a copy of any of the shop's windows comes back from its code" {
 // As many sprockets as chance allows, often as close as they may be. On a grid they're full of
 // ties.
 fn built_wall(seed: u32) -> List<Sprocket> {
-  var rng = random.new(seed), wall = [crank(200, 350)].list()
+  var rng = random.new(seed), wall = [crank_at(200, 350)].list()
   grid = [1, 59, 98][seed % 3]
   for i in 0..14 {
     for _ in 0..60 {

@@ -1,5 +1,5 @@
 // The windows after the twelfth. Scores are saved by number, so they're fixed for good.
-import ./displays { Display, crank, high_street, idler, route, toy }
+import ./displays { Display, crank_at, high_street, idler, route, toy }
 import ./drive { Puzzle }
 import ./place { Number }
 import ./sprocket { Spin, Sprocket, Toy }
@@ -41,7 +41,7 @@ fn read_wall(text: Str) -> List<Sprocket> {
   var wall = List<Sprocket>()
   for word in text.words() {
     wall.push(match word.split(',').list() {
-      [x, y] if wall.is_empty() => crank(read_int(x), read_int(y))
+      [x, y] if wall.is_empty() => crank_at(read_int(x), read_int(y))
       [x, y] => idler(read_int(x), read_int(y), idler_teeth)
       [x, y, teeth, name] => {
         kind = Toy.from_name(name.strip_prefix("-") else name) else panic("no such toy")

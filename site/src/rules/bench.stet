@@ -2,17 +2,18 @@
 import json { Json }
 import ./carry { carry }
 import ./chain { Chain, tighten }
-import ./displays { crank }
+import ./displays { crank_at }
 import ./drive { Puzzle }
 import ./limits { Breach, find_breach, keeps_limits, most_links }
 import ./point { Point }
 import ./room { find_room }
 import ./sprocket { Role, Sprocket }
 
-// As in Progress, a chain is kept as a sketch, which is empty if there's none.
+// Each chain is kept as a sketch, so that it has to pass the rules again when it's read back. The
+// sketch is empty if there's no chain.
 pub type Bench {
   pub readonly name: Text = "My Window",
-  pub readonly puzzle: Puzzle = Puzzle { wall: [crank(200, 350)], links: 300 },
+  pub readonly puzzle: Puzzle = Puzzle { wall: [crank_at(200, 350)], links: 300 },
   pub readonly sketch: List<Point> = [],
   best_sketch: List<Point> = [],
 }
@@ -36,9 +37,17 @@ pub type Edit =
 // The chains that an edit has cost: the one that was on, the best one, or both.
 pub type Cost = chain | best | both
 
-// What Undo needs to take back an edit. `best_links` is the best chain's count just after it, which
-// only a win can change while this is the latest step.
-pub type Step { before: Bench, is_new_wall: Bool, best_links: Int?, pub readonly cost: Cost? }
+// What Undo needs to take back an edit.
+pub type Step {
+  before: Bench,
+  // Whether the edit carried the chains along or took them off. A change to the wall does, and so
+  // does a copy, even of the same wall.
+  disturbed_chains: Bool,
+  // The best chain's count just after the edit, which only a win can change while this is the
+  // latest step.
+  best_links: Int?,
+  pub readonly cost: Cost?,
+}
 
 // The result is none for an edit that leaves all as it was.
 pub fn Bench.apply(edit self, change: Edit) -> Step? {
@@ -52,7 +61,7 @@ pub fn Bench.apply(edit self, change: Edit) -> Step? {
 
   // A move takes both chains along, any other new wall or a copy costs them, and nothing else
   // touches them.
-  claim if fails or not has_new_wall(self, old self, change) {
+  claim if fails or not is_wall_change_or_copy(self, old self, change) {
     has_chains_of(self, old self)
   } else if change is :move(_, _, _) {
     has_carried_chains_of(self, old self)
@@ -68,7 +77,8 @@ pub fn Bench.apply(edit self, change: Edit) -> Step? {
   // Any new wall can be undone.
   claim if @puzzle.wall != old @puzzle.wall { succeeds and result is not none }
   claim if succeeds and result is some(step) {
-    identical(step.before, old self) and step.is_new_wall == has_new_wall(self, old self, change)
+    identical(step.before, old self)
+      and step.disturbed_chains == is_wall_change_or_copy(self, old self, change)
   }
 
   // There's nothing to ask about until something has been won.
@@ -86,8 +96,8 @@ pub fn Bench.apply(edit self, change: Edit) -> Step? {
 
   (name, puzzle) = @proposal(change)
   if find_breach(name, puzzle) is some(breach) { fail breach }
-  is_new_wall = puzzle.wall != @puzzle.wall or change is :copy_window(_, _)
-  after = if not is_new_wall {
+  disturbs_chains = puzzle.wall != @puzzle.wall or change is :copy_window(_, _)
+  after = if not disturbs_chains {
     Bench { ..self, name, puzzle }
   } else if change is :move(_, _, _) {
     (sketch, best_sketch) = @sketches_carried_to(puzzle)
@@ -98,8 +108,8 @@ pub fn Bench.apply(edit self, change: Edit) -> Step? {
 
   before = replace(edit self, after)
   if before == self { return none }
-  cost = if is_new_wall { @cost_since(before) } else { none }
-  Step { before, is_new_wall, best_links: @best_chain()?.links(), cost }
+  cost = if disturbs_chains { @cost_since(before) } else { none }
+  Step { before, disturbed_chains: disturbs_chains, best_links: @best_chain()?.links(), cost }
 }
 
 fn Bench.cost_since(self, before: Bench) -> Cost? {
@@ -113,8 +123,7 @@ fn Bench.cost_since(self, before: Bench) -> Cost? {
   }
 }
 
-// A copy counts, even if it's of the same wall.
-spec fn has_new_wall(now: Bench, was: Bench, change: Edit) -> Bool {
+spec fn is_wall_change_or_copy(now: Bench, was: Bench, change: Edit) -> Bool {
   now.puzzle.wall != was.puzzle.wall or change is :copy_window(_, _)
 }
 
@@ -174,14 +183,17 @@ fn Bench.wall_with(self, from: Sprocket, to: Sprocket) -> List<Sprocket> {
 // The best chain that was won since this step, if taking it back would discard that.
 pub fn Bench.win_at_stake(self, step: Step) -> Chain? {
   claim if result is not none { identical(result, @best_chain()) }
-  claim if not step.is_new_wall and step.before.puzzle.wall == @puzzle.wall { result is none }
+  claim if not step.disturbed_chains and step.before.puzzle.wall == @puzzle.wall { result is none }
 
   best = try @best_chain()
-  if @goes_back_whole(step) and best.links() != step.best_links { best } else { none }
+  if @undo_restores_chains(step) and best.links() != step.best_links { best } else { none }
 }
 
-fn Bench.goes_back_whole(self, step: Step) -> Bool {
-  step.is_new_wall or step.before.puzzle.wall != @puzzle.wall
+// The chains that are there now can only stay if their wall does. The page takes steps back in
+// order, so it never finds another wall than a new name or supply left, but a Step can't ensure
+// that.
+fn Bench.undo_restores_chains(self, step: Step) -> Bool {
+  step.disturbed_chains or step.before.puzzle.wall != @puzzle.wall
 }
 
 // Taking back a name or a supply mustn't cost a chain that has won since.
@@ -189,8 +201,8 @@ pub fn Bench.take_back(edit self, step: Step) {
   spec before = step.before
 
   claim @name == before.name and @puzzle == before.puzzle
-  claim if step.is_new_wall { identical(self, before) }
-  claim if not step.is_new_wall and before.puzzle.wall == old @puzzle.wall {
+  claim if step.disturbed_chains { identical(self, before) }
+  claim if not step.disturbed_chains and before.puzzle.wall == old @puzzle.wall {
     has_chains_of(self, old self)
   }
 
@@ -199,7 +211,7 @@ pub fn Bench.take_back(edit self, step: Step) {
     has_chains_of(self, old self) or (old self).win_at_stake(step) is not none
   }
 
-  if @goes_back_whole(step) {
+  if @undo_restores_chains(step) {
     self = step.before
   } else {
     self = Bench { ..step.before, sketch: @sketch, best_sketch: @best_sketch }

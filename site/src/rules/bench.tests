@@ -14,11 +14,11 @@ fn win(edit bench: Bench, places: [(Int, Int)]) {
 
 test "the crank can only be moved" {
   var bench = Bench()
-  expect bench.apply(:remove(crank(200, 350))) fails Breach.not_one_crank
+  expect bench.apply(:remove(crank_at(200, 350))) fails Breach.not_one_crank
   expect bench.apply(:add(:crank)) fails Breach.not_one_crank
-  expect bench.apply(:change(crank(200, 350), idler(200, 350, 10))) fails Breach.not_one_crank
-  _ = bench.apply(:move(crank(200, 350), 88, 350))
-  expect bench.puzzle.wall == [crank(88, 350)]
+  expect bench.apply(:change(crank_at(200, 350), idler(200, 350, 10))) fails Breach.not_one_crank
+  _ = bench.apply(:move(crank_at(200, 350), 88, 350))
+  expect bench.puzzle.wall == [crank_at(88, 350)]
 }
 
 test "an edit that changes nothing keeps the chains, and isn't a step" {
@@ -69,6 +69,16 @@ test "Undo brings back the chains that an edit cost, and no others" {
   expect bench == won
   bench.take_back(renaming)
   expect bench == Bench { ..won, name: "Harbor" }
+}
+
+test "a new name that's taken back out of order doesn't leave another wall's chains on" {
+  var bench = harbor_bench()
+  renaming = bench.apply(:rename("Quay")) else panic("no step")
+  _ = bench.apply(:remove(harbor[4]))
+  win(edit bench, side_dip)
+  expect bench.win_at_stake(renaming)?.links() == 170
+  bench.take_back(renaming)
+  expect bench == harbor_bench()
 }
 
 // The links of the chain that's on, and of the best one.
@@ -146,7 +156,8 @@ test "a toy is refused for want of room only when there's none for the smallest"
   set_time_limit(2m)
   toys =
     List.filled_by(6, i => toy(Toy.all[i], 230 + i / 2 * 300, 200 + i % 2 * 300, 30, :clockwise))
-  wall = [crank(1000, 350), idler(1020, 100, 10), idler(1020, 600, 10), idler(380, 350, 10)] + toys
+  wall =
+    [crank_at(1000, 350), idler(1020, 100, 10), idler(1020, 600, 10), idler(380, 350, 10)] + toys
   whale = Role.toy(:whale, :clockwise)
   expect find_room(wall, whale) == toy(:whale, 680, 350, 23, :clockwise)
   expect find_room(wall + [idler(680, 350, 10)], whale) fails Breach.no_room

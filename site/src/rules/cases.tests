@@ -1,13 +1,13 @@
 // The walls and sketches that the tests share.
 import ./address { code_for }
 import ./chain { Chain, tighten }
-import ./displays { crank, idler, toy }
+import ./displays { crank_at, idler, toy }
 import ./drive { Puzzle }
 import ./helpers { points }
 import ./sprocket { Sprocket }
 
 pub const harbor: List<Sprocket> = [
-  crank(200, 350),
+  crank_at(200, 350),
   toy(:drummer, 900, 170, 28, :clockwise),
   toy(:hen, 900, 530, 28, :clockwise),
   toy(:whale, 560, 350, 26, :counterclockwise),
@@ -15,7 +15,7 @@ pub const harbor: List<Sprocket> = [
 ]
 
 pub const waist: List<Sprocket> = [
-  crank(200, 350),
+  crank_at(200, 350),
   toy(:drummer, 600, 350, 30, :clockwise),
   idler(430, 290, 10),
   idler(430, 410, 10),

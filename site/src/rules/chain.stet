@@ -51,8 +51,6 @@ pub fn Draft.new(wall: [Sprocket], sketch: [Point]) -> Draft {
   Draft { track, ring }
 }
 
-pub fn Draft.links(self) -> Size { @ring.rollers.size }
-
 // Two arcs curl the same way just when their sprockets were drawn on the same side of the loop.
 fn wraps_as_drawn(wall: [Sprocket], sketch: [Point], track: Track) -> Bool {
   spec is_inside = wall.map(sprocket => encloses(sketch, sprocket.center()))

@@ -19,7 +19,7 @@ pub const high_street: List<Display> = [
     name: "Opening Night",
     note: "Sketch a loop around all three sprockets, and let go. Then turn the crank.",
     puzzle: supplied(120, [
-      crank(220, 490),
+      crank_at(220, 490),
       toy(:drummer, 560, 180, 30, :clockwise),
       toy(:teapot, 900, 470, 30, :clockwise),
     ]),
@@ -29,7 +29,7 @@ pub const high_street: List<Display> = [
     name: "Contrary Teapot",
     note: "A sprocket outside the loop turns the other way. Dip in, and go around the teapot.",
     puzzle: supplied(170, [
-      crank(180, 170),
+      crank_at(180, 170),
       toy(:train, 940, 170, 28, :clockwise),
       toy(:drummer, 560, 565, 28, :clockwise),
       toy(:teapot, 560, 290, 30, :counterclockwise),
@@ -40,7 +40,7 @@ pub const high_street: List<Display> = [
     name: "Get a Grip",
     note: "The hen needs six teeth in the chain. The small gray idlers can steer it further around her.",
     puzzle: supplied(140, [
-      crank(170, 520),
+      crank_at(170, 520),
       toy(:hen, 560, 190, 26, :clockwise),
       toy(:whale, 950, 500, 30, :clockwise),
       idler(400, 400, 10),
@@ -52,7 +52,7 @@ pub const high_street: List<Display> = [
     name: "Short Measure",
     note: "The easy way in to the snowman takes more links than there are in the box.",
     puzzle: supplied(166, [
-      crank(130, 350),
+      crank_at(130, 350),
       toy(:rocket, 960, 140, 28, :clockwise),
       toy(:clock, 960, 560, 28, :clockwise),
       toy(:snowman, 580, 350, 28, :counterclockwise),
@@ -64,7 +64,7 @@ pub const high_street: List<Display> = [
     name: "Inside Out",
     note: "Every toy wants to turn against the crank. So who belongs inside the loop?",
     puzzle: supplied(160, [
-      crank(560, 310),
+      crank_at(560, 310),
       toy(:whale, 230, 170, 30, :counterclockwise),
       toy(:hen, 890, 170, 30, :counterclockwise),
       toy(:train, 560, 565, 28, :counterclockwise),
@@ -75,7 +75,7 @@ pub const high_street: List<Display> = [
     name: "Four Corners",
     note: "Square corners are hard on small sprockets. Where you dip in matters.",
     puzzle: supplied(210, [
-      crank(160, 540),
+      crank_at(160, 540),
       toy(:snowman, 170, 170, 23, :clockwise),
       toy(:teapot, 950, 170, 26, :clockwise),
       toy(:drummer, 950, 530, 26, :clockwise),
@@ -89,7 +89,7 @@ pub const high_street: List<Display> = [
     name: "The Long Way Home",
     note: "Two toys want to be left out, and the chain still has to get back.",
     puzzle: supplied(180, [
-      crank(560, 570),
+      crank_at(560, 570),
       toy(:drummer, 360, 290, 30, :counterclockwise),
       toy(:hen, 760, 290, 30, :counterclockwise),
       toy(:rocket, 120, 300, 24, :clockwise),
@@ -103,7 +103,7 @@ pub const high_street: List<Display> = [
     name: "The Parade",
     note: "They stand in a line, but nobody said that you have to take them in order.",
     puzzle: supplied(200, [
-      crank(120, 320),
+      crank_at(120, 320),
       toy(:drummer, 340, 320, 24, :counterclockwise),
       toy(:train, 560, 320, 24, :counterclockwise),
       toy(:hen, 780, 320, 24, :counterclockwise),
@@ -118,7 +118,7 @@ pub const high_street: List<Display> = [
     name: "Shooting Star",
     note: "Work out who's inside and who's outside before you draw.",
     puzzle: supplied(230, [
-      crank(330, 120),
+      crank_at(330, 120),
       toy(:teapot, 790, 580, 30, :clockwise),
       toy(:snowman, 350, 530, 28, :clockwise),
       toy(:rocket, 770, 170, 28, :counterclockwise),
@@ -133,7 +133,7 @@ pub const high_street: List<Display> = [
     name: "The Chandelier",
     note: "Remember that the crank can be on either side of the chain.",
     puzzle: supplied(230, [
-      crank(770, 340),
+      crank_at(770, 340),
       toy(:clock, 560, 180, 30, :counterclockwise),
       toy(:rocket, 140, 160, 24, :counterclockwise),
       toy(:whale, 980, 160, 24, :counterclockwise),
@@ -150,7 +150,7 @@ pub const high_street: List<Display> = [
     name: "Rush Hour",
     note: "An idler can push from either side, or be left alone.",
     puzzle: supplied(260, [
-      crank(670, 490),
+      crank_at(670, 490),
       toy(:hen, 250, 420, 24, :counterclockwise),
       toy(:train, 870, 420, 24, :clockwise),
       toy(:snowman, 410, 230, 24, :counterclockwise),
@@ -169,7 +169,7 @@ pub const high_street: List<Display> = [
     name: "Everything",
     note: "All eight toys, one crank and one chain.",
     puzzle: supplied(290, [
-      crank(130, 220),
+      crank_at(130, 220),
       toy(:clock, 560, 350, 24, :counterclockwise),
       toy(:snowman, 320, 130, 24, :clockwise),
       toy(:train, 800, 570, 24, :clockwise),
@@ -197,7 +197,7 @@ pub fn route(stops: [Int]) -> List<Pass> {
 
 fn supplied(links: Int, take wall: List<Sprocket>) -> Puzzle { Puzzle { wall, links } }
 
-pub fn crank(x: Int, y: Int) -> Sprocket { Sprocket { x, y, teeth: 20, role: :crank } }
+pub fn crank_at(x: Int, y: Int) -> Sprocket { Sprocket { x, y, teeth: 20, role: :crank } }
 
 pub fn idler(x: Int, y: Int, teeth: Teeth) -> Sprocket { Sprocket { x, y, teeth } }
 

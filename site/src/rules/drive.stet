@@ -8,7 +8,7 @@ import ./sprocket { Spin, Sprocket }
 pub const teeth_needed = 6
 
 // The crank is the first sprocket on every wall.
-pub const crank = 0
+pub const crank_index = 0
 
 // A wall, and the number of links that are supplied for it.
 pub data Puzzle { wall: List<Sprocket>, links: Int }
@@ -38,7 +38,7 @@ pub type Stall = too_short | misses_crank | crank_skips
 
 pub fn Drive.stall(self) -> Stall? {
   if @links_needed > @links_supplied { return :too_short }
-  grip = @grip(crank) else return :misses_crank
+  grip = @grip(crank_index) else return :misses_crank
   if grip.teeth < teeth_needed { :crank_skips } else { none }
 }
 
@@ -46,20 +46,20 @@ pub type Motion = turns(Spin) | skips | still
 
 pub fn Drive.motion(self, sprocket: Int) -> Motion {
   claim (result is :turns(_))
-    == (@teeth(sprocket) >= 6 and @teeth(crank) >= 6 and @links_needed <= @links_supplied)
+    == (@teeth(sprocket) >= 6 and @teeth(crank_index) >= 6 and @links_needed <= @links_supplied)
 
   // It turns with the crank just when the chain passes them both on the same side.
   claim if result is :turns(spin) {
-    (spin == :clockwise) == (@grip(sprocket)?.spin == @grip(crank)?.spin)
+    (spin == :clockwise) == (@grip(sprocket)?.spin == @grip(crank_index)?.spin)
   }
 
   grip = @grip(sprocket) else return :still
   if @stall() is some(stall) {
-    return if stall == :crank_skips and sprocket == crank { :skips } else { :still }
+    return if stall == :crank_skips and sprocket == crank_index { :skips } else { :still }
   }
 
   if grip.teeth < teeth_needed { return :skips }
-  :turns(if @grip(crank)?.spin == grip.spin { :clockwise } else { :counterclockwise })
+  :turns(if @grip(crank_index)?.spin == grip.spin { :clockwise } else { :counterclockwise })
 }
 
 pub type Outcome = right | backward | skipping | idle
@@ -100,7 +100,8 @@ pub fn Puzzle.is_solved_by(self, chain: Chain) -> Bool {
   // A chain wins just when it fits, the crank holds it, there's a toy, and it turns every toy the
   // right way.
   spec is_stocked = any sprocket in @wall { sprocket.role is :toy(_, _) }
-  spec crank_holds = not @wall.is_empty() and chain.grip(crank) is some(grip) and grip.teeth >= 6
+  spec crank_holds =
+    not @wall.is_empty() and chain.grip(crank_index) is some(grip) and grip.teeth >= 6
   spec toys_are_right = every i, sprocket in @wall {
     if sprocket.role is :toy(_, wants) { is_pulled(chain, i, wants) }
   }
@@ -114,7 +115,7 @@ pub fn Puzzle.is_solved_by(self, chain: Chain) -> Bool {
 spec fn is_pulled(chain: Chain, sprocket: Size, spin: Spin) -> Bool {
   chain.grip(sprocket) is some(grip)
     and grip.teeth >= 6
-    and (chain.grip(crank)?.spin == grip.spin) == (spin == :clockwise)
+    and (chain.grip(crank_index)?.spin == grip.spin) == (spin == :clockwise)
 }
 
 fn Drive.works(self, wall: [Sprocket]) -> Bool {
@@ -122,7 +123,7 @@ fn Drive.works(self, wall: [Sprocket]) -> Bool {
     if sprocket.role is :toy(_, wants) { @motion(i) == :turns(wants) }
   }
 
-  claim result == (toys_are_right and @motion(crank) == :turns(:clockwise))
+  claim result == (toys_are_right and @motion(crank_index) == :turns(:clockwise))
 
   for i, sprocket in wall {
     if sprocket.role is :toy(_, wants) and @outcome(i, wants) != :right { return false }
@@ -132,7 +133,7 @@ fn Drive.works(self, wall: [Sprocket]) -> Bool {
 }
 
 spec fn is_drawn_with_crank(wall: [Sprocket], sketch: [Point], sprocket: Sprocket) -> Bool {
-  wall.get(crank) is some(first)
+  wall.get(crank_index) is some(first)
     and encloses(sketch, sprocket.center()) == encloses(sketch, first.center())
 }
 

@@ -45,7 +45,8 @@ test "any one toy that wants the other direction spoils the window" {
 test "a wall with no toy can't be won, though the crank turns" {
   bare = Puzzle { wall: wall[..1] + idlers(10, [(750, 150)]), links: 200 }
   chain = tighten(bare.wall, box)
-  expect Drive(bare, chain).motion(crank) == :turns(:clockwise) and not bare.is_solved_by(chain)
+  expect Drive(bare, chain).motion(crank_index) == :turns(:clockwise)
+    and not bare.is_solved_by(chain)
 }
 
 // A corner of a square is held by a quarter of its teeth.
@@ -53,7 +54,7 @@ test "a crank on five teeth wins nothing, though every toy is held" {
   teeth: Teeth = each(23, 24)
   var square = idlers(24, [(200, 100), (600, 100), (600, 500), (200, 500)])
   for edit corner in square { corner.role = :toy(:hen, :clockwise) }
-  square[crank] = Sprocket { ..square[crank], teeth, role: :crank }
+  square[crank_index] = Sprocket { ..square[crank_index], teeth, role: :crank }
   expect Puzzle { wall: square, links: 200 }.is_solved_by(tighten(square, box)) == (teeth == 24)
 }
 
@@ -72,7 +73,7 @@ test "six teeth turn a toy, and five skip" {
 
 test "nothing turns unless the crank has hold of the chain" {
   slipping = drive_of([held_by(5), held_by(9)])
-  expect slipping.motion(crank) == :skips and slipping.motion(1) == :still
+  expect slipping.motion(crank_index) == :skips and slipping.motion(1) == :still
   expect drive_of([none, held_by(9)]).stall() == :misses_crank
 }
 

@@ -1,7 +1,7 @@
 // What the workshop allows. Saved benches and shared addresses have to pass these again, so they
 // can be widened, but never narrowed.
 import unicode
-import ./drive { Puzzle, crank }
+import ./drive { Puzzle, crank_index }
 import ./sprocket { Role, Sprocket, Teeth, Toy, wall_height, wall_width }
 
 pub const longest_name = 30
@@ -30,7 +30,8 @@ pub type Breach =
   | near_rim(earlier: Role, later: Role)
   | no_room
 
-// These are the limits as the ticket gives them.
+// These are the limits as README.md gives them. The numbers are written out again, so that a slip
+// in the constants above can't pass.
 pub spec fn keeps_limits(name: Str, puzzle: Puzzle) -> Bool {
   wall = puzzle.wall
   1 <= name.char_count() <= 30
@@ -74,7 +75,7 @@ pub fn find_breach(name: Str, puzzle: Puzzle) -> Breach? {
   if wall.is_empty() { return :not_one_crank }
   if wall.count(sprocket => sprocket.role == :idler) > most_idlers { return :too_many_idlers }
   for i, sprocket in wall {
-    if (sprocket.role == :crank) != (i == crank) { return :not_one_crank }
+    if (sprocket.role == :crank) != (i == crank_index) { return :not_one_crank }
     if breach_by(sprocket, wall[..i]) is some(breach) { return breach }
   }
 

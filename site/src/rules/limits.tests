@@ -1,12 +1,11 @@
 import ./back_streets { display_for }
-import ./displays
-import ./displays { idler, toy }
+import ./displays { crank_at, idler, toy }
 import ./helpers { is_roomy }
 import ./sprocket { Teeth }
 
 fn breach_of(take wall: List<Sprocket>) -> Breach? { find_breach("A", Puzzle { wall, links: 300 }) }
 
-const bare = Puzzle { wall: [displays.crank(88, 350)], links: 300 }
+const bare = Puzzle { wall: [crank_at(88, 350)], links: 300 }
 
 // The crank's radius is 57.3.
 test "a rim stays 30 from each edge" {
@@ -17,8 +16,8 @@ test "a rim stays 30 from each edge" {
     ((200, 612), (200, 613)),
     ((200, 350), (Int.max_value(), -Int.max_value())),
   )
-  expect breach_of([displays.crank(inside.0, inside.1)]) is none
-  expect breach_of([displays.crank(outside.0, outside.1)]) == :near_edge(:crank)
+  expect breach_of([crank_at(inside.0, inside.1)]) is none
+  expect breach_of([crank_at(outside.0, outside.1)]) == :near_edge(:crank)
 }
 
 // With 30 teeth the axles need 203.2 between them, and with 29 they need 200.4.
@@ -42,7 +41,7 @@ test "there's one crank, which comes first, each toy once, and six idlers at mos
 
   hens = [toy(:hen, 400, 350, 23, :clockwise), toy(:hen, 800, 350, 30, :counterclockwise)]
   expect breach_of(bare.wall + hens) == :second_toy(:hen)
-  for wall in [List<Sprocket>(), idlers[..1] + bare.wall, bare.wall + [displays.crank(600, 350)]] {
+  for wall in [List<Sprocket>(), idlers[..1] + bare.wall, bare.wall + [crank_at(600, 350)]] {
     expect breach_of(wall) == :not_one_crank
   }
 }

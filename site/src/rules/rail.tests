@@ -1,5 +1,5 @@
 import math { tau }
-import ./chain { Draft, Refusal, tighten }
+import ./chain { Draft, Refusal, links_for, tighten }
 import ./helpers { any_wall, ccw, cw, idlers, pulled_about, star }
 import ./sides { Pass }
 import ./sprocket { Sprocket, Teeth }
@@ -10,6 +10,10 @@ fn wall_of(sprockets: [(Int, Int, Teeth)]) -> List<Sprocket> {
   sprockets.map(((x, y, teeth)) => Sprocket { x, y, teeth })
 }
 
+fn links_at_rest(wall: [Sprocket], sketch: [Point]) -> Int {
+  links_for(Draft(wall, sketch).track.length())
+}
+
 // This was window 963, and its shopkeeper's chain.
 test "a chain whose rollers miss at rest, but would hit once it moved, is refused where they would" {
   wall = wall_of([
@@ -17,7 +21,7 @@ test "a chain whose rollers miss at rest, but would hit once it moved, is refuse
     (888, 273, 10), (98, 546, 10),
   ])
   sketch = sketch_along(wall, [cw(0), ccw(2), cw(4), ccw(3), ccw(5), ccw(1)])
-  expect Draft(wall, sketch).links() == 167
+  expect links_at_rest(wall, sketch) == 167
   _ = tighten(wall, sketch) catch refusal {
     train = wall[4]
     expect refusal is :tangled(at)
@@ -35,7 +39,7 @@ test "the same narrow gap is refused in two different loops" {
     (673, 590, 10), (935, 610, 10), (149, 333, 10),
   ])
   var route: List<Pass> = [cw(0), ccw(5), cw(2), ccw(6), ccw(1), ccw(4), ccw(8), ccw(3)]
-  expect Draft(wall, sketch_along(wall, route)).links() == 197
+  expect links_at_rest(wall, sketch_along(wall, route)) == 197
   expect tighten(wall, sketch_along(wall, route)) fails Refusal.tangled(_)
   route.retain(pass => pass.sprocket != 6)
   expect tighten(wall, sketch_along(wall, route)) fails Refusal.tangled(_)

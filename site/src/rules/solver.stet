@@ -3,13 +3,13 @@
 // is decided just as it is for a player.
 import math { tau }
 import ./chain { Chain, teeth_under, tighten }
-import ./drive { Puzzle, crank, teeth_needed }
+import ./drive { Puzzle, crank_index, teeth_needed }
 import ./point { Line }
 import ./sides { Pass }
 import ./sprocket { Spin, Sprocket, pitch }
 import ./track { Leg, bend, sketch_along, tangent }
 
-const start = Pass { sprocket: crank, spin: :clockwise }
+const start = Pass { sprocket: crank_index, spin: :clockwise }
 
 pub fn solve(puzzle: Puzzle) -> Chain? {
   var search = Search(puzzle)

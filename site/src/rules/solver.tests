@@ -29,7 +29,7 @@ test "the shopkeeper does as well as any sketch that meets each sprocket once" (
     if drive.motion(i) is :turns(spin) { sprocket.role = :toy(:hen, spin) }
   }
 
-  wall[crank].role = :crank
+  wall[crank_index].role = :crank
   found = solve(Puzzle { wall, links: 999 })
 
   // If only the crank turned, there's no toy, and so nothing to win.

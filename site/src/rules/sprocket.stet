@@ -18,6 +18,8 @@ pub fn Spin.reversed(self) -> Spin {
   if self == :clockwise { :counterclockwise } else { :clockwise }
 }
 
+// `clock` is a clock in the shape of an owl, which the page calls the owl. The name stays, since
+// saved benches and back_streets.txt have it.
 pub type Toy = drummer | teapot | train | hen | rocket | snowman | whale | clock
 
 // An idler drives nothing. It's there to steer the chain, and may be left out.

@@ -1,5 +1,5 @@
 // What the player's hand is doing on the wall. Only one pointer at a time has a say.
-import ../rules/drive
+import ../rules/drive { crank_index }
 import ../rules/limits { breach_by, rim_gap }
 import ../rules/point { Point, angle_near }
 import ../rules/pull { Opening, grab }
@@ -32,7 +32,7 @@ pub type Gesture =
 pub var gesture = Gesture.resting
 var pointer = 0
 
-live crank_axle = game.wall[drive.crank].center()
+live crank_axle = game.wall[crank_index].center()
 pub live is_threading = @gesture is :sketching(_) | :pulling(_, _, _)
 
 // The chain that letting go of a pull would leave.

@@ -195,7 +195,7 @@ type Play = move | change_teeth | rename | win_long | win_short | undo | undo_an
 
 // A best chain is known by its sketch, and by how many edits could be undone when it won.
 data Best { is_short: Bool, edits: Int }
-data Made { is_new_wall: Bool, best_before: Best? }
+data Made { changed_wall: Bool, best_before: Best? }
 
 test "whatever is built and won, Undo asks just when it would discard a best chain won since" {
   set_time_limit(3m)
@@ -207,7 +207,7 @@ test "whatever is built and won, Undo asks just when it would discard a best cha
   for i, play in [Play.move, :win_long] + plays + List.filled(8, Play.undo) {
     match play {
       :move | :change_teeth | :rename => {
-        made.push(Made { is_new_wall: play != :rename, best_before: best })
+        made.push(Made { changed_wall: play != :rename, best_before: best })
         if play == :move { move_to(tab, 401 + i, 110) }
         if play == :rename { enter(tab, "Name", "Pier {i}") }
         if play == :change_teeth {
@@ -228,7 +228,7 @@ test "whatever is built and won, Undo asks just when it would discard a best cha
         last = copy (made.last() else continue)
         (note, before) = (tab.texts(css("#share-note"))[0], saved_bench(tab))
         tab.press_in(css("#wall"), "ctrl+z")
-        asks = last.is_new_wall and (best?.edits else 0) >= made.size
+        asks = last.changed_wall and (best?.edits else 0) >= made.size
         expect (question(tab) != "") == asks
         if asks {
           questions += 1
@@ -240,7 +240,7 @@ test "whatever is built and won, Undo asks just when it would discard a best cha
         expect (saved_bench(tab) != before) == is_undone
         if is_undone {
           _ = made.pop()
-          if last.is_new_wall { best = last.best_before }
+          if last.changed_wall { best = last.best_before }
           if edit best is some(it) { it.edits = min(it.edits, made.size) }
         }
       }

@@ -3,7 +3,7 @@ import json { Json }
 import storage
 import ../rules/bench { Cost, Edit, Step }
 import ../rules/chain { Chain }
-import ../rules/drive { Puzzle, crank }
+import ../rules/drive { Puzzle, crank_index }
 import ../rules/limits { Breach }
 import ./game
 import ./hand
@@ -24,7 +24,7 @@ pub var mode: Mode = @last_mode.value
 
 pub var notice: Notice? = none
 pub var question: Question? = none
-var choice = crank
+var choice = crank_index
 var steps = List<Step>()
 
 pub live bench = saved.bench
@@ -34,7 +34,7 @@ pub live is_building = game.place == :bench and @mode == :building
 pub live can_undo = not @steps.is_empty()
 
 // The index of the sprocket that's being worked on.
-pub live chosen = if @choice < @bench.puzzle.wall.size { @choice } else { crank }
+pub live chosen = if @choice < @bench.puzzle.wall.size { @choice } else { crank_index }
 
 pub fn switch(to: Mode) {
   @last_mode.set(to)
@@ -55,7 +55,7 @@ pub fn apply(change: Edit) {
   @notice = step.cost.map(cost => Notice.cost(cost, by_move: change is :move(_, _, _)))
   @steps.push(step)
   if change is :add(_) { @choice = @bench.puzzle.wall.size - 1 }
-  if change is :remove(_) { @choice = crank }
+  if change is :remove(_) { @choice = crank_index }
   game.follow_saved_chain()
 }
 
@@ -74,7 +74,7 @@ fn make_copy() {
   change = Edit.copy_window(game.name, game.puzzle)
   game.open(:bench)
   switch(:building)
-  choose(crank)
+  choose(crank_index)
   apply(change)
 }
 

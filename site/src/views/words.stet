@@ -1,7 +1,7 @@
 // What the page says about the toys and the chain.
 import ../rules/bench { Cost, Offer }
 import ../rules/chain { Grip, Refusal }
-import ../rules/drive { Drive, Outcome, Stall, crank, teeth_needed }
+import ../rules/drive { Drive, Outcome, Stall, crank_index, teeth_needed }
 import ../rules/limits
 import ../rules/limits { Breach }
 import ../rules/place { Place }
@@ -93,7 +93,7 @@ pub fn stalled(stall: Stall, transmission: Drive) -> Text {
   match stall {
     :too_short => "The ends don't meet. Find a way that's {missing} shorter."
     :misses_crank => "The chain doesn't touch the crank, so nothing can move."
-    :crank_skips => "The crank skips. It has {transmission.teeth(crank)} of the {teeth_needed} teeth that it needs."
+    :crank_skips => "The crank skips. It has {transmission.teeth(crank_index)} of the {teeth_needed} teeth that it needs."
   }
 }
 
