@@ -10,7 +10,7 @@
 //     a CRC-32 of all that (4)
 import codec
 import crc { crc32 }
-import ./chain { Chain, tighten }
+import ./chain { Chain, tighten, try_tighten }
 import ./displays { Display }
 import ./drive { Puzzle }
 import ./limits { find_breach, keeps_limits }
@@ -84,7 +84,7 @@ pub fn window_at(code: Str) -> Display? {
 
   // A made-up route that's far too long would be slow to tighten.
   if length_of_runs(wall, display.route) > F64(display.puzzle.links) * pitch { return none }
-  chain = tighten(wall, sketch_along(wall, display.route)) catch _ { return none }
+  chain = try try_tighten(wall, sketch_along(wall, display.route))
   if display.puzzle.is_solved_by(chain) { display } else { none }
 }
 

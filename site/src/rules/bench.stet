@@ -1,7 +1,7 @@
 // The player's own window, as it stands in the workshop.
 import json { Json }
 import ./carry { carry }
-import ./chain { Chain, tighten }
+import ./chain { Chain, try_tighten }
 import ./displays { crank_at }
 import ./drive { Puzzle }
 import ./limits { Breach, find_breach, keeps_limits, most_links }
@@ -224,16 +224,14 @@ pub fn Bench.keep_sketch(edit self, sketch: List<Point>) {
   @sketch = sketch
 }
 
-fn Bench.chain(self) -> Chain? {
-  tighten(@puzzle.wall, @sketch) catch _ { return none }
-}
+fn Bench.chain(self) -> Chain? { try_tighten(@puzzle.wall, @sketch) }
 
 // The shortest chain that has won this wall. The supply may since have been cut below it.
 pub fn Bench.best_chain(self) -> Chain? {
   claim if result is some(chain) { Puzzle { ..@puzzle, links: 999 }.is_solved_by(chain) }
   claim if @best_sketch.is_empty() { result is none }
 
-  chain = tighten(@puzzle.wall, @best_sketch) catch _ { return none }
+  chain = try try_tighten(@puzzle.wall, @best_sketch)
   if wins_with_most_links(@puzzle, chain) { chain } else { none }
 }
 

@@ -1,6 +1,6 @@
 // Takes a chain along with a sprocket that's moved.
 import math { pi }
-import ./chain { Chain, tighten }
+import ./chain { Chain, try_tighten }
 import ./point { Line, Point, edges, polar }
 import ./sides { encloses, spin_from }
 import ./sprocket { Sprocket }
@@ -35,7 +35,7 @@ pub fn carry(chain: Chain, before: [Sprocket], after: [Sprocket]) -> Chain? {
 }
 
 fn on_same_sides(chain: Chain, before: [Sprocket], after: [Sprocket], sketch: [Point]) -> Chain? {
-  carried = tighten(after, sketch) catch _ { return none }
+  carried = try try_tighten(after, sketch)
   (was, now) = (chain.points(), carried.points())
   for i, sprocket in after {
     if encloses(now, sprocket.center()) != encloses(was, before[i].center()) { return none }

@@ -36,6 +36,11 @@ pub fn tighten(wall: [Sprocket], sketch: [Point]) -> Chain {
   Chain { track, ring }
 }
 
+// This is for when it doesn't matter why a sketch is refused.
+pub fn try_tighten(wall: [Sprocket], sketch: [Point]) -> Chain? {
+  tighten(wall, sketch) catch _ { return none }
+}
+
 // A loop that lies well while it's at rest. It's quick to make, but may rub once it moves.
 pub type Draft { pub readonly track: Track, ring: Ring }
 

@@ -1,6 +1,6 @@
 // The chains and wins that are remembered between visits.
 import json { Json }
-import ./chain { Chain, tighten }
+import ./chain { Chain, try_tighten }
 import ./drive { Puzzle }
 import ./place { Place, key_for }
 import ./point { Point }
@@ -93,7 +93,7 @@ pub fn best_chain(wins: Map<Text, Win>, place: Place, puzzle: Puzzle) -> Chain? 
 
   // Every tab has to choose the same one of a tie.
   for key in wins.keys().filter(key => wins[key].place == place).sorted() {
-    chain = tighten(puzzle.wall, wins[key].sketch) catch _ { continue }
+    chain = try_tighten(puzzle.wall, wins[key].sketch) else continue
     if chain.links() == links and puzzle.is_solved_by(chain) { return chain }
   }
 

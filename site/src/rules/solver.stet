@@ -2,7 +2,7 @@
 // to check them. It only proposes routes, and meets each sprocket at most once. Whether one works
 // is decided just as it is for a player.
 import math { tau }
-import ./chain { Chain, teeth_under, tighten }
+import ./chain { Chain, teeth_under, try_tighten }
 import ./drive { Puzzle, crank_index, teeth_needed }
 import ./point { Line }
 import ./sides { Pass }
@@ -117,7 +117,7 @@ fn Search.leg(self, arriving: Step, leaving: Step) -> Leg {
 
 fn Search.consider_route(edit self) {
   sketch = sketch_along(@puzzle.wall, @route.map(step => step.to))
-  chain = tighten(@puzzle.wall, sketch) catch _ { return }
+  chain = try_tighten(@puzzle.wall, sketch) else return
   if F64(chain.links()) * pitch <= @longest and @puzzle.is_solved_by(chain) {
     @longest = F64(chain.links() - 1) * pitch
     @best = chain

@@ -20,7 +20,7 @@ test "a lone toy can't be reversed, since the chain would have to cross" {
 test "the shopkeeper does as well as any sketch that meets each sprocket once" (seed: u32) {
   var wall: List<Sprocket> = random_wall(seed)[..7]
   wall.swap(0, 5)
-  chain = tighten(wall, star(seed)) catch _ { return }
+  chain = try_tighten(wall, star(seed)) else return
   drive = Drive(Puzzle { wall, links: chain.links() }, chain)
   met = chain.track.legs.map(leg => leg.sprocket)
   if drive.stall() is not none or Set.of(met).size < met.size { return }

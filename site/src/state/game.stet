@@ -5,7 +5,7 @@ import storage
 import extra/undo
 import ../rules/address { window_at }
 import ../rules/back_streets { display_for }
-import ../rules/chain { Chain, Refusal, tighten }
+import ../rules/chain { Chain, Refusal, tighten, try_tighten }
 import ../rules/displays { Display }
 import ../rules/drive { Drive, Outcome }
 import ../rules/place { Number, Place }
@@ -136,11 +136,7 @@ pub fn follow_saved_chain() {
   show(latest)
 }
 
-fn saved_chain() -> Chain? { try_on(@saved_sketch) }
-
-pub fn try_on(sketch: [Point]) -> Chain? {
-  tighten(@wall, sketch) catch _ { return none }
-}
+fn saved_chain() -> Chain? { try_tighten(@wall, @saved_sketch) }
 
 task restore {
   await until not saved.is_loading

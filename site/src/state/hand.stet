@@ -1,4 +1,5 @@
 // What the player's hand is doing on the wall. Only one pointer at a time has a say.
+import ../rules/chain { try_tighten }
 import ../rules/drive { crank_index }
 import ../rules/limits { breach_by, rim_gap }
 import ../rules/point { Point, angle_near }
@@ -37,7 +38,7 @@ pub live is_threading = @gesture is :sketching(_) | :pulling(_, _, _)
 
 // The chain that letting go of a pull would leave.
 pub live preview = if @gesture is :pulling(opening, _, to) {
-  game.try_on(opening.through(to))
+  try_tighten(game.wall, opening.through(to))
 } else {
   none
 }
