@@ -10,7 +10,7 @@ import ../rules/displays { Display }
 import ../rules/drive { Drive, Outcome }
 import ../rules/place { Number, Place }
 import ../rules/point { Point }
-import ../rules/progress { Score }
+import ../rules/wins { Score }
 import ./crank
 import ./hand
 import ./saved
@@ -20,15 +20,16 @@ import ./workshop
 pub data Rejected { sketch: List<Point>, refusal: Refusal }
 
 // Something that was saved or sent, and can't be used.
-pub type Loss = chain | progress | bench | post | records | address
+pub type Loss = chain | progress | bench | shared_list | records | address
 
 // What was last open. Older pages left it out if it was a numbered window.
-data Detour { place: Place? = none }
-Detour is Json
+data LastOpen { place: Place? = none }
+LastOpen is Json
 
-live detour = storage.slot("detour", Detour {})
+// Its key is from when only the bench and the shared windows were saved here.
+live last_open = storage.slot("detour", LastOpen {})
 
-pub var place: Place = match @detour.value.place {
+pub var place: Place = match @last_open.value.place {
   some(last) if can_open(last) => last
   else => :numbered(saved.old_window)
 }
@@ -68,7 +69,7 @@ pub live can_undo = if workshop.is_building { workshop.can_undo } else { @histor
 live best_chain = if @place == :bench {
   workshop.best_chain
 } else {
-  saved.best_chain(@place, @puzzle)
+  saved.best_chain_at(@place, @puzzle)
 }
 
 // In Build the chain is only there to be seen.
@@ -104,7 +105,7 @@ pub fn open(wanted: Place) {
   }
 
   saved.visit(wanted)
-  @detour.set(Detour { place: wanted })
+  @last_open.set(LastOpen { place: wanted })
   if wanted == @place { return }
   @place = wanted
   @history.clear()
@@ -143,7 +144,8 @@ task restore {
   saved.take_in_old()
   @fitted = saved_chain()
 
-  // Opening an address ends a notice and can set the post aside, so it comes in between.
+  // Opening an address ends a notice and can set an older page's list aside, so it comes in
+  // between.
   unreadable = saved.losses()
   open_address()
   for loss in unreadable { report(loss) }

@@ -9,7 +9,7 @@ import ../rules/bench { Bench }
 import ../rules/cases {
   around_two, as_json, border, figure_of_eight, harbor, harbor_named, short_dip, side_dip,
 }
-import ../rules/progress { Score }
+import ../rules/wins { Score }
 
 with test_tabs
 

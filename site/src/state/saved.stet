@@ -5,12 +5,11 @@ import storage
 import ../rules/bench { Bench }
 import ../rules/chain { Chain }
 import ../rules/drive { Puzzle }
-import ../rules/old { Post, Progress }
+import ../rules/older_saves { OlderSharedPlay, OlderPlay }
 import ../rules/place { Number, Place, key_for }
 import ../rules/point { Point }
-import ../rules/post { Arrival, in_order, new_arrival }
-import ../rules/progress
-import ../rules/progress { Score, Sketch, Win, new_win, scores_from }
+import ../rules/arrivals { Arrival, in_order, new_arrival }
+import ../rules/wins { Score, Sketch, Win, best_chain, new_win, scores_from }
 import ./game
 import ./game { Loss }
 import ./workshop
@@ -21,8 +20,8 @@ live arrivals = storage.records<Arrival>("shared")
 live benches = storage.records<Bench>("bench", on.outside_change: workshop.follow_other_tab())
 
 // Older pages saved here.
-live old_progress = storage.slot("progress", Progress {}, on.outside_change: follow_older_page())
-live old_post = storage.slot("shared", Post {}, on.outside_change: follow_older_page())
+live old_progress = storage.slot("progress", OlderPlay {}, on.outside_change: follow_older_page())
+live old_shared = storage.slot("shared", OlderSharedPlay {}, on.outside_change: follow_older_page())
 live old_bench = storage.slot("bench", Bench(), on.outside_change: follow_older_page())
 
 pub live is_loading =
@@ -62,8 +61,8 @@ pub fn sketch(place: Place) -> List<Point> {
   @chains.all.get(key)?.points else @chains.all.get("old/{key}")?.points else []
 }
 
-pub fn best_chain(place: Place, puzzle: Puzzle) -> Chain? {
-  progress.best_chain(@wins.all, place, puzzle)
+pub fn best_chain_at(place: Place, puzzle: Puzzle) -> Chain? {
+  best_chain(@wins.all, place, puzzle)
 }
 
 pub fn visit(place: Place) {
@@ -101,10 +100,10 @@ pub fn change_bench<R: Owned, E>(make_change: fn(edit Bench) -> R fails E) -> R 
 // This goes under keys that begin with "old", so that a tab that's slow to open can't put it over
 // what another has played. Nothing is taken twice, since a crash can turn the slots back.
 pub fn take_in_old() {
-  post = @old_post.value
-  for code in post.codes { receive(code, 0) }
+  shared = @old_shared.value
+  for code in shared.codes { receive(code, 0) }
   take_in(@old_progress.value, number => :numbered(try Number.of(number)))
-  take_in(post.progress, number => :shared(try post.codes.get(number)))
+  take_in(shared.progress, number => :shared(try shared.codes.get(number)))
   if @old_bench.found is some(found) and not @benches.all.has("old") { @benches.set("old", found) }
 }
 
@@ -114,7 +113,7 @@ fn follow_older_page() {
   game.follow_saved_chain()
 }
 
-fn take_in(older: Progress, place_of: fn(Int) -> Place?) {
+fn take_in(older: OlderPlay, place_of: fn(Int) -> Place?) {
   for number, points in older.sketches {
     key = "old/{key_for(place_of(number) else continue)}"
     if not @chains.all.has(key) { @chains.set(key, Sketch { points }) }
@@ -145,7 +144,7 @@ pub fn losses() -> List<Loss> {
   causes: List<(Loss, Bool)> = [
     (:progress, @old_progress.is_unreadable),
     (:bench, @old_bench.is_unreadable),
-    (:post, @old_post.is_unreadable),
+    (:shared_list, @old_shared.is_unreadable),
     (:records, is_unavailable or not @unreadable_files.is_empty()),
   ]
   causes.filter(cause => cause.1).map(cause => cause.0)
@@ -166,7 +165,7 @@ task set_aside {
 fn set_aside_old(place: Place) {
   (key, is_unreadable) = match place {
     :numbered(_) => ("progress", @old_progress.is_unreadable)
-    :shared(_) => ("shared", @old_post.is_unreadable)
+    :shared(_) => ("shared", @old_shared.is_unreadable)
     :bench => ("bench", @old_bench.is_unreadable)
   }
 

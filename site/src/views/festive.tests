@@ -2,7 +2,7 @@ import test_tabs { css, open_tab }
 import ../player { go_to_number, sketch, store_chain, store_win, turn_crank, win }
 import ../rules/cases { border, harbor_named, side_dip, top_dip }
 import ../rules/displays { high_street }
-import ../rules/progress { Score }
+import ../rules/wins { Score }
 
 with test_tabs
 

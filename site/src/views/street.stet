@@ -5,7 +5,7 @@ import ../rules/address { name_and_wall_in }
 import ../rules/back_streets { back_street_name }
 import ../rules/displays { Display, high_street }
 import ../rules/place { Number, Place }
-import ../rules/progress { Score }
+import ../rules/wins { Score }
 import ../rules/sprocket { Role, Sprocket, wall_height, wall_width }
 import ../state/game
 import ../state/saved

@@ -80,12 +80,12 @@ pub table refused(refusal: Refusal) -> Str {
 }
 
 pub table lost(loss: Loss) -> Str {
-  :chain    => "The chain saved here no longer fits, so it was left off."
-  :progress => "Your saved progress couldn't be read, so the shop starts afresh."
-  :bench    => "Your bench couldn't be read, so the workshop starts afresh."
-  :post     => "Your list of shared windows couldn't be read, so it starts afresh."
-  :records  => "Some of what's saved couldn't be read, so it's left out."
-  :address  => "That address isn't a window that works."
+  :chain       => "The chain saved here no longer fits, so it was left off."
+  :progress    => "Your saved progress couldn't be read, so the shop starts afresh."
+  :bench       => "Your bench couldn't be read, so the workshop starts afresh."
+  :shared_list => "Your list of shared windows couldn't be read, so it starts afresh."
+  :records     => "Some of what's saved couldn't be read, so it's left out."
+  :address     => "That address isn't a window that works."
 }
 
 pub fn stalled(stall: Stall, transmission: Drive) -> Text {

@@ -2,9 +2,10 @@
 import json { Json }
 import ./place { Number }
 import ./point { Point }
-import ./progress { Score }
+import ./wins { Score }
 
-pub data Progress {
+// This is the play in the numbered windows, and which of them was open.
+pub data OlderPlay {
   window: Number = 1,
   sketches: Map<Int, List<Point>> = Map(),
   scores: Map<Int, Score> = Map(),
@@ -12,8 +13,8 @@ pub data Progress {
   best_sketches: Map<Int, List<Point>> = Map(),
 }
 
-pub Progress is Json
+pub OlderPlay is Json
 
 // A shared window's number in `progress` is its code's position.
-pub data Post { codes: List<Text> = [], progress: Progress = Progress {} }
-pub Post is Json
+pub data OlderSharedPlay { codes: List<Text> = [], progress: OlderPlay = OlderPlay {} }
+pub OlderSharedPlay is Json
