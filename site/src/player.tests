@@ -6,7 +6,8 @@ import ./rules/cases { harbor, top_dip }
 import ./rules/chain { Chain }
 import ./rules/drive { Puzzle }
 import ./rules/place { Number }
-import ./rules/wins { Score, Sketch, Win }
+import ./rules/wins { Score, Win }
+import ./rules/records { Sketch }
 import ./rules/sprocket { Sprocket }
 import ./views/words
 

@@ -12,6 +12,10 @@ pub fn in_order(arrivals: Map<Text, Arrival>) -> List<Text> {
   arrivals.keys().sorted_by(code => (arrivals[code].turn, code))
 }
 
+// An older page didn't note when a window came. With this for the time, its windows keep their
+// order.
+pub const unknown_time_ms = 0
+
 // The time puts it after a window that another tab has opened, and that this one has yet to hear
 // of.
 pub fn new_arrival(arrivals: Map<Text, Arrival>, code: Str, now_ms: Int) -> Arrival? {

@@ -224,6 +224,10 @@ pub fn Bench.keep_sketch(edit self, sketch: List<Point>) {
   @sketch = sketch
 }
 
+pub spec fn Bench.differs_only_in_sketch(self, other: Bench) -> Bool {
+  identical(self, Bench { ..other, sketch: @sketch })
+}
+
 fn Bench.chain(self) -> Chain? { try_tighten(@puzzle.wall, @sketch) }
 
 // The shortest chain that has won this wall. The supply may since have been cut below it.

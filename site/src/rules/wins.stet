@@ -1,13 +1,9 @@
-// The chains and wins that are remembered between visits.
+// The wins that are remembered between visits, and the scores and best chains that they give.
 import json { Json }
 import ./chain { Chain, try_tighten }
 import ./drive { Puzzle }
 import ./place { Place, key_for }
 import ./point { Point }
-
-// A chain is kept as a sketch, so whatever is read back has to pass the rules again.
-pub data Sketch { points: List<Point> }
-pub Sketch is Json
 
 pub data Score { links: Int, has_star: Bool }
 pub Score is Json
@@ -27,7 +23,11 @@ pub fn Win.key(self) -> Text {
   "{if @score.has_star { "star" } else { "done" }}/{@score.links}/{key_for(@place)}"
 }
 
-// So whatever a tab has yet to hear of, its win can only replace one that's just as good.
+// An older page that's still open may yet find a best chain for the same score, so this key has the
+// sketch's size too.
+pub fn Win.old_key(self) -> Text { "old/{@sketch.size}/{@key()}" }
+
+// Whatever a tab has yet to hear of, its win can only replace one that's just as good.
 pub proof fn only_ties_share_a_key(win: Win, other: Win) {
   claim if win.key() == other.key() { win.place == other.place and win.score == other.score }
 

@@ -10,7 +10,6 @@ import ../rules/displays { Display }
 import ../rules/drive { Drive, Outcome }
 import ../rules/place { Number, Place }
 import ../rules/point { Point }
-import ../rules/wins { Score }
 import ./crank
 import ./hand
 import ./saved
@@ -66,11 +65,7 @@ pub live is_driven = @transmission is some(it) and it.stall() is none
 pub live outcomes = @transmission?.outcomes(@wall) else []
 pub live can_undo = if workshop.is_building { workshop.can_undo } else { @history.can_undo() }
 
-live best_chain = if @place == :bench {
-  workshop.best_chain
-} else {
-  saved.best_chain_at(@place, @puzzle)
-}
+live best_chain = saved.best_chain(@place, @puzzle)
 
 // In Build the chain is only there to be seen.
 pub live has_chain_to_play = @fitted is not none and not workshop.is_building
@@ -183,9 +178,7 @@ fn report(loss: Loss) {
 task record_win {
   run while @is_won
 
-  (won, winner) = (@puzzle, @fitted else return)
-  par = @shopkeepers_chain?.links() else return workshop.record(won, winner)
-  saved.record(@place, won, winner, Score(winner.links(), par))
+  saved.keep_win(@place, @puzzle, @fitted else return, @shopkeepers_chain?.links())
 }
 
 // A sketch that's refused leaves the old chain where it was.

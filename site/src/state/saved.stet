@@ -6,10 +6,14 @@ import ../rules/bench { Bench }
 import ../rules/chain { Chain }
 import ../rules/drive { Puzzle }
 import ../rules/older_saves { OlderSharedPlay, OlderPlay }
-import ../rules/place { Number, Place, key_for }
+import ../rules/place { Number, Place }
 import ../rules/point { Point }
-import ../rules/arrivals { Arrival, in_order, new_arrival }
-import ../rules/wins { Score, Sketch, Win, best_chain, new_win, scores_from }
+import ../rules/arrivals { Arrival, in_order, new_arrival, unknown_time_ms }
+import ../rules/records {
+  Save, Sketch, bench_in, bench_key, best_chain_at, old_bench_key, save_for_old_sketch,
+  save_for_sketch, save_for_win, sketch_at,
+}
+import ../rules/wins { Win, scores_from }
 import ./game
 import ./game { Loss }
 import ./workshop
@@ -29,7 +33,7 @@ pub live is_loading =
 
 pub live scores = scores_from(@wins.all)
 pub live shared_codes = in_order(@arrivals.all)
-pub live bench = @benches.all.get("now") else @benches.all.get("old") else Bench()
+pub live bench = bench_in(@benches.all)
 pub live old_window = @old_progress.value.window
 
 // Records miss another tab's save if one of their own ends at the same moment. So the tabs tell
@@ -54,15 +58,10 @@ task tell_other_tabs {
   @channel?.post_message(none)
 }
 
-// A chain that was cleared is saved as an empty sketch.
-pub fn sketch(place: Place) -> List<Point> {
-  if place == :bench { return @bench.sketch }
-  key = key_for(place)
-  @chains.all.get(key)?.points else @chains.all.get("old/{key}")?.points else []
-}
+pub fn sketch(place: Place) -> List<Point> { sketch_at(place, @chains.all, @bench) }
 
-pub fn best_chain_at(place: Place, puzzle: Puzzle) -> Chain? {
-  best_chain(@wins.all, place, puzzle)
+pub fn best_chain(place: Place, puzzle: Puzzle) -> Chain? {
+  best_chain_at(place, puzzle, @wins.all, @bench)
 }
 
 pub fn visit(place: Place) {
@@ -75,36 +74,44 @@ fn receive(code: Str, now_ms: Int) {
 }
 
 pub fn keep_sketch(place: Place, points: List<Point>) {
-  if place == :bench { return change_bench(it => it.keep_sketch(points)) }
-
   // A reload can return to a shared window that the list has lost.
   visit(place)
-  @chains.set(key_for(place), Sketch { points })
+  write(save_for_sketch(place, points, @bench))
 }
 
-pub fn record(place: Place, puzzle: Puzzle, winner: Chain, score: Score) {
-  if new_win(@wins.all, place, puzzle, winner, score) is some(win) { @wins.set(win.key(), win) }
+pub fn keep_win(place: Place, won: Puzzle, winner: Chain, par: Int?) {
+  write(save_for_win(place, won, winner, par, @wins.all, @bench) else return)
 }
 
 pub fn change_bench<R: Owned, E>(make_change: fn(edit Bench) -> R fails E) -> R fails E {
   var changed = copy @bench
   outcome = make_change(edit changed)
-
-  // Saving it unchanged would cost the other tabs their Undo.
-  if changed == @bench { return outcome }
-  set_aside_old(:bench)
-  @benches.set("now", changed)
+  write(:bench(changed))
   outcome
 }
 
-// This goes under keys that begin with "old", so that a tab that's slow to open can't put it over
-// what another has played. Nothing is taken twice, since a crash can turn the slots back.
+fn write(take save: Save) {
+  match take save {
+    :chain(key, kept) => @chains.set(key, kept)
+    :win(key, win) => @wins.set(key, win)
+    :bench(changed) => {
+      // Saving it unchanged would cost the other tabs their Undo.
+      if changed == @bench { return }
+      set_aside_old(:bench)
+      @benches.set(bench_key, changed)
+    }
+  }
+}
+
+// Nothing is taken twice, since a crash can turn the slots back.
 pub fn take_in_old() {
   shared = @old_shared.value
-  for code in shared.codes { receive(code, 0) }
+  for code in shared.codes { receive(code, unknown_time_ms) }
   take_in(@old_progress.value, number => :numbered(try Number.of(number)))
   take_in(shared.progress, number => :shared(try shared.codes.get(number)))
-  if @old_bench.found is some(found) and not @benches.all.has("old") { @benches.set("old", found) }
+  if @old_bench.found is some(found) and not @benches.all.has(old_bench_key) {
+    @benches.set(old_bench_key, found)
+  }
 }
 
 fn follow_older_page() {
@@ -115,16 +122,13 @@ fn follow_older_page() {
 
 fn take_in(older: OlderPlay, place_of: fn(Int) -> Place?) {
   for number, points in older.sketches {
-    key = "old/{key_for(place_of(number) else continue)}"
-    if not @chains.all.has(key) { @chains.set(key, Sketch { points }) }
+    write(save_for_old_sketch(place_of(number) else continue, points, @chains.all) else continue)
   }
 
   for number, score in older.scores {
     place = place_of(number) else continue
     win = Win { place, score, sketch: older.best_sketches.get(number) else [] }
-
-    // An older page that's still open may yet find a best chain for the same score.
-    key = "old/{win.sketch.size}/{win.key()}"
+    key = win.old_key()
     if not @wins.all.has(key) { @wins.set(key, win) }
   }
 }

@@ -1,5 +1,6 @@
 import test_tabs { css, open_tab }
 import ../player { chooser, enter, go_to_workshop, status, store_win }
+import ../rules/wins { Score }
 
 with test_tabs
 

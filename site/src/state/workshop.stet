@@ -2,8 +2,7 @@
 import json { Json }
 import storage
 import ../rules/bench { Cost, Edit, Step }
-import ../rules/chain { Chain }
-import ../rules/drive { Puzzle, crank_index }
+import ../rules/drive { crank_index }
 import ../rules/limits { Breach }
 import ./game
 import ./hand
@@ -28,7 +27,6 @@ var choice = crank_index
 var steps = List<Step>()
 
 pub live bench = saved.bench
-pub live best_chain = @bench.best_chain()
 pub live offer = @bench.offer()
 pub live is_building = game.place == :bench and @mode == :building
 pub live can_undo = not @steps.is_empty()
@@ -129,5 +127,3 @@ pub fn follow_other_tab() {
   forget_edits()
   game.follow_saved_chain()
 }
-
-pub fn record(won: Puzzle, winner: Chain) { saved.change_bench(it => it.record(won, winner)) }
