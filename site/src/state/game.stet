@@ -12,8 +12,11 @@ import ../rules/place { Number, Place }
 import ../rules/point { Point }
 import ./crank
 import ./hand
+import ./older
 import ./saved
 import ./snap
+import ./stores
+import ./unreadable
 import ./workshop
 
 pub data Rejected { sketch: List<Point>, refusal: Refusal }
@@ -30,7 +33,7 @@ live last_open = storage.slot("detour", LastOpen {})
 
 pub var place: Place = match @last_open.value.place {
   some(last) if can_open(last) => last
-  else => :numbered(saved.old_window)
+  else => :numbered(older.progress.value.window)
 }
 
 // Nothing can be shown or played until what's saved has been read.
@@ -135,15 +138,15 @@ pub fn follow_saved_chain() {
 fn saved_chain() -> Chain? { try_tighten(@wall, @saved_sketch) }
 
 task restore {
-  await until not saved.is_loading
-  saved.take_in_old()
+  await until not stores.is_loading
+  older.take_in()
   @fitted = saved_chain()
 
   // Opening an address ends a notice and can set an older page's list aside, so it comes in
   // between.
-  unreadable = saved.losses()
+  unread = unreadable.losses()
   open_address()
-  for loss in unreadable { report(loss) }
+  for loss in unread { report(loss) }
   @is_ready = true
 }
 

@@ -5,7 +5,6 @@ import ../player {
   Chooser, axles, bench_with, chooser, enter, expect_both_chains, gauge, go_to, go_to_workshop,
   links_used, sketch, status, store_as_older_page, turn_crank,
 }
-import ../rules/bench { Bench }
 import ../rules/cases {
   around_two, as_json, border, figure_of_eight, harbor, harbor_named, short_dip, side_dip,
 }
@@ -102,13 +101,13 @@ test "an older page's shared windows keep their order and their play, and a new 
   set_time_limit(2m)
   codes = json.encode(["Pier", "Dock"].map(harbor_named))
   sketches = "[[1,{as_json(side_dip)}]]"
-  progress = `{"sketches":`
+  play = `{"sketches":`
     + sketches
     + `,"best_sketches":`
     + sketches
     + `,"scores":[[1,{"links":174,"has_star":false}]]}`
   tab = open_blank_tab()
-  store_as_older_page(tab, "shared", `{"codes":` + codes + `,"progress":` + progress + "}")
+  store_as_older_page(tab, "shared", `{"codes":` + codes + `,"progress":` + play + "}")
   tab.visit("/#{harbor_named("Bay")}")
   if each(false, true) { tab.reload() }
   expect chooser(tab).shared
