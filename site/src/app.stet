@@ -1,10 +1,12 @@
 import icons { Icon }
 import widgets/shortcuts
-import ./state/game
+import ./state/current
 import ./state/keys
 import ./state/music
 import ./state/saved
 import ./state/screen
+import ./state/startup
+import ./state/winning
 import ./state/workshop
 import ./views/festive { Crowd, Lights }
 import ./views/help { Help }
@@ -15,7 +17,7 @@ import ./views/ticket { Ticket }
 import ./views/wall { Wall }
 
 view Page() {
-  if game.is_ready { <Shop/> }
+  if startup.is_ready { <Shop/> }
 }
 
 view Shop() {
@@ -25,7 +27,7 @@ view Shop() {
 
   task start_at_the_top {
     run while screen.is_on_end
-    restart on game.place
+    restart on current.place
 
     Window.scroll_into_view("fascia")
   }
@@ -54,11 +56,11 @@ view Shop() {
     </header>
     <div class="awning"></div>
     <main>
-      <div class="frame"><Lights are_on={game.is_won}/><Wall/><Sill/></div>
+      <div class="frame"><Lights are_on={winning.is_won}/><Wall/><Sill/></div>
       <Ticket/>
     </main>
     // Word gets around, so each window that's done brings one more onlooker.
-    <Crowd size={if game.is_won { min(saved.scores.size + 3, 15) } else { 0 }}/>
+    <Crowd size={if winning.is_won { min(saved.scores.size + 3, 15) } else { 0 }}/>
     if @shows_help { <Help on.close={@shows_help = false}/> }
     if @is_choosing { <Street on.close={@is_choosing = false}/> }
     if workshop.question is some(question) { <Asking question={question}/> }

@@ -5,8 +5,11 @@ import ../rules/limits { breach_by, rim_gap }
 import ../rules/point { Point, angle_near }
 import ../rules/pull { Opening, grab }
 import ../rules/sprocket { Sprocket, wall_height, wall_width }
+import ./controls
 import ./crank
+import ./current
 import ./game
+import ./losses
 import ./workshop
 
 // A sketch gets a new point each time that the hand has moved this far.
@@ -33,12 +36,12 @@ pub type Gesture =
 pub var gesture = Gesture.resting
 var pointer = 0
 
-live crank_axle = game.wall[crank_index].center()
+live crank_axle = current.wall[crank_index].center()
 pub live is_threading = @gesture is :sketching(_) | :pulling(_, _, _)
 
 // The chain that letting go of a pull would leave.
 pub live preview = if @gesture is :pulling(opening, _, to) {
-  try_tighten(game.wall, opening.through(to))
+  try_tighten(current.wall, opening.through(to))
 } else {
   none
 }
@@ -51,7 +54,7 @@ pub live carried: (Sprocket, Sprocket)? = if @gesture is :carrying(sprocket, fro
 }
 
 pub live carried_breach = if @carried is some((was, now)) {
-  breach_by(now, game.wall.filter(other => other != was))
+  breach_by(now, current.wall.filter(other => other != was))
 } else {
   none
 }
@@ -64,23 +67,23 @@ fn shifted(sprocket: Sprocket, offset: Point) -> Sprocket {
 pub fn press(id: Int, at: Point) {
   if @gesture != :resting and @pointer != keyboard and @pointer != id { return }
   game.forget_rejected()
-  game.forget_losses()
+  losses.forget_all()
   @pointer = id
   @gesture = if workshop.is_building { pick_up(at) } else { gesture_at(at) }
 }
 
 // Half the gap between rims belongs to each, which makes an idler large enough for a finger.
 fn pick_up(at: Point) -> Gesture {
-  i = game.wall.find_where(it => it.center().distance(at) <= it.radius() + rim_gap / 2.0)
+  i = current.wall.find_where(it => it.center().distance(at) <= it.radius() + rim_gap / 2.0)
     else return :resting
   workshop.choose(i)
-  :touching_sprocket(game.wall[i], at)
+  :touching_sprocket(current.wall[i], at)
 }
 
 fn gesture_at(at: Point) -> Gesture {
   fitted = game.fitted else return :sketching([at])
   if at.distance(@crank_axle) <= handle_reach { return :touching_crank(at) }
-  opening = grab(game.wall, fitted.track, at, chain_reach) else return :sketching([at])
+  opening = grab(current.wall, fitted.track, at, chain_reach) else return :sketching([at])
   :pulling(opening, at, at)
 }
 
@@ -116,11 +119,13 @@ pub fn release(id: Int) {
       workshop.apply(:move(sprocket, landed.x, landed.y))
     }
     :pulling(opening, from, to) => if from.distance(to) > tap_reach {
-      game.thread(opening.through(to))
+      game.tighten_and_save(opening.through(to))
     }
-    :touching_crank(_) => game.toggle_crank()
+    :touching_crank(_) => controls.toggle_crank()
     :sketching(points) => {
-      if points.any(point => point.distance(points[0]) > tap_reach) { game.thread(points) }
+      if points.any(point => point.distance(points[0]) > tap_reach) {
+        game.tighten_and_save(points)
+      }
     }
   }
 }

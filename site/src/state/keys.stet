@@ -1,9 +1,11 @@
 // Playing from the keyboard, where a cursor on the wall stands in for the pointer.
 import widgets/shortcuts { Command }
 import ../rules/point { Point }
+import ./controls
 import ./game
 import ./hand { keyboard }
 import ./screen
+import ./shopkeeper
 import ./workshop
 
 const stride = 20.0
@@ -21,9 +23,9 @@ pub var cursor = Point(60, 60)
 
 pub fn run(shortcut: Shortcut) {
   match shortcut {
-    :turn_crank => game.toggle_crank()
-    :take_back => game.take_back()
-    :hint => game.ask_for_hint()
+    :turn_crank => controls.toggle_crank()
+    :take_back => controls.take_back()
+    :hint => shopkeeper.ask_for_hint()
     :cancel => {
       hand.cancel()
       game.forget_rejected()

@@ -1,5 +1,5 @@
 // Setting aside what can't be read, so that no later save destroys it.
-import ./game { Loss }
+import ./losses { Loss }
 import ./older
 import ./stores
 

@@ -4,6 +4,7 @@ import storage
 import ../rules/bench { Cost, Edit, Step }
 import ../rules/drive { crank_index }
 import ../rules/limits { Breach }
+import ./current
 import ./game
 import ./hand
 import ./saved
@@ -28,7 +29,7 @@ var steps = List<Step>()
 
 pub live bench = saved.bench
 pub live offer = @bench.offer()
-pub live is_building = game.place == :bench and @mode == :building
+pub live is_building = current.place == :bench and @mode == :building
 pub live can_undo = not @steps.is_empty()
 
 // The index of the sprocket that's being worked on.
@@ -69,8 +70,8 @@ pub fn copy_open_window() {
 }
 
 fn make_copy() {
-  change = Edit.copy_window(game.name, game.puzzle)
-  game.open(:bench)
+  change = Edit.copy_window(current.name, current.puzzle)
+  current.open(:bench)
   switch(:building)
   choose(crank_index)
   apply(change)

@@ -7,18 +7,18 @@ import ../rules/displays { Display, high_street }
 import ../rules/place { Number, Place }
 import ../rules/wins { Score }
 import ../rules/sprocket { Role, Sprocket, wall_height, wall_width }
-import ../state/game
+import ../state/current
 import ../state/saved
 import ../state/workshop
 
 pub view Street(on.close) {
-  var wanted: Number? = Number.of(max(game.number else 0, high_street.size) + 1)
+  var wanted: Number? = Number.of(max(current.number else 0, high_street.size) + 1)
   live done = done_back_streets()
 
   fn choose(number: Int) { go(:numbered(Number.of(number) else return)) }
 
   fn go(place: Place) {
-    game.open(place)
+    current.open(place)
     on.close()
   }
 
@@ -32,7 +32,7 @@ pub view Street(on.close) {
     <button
       class="plain workshop"
       aria-label="Workshop"
-      aria-current={if game.place == :bench { "true" }}
+      aria-current={if current.place == :bench { "true" }}
       on.click={go(:bench)}
     >
       <Plan wall={workshop.bench.puzzle.wall}/>
@@ -73,7 +73,7 @@ pub view Street(on.close) {
 view Tile(number: Number, display: Display, on.choose) {
   <button
     class="plain tile"
-    aria-current={if number == game.number { "true" }}
+    aria-current={if number == current.number { "true" }}
     on.click={on.choose()}
   >
     <Plan wall={display.puzzle.wall}/>
@@ -96,7 +96,11 @@ fn done_back_streets() -> List<Number> {
 }
 
 view BackStreet(number: Number, on.choose) {
-  <button class="plain" aria-current={if number == game.number { "true" }} on.click={on.choose()}>
+  <button
+    class="plain"
+    aria-current={if number == current.number { "true" }}
+    on.click={on.choose()}
+  >
     <b>"{number}. {back_street_name(number)}"</b>
     <Standing score={saved.scores.get(:numbered(number))}/>
   </button>
@@ -107,7 +111,7 @@ view Shared(code: Str, on.choose) {
 
   <button
     class="plain tile"
-    aria-current={if game.place == :shared(code) { "true" }}
+    aria-current={if current.place == :shared(code) { "true" }}
     on.click={on.choose()}
   >
     <Plan wall={wall}/>

@@ -3,9 +3,12 @@ import icons { Icon }
 import widgets/tabs
 import ../rules/place { Number }
 import ../rules/sprocket { Spin, Toy }
+import ../state/current
 import ../state/game
 import ../state/hand
 import ../state/screen
+import ../state/shopkeeper
+import ../state/winning
 import ../state/workshop
 import ../state/workshop { Mode }
 import ./share { Share }
@@ -16,16 +19,16 @@ pub view Ticket() {
   <aside class="ticket">
     <div class="job">
       <hgroup>
-        <p class="eyebrow">{words.heading(game.place)}</p>
-        <h2>{game.name}</h2>
+        <p class="eyebrow">{words.heading(current.place)}</p>
+        <h2>{current.name}</h2>
       </hgroup>
-      if game.display is some(display) { <p class="note">{display.note}</p> } else { <Modes/> }
+      if current.display is some(display) { <p class="note">{display.note}</p> } else { <Modes/> }
       <Gauge
         used={hand.preview?.links() else game.fitted?.links() else 0}
-        supplied={game.puzzle.links}
+        supplied={current.puzzle.links}
       />
     </div>
-    if game.place == :bench {
+    if current.place == :bench {
       <tabs.Panel id="mode" class="bench">
         if workshop.is_building { <Tools/> } else { <Toys/> }
         <Share/>
@@ -33,8 +36,8 @@ pub view Ticket() {
     } else {
       <Toys/>
     }
-    if game.is_won and game.fitted is some(chain) { <Verdict links={chain.links()}/> }
-    if game.place != :bench {
+    if winning.is_won and game.fitted is some(chain) { <Verdict links={chain.links()}/> }
+    if current.place != :bench {
       <button class="copy" on.click={workshop.copy_open_window()}>
         <Icon name={icons.hammer}/>"Copy to the workshop"
       </button>
@@ -60,16 +63,16 @@ view Modes() {
 
 view Toys() {
   <ul class="toys">
-    for i, sprocket in game.wall key i {
+    for i, sprocket in current.wall key i {
       if sprocket.role is :toy(toy, wants) { <ToyLine index={i} toy={toy} wants={wants}/> }
     }
-    if not game.puzzle.has_toy() { <li>"There are no toys yet."</li> }
+    if not current.puzzle.has_toy() { <li>"There are no toys yet."</li> }
   </ul>
 }
 
 view ToyLine(index: Int, toy: Toy, wants: Spin) {
   <li>
-    if game.outcome(index) is some(outcome) {
+    if winning.outcome(index) is some(outcome) {
       <i class={if outcome == :right { "good" } else { "bad" }}>
         <Icon name={if outcome == :right { icons.check } else { icons.x }}/>
       </i>
@@ -103,15 +106,15 @@ view Verdict(links: Int) {
     Window.scroll_into_view("verdict")
   }
 
-  par = game.shopkeepers_chain?.links()
+  par = shopkeeper.chain?.links()
 
   <div id="verdict" class="verdict">
     <h3>
       if par is some(count) and links <= count { "★ " } "It works!"
     </h3>
     <p>{words.verdict(links, par)}</p>
-    if game.number is some(number) and Number.of(number + 1) is some(next) {
-      <button class="primary" on.click={game.open(:numbered(next))}>
+    if current.number is some(number) and Number.of(number + 1) is some(next) {
+      <button class="primary" on.click={current.open(:numbered(next))}>
         "Next window"<Icon name={icons.arrow_right}/>
       </button>
     }

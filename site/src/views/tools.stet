@@ -3,7 +3,7 @@ import icons { Icon }
 import widgets/tooltips
 import ../rules/limits { teeth_for }
 import ../rules/sprocket { Role, Spin, Sprocket, Teeth, Toy }
-import ../state/game
+import ../state/current
 import ../state/workshop
 import ./toys { Scene }
 import ./typing { FocusHolder }
@@ -16,18 +16,18 @@ pub view Tools() {
   <div class="tools">
     <Tray/>
     <tooltips.Tooltips/>
-    <Chosen sprocket={game.wall[workshop.chosen]}/>
+    <Chosen sprocket={current.wall[workshop.chosen]}/>
     if @is_typing { <FocusHolder/> }
     <div class="fields label" on.input={@is_typing = true} on.focusout={@is_typing = false}>
       <label>
         "Name"
-        <input value={game.name} on.change={workshop.apply(:rename(value))}/>
+        <input value={current.name} on.change={workshop.apply(:rename(value))}/>
       </label>
       <label>
         "Supply of links"
         <input
           inputmode="numeric"
-          value="{game.puzzle.links}"
+          value="{current.puzzle.links}"
           on.change={workshop.resupply(value)}
         />
       </label>
@@ -42,7 +42,7 @@ view Tray() {
     for toy in Toy.all {
       <Part
         role={:toy(toy, :clockwise)}
-        class.used={game.wall.any(sprocket => sprocket.role is :toy(its, _) and its == toy)}
+        class.used={current.wall.any(sprocket => sprocket.role is :toy(its, _) and its == toy)}
       >
         <Scene toy={toy} time={0.0}/>
       </Part>
@@ -77,8 +77,8 @@ view Chosen(sprocket: Sprocket) {
   <div class="chosen" role="group" aria-label="The chosen sprocket">
     <div class="fields which">
       <select aria-label="Sprocket" value={workshop.chosen} on.change={workshop.choose(value)}>
-        for i in 0..game.wall.size {
-          <option value={i}>{words.sprocket_title(game.wall, i)}</option>
+        for i in 0..current.wall.size {
+          <option value={i}>{words.sprocket_title(current.wall, i)}</option>
         }
       </select>
       <button on.click={workshop.remove_chosen()}><Icon name={icons.trash_2}/>"Remove"</button>

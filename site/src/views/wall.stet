@@ -1,11 +1,14 @@
 // The pegboard in the shop window, and all that's mounted on it.
 import ../rules/sprocket { wall_height, wall_width }
 import ../state/crank
+import ../state/current
 import ../state/game
 import ../state/hand
 import ../state/keys
 import ../state/screen
+import ../state/shopkeeper
 import ../state/snap
+import ../state/winning
 import ../state/workshop
 import ./guides { Guides }
 import ./hints { Demonstration, Hints }
@@ -36,17 +39,17 @@ pub view Wall() {
 
 view Contents() {
   live wall = if hand.carried is some((was, now)) {
-    game.wall.map(sprocket => if sprocket == was { now } else { sprocket })
+    current.wall.map(sprocket => if sprocket == was { now } else { sprocket })
   } else {
-    game.wall
+    current.wall
   }
 
   <Pegboard/>
   if workshop.is_building { <Guides wall={@wall}/> }
   for i, sprocket in @wall key i { <Mount index={i} sprocket={sprocket}/> }
-  if game.number == 1 and game.fitted is none and not hand.is_threading { <Demonstration/> }
+  if current.number == 1 and game.fitted is none and not hand.is_threading { <Demonstration/> }
   <Threading/>
-  if game.shopkeepers_chain is some(chain) { <Hints track={chain.track} count={game.hints}/> }
+  if shopkeeper.chain is some(chain) { <Hints track={chain.track} count={shopkeeper.hints}/> }
   <circle class="cursor" cx={keys.cursor.x} cy={keys.cursor.y} r="14"/>
 }
 
@@ -57,10 +60,10 @@ view Threading() {
     <g class.faded={hand.is_threading or hand.carried is not none or game.rejected is not none}>
       <Links
         chain={chain}
-        supplied={game.puzzle.links}
+        supplied={current.puzzle.links}
         travel={if game.is_driven { crank.travel } else { 0.0 }}
       />
-      for i, sprocket in game.wall key i {
+      for i, sprocket in current.wall key i {
         if sprocket.role != :idler { <ToothCount chain={chain} sprocket={i}/> }
         <Fault index={i} sprocket={sprocket}/>
       }
@@ -79,7 +82,7 @@ view Pegboard() {
       <circle cx="17.5" cy="17.5" r="2.2" fill="#0004"/>
     </pattern>
     <radialGradient id="lamplight" cy="0.3" r="0.8">
-      <stop offset="0" stop-color={if game.is_won { "#a8664e" } else { "#54405a" }}/>
+      <stop offset="0" stop-color={if winning.is_won { "#a8664e" } else { "#54405a" }}/>
       <stop offset="1" stop-color="#231c30"/>
     </radialGradient>
     <clipPath id="porthole"><circle r="50"/></clipPath>

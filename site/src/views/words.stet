@@ -6,7 +6,7 @@ import ../rules/limits
 import ../rules/limits { Breach }
 import ../rules/place { Place }
 import ../rules/sprocket { Role, Sprocket, Toy }
-import ../state/game { Loss }
+import ../state/losses { Loss }
 import ../state/workshop { Notice, Question }
 
 pub table heading(place: Place) -> Text {
