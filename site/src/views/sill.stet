@@ -11,6 +11,7 @@ import ../state/shopkeeper
 import ../state/winning
 import ../state/workshop
 import ./words
+import ./words { Advice }
 
 pub view Sill() {
   // On a phone, the tools may have been scrolled to.
@@ -54,35 +55,38 @@ view Tool(label: Str, children: view(), ...button) {
   <button aria-label={label} ...>children()<span class="wide-only">{label}</span></button>
 }
 
+// The line says one thing at a time. What the hand is doing comes first, since it's soon over. Then
+// comes whatever has just gone wrong, and only then the advice, which can always wait.
 fn status() -> Text {
-  if hand.gesture is :sketching(_) { return "Let go to close the loop and pull it tight." }
+  about_the_hand() else about_a_setback() else words.advised(advice())
+}
+
+fn about_the_hand() -> Text? {
+  if hand.gesture is :sketching(_) { return words.handling(:sketching) }
   if hand.is_threading {
-    return if hand.preview is none {
-      "The chain can't go there."
-    } else {
-      "Pull the chain over a sprocket, and let go."
-    }
+    return words.handling(:pulling(can_go: hand.preview is not none))
   }
 
   if hand.carried_breach is some(breach) { return words.breached(breach) }
-  if hand.carried is some((_, now)) { return "Let go to hang it at ({now.x}, {now.y})." }
-  if game.rejected is some(rejected) { return words.refused(rejected.refusal) }
+  (_, now) = try hand.carried
+  words.handling(:hanging(now.x, now.y))
+}
+
+// A refused sketch is still drawn on the wall, so it's explained ahead of any notice.
+fn about_a_setback() -> Text? {
+  if game.rejected is some(rejected) { return "{words.refused(rejected.refusal)}" }
   var notices = losses.reported.map(loss => "{words.lost(loss)}")
   if workshop.notice is some(notice) { notices.push(words.noticed(notice)) }
-  if not notices.is_empty() { return notices.join(" ") }
-  if workshop.is_building {
-    tray = if screen.is_on_end { "the tray below" } else { "the tray" }
-    return "Add toys from {tray}, and drag them into place. Then choose Try."
-  }
+  if notices.is_empty() { none } else { notices.join(" ") }
+}
 
-  if not current.puzzle.has_toy() { return "A wall with no toy can't be won. Add one in Build." }
-  drive = game.transmission else return "Press on the wall, and drag to sketch a loop."
-  if drive.stall() is some(stall) { return words.stalled(stall, drive) }
-  if winning.is_won { return "Everything turns the right way!" }
-  if not crank.has_turned_once {
-    return "The chain is on. Turn the crank, and watch the toys."
-  }
-
-  wrong = game.outcomes.count(outcome => outcome != :right)
-  "{wrong.with_noun("toy has", "toys have")} gone wrong. Drag the chain to change it, or sketch anew."
+// This names the first thing that's missing on the way to a win.
+fn advice() -> Advice {
+  if workshop.is_building { return :build(is_tray_below: screen.is_on_end) }
+  if not current.puzzle.has_toy() { return :add_a_toy }
+  drive = game.transmission else return :sketch
+  if drive.stall() is some(stall) { return :unstall(stall, drive) }
+  if not crank.has_turned_once { return :turn_the_crank }
+  if winning.is_won { return :won }
+  :mend(wrong_toys: game.outcomes.count(outcome => outcome != :right))
 }

@@ -73,6 +73,44 @@ table acts(toy: Toy) -> (Str, Str) {
   :clock   => ("keeps time", "heads for yesterday")
 }
 
+// What the hand is in the middle of.
+pub type Handling = sketching | pulling(can_go: Bool) | hanging(x: Int, y: Int)
+
+pub table handling(doing_now: Handling) -> Text {
+  :sketching      => "Let go to close the loop and pull it tight."
+  :pulling(true)  => "Pull the chain over a sprocket, and let go."
+  :pulling(false) => "The chain can't go there."
+  :hanging(x, y)  => "Let go to hang it at ({x}, {y})."
+}
+
+// What to do next.
+pub type Advice =
+  | build(is_tray_below: Bool)
+  | add_a_toy
+  | sketch
+  | unstall(Stall, Drive)
+  | turn_the_crank
+  | mend(wrong_toys: Int)
+  | won
+
+pub fn advised(advice: Advice) -> Text {
+  match advice {
+    :build(is_tray_below) => {
+      tray = if is_tray_below { "the tray below" } else { "the tray" }
+      "Add toys from {tray}, and drag them into place. Then choose Try."
+    }
+    :add_a_toy => "A wall with no toy can't be won. Add one in Build."
+    :sketch => "Press on the wall, and drag to sketch a loop."
+    :unstall(stall, transmission) => stalled(stall, transmission)
+    :turn_the_crank => "The chain is on. Turn the crank, and watch the toys."
+    :mend(wrong_toys) => {
+      toys_have = wrong_toys.with_noun("toy has", "toys have")
+      "{toys_have} gone wrong. Drag the chain to change it, or sketch anew."
+    }
+    :won => "Everything turns the right way!"
+  }
+}
+
 pub table refused(refusal: Refusal) -> Str {
   :hooks_too_little => "That loop fell off. It has to go around two sprockets or more."
   :tangled(_)       => "Pulled tight, that loop would run into itself at the red ring."
@@ -88,7 +126,7 @@ pub table lost(loss: Loss) -> Str {
   :address     => "That address isn't a window that works."
 }
 
-pub fn stalled(stall: Stall, transmission: Drive) -> Text {
+fn stalled(stall: Stall, transmission: Drive) -> Text {
   missing = (transmission.links_needed - transmission.links_supplied).with_noun("link", "links")
   match stall {
     :too_short => "The ends don't meet. Find a way that's {missing} shorter."
