@@ -3,7 +3,7 @@ import icons { Icon }
 import widgets/dialog
 import ../rules/address { name_and_wall_in }
 import ../rules/back_streets { back_street_name }
-import ../rules/displays { Display, high_street }
+import ../rules/displays { high_street }
 import ../rules/place { Number, Place }
 import ../rules/wins { Score }
 import ../rules/sprocket { Role, Sprocket, wall_height, wall_width }
@@ -14,8 +14,6 @@ import ../state/workshop
 pub view Street(on.close) {
   var wanted: Number? = Number.of(max(current.number else 0, high_street.size) + 1)
   live done = done_back_streets()
-
-  fn choose(number: Int) { go(:numbered(Number.of(number) else return)) }
 
   fn go(place: Place) {
     current.open(place)
@@ -42,18 +40,23 @@ pub view Street(on.close) {
     </button>
     <div class="tiles">
       for i, display in high_street key i {
-        <Tile number={i + 1} display={display} on.choose={choose(i + 1)}/>
+        <Choice
+          place={:numbered(i + 1)}
+          title="{i + 1}. {display.name}"
+          wall={display.puzzle.wall}
+          on.choose={go(value)}
+        />
       }
     </div>
     if not saved.shared_codes.is_empty() {
       <h3>"Shared windows"</h3>
       <ul class="shared" aria-label="Shared windows">
         for code in saved.shared_codes {
-          <li><Shared code={code} on.choose={go(:shared(code))}/></li>
+          <li><SharedChoice code={code} on.choose={go(value)}/></li>
         }
       </ul>
     }
-    <form class="row" on.submit={choose(@wanted else return)}>
+    <form class="row" on.submit={go(:numbered(@wanted else return))}>
       <label class="row">
         "There are more in the back streets. Number"
         <input inputmode="numeric" size="4" value={edit @wanted}/>
@@ -63,23 +66,38 @@ pub view Street(on.close) {
     if not @done.is_empty() {
       <ul class="back-streets" aria-label="Back streets that are done">
         for number in @done {
-          <li><BackStreet number={number} on.choose={choose(number)}/></li>
+          <li>
+            <Choice
+              place={:numbered(number)}
+              title="{number}. {back_street_name(number)}"
+              on.choose={go(value)}
+            />
+          </li>
         }
       </ul>
     }
   </dialog.Dialog>
 }
 
-view Tile(number: Number, display: Display, on.choose) {
+// A window's button, which is a tile if it has a picture of its wall.
+view Choice(place: Place, title: Str, wall: [Sprocket]? = none, on.choose: Place) {
   <button
-    class="plain tile"
-    aria-current={if number == current.number { "true" }}
-    on.click={on.choose()}
+    class="plain"
+    class.tile={wall is not none}
+    aria-current={if current.place == place { "true" }}
+    on.click={on.choose(place)}
   >
-    <Plan wall={display.puzzle.wall}/>
-    <b>"{number}. {display.name}"</b>
-    <Standing score={saved.scores.get(:numbered(number))}/>
+    if wall is some(pictured) { <Plan wall={pictured}/> }
+    <b>{title}</b>
+    <Standing score={saved.scores.get(place)}/>
   </button>
+}
+
+// This is a view of its own so that a code isn't read again each time that the chooser is drawn.
+view SharedChoice(code: Str, on.choose: Place) {
+  (name, wall) = name_and_wall_in(code) else ("A window that can't be read", [])
+
+  <Choice place={:shared(code)} title={name} wall={wall} on.choose={on.choose(value)}/>
 }
 
 view Plan(wall: [Sprocket]) {
@@ -93,31 +111,6 @@ view Plan(wall: [Sprocket]) {
 fn done_back_streets() -> List<Number> {
   numbers = saved.scores.keys().filter_map(place => if place is :numbered(it) { it } else { none })
   numbers.filter(number => number > high_street.size).sorted()
-}
-
-view BackStreet(number: Number, on.choose) {
-  <button
-    class="plain"
-    aria-current={if number == current.number { "true" }}
-    on.click={on.choose()}
-  >
-    <b>"{number}. {back_street_name(number)}"</b>
-    <Standing score={saved.scores.get(:numbered(number))}/>
-  </button>
-}
-
-view Shared(code: Str, on.choose) {
-  (name, wall) = name_and_wall_in(code) else ("A window that can't be read", [])
-
-  <button
-    class="plain tile"
-    aria-current={if current.place == :shared(code) { "true" }}
-    on.click={on.choose()}
-  >
-    <Plan wall={wall}/>
-    <b>{name}</b>
-    <Standing score={saved.scores.get(:shared(code))}/>
-  </button>
 }
 
 view Standing(score: Score?) {
