@@ -1,5 +1,7 @@
 import test_tabs { css, open_tab, wait }
-import ./player { drag_through, gauge, links_used, sketch, status }
+import ./player {
+  drag_through, gauge, go_to_workshop, links_used, move_to, share, sketch, status, win,
+}
 import ./rules/cases { around_two, border, figure_of_eight }
 
 with test_tabs
@@ -88,6 +90,23 @@ test "muting lasts after a reload" {
   tab.reload()
   tab.click("Unmute")
   expect tab.is_visible("Mute")
+}
+
+test "the steps in README.md win the first window, and then build and share one" {
+  set_time_limit(2m)
+  tab = open_tab("/")
+  win(tab, border)
+  expect tab.is_visible("115 of 120 links") and tab.is_visible("★ It works!")
+
+  go_to_workshop(tab)
+  tab.click("Add the drummer")
+  move_to(tab, 900, 350)
+  tab.click("Try")
+  win(tab, border)
+  expect links_used(tab) == 101
+  friend = open_tab(share(tab), browser: "friend")
+  win(friend, border)
+  expect friend.is_visible("That's as short as the shopkeeper's own chain.")
 }
 
 test "random clicks and keys never break the page" {
