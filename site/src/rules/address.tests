@@ -4,7 +4,6 @@ import ./cases {
   border, chain_on, harbor, harbor_code, harbor_name, long_pinch, top_dip, waist, waist_code,
 }
 import ./displays { crank_at, idler, route, toy }
-import ./drive { Drive }
 import ./helpers { pulled_about }
 import ./limits { breach_by }
 import ./sprocket { Toy, wall_height, wall_width }

@@ -4,7 +4,7 @@ import ./carry { carry }
 import ./chain { Chain, try_tighten }
 import ./displays { crank_at }
 import ./drive { Puzzle }
-import ./limits { Breach, find_breach, keeps_limits, most_links }
+import ./limits { find_breach, keeps_limits, most_links }
 import ./point { Point }
 import ./room { find_room }
 import ./sprocket { Role, Sprocket }
@@ -190,8 +190,7 @@ pub fn Bench.win_at_stake(self, step: Step) -> Chain? {
 }
 
 // The chains that are there now can only stay if their wall does. The page takes steps back in
-// order, so it never finds another wall than a new name or supply left, but a Step can't ensure
-// that.
+// order, so it never meets the second case, but nothing stops another caller from skipping one.
 fn Bench.undo_restores_chains(self, step: Step) -> Bool {
   step.disturbed_chains or step.before.puzzle.wall != @puzzle.wall
 }

@@ -1,5 +1,6 @@
 import ./cases { border, chain_on, harbor, side_dip, top_dip }
 import ./displays { idler, toy }
+import ./limits { Breach }
 import ./sprocket { Toy }
 
 fn harbor_bench() -> Bench {

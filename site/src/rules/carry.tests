@@ -1,5 +1,5 @@
 import random
-import ./cases { border, chain_on, harbor, long_pinch, side_dip, top_dip, waist }
+import ./cases { chain_on, harbor, long_pinch, side_dip, top_dip, waist }
 import ./chain { tighten }
 import ./displays { high_street }
 import ./helpers { any_wall, ccw, cw, idlers, is_roomy, moved, points, woven_chain }

@@ -5,7 +5,7 @@ import ./rollers { Ring, Roller }
 import ./sides { encloses }
 import ./sprocket { Spin, Sprocket, pitch }
 import ./taut { pull_tight }
-import ./track { Leg, Track }
+import ./track { Track }
 
 // A length that's a whole number of links, but for rounding, counts as that number.
 const rounding = 1e-6

@@ -1,4 +1,3 @@
-import math { tau }
 import ./helpers { ccw, cw, idlers, points, random_wall, scribble }
 import ./point { edges }
 

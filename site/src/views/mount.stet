@@ -1,6 +1,6 @@
 // A sprocket in its place on the wall, moving as the chain makes it.
 import ../rules/drive { Motion }
-import ../rules/sprocket { Spin, Sprocket }
+import ../rules/sprocket { Sprocket }
 import ../state/crank
 import ../state/game
 import ./toys { Scene }
